@@ -1,0 +1,68 @@
+// What's known about one facility in one month.
+import ./calendar { Month }
+import ./places { District, Facility, Volume }
+
+pub type Visits = Int where it >= 0
+
+pub type Arrival = on_time | late | by_phone
+
+// A missing report has no count of visits at all, so it can't be mistaken for a reported zero.
+pub type Reading =
+  | usable(visits: Visits, arrival: Arrival)
+  | doubted(typed: Visits, estimate: Visits)
+  | missing(estimate: Visits)
+
+pub data Figure { facility: Facility, month: Month, usual: Volume, reading: Reading }
+
+// Returns what the facility sent, even if that looks mistyped.
+pub fn Figure.reported(self) -> Visits? {
+  match @reading {
+    :usable(visits, _) | :doubted(visits, _) => visits
+    :missing(_) => none
+  }
+}
+
+pub fn Figure.estimate(self) -> Visits? {
+  match @reading {
+    :usable(_, _) => none
+    :doubted(_, estimate) | :missing(estimate) => estimate
+  }
+}
+
+pub fn Figure.is_usable(self) -> Bool { @reading is :usable(_, _) }
+
+pub fn Figure.is_doubted(self) -> Bool { @reading is :doubted(_, _) }
+
+pub fn Figure.is_missing(self) -> Bool { @reading is :missing(_) }
+
+pub fn in_district(figures: [Figure], district: District) -> List<Figure> {
+  figures.filter(figure => figure.facility.district == district)
+}
+
+pub fn in_month(figures: [Figure], month: Month) -> List<Figure> {
+  figures.filter(figure => figure.month == month)
+}
+
+pub fn in_months(figures: [Figure], months: [Month]) -> List<Figure> {
+  figures.filter(figure => months.has(figure.month))
+}
+
+// Keeps the facilities that have a usable report for every month.
+pub fn reported_throughout(figures: [Figure]) -> List<Figure> {
+  claim every kept in result {
+    every other in figures { other.facility.id != kept.facility.id or other.is_usable() }
+  }
+
+  claim every figure in figures {
+    result.has(figure) or any other in figures {
+      other.facility.id == figure.facility.id and not other.is_usable()
+    }
+  }
+
+  var interrupted = Set<Int>()
+  for figure in figures {
+    if not figure.is_usable() { interrupted.add(figure.facility.id) }
+  }
+
+  figures.filter(figure => not interrupted.has(figure.facility.id))
+}

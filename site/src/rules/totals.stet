@@ -1,0 +1,91 @@
+// Adds figures up. What was reported and what was estimated never share a field.
+import ./figures { Figure, in_district }
+import ./places { District }
+
+pub data Total {
+  // This is none if nobody reported, which isn't the same as reports that add up to zero.
+  reported: Int?,
+  gap_estimate: Int,
+  // What replacing the likely typing errors with estimates would add, or take away.
+  typo_adjustment: Int,
+}
+
+pub fn total_of(figures: [Figure]) -> Total {
+  claim (result.reported is none) == (every figure in figures { figure.reading is :missing(_) })
+  claim (result.reported else 0) == figures.sum(reported_part)
+  claim result.gap_estimate == figures.sum(gap_part)
+  claim result.typo_adjustment == figures.sum(typo_part)
+
+  is_silent = figures.all(figure => figure.is_missing())
+  Total {
+    reported: if is_silent { none } else { figures.sum(reported_part) },
+    gap_estimate: figures.sum(gap_part),
+    typo_adjustment: figures.sum(typo_part),
+  }
+}
+
+pub fn Total.with_estimates(self) -> Int { (@reported else 0) + @gap_estimate + @typo_adjustment }
+
+fn reported_part(figure: Figure) -> Int { figure.reported() else 0 }
+
+fn gap_part(figure: Figure) -> Int {
+  if figure.reading is :missing(estimate) { estimate } else { 0 }
+}
+
+fn typo_part(figure: Figure) -> Int {
+  if figure.reading is :doubted(typed, estimate) { estimate - typed } else { 0 }
+}
+
+// One more figure adds just what its facility sent to the reported total, whatever its estimate is.
+pub proof fn only_reports_count_as_reported(before: [Figure], figure: Figure, after: [Figure]) {
+  require after == before + [figure]
+  claim total_of(after).reported == match figure.reading {
+    :missing(_) => total_of(before).reported
+    :usable(sent, _) | :doubted(sent, _) => some((total_of(before).reported else 0) + sent)
+  }
+}
+
+// This holds for any figures, and so for any month or quarter.
+pub proof fn districts_add_up(figures: [Figure], subtotal: fn(District) -> Total) {
+  require every district in District.all {
+    subtotal(district) == total_of(in_district(figures, district))
+  }
+
+  spec region = total_of(figures)
+  claim District.all.sum(district => subtotal(district).reported else 0) == (region.reported else 0)
+  claim District.all.sum(district => subtotal(district).gap_estimate) == region.gap_estimate
+  claim District.all.sum(district => subtotal(district).typo_adjustment) == region.typo_adjustment
+
+  sums_by_district(figures, reported_part, district => subtotal(district).reported else 0)
+  sums_by_district(figures, gap_part, district => subtotal(district).gap_estimate)
+  sums_by_district(figures, typo_part, district => subtotal(district).typo_adjustment)
+}
+
+// Picture a table with a row for each district and a column for each figure. A figure's part is in
+// just one row, so the rows and the columns have the same sum.
+proof fn sums_by_district(
+  figures: [Figure],
+  part: fn(Figure) -> Int,
+  subtotal: fn(District) -> Int,
+) {
+  require every district in District.all {
+    subtotal(district) == in_district(figures, district).sum(part)
+  }
+
+  claim District.all.sum(subtotal) == figures.sum(part)
+
+  prove every district in District.all {
+    subtotal(district)
+      == figures.sum(figure => if figure.facility.district == district { part(figure) } else { 0 })
+  } by {
+    filter_sum(figures, figure => figure.facility.district == district, part)
+  }
+
+  sum_by_rows_or_columns(
+    District.all,
+    figures,
+    (district, figure) => if figure.facility.district == district { part(figure) } else { 0 },
+    subtotal,
+    part,
+  )
+}
