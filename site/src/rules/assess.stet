@@ -1,0 +1,113 @@
+// Turns the reports that came in into figures, by flagging likely typing errors and estimating
+// gaps.
+import ./calendar { Month }
+import ./figures { Arrival, Figure, Reading, Visits }
+import ./places { District, Facility, Volume }
+
+// A digit too many or too few changes a figure about tenfold, and no season comes near fourfold.
+pub const doubt_factor = 4
+
+// With fewer neighbors than this, one odd facility would decide the estimate.
+pub const least_neighbors = 3
+
+pub data Report { visits: Visits, arrival: Arrival }
+
+// A report that was due. There's one entry for every facility in every month.
+pub data Entry { facility: Facility, month: Month, report: Report? }
+
+pub fn assess(entries: [Entry]) -> List<Figure> {
+  // Every report is passed on just as it was sent, and none is made up for a gap.
+  claim result.size == entries.size
+  claim every i, entry in entries {
+    result[i].facility == entry.facility
+      and result[i].month == entry.month
+      and result[i].reported() == entry.report?.visits
+  }
+
+  usuals = usual_volumes(entries)
+  paces = Paces(entries, usuals)
+  entries.map(entry => {
+    usual = usual_of(entry.facility, usuals)
+    estimate = (usual * paces.percent(entry.facility.district, entry.month) + 50) / 100
+    Figure {
+      facility: entry.facility,
+      month: entry.month,
+      usual,
+      reading: reading_of(entry.report, usual, estimate),
+    }
+  })
+}
+
+fn reading_of(report: Report?, usual: Volume, estimate: Visits) -> Reading {
+  claim (result is :missing(_)) == (report is none)
+  claim if report is some(sent) and sent.visits == 0 { result == :usable(0, sent.arrival) }
+
+  sent = report else return :missing(estimate)
+  if looks_mistyped(sent, usual) {
+    :doubted(sent.visits, estimate)
+  } else {
+    :usable(sent.visits, sent.arrival)
+  }
+}
+
+// A zero is believed, since it's what a closed facility sends. So is a figure that was read out on
+// the phone.
+fn looks_mistyped(report: Report, usual: Volume) -> Bool {
+  if report.visits == 0 or report.arrival == :by_phone { return false }
+  report.visits >= usual * doubt_factor or report.visits * doubt_factor <= usual
+}
+
+// A facility's usual volume is its median month in the first year, so a fall in the second year
+// can't lower the bar that it's measured against.
+fn usual_volumes(entries: [Entry]) -> Map<Int, Int> {
+  var open_months = Map<Int, List<Int>>()
+  for entry in entries {
+    report = entry.report else continue
+    if calendar.year_of(entry.month) == calendar.first_year and report.visits > 0 {
+      open_months.get_or_insert(entry.facility.id, []).push(report.visits)
+    }
+  }
+
+  medians(open_months, least_count: 1)
+}
+
+// A facility with no history is taken to be typical of its kind, and never to be empty.
+fn usual_of(facility: Facility, usuals: Map<Int, Int>) -> Volume {
+  usuals.get(facility.id) else facility.kind.typical_volume
+}
+
+// How busy the facilities that did report were, as the median percentage of their usual volumes.
+type Paces { by_district: Map<(District, Month), Int>, by_month: Map<Month, Int> }
+
+fn Paces.new(entries: [Entry], usuals: Map<Int, Int>) -> Paces {
+  var by_district = Map<(District, Month), List<Int>>(), by_month = Map<Month, List<Int>>()
+  for entry in entries {
+    report = entry.report else continue
+    usual = usual_of(entry.facility, usuals)
+    if looks_mistyped(report, usual) { continue }
+    percent = (report.visits * 100 + usual / 2) / usual
+    by_district.get_or_insert((entry.facility.district, entry.month), []).push(percent)
+    by_month.get_or_insert(entry.month, []).push(percent)
+  }
+
+  Paces { by_district: medians(by_district), by_month: medians(by_month) }
+}
+
+fn Paces.percent(self, district: District, month: Month) -> Int {
+  @by_district.get((district, month)) else @by_month.get(month) else 100
+}
+
+// Returns the median of each group that's large enough.
+fn medians<K: Key + Copy>(
+  groups: Map<K, List<Int>>,
+  least_count: Int = least_neighbors,
+) -> Map<K, Int> {
+  var found = Map<K, Int>()
+  for name, numbers in groups {
+    if numbers.size < least_count { continue }
+    sorted = numbers.sorted()
+    found[name] = (sorted[(sorted.size - 1) / 2] + sorted[sorted.size / 2]) / 2
+  }
+
+  found
+}

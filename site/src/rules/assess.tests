@@ -1,0 +1,69 @@
+import ./samples { clinic, sent }
+
+fn entry(id: Int, month: Month, visits: Visits?, district: District = :dale) -> Entry {
+  Entry {
+    facility: clinic(id, district),
+    month,
+    report: visits.map(count => Report { visits: count, arrival: :on_time }),
+  }
+}
+
+// Returns what's made of a report from a facility that usually has 200 visits.
+fn reading_for(report: Report) -> Reading {
+  assess([entry(1, 0, 200), Entry { facility: clinic(1), month: 12, report }])[1].reading
+}
+
+// Three facilities that usually have 100 visits, and then have these.
+fn neighbors(first_id: Int, district: District, visits: [Visits]) -> List<Entry> {
+  var entries = List<Entry>()
+  for i, count in visits {
+    entries.push(entry(first_id + i, 0, 100, district))
+    entries.push(entry(first_id + i, 12, count, district))
+  }
+
+  entries
+}
+
+// Returns what's made of a gap at a facility in Dale that usually has 1,000 visits.
+fn gap_among(others: [Entry]) -> Reading {
+  var entries: List<Entry> = [entry(1, 12, none), entry(1, 0, 1000)]
+  entries.extend(others)
+  assess(entries)[0].reading
+}
+
+test "the usual volume ignores gaps, closures, a wild figure and the second year" {
+  figures = assess([
+    entry(1, 0, 190), entry(1, 1, 2100), entry(1, 2, 200), entry(1, 3, none), entry(1, 4, none),
+    entry(1, 5, 0), entry(1, 12, 90), entry(1, 13, 90),
+  ])
+  expect figures[0].usual == 200
+}
+
+test "a facility that never reported is taken to be typical of its kind" {
+  figure = assess([entry(1, 0, none)])[0]
+  expect figure.usual == 320 and figure.reading == :missing(320)
+}
+
+test "a figure is doubted from four times the usual volume, and from a quarter of it" {
+  expect reading_for(Report { visits: 799, arrival: :on_time }) == sent(799)
+  expect reading_for(Report { visits: 800, arrival: :on_time }) == :doubted(800, 200)
+  expect reading_for(Report { visits: 51, arrival: :on_time }) == sent(51)
+  expect reading_for(Report { visits: 50, arrival: :late }) == :doubted(50, 200)
+}
+
+test "a zero and a figure from a phone call are believed" {
+  expect reading_for(Report { visits: 0, arrival: :on_time }) == sent(0)
+  expect reading_for(Report { visits: 2000, arrival: :by_phone }) == :usable(2000, :by_phone)
+}
+
+test "a gap follows the middle facility of its own district" {
+  expect gap_among(neighbors(2, :dale, [90, 0, 70]) + neighbors(5, :hula, [120, 130, 140]))
+    == :missing(700)
+}
+
+test "a gap follows the region if its district has too few usable reports" {
+  expect gap_among(neighbors(2, :dale, [60, 70, 900]) + neighbors(5, :hula, [120, 130, 140]))
+    == :missing(1200)
+}
+
+test "a gap is the usual volume if nobody else reported" { expect gap_among([]) == :missing(1000) }
