@@ -1,0 +1,43 @@
+import ../rules/verdict { Verdict, judge }
+
+fn verdict_on(scenario: Int) -> Verdict {
+  judge(assess.assess(invent(scenario).entries(0, [])), :fourth, 70)
+}
+
+test "the first scenarios show each kind of answer" {
+  expect verdict_on(1) is :called(:missing_reports, _)
+  expect verdict_on(2) is :called(:real_fall, _)
+  expect verdict_on(3) is :too_little(_, _)
+  expect verdict_on(4) is :called(:overstated_fall, _)
+}
+
+test "every facility has one entry for every month" {
+  entries = invent(1).entries(0, [])
+  expect entries.size == roster().size * 24
+  expect Set.of(entries.map(entry => (entry.facility.id, entry.month))).size == entries.size
+}
+
+test "there are late reports, lost reports, zeros and typing errors" {
+  facts = invent(1).facts
+  expect facts.any(fact => (fact.weeks_late else 0) > 0)
+  expect facts.any(fact => fact.weeks_late is none)
+  expect facts.any(fact => fact.typed == 0 and fact.weeks_late == 0)
+  expect facts.any(fact => fact.typed > fact.visits) and facts.any(fact => fact.typed < fact.visits)
+}
+
+test "the figures that are doubted are just the ones that were mistyped" {
+  world = invent(each(1..=5))
+  for i, figure in assess.assess(world.entries(0, [])) {
+    if figure.is_missing() { continue }
+    expect figure.is_doubted() == (world.facts[i].typed != world.facts[i].visits)
+  }
+}
+
+test "a late report comes in its week as it was typed, and a call gets the true figure" {
+  fact = Fact { facility: roster()[0].facility, month: 22, visits: 50, typed: 500, weeks_late: 6 }
+  world = World { stories: [], facts: [fact] }
+  expect world.entries(1, [Call { facility_id: 0, month: 23 }])[0].report is none
+  expect world.entries(2, [])[0].report == Report { visits: 500, arrival: :late }
+  expect world.entries(0, [Call { facility_id: 0, month: 22 }])[0].report
+    == Report { visits: 50, arrival: :by_phone }
+}
