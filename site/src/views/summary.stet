@@ -1,0 +1,58 @@
+// The verdict, and the three changes behind it.
+import ../rules/figures { in_month, reported_throughout }
+import ../rules/trends { Change, Comparison, Trends, compare }
+import ../state
+import ./series { Series }
+import ./words { estimated_count, reported_count }
+
+pub view Headline() {
+  live wording = words.wording(state.place_verdict)
+
+  <div class="headline tone-{@wording.tone.name}" aria-live="polite">
+    <h1>{@wording.headline}</h1>
+    <p>{words.explanation(state.place_verdict, state.bar)}</p>
+  </div>
+}
+
+pub view TrendCards() {
+  live changes: Trends? = if state.place_verdict is :called(_, found) { found } else { none }
+  live steady = reported_throughout(state.place_figures)
+  live totals = compare(state.place_figures, state.quarter)
+
+  <div class="trend-cards">
+    <TrendCard line={:reported} change={@changes?.reported}>
+      <p>{reported_span(@totals)}</p>
+      <p>"Whatever was sent, as it was typed"</p>
+    </TrendCard>
+    <TrendCard line={:steady} change={@changes?.steady}>
+      if not @steady.is_empty() { <p>{reported_span(compare(@steady, state.quarter))}</p> }
+      <p>
+        "{in_month(@steady, 0).size} of {in_month(state.place_figures, 0).size} facilities had no gap or likely typo"
+      </p>
+    </TrendCard>
+    <TrendCard line={:estimated} change={@changes?.estimated}>
+      if @changes is not none {
+        <p class="estimate">
+          "{estimated_count(@totals.before.with_estimates())} → {estimated_count(@totals.after.with_estimates())}"
+        </p>
+      }
+      <p>"Assumes silent facilities stayed open"</p>
+    </TrendCard>
+  </div>
+}
+
+view TrendCard(line: Series, change: Change?, children: view()) {
+  <div class="trend-card series-{line.name}">
+    <h3><span class="swatch"></span>{line.label}</h3>
+    if change is some(amount) {
+      <strong>{words.percent(amount)}</strong>
+    } else {
+      <strong class="withheld">"Not called"</strong>
+    }
+    children()
+  </div>
+}
+
+fn reported_span(totals: Comparison) -> Text {
+  "{reported_count(totals.before.reported)} → {reported_count(totals.after.reported)}"
+}

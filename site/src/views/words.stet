@@ -1,0 +1,71 @@
+// How numbers and verdicts are put into words.
+import ../rules/calendar { Quarter, first_year, full_name }
+import ../rules/coverage { Bar }
+import ../rules/trends { Change, Trends }
+import ../rules/verdict { Finding, Verdict }
+
+pub type Tone = fall | gaps | doubt | calm | unknown
+
+pub data Wording { tone: Tone, label: Text, headline: Text }
+
+pub fn wording(judged: Verdict) -> Wording {
+  (tone, label, headline) = phrases(judged)
+  Wording { tone, label, headline }
+}
+
+table phrases(judged: Verdict) -> (Tone, Str, Str) {
+  :too_little(_, _)            => (:unknown, "Too little data", "Too little has been reported to call a trend")
+  :no_baseline                 => (:unknown, "No baseline", "There are no earlier visits to compare with")
+  :called(:real_fall, _)       => (:fall, "Real fall", "The fall is real")
+  :called(:overstated_fall, _) => (:fall, "Partly real", "The fall is real, but smaller than reported")
+  :called(:hidden_fall, _)     => (:fall, "Hidden fall", "The reports are hiding a fall")
+  :called(:missing_reports, _) => (:gaps, "Missing reports", "The fall looks like missing reports, not missing patients")
+  :called(:typing_errors, _)   => (:doubt, "Typing error", "The fall looks like a typing error")
+  :called(:unclear, _)         => (:unknown, "Unclear", "The evidence points both ways")
+  :called(:no_fall, _)         => (:calm, "No clear fall", "There’s no clear fall")
+}
+
+pub fn explanation(judged: Verdict, bar: Bar) -> Text {
+  match judged {
+    :too_little(month, covered) => "In {full_name(month)}, usable reports cover {covered}% of the usual volume. Every compared month needs {bar}%."
+    :no_baseline =>
+      "The reports for a year earlier add up to zero, so there’s no change to measure."
+    :called(finding, changes) =>
+      "Reported visits are {movement(changes.reported)}. {second_look(finding, changes)}"
+  }
+}
+
+fn second_look(finding: Finding, changes: Trends) -> Text {
+  estimated = "With gaps and likely typing errors estimated, they’re {movement(changes.estimated)}"
+  steady =
+    changes.steady else return "{estimated}. There are no steady reporters to check that against."
+  link = if finding == :unclear { "but" } else { "and" }
+  "{estimated}, {link} at facilities that reported throughout they’re {movement(steady)}."
+}
+
+pub fn movement(change: Change) -> Text {
+  if change == 0 { return "unchanged" }
+  "{if change < 0 { "down" } else { "up" }} {tenths(change.abs())}%"
+}
+
+pub fn percent(change: Change) -> Text { "{points(change)}%" }
+
+pub fn points(change: Change) -> Text { "{sign(change)}{tenths(change.abs())}" }
+
+pub fn reported_count(visits: Int?) -> Text { visits?.with_commas() else "No reports" }
+
+pub fn estimated_count(visits: Int) -> Text { "≈{visits.with_commas()}" }
+
+pub fn this_year(quarter: Quarter) -> Text { "{quarter.label} {first_year + 1}" }
+
+pub fn last_year(quarter: Quarter) -> Text { "{quarter.label} {first_year}" }
+
+fn sign(number: Int) -> Str {
+  if number < 0 { "−" } else if number > 0 { "+" } else { "" }
+}
+
+fn tenths(number: Int) -> Text { "{(number / 10).with_commas()}.{number % 10}" }
+
+expect percent(-4) == "−0.4%" and percent(0) == "0.0%" and percent(125) == "+12.5%"
+expect movement(-194) == "down 19.4%" and movement(0) == "unchanged" and movement(3) == "up 0.3%"
+expect reported_count(0) == "0" and reported_count(none) == "No reports"
