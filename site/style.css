@@ -14,13 +14,13 @@
   --doubt: light-dark(#7b3fb5, #c9a2f5);
   --fall: light-dark(#b8232f, #ff8f8f);
   --gap: light-dark(#f0a530, #a8690c);
+  --hatching: repeating-linear-gradient(135deg, light-dark(#0003, #fff3) 0 1px, transparent 1px 6px);
 
-  /* The chart and the grid share these margins, so that their months line up. */
-  --names-width: 8.5rem;
-  --notes-width: 7.5rem;
+  /* The chart and the grid share this margin, so that their months line up. */
+  --names-width: 10rem;
 }
 
-body { background: var(--paper) }
+html, body { background: var(--paper) }
 
 h1, h2 { font-family: var(--font-heading); letter-spacing: -0.01em }
 h2 { font-size: 1.3rem }
@@ -42,6 +42,11 @@ h2 { font-size: 1.3rem }
 .series-estimated { --series: var(--estimated); --stroke: dashed }
 
 .swatch { display: inline-block; flex: none; width: 1.25rem; border-top: 3px var(--stroke, solid) var(--series) }
+
+.legend { display: flex; flex-wrap: wrap; gap: 0.3rem 1.25rem; margin: 0; padding: 0; color: var(--muted-foreground); font-size: 0.78rem }
+.legend li { display: flex; align-items: center; gap: 0.4rem; margin: 0 }
+.sample { width: 1rem; height: 1rem; border: 1px solid var(--border); border-radius: 3px }
+.diamond { width: 7px; height: 7px; background: var(--doubt); outline: 1px solid var(--card); rotate: 45deg }
 
 /* An estimate never looks like a reported number. */
 .estimate { color: var(--estimated); font-style: italic }

@@ -1,5 +1,6 @@
 import icons { Icon }
 import ./state
+import ./views/chart { Chart }
 import ./views/summary { Headline, TrendCards }
 import ./views/words
 
@@ -18,6 +19,7 @@ view Page() {
       </div>
       <section class="panel" aria-label="Three trends">
         <TrendCards/>
+        <Chart/>
       </section>
     </main>
   </div>

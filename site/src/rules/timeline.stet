@@ -1,0 +1,43 @@
+// The three trends, month by month.
+import ./calendar { Month, month_count }
+import ./coverage { Bar, coverage_of, is_enough }
+import ./figures { Figure, in_month, reported_throughout }
+import ./totals { total_of }
+
+pub data Point {
+  key month: Month,
+  reported: Int?,
+  steady: Int?,
+  with_estimates: Int?,
+  coverage: Int,
+  has_doubts: Bool,
+}
+
+pub fn timeline_of(figures: [Figure], bar: Bar) -> List<Point> {
+  claim result.size == month_count
+
+  // A month in which nobody reported is a break in the line, and not a drop to zero.
+  claim every point in result {
+    (point.reported is none)
+      == (every figure in in_month(figures, point.month) { figure.reading is :missing(_) })
+  }
+
+  // The estimated line is a trend too, so it stops where too little was reported.
+  claim every point in result {
+    (point.with_estimates is not none) == is_enough(in_month(figures, point.month), bar)
+  }
+
+  steady = reported_throughout(figures)
+  List.filled_by(month_count, month => {
+    due = in_month(figures, month)
+    (total, covered) = (total_of(due), coverage_of(due))
+    Point {
+      month,
+      reported: total.reported,
+      steady: total_of(in_month(steady, month)).reported,
+      with_estimates: if covered >= bar { total.with_estimates() } else { none },
+      coverage: covered,
+      has_doubts: due.any(figure => figure.is_doubted()),
+    }
+  })
+}

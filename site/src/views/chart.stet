@@ -1,0 +1,83 @@
+// The three trends on one axis.
+import ../rules/calendar { full_name, short_name, year_of }
+import ../rules/timeline { Point, timeline_of }
+import ../state
+import ./plot { Axis }
+import ./series { Series }
+import ./words
+
+pub view Chart() {
+  live points = timeline_of(state.place_figures, state.bar)
+  live axis = Axis.reaching(highest(@points))
+
+  <div
+    class="chart"
+    role="img"
+    aria-label="Monthly visits in {state.place_name}, measured in three ways"
+  >
+    for tick in @axis.ticks() {
+      <div class="tick" style.bottom="{@axis.percent_up(tick)}%">
+        <span>{tick.with_commas()}</span>
+      </div>
+    }
+    <svg viewBox="0 0 {plot.width} {plot.height}" preserveAspectRatio="none" aria-hidden="true">
+      <path class="band" d={@axis.band(values(:reported, @points), values(:estimated, @points))}/>
+      for line in reverse Series.all {
+        <path class="line series-{line.name}" d={@axis.line(values(line, @points))}/>
+      }
+    </svg>
+    for point in @points { <MonthColumn point={point} axis={@axis}/> }
+  </div>
+  <ul class="legend">
+    <li><span class="sample compared"></span>"Compared months"</li>
+    <li><span class="sample thin"></span>"Too little reported to estimate a trend"</li>
+    <li><span class="diamond"></span>"Includes a likely typing error"</li>
+  </ul>
+}
+
+view MonthColumn(point: Point, axis: Axis) {
+  <div
+    class="month"
+    class.compared={state.quarter.compared_months().has(point.month)}
+    class.thin={point.with_estimates is none}
+    class.second-year={point.month >= 12}
+    class.starts-quarter={point.month % 3 == 0}
+  >
+    for line in reverse Series.all {
+      visits = line.value_at(point) else continue
+      <span
+        class="dot series-{line.name}"
+        class.diamond={line == :reported and point.has_doubts}
+        style.bottom="{axis.percent_up(visits)}%"
+      ></span>
+    }
+    <span class="month-name">
+      {short_name(point.month)}
+      if point.month % 12 == 0 { <b>"{year_of(point.month)}"</b> }
+    </span>
+    <Readout point={point}/>
+  </div>
+}
+
+view Readout(point: Point) {
+  <div class="readout">
+    <b>{full_name(point.month)}</b>
+    for line in Series.all {
+      <p class="series-{line.name}">
+        <span class="swatch"></span>{line.label}<span class="amount">{amount(line, point)}</span>
+      </p>
+    }
+    <p class="hint">"Covers {point.coverage}% of the usual volume"</p>
+  </div>
+}
+
+fn amount(line: Series, point: Point) -> Text {
+  if line != :estimated { return words.reported_count(line.value_at(point)) }
+  point.with_estimates.map(words.estimated_count) else "Too little data"
+}
+
+fn values(line: Series, points: [Point]) -> List<Int?> { points.map(point => line.value_at(point)) }
+
+fn highest(points: [Point]) -> Int {
+  Series.all.flat_map(line => points.filter_map(point => line.value_at(point))).max() else 0
+}

@@ -1,0 +1,37 @@
+import test_tabs { BrowserTab, css, open_tab }
+import ../plain_model { History, covered_in, histories, number_in, sent_in }
+
+with test_tabs
+
+// Reads a line against the axis's top label, as a person would, and compares it with `expected`.
+fn expect_line(tab: BrowserTab, name: Str, expected: [Int?]) {
+  top = number_in(tab.texts(css(".tick")).last() else "") else panic("the axis has labels")
+  path = tab.attribute(css("path.series-{name}"), "d") else ""
+  var drawn: List<F64?> = List.filled(24, none)
+  for step in path.replace("L", "M").split('M') {
+    (x, some(y)) = step.cut(',') else continue
+    drawn[(x.to_int() else -40) / 40] = y.to_float().map(down => F64(top) * (240.0 - down) / 240.0)
+  }
+
+  for month, visits in expected {
+    expect (drawn[month] is none) == (visits is none)
+    expect ((drawn[month] else 0.0) - F64(visits else 0)).abs() <= F64(top) / 4000.0
+  }
+}
+
+fn expect_chart(tab: BrowserTab, place: [History]) {
+  everyone = histories()
+  steady = place.filter(history => history.is_steady())
+  expect_line(tab, "reported", List.filled_by(24, month => sent_in(place, month)))
+  expect_line(tab, "steady", List.filled_by(24, month => sent_in(steady, month)))
+  expect_line(tab, "estimated", List.filled_by(24, month => best_guess(place, month, everyone)))
+}
+
+fn best_guess(place: [History], month: Int, everyone: [History]) -> Int? {
+  if covered_in(place, month) < 70 { return none }
+  place.sum(history => history.believed(month) else history.guess(month, everyone))
+}
+
+test "the region's three lines are drawn from the reports" {
+  expect_chart(open_tab("/"), histories())
+}
