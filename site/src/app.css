@@ -11,5 +11,15 @@ header {
 
 .name { display: flex; align-items: center; gap: 0.5rem; color: var(--primary-text); font-weight: 700 }
 
-main { display: grid; grid-template-columns: minmax(0, 1fr); gap: 1.1rem; margin-top: 1.1rem }
-.lead { display: grid; gap: 0.7rem }
+main { display: grid; grid-template-columns: minmax(0, 1fr) 21.5rem; gap: 1.1rem; margin-top: 1.1rem }
+.evidence, .context { display: grid; grid-template-columns: minmax(0, 1fr); align-content: start; gap: 1.1rem }
+
+.question { display: flex; flex-wrap: wrap; align-items: center; justify-content: space-between; gap: 0.5rem 1rem }
+.question > * { display: flex; flex-wrap: wrap; align-items: center; gap: 0.4rem }
+.question select { width: auto }
+.question .link { font-weight: 700 }
+
+@media (max-width: 1100px) {
+  main { grid-template-columns: minmax(0, 1fr) }
+  .context { grid-template-columns: repeat(auto-fit, minmax(min(19rem, 100%), 1fr)) }
+}

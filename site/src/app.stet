@@ -1,26 +1,49 @@
 import icons { Icon }
+import ./rules/places { District, region_name }
 import ./state
 import ./views/chart { Chart }
+import ./views/district_map { DistrictMap }
 import ./views/summary { Headline, TrendCards }
 import ./views/words
 
 view Page() {
+  <title>"{state.place_name} · Trends With Missing Reports"</title>
   <div class="page">
     <header>
       <span class="name"><Icon name={icons.activity}/>"Trends With Missing Reports"</span>
       <span class="hint">"Real places in Ethiopia, with invented facilities and figures"</span>
     </header>
     <main>
-      <div class="lead">
-        <p class="hint">
-          "{state.place_name}: clinic visits, {words.this_year(state.quarter)} against {words.last_year(state.quarter)}"
-        </p>
+      <div class="evidence">
+        <Question/>
         <Headline/>
+        <section class="panel" aria-label="Three trends">
+          <TrendCards/>
+          <Chart/>
+        </section>
       </div>
-      <section class="panel" aria-label="Three trends">
-        <TrendCards/>
-        <Chart/>
-      </section>
+      <div class="context">
+        <DistrictMap/>
+      </div>
     </main>
+  </div>
+}
+
+// The place and the period that the verdict is about.
+view Question() {
+  <div class="question">
+    <nav aria-label="Place">
+      if state.district is none {
+        <b>"{region_name} Region"</b>
+      } else {
+        <button class="link" on.click={state.go_to(none)}>"{region_name} Region"</button>
+      }
+      <Icon name={icons.chevron_right}/>
+      <select aria-label="District" value={state.district} on.change={state.go_to(value)}>
+        <option value="">"All districts"</option>
+        for district in District.all { <option value={district.name}>{district.label}</option> }
+      </select>
+    </nav>
+    <p>"Clinic visits in {words.this_year(state.quarter)}, against a year before"</p>
   </div>
 }

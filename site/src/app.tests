@@ -10,3 +10,30 @@ test "the page opens on the region's verdict and its three trends" {
     "Reported visits are down 19.4%. With gaps and likely typing errors estimated, they’re down 0.2%, and at facilities that reported throughout they’re down 1.0%.",
   ]
 }
+
+test "a district on the map has its own verdict and address, and Back returns to the region" {
+  tab = open_tab("/")
+  tab.double_click("Shebedino: Real fall")
+  expect tab.texts(css("h1")) == ["The fall is real"]
+  expect tab.texts(css(".trend-card strong")) == ["−27.1%", "−24.2%", "−24.4%"]
+  tab.reload()
+  expect tab.value("District") == "shebedino"
+  tab.back()
+  expect tab.texts(css(".trend-card strong")) == ["−19.4%", "−1.0%", "−0.2%"]
+}
+
+test "no change is given for a district that reported too little" {
+  tab = open_tab("/?district=arbegona")
+  expect tab.texts(css("h1")) == ["Too little has been reported to call a trend"]
+  expect tab.is_visible(
+    "In December 2026, usable reports cover 63% of the usual volume. Every compared month needs 70%."
+  )
+  expect tab.texts(css(".trend-card strong")) == ["Not called", "Not called", "Not called"]
+  expect tab.count(css(".trend-card .estimate")) == 0
+  tab.click("Sidama Region")
+  expect tab.count(css(".trend-card .estimate")) == 1
+}
+
+test "an address that names no district shows the region" {
+  expect open_tab("/?district=atlantis").title() == "Sidama · Trends With Missing Reports"
+}

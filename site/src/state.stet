@@ -1,15 +1,30 @@
 // What the analyst is looking at. Everything on the page is derived from this.
+import router
 import ./invented/world { invent }
 import ./rules/assess { assess }
 import ./rules/calendar { Quarter }
 import ./rules/coverage { Bar, default_bar }
-import ./rules/places { region_name }
+import ./rules/figures { in_place }
+import ./rules/places { District, name_of }
 import ./rules/verdict { judge }
 
 pub var quarter = Quarter.fourth
 pub var bar: Bar = default_bar
 
+// The district is in the address, so Back and shared links work. None is the whole region.
+pub live district = District.from_name(router.query("district") else "")
+
 pub live invented = invent(1)
-pub live place_name: Text = region_name
-pub live place_figures = assess(@invented.entries(0, []))
+pub live region_figures = assess(@invented.entries(0, []))
+
+pub live district_verdicts =
+  District.all.map(place => judge(in_place(@region_figures, place), @quarter, @bar))
+
+pub live place_name = name_of(@district)
+pub live place_figures = in_place(@region_figures, @district)
 pub live place_verdict = judge(@place_figures, @quarter, @bar)
+
+pub fn go_to(place: District?) {
+  if place == @district { return }
+  if place is some(chosen) { router.step("/?district={chosen.name}") } else { router.step("/") }
+}

@@ -39,6 +39,10 @@ pub fn in_district(figures: [Figure], district: District) -> List<Figure> {
   figures.filter(figure => figure.facility.district == district)
 }
 
+pub fn in_place(figures: [Figure], place: District?) -> List<Figure> {
+  if place is some(district) { in_district(figures, district) } else { figures }
+}
+
 pub fn in_month(figures: [Figure], month: Month) -> List<Figure> {
   figures.filter(figure => figure.month == month)
 }

@@ -17,6 +17,9 @@ pub table District | label: Str {
   wondo_genet      | "Wondo Genet"
 }
 
+// Where a district is optional, none stands for the whole region.
+pub fn name_of(place: District?) -> Text { place?.label else region_name }
+
 // The visits in an ordinary month. It's never zero, so every missing report has some weight.
 pub type Volume = Int where it >= 1
 

@@ -1,5 +1,6 @@
 import test_tabs { BrowserTab, css, open_tab }
 import ../plain_model { History, covered_in, histories, number_in, sent_in }
+import ../rules/places { District }
 
 with test_tabs
 
@@ -34,4 +35,12 @@ fn best_guess(place: [History], month: Int, everyone: [History]) -> Int? {
 
 test "the region's three lines are drawn from the reports" {
   expect_chart(open_tab("/"), histories())
+}
+
+test "drilling into each district redraws all three lines" {
+  tab = open_tab("/")
+  for district in District.all {
+    tab.type("District", district.label)
+    expect_chart(tab, histories(district))
+  }
 }

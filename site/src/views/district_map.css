@@ -1,0 +1,26 @@
+.map { position: relative; width: 100%; max-width: 24rem; margin-inline: auto; aspect-ratio: 4 / 3.753; container-type: inline-size }
+
+.tile {
+  position: absolute;
+  display: grid;
+  gap: 0.1rem;
+  place-content: center;
+  width: 25%;
+  height: 30.77%;
+  padding: 0 2cqw;
+  font-size: 3.7cqw;
+  line-height: 1.1;
+  text-align: center;
+  white-space: normal;
+}
+
+.tile, .tile::before { clip-path: polygon(50% 0, 100% 25%, 100% 75%, 50% 100%, 0 75%, 0 25%) }
+.tile::before { content: ""; position: absolute; inset: 2.5px 2px; z-index: -1; background-color: var(--tint) }
+.tile span { color: var(--tone); font-size: 0.92em }
+
+/* The hexagon would clip an outline, so the tile's own background is its ring. */
+.tile:hover { background: var(--tone) }
+.tile:focus-visible { background: var(--foreground) }
+.tile:focus-visible b { text-decoration: underline }
+.tile[aria-pressed="true"]::before { background-color: var(--tone) }
+.tile[aria-pressed="true"] :is(b, span) { color: var(--card) }

@@ -1,0 +1,55 @@
+// A schematic map, with one hexagon for each district, roughly where it lies.
+import ../rules/places { District }
+import ../state
+import ./words
+
+// The map is four hexagons wide and four rows high, and the rows overlap by a quarter.
+const column_percent = 100.0 / 8.0
+const row_percent = 75.0 / 3.25
+
+// Returns a row and a column. Columns are half a hexagon wide, since the rows are staggered.
+table position(district: District) -> (Int, Int) {
+  :hawassa_zuria => (0, 2)
+  :wondo_genet   => (0, 4)
+  :boricha       => (1, 1)
+  :shebedino     => (1, 3)
+  :gorche        => (1, 5)
+  :loka_abaya    => (2, 0)
+  :dale          => (2, 2)
+  :arbegona      => (2, 4)
+  :aleta_wendo   => (3, 1)
+  :hula          => (3, 3)
+  :bensa         => (2, 6)
+  :aroresa       => (3, 5)
+}
+
+pub view DistrictMap() {
+  <section class="panel">
+    <hgroup>
+      <h2>"District by district"</h2>
+      <p class="hint">"Each gets its own verdict. Choose one to drill in."</p>
+    </hgroup>
+    <div class="map" role="group" aria-label="Schematic map of the districts">
+      for district in District.all { <Tile district={district}/> }
+    </div>
+  </section>
+}
+
+view Tile(district: District) {
+  live wording = words.wording(state.district_verdicts[Int(district)])
+  live is_open = state.district == district
+
+  (row, column) = position(district)
+
+  <button
+    class="plain tile tone-{@wording.tone.name}"
+    style.top="{F64(row) * row_percent}%"
+    style.left="{F64(column) * column_percent}%"
+    aria-label="{district.label}: {@wording.label}"
+    aria-pressed={@is_open}
+    on.click={state.go_to(district)}
+  >
+    <b>{district.label}</b>
+    <span>{@wording.label}</span>
+  </button>
+}
