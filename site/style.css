@@ -46,6 +46,7 @@ h2 { font-size: 1.3rem }
 .legend { display: flex; flex-wrap: wrap; gap: 0.3rem 1.25rem; margin: 0; padding: 0; color: var(--muted-foreground); font-size: 0.78rem }
 .legend li { display: flex; align-items: center; gap: 0.4rem; margin: 0 }
 .sample { width: 1rem; height: 1rem; border: 1px solid var(--border); border-radius: 3px }
+.compared { background-color: color-mix(in srgb, var(--reported) 7%, transparent) }
 .diamond { width: 7px; height: 7px; background: var(--doubt); outline: 1px solid var(--card); rotate: 45deg }
 
 /* An estimate never looks like a reported number. */

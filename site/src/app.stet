@@ -1,8 +1,10 @@
 import icons { Icon }
+import widgets/tooltips
 import ./rules/places { District, region_name }
 import ./state
 import ./views/chart { Chart }
 import ./views/district_map { DistrictMap }
+import ./views/reporting_grid { ReportingGrid }
 import ./views/summary { Headline, TrendCards }
 import ./views/words
 
@@ -21,11 +23,13 @@ view Page() {
           <TrendCards/>
           <Chart/>
         </section>
+        <ReportingGrid/>
       </div>
       <div class="context">
         <DistrictMap/>
       </div>
     </main>
+    <tooltips.Tooltips/>
   </div>
 }
 

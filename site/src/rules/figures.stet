@@ -43,6 +43,15 @@ pub fn in_place(figures: [Figure], place: District?) -> List<Figure> {
   if place is some(district) { in_district(figures, district) } else { figures }
 }
 
+pub fn at_facility(figures: [Figure], id: Int) -> List<Figure> {
+  figures.filter(figure => figure.facility.id == id)
+}
+
+// Every facility has a figure for every month, so the first month names each of them once.
+pub fn facilities_in(figures: [Figure]) -> List<Facility> {
+  in_month(figures, 0).map(figure => figure.facility)
+}
+
 pub fn in_month(figures: [Figure], month: Month) -> List<Figure> {
   figures.filter(figure => figure.month == month)
 }

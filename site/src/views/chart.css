@@ -26,7 +26,6 @@ svg { position: absolute; inset: 0; z-index: 1; width: 100%; height: 100%; overf
 .line.series-estimated { stroke-dasharray: 5 4 }
 
 .month { position: relative; flex: 1 }
-.compared { background-color: color-mix(in srgb, var(--reported) 7%, transparent) }
 .thin { background-image: var(--hatching) }
 .month:hover { background-color: color-mix(in srgb, var(--reported) 14%, transparent) }
 .month-name { position: absolute; top: calc(100% + 0.3rem); left: 50%; line-height: 1.2; text-align: center; translate: -50% }

@@ -1,5 +1,5 @@
 // The verdict, and the three changes behind it.
-import ../rules/figures { in_month, reported_throughout }
+import ../rules/figures { facilities_in, reported_throughout }
 import ../rules/trends { Change, Comparison, Trends, compare }
 import ../state
 import ./series { Series }
@@ -27,7 +27,7 @@ pub view TrendCards() {
     <TrendCard line={:steady} change={@changes?.steady}>
       if not @steady.is_empty() { <p>{reported_span(compare(@steady, state.quarter))}</p> }
       <p>
-        "{in_month(@steady, 0).size} of {in_month(state.place_figures, 0).size} facilities had no gap or likely typo"
+        "{facilities_in(@steady).size} of {facilities_in(state.place_figures).size} facilities had no gap or likely typo"
       </p>
     </TrendCard>
     <TrendCard line={:estimated} change={@changes?.estimated}>

@@ -1,6 +1,7 @@
 // How numbers and verdicts are put into words.
 import ../rules/calendar { Quarter, first_year, full_name }
 import ../rules/coverage { Bar }
+import ../rules/figures { Reading }
 import ../rules/trends { Change, Trends }
 import ../rules/verdict { Finding, Verdict }
 
@@ -41,6 +42,16 @@ fn second_look(finding: Finding, changes: Trends) -> Text {
     changes.steady else return "{estimated}. There are no steady reporters to check that against."
   link = if finding == :unclear { "but" } else { "and" }
   "{estimated}, {link} at facilities that reported throughout they’re {movement(steady)}."
+}
+
+pub fn status(reading: Reading) -> Text {
+  match reading {
+    :missing(_) => "no report"
+    :doubted(typed, _) => "reported {typed.with_commas()} visits, a likely typing error"
+    :usable(visits, :on_time) => "reported {visits.with_commas()} visits"
+    :usable(visits, :late) => "reported {visits.with_commas()} visits, late"
+    :usable(visits, :by_phone) => "reported {visits.with_commas()} visits by phone"
+  }
 }
 
 pub fn movement(change: Change) -> Text {

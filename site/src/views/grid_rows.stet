@@ -1,0 +1,86 @@
+// What each square of the reporting grid shows.
+import ../rules/calendar { Month, full_name, month_count }
+import ../rules/coverage { Bar, coverage_of }
+import ../rules/figures { Figure, Reading, at_facility, facilities_in, in_month, in_place }
+import ../rules/places { District, Facility, name_of }
+import ./words
+
+pub type Shade = complete | small_gap | large_gap | too_little | missing | late | zero | phoned
+
+pub data Square { shade: Shade, mark: Text, has_doubts: Bool, description: Text }
+
+// A row is about one facility in its place, or else about the whole place.
+pub data GridRow { key label: Text, place: District?, facility_id: Int?, squares: List<Square> }
+
+// The first row is the place itself. The rest are the region's districts or a district's
+// facilities.
+pub fn rows_for(place: District?, figures: [Figure], bar: Bar) -> List<GridRow> {
+  var rows: List<GridRow> = [place_row(place, figures, bar)]
+  if place is none {
+    for district in District.all {
+      rows.push(place_row(district, in_place(figures, district), bar))
+    }
+  } else {
+    for facility in facilities_in(figures) { rows.push(facility_row(facility, figures)) }
+  }
+
+  rows
+}
+
+fn place_row(place: District?, figures: [Figure], bar: Bar) -> GridRow {
+  label = name_of(place)
+  squares = List.filled_by(month_count, month => place_square(label, month, figures, bar))
+  GridRow { label, place, facility_id: none, squares }
+}
+
+fn place_square(name: Str, month: Month, figures: [Figure], bar: Bar) -> Square {
+  due = in_month(figures, month)
+  covered = coverage_of(due)
+  shade = shade_for(covered, bar)
+  Square {
+    shade,
+    mark: coverage_mark(covered),
+    has_doubts: due.any(figure => figure.is_doubted()),
+    description: "{name}, {full_name(month)}: {covered}% of the usual volume is covered",
+  }
+}
+
+// A bare 0 is kept for a reported zero.
+fn coverage_mark(covered: Int) -> Text {
+  match covered {
+    100 => ""
+    0 => "0%"
+    else => "{covered}"
+  }
+}
+
+fn shade_for(covered: Int, bar: Bar) -> Shade {
+  if covered < bar { return :too_little }
+  match covered {
+    100 => :complete
+    90..=99 => :small_gap
+    else => :large_gap
+  }
+}
+
+fn facility_row(facility: Facility, figures: [Figure]) -> GridRow {
+  squares = at_facility(figures, facility.id).map(facility_square)
+  GridRow { label: facility.name, place: facility.district, facility_id: facility.id, squares }
+}
+
+fn facility_square(figure: Figure) -> Square {
+  (shade, mark) = look_of(figure.reading)
+  description = "{figure.facility.name}, {full_name(figure.month)}: {words.status(figure.reading)}"
+  Square { shade, mark, has_doubts: figure.is_doubted(), description }
+}
+
+table look_of(reading: Reading) -> (Shade, Str) {
+  :missing(_)                            => (:missing, "?")
+  :usable(0, _)                          => (:zero, "0")
+  :usable(_, :late)                      => (:late, "L")
+  :usable(_, :by_phone)                  => (:phoned, "✓")
+  :usable(_, :on_time) or :doubted(_, _) => (:complete, "")
+}
+
+expect [100, 90, 89, 70, 69].map(covered => shade_for(covered, 70))
+  == [:complete, :small_gap, :large_gap, :large_gap, :too_little]

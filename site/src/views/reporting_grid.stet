@@ -1,0 +1,99 @@
+// Who reported in which month. Its columns line up with the chart's months.
+import extra/data_table/cells { Cell, move_for }
+import ../rules/calendar { month_count, short_name, year_of }
+import ../state
+import ./grid_rows { GridRow, Shade, rows_for }
+
+pub view ReportingGrid() {
+  <section class="panel">
+    <hgroup>
+      <h2>"Who reported"</h2>
+      <p class="hint">"A number is the percentage of the usual volume that has a usable report."</p>
+    </hgroup>
+    <Squares key={state.place_name}/>
+    <Legend/>
+  </section>
+}
+
+// Tab stops at one square, and the arrow keys move from there.
+view Squares() {
+  var cursor = Cell { line: 0, column: month_count - 1 }
+  live rows = rows_for(state.district, state.place_figures, state.bar)
+
+  fn move_cursor(event: KeyEvent) {
+    if event.alt { return }
+    move = move_for(event.key, event.ctrl or event.meta, false) else return
+    event.prevent_default()
+    last = Cell { line: @rows.size - 1, column: month_count - 1 }
+    @cursor = @cursor.after(move, last, @rows.size)
+    Window.focus("square-{@cursor.line}-{@cursor.column}")
+  }
+
+  <div class="scroller">
+    <table role="grid" aria-label="Reports by month" on.keydown={move_cursor(event)}>
+      <thead><MonthNames/></thead>
+      <tbody>
+        for line, row in @rows {
+          <tr class.whole={line == 0}>
+            <th scope="row"><RowName row={row}/></th>
+            for month, square in row.squares key month {
+              here = Cell { line, column: month }
+              <td class.compared={state.quarter.compared_months().has(month)}>
+                <button
+                  id="square-{line}-{month}"
+                  class="plain square shade-{square.shade.name}"
+                  tabindex={if here == @cursor { 0 } else { -1 }}
+                  aria-label={square.description}
+                  data-tip={square.description}
+                  on.focus={@cursor = here}
+                >
+                  {square.mark}
+                  if square.has_doubts { <span class="diamond"></span> }
+                </button>
+              </td>
+            }
+          </tr>
+        }
+      </tbody>
+    </table>
+  </div>
+}
+
+view MonthNames() {
+  <tr>
+    <td class="corner"></td>
+    for month in 0..month_count {
+      <th scope="col" class.compared={state.quarter.compared_months().has(month)}>
+        if month % 12 == 0 { <b>"{year_of(month)}"</b> }
+        {short_name(month)}
+      </th>
+    }
+  </tr>
+}
+
+view RowName(row: GridRow) {
+  if row.place == state.district {
+    {row.label}
+  } else {
+    <button class="link" on.click={state.go_to(row.place)}>{row.label}</button>
+  }
+}
+
+view Legend() {
+  <ul class="legend">
+    <Meaning shade={:complete}>"Reported"</Meaning>
+    <Meaning shade={:large_gap}>"Has gaps"</Meaning>
+    <Meaning shade={:too_little}>"Under {state.bar}%"</Meaning>
+    if state.district is not none {
+      <Meaning shade={:missing} mark="?">"Missing"</Meaning>
+      <Meaning shade={:zero} mark="0">"Reported zero"</Meaning>
+      <Meaning shade={:late} mark="L">"Came late"</Meaning>
+      <Meaning shade={:phoned} mark="✓">"Phoned"</Meaning>
+    }
+    <li><span class="diamond"></span>"Likely typing error"</li>
+  </ul>
+}
+
+view Meaning(shade: Shade, mark: Str = "", children: view()) {
+  <li><span class="sample shade-{shade.name}">{mark}</span>children()</li>
+}

@@ -1,0 +1,35 @@
+import test_tabs { css, open_tab }
+import ../plain_model { History, covered_in, histories }
+import ../rules/places { District }
+
+with test_tabs
+
+fn coverage_marks(place: [History]) -> List<Text> {
+  List
+    .filled_by(24, month => covered_in(place, month))
+    .map(share => if share == 100 { "" } else if share == 0 { "0%" } else { "{share}" })
+}
+
+test "the region's grid gives the coverage of the region, and then of each district" {
+  tab = open_tab("/")
+  districts = District.all.flat_map(district => coverage_marks(histories(district)))
+  expect tab.texts(css(".square")) == coverage_marks(histories()) + districts
+}
+
+test "a district's grid tells a missing report from a reported zero" {
+  tab = open_tab("/")
+  tab.click(css("[role=grid] .link", text: "Boricha"))
+  sent = histories(District.boricha).flat_map(history => history.sent)
+  marks = tab.texts(css("tr:not(.whole) .square"))
+  expect marks.has("0") and marks.has("?")
+  expect marks.map(mark => mark == "0") == sent.map(visits => visits == 0)
+  expect marks.map(mark => mark == "?") == sent.map(visits => visits is none)
+}
+
+test "the arrow keys move round the grid, and stop at its edge" {
+  tab = open_tab("/")
+  tab.focus(css(".square[tabindex='0']"))
+  for key in ["right", "up", "down", "left"] { tab.press(key) }
+  expect tab.is_focused(css("#square-1-22"))
+  expect tab.count(css(".square[tabindex='0']")) == 1
+}
