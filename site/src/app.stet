@@ -4,6 +4,7 @@ import ./rules/places { District, region_name }
 import ./state
 import ./views/chart { Chart }
 import ./views/district_map { DistrictMap }
+import ./views/gap_sheet { GapSheet }
 import ./views/reporting_grid { ReportingGrid }
 import ./views/summary { Headline, TrendCards }
 import ./views/words
@@ -29,6 +30,7 @@ view Page() {
         <DistrictMap/>
       </div>
     </main>
+    if state.gap is some(gap) { <GapSheet gap={gap}/> }
     <tooltips.Tooltips/>
   </div>
 }

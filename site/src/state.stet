@@ -2,12 +2,16 @@
 import router
 import ./invented/world { invent }
 import ./rules/assess { assess }
-import ./rules/calendar { Quarter }
+import ./rules/calendar { Month, Quarter }
 import ./rules/coverage { Bar, default_bar }
 import ./rules/figures { in_place }
 import ./rules/places { District, name_of }
 import ./rules/verdict { judge }
 
+// A square of the reporting grid.
+pub data Gap { place: District?, month: Month, facility_id: Int? = none }
+
+pub var gap: Gap? = none
 pub var quarter = Quarter.fourth
 pub var bar: Bar = default_bar
 
@@ -27,4 +31,16 @@ pub live place_verdict = judge(@place_figures, @quarter, @bar)
 pub fn go_to(place: District?) {
   if place == @district { return }
   if place is some(chosen) { router.step("/?district={chosen.name}") } else { router.step("/") }
+}
+
+pub fn open_gap(chosen: Gap) { @gap = chosen }
+
+pub fn close_gap() { @gap = none }
+
+// Back and Forward still work while a gap is open, and it shouldn't outlast the grid that it's
+// from.
+task close_gap_on_leaving {
+  restart on router.url
+
+  close_gap()
 }

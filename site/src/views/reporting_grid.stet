@@ -1,14 +1,17 @@
 // Who reported in which month. Its columns line up with the chart's months.
 import extra/data_table/cells { Cell, move_for }
 import ../rules/calendar { month_count, short_name, year_of }
-import ../state
+import ../state { Gap }
 import ./grid_rows { GridRow, Shade, rows_for }
 
 pub view ReportingGrid() {
   <section class="panel">
     <hgroup>
       <h2>"Who reported"</h2>
-      <p class="hint">"A number is the percentage of the usual volume that has a usable report."</p>
+      <p class="hint">
+        "A number is the percentage of the usual volume with a usable report. "
+        <b>"Click a gap to see whose figures matter most."</b>
+      </p>
     </hgroup>
     <Squares key={state.place_name}/>
     <Legend/>
@@ -46,6 +49,11 @@ view Squares() {
                   aria-label={square.description}
                   data-tip={square.description}
                   on.focus={@cursor = here}
+                  on.click={state.open_gap(Gap {
+                    place: row.place,
+                    month,
+                    facility_id: row.facility_id,
+                  })}
                 >
                   {square.mark}
                   if square.has_doubts { <span class="diamond"></span> }

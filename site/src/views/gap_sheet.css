@@ -1,0 +1,20 @@
+.gap-sheet { width: min(28rem, 100vw); max-width: none }
+.gap-sheet::backdrop { background: #0002; backdrop-filter: none }
+
+header { display: flex; align-items: center; justify-content: space-between }
+h3 { font: 600 1rem var(--font-sans) }
+
+.month-totals { display: flex; flex-wrap: wrap; gap: 0.5rem 1.5rem }
+dt { color: var(--muted-foreground); font-size: 0.78rem }
+dd { margin: 0; font-size: 1.25rem; font-weight: 600 }
+
+.ranking { margin: 0; padding: 0; list-style: none }
+.ranking li { display: flex; align-items: center; gap: 0.75rem; margin: 0; padding: 0.6rem 0; border-top: 1px solid var(--border) }
+.ranking li > div { flex: 1 }
+.ranking small { display: block; color: var(--muted-foreground) }
+.chosen { background: var(--selected); box-shadow: 0.5rem 0 var(--selected), -0.5rem 0 var(--selected) }
+p.chosen { padding-block: 0.5rem }
+
+.weight { height: 5px; margin-top: 0.3rem; border-radius: 3px; background: var(--gap) }
+.doubted .weight { background: var(--doubt) }
+.stake { font-weight: 600 }

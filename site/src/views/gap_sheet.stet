@@ -1,0 +1,91 @@
+// The facilities behind one square of the grid, with those that matter most first.
+import icons { Icon }
+import widgets/dialog
+import ../rules/calendar { full_name }
+import ../rules/coverage { coverage_of }
+import ../rules/figures { Figure, in_month, in_place }
+import ../rules/gaps { at_stake, months_silent, most_important_first }
+import ../rules/places { name_of }
+import ../rules/totals { total_of }
+import ../state { Gap }
+import ./meter { CoverageMeter }
+import ./words { estimated_count, reported_count }
+
+pub view GapSheet(gap: Gap) {
+  live due = in_month(in_place(state.region_figures, gap.place), gap.month)
+
+  <dialog.Sheet
+    side={:right}
+    class="gap-sheet"
+    aria-labelledby="gap-title"
+    on.close={state.close_gap()}
+  >
+    <header>
+      <h2 id="gap-title">"{name_of(gap.place)}, {full_name(gap.month)}"</h2>
+      <button class="ghost icon" aria-label="Close" on.click={state.close_gap()}>
+        <Icon name={icons.x}/>
+      </button>
+    </header>
+    <MonthTotals due={@due}/>
+    for figure in @due key figure.facility.id {
+      if figure.facility.id == gap.facility_id and figure.is_usable() {
+        <p class="chosen">"{figure.facility.name} {words.status(figure.reading)}."</p>
+      }
+    }
+    <Ranking due={@due} gap={gap}/>
+  </dialog.Sheet>
+}
+
+view MonthTotals(due: List<Figure>) {
+  live total = total_of(due)
+
+  <dl class="month-totals">
+    <div>
+      <dt>"Reports in"</dt><dd>"{due.count(figure => not figure.is_missing())} of {due.size}"</dd>
+    </div>
+    <div><dt>"Reported visits"</dt><dd>{reported_count(@total.reported)}</dd></div>
+    if due.any(figure => figure.is_missing()) {
+      <div>
+        <dt>"Estimated in gaps"</dt><dd class="estimate">{estimated_count(@total.gap_estimate)}</dd>
+      </div>
+    }
+  </dl>
+  <CoverageMeter label="Usual volume covered" covered={coverage_of(due)}/>
+}
+
+view Ranking(due: List<Figure>, gap: Gap) {
+  live ranked = most_important_first(due)
+  live largest = max(1, @ranked.map(at_stake).max() else 0)
+
+  if @ranked.is_empty() {
+    <p>"Nothing is missing. Every facility has a usable report for this month."</p>
+    return
+  }
+  <hgroup>
+    <h3>"Whose figures matter most"</h3>
+    <p class="hint">"Ranked by the estimated visits at stake."</p>
+  </hgroup>
+  <ol class="ranking">
+    for figure in @ranked key figure.facility.id {
+      <li class.chosen={figure.facility.id == gap.facility_id} class.doubted={figure.is_doubted()}>
+        <div>
+          <b>{figure.facility.name}</b>
+          <small>
+            if gap.place is none { "{figure.facility.district.label} · " }{trouble(figure)}
+          </small>
+          <div class="weight" style.width="{at_stake(figure) * 100 / @largest}%"></div>
+        </div>
+        <span class="stake estimate">{estimated_count(at_stake(figure))}</span>
+      </li>
+    }
+  </ol>
+}
+
+fn trouble(figure: Figure) -> Text {
+  usually = "usually {figure.usual.with_commas()}"
+  match figure.reading {
+    :missing(_) => "{months_silent(state.region_figures, figure).with_noun("month", "months")} silent · {usually}"
+    :doubted(typed, _) => "typed {typed.with_commas()} · {usually}"
+    :usable(_, _) => usually
+  }
+}

@@ -1,0 +1,48 @@
+import test_tabs { css, open_tab, role }
+import ../plain_model { histories, number_in, sent_in }
+import ../rules/places { District }
+
+with test_tabs
+
+test "a gap lists its district's silent facilities, largest first, with estimates apart" {
+  tab = open_tab("/")
+  tab.click("Arbegona, December 2026: 63% of the usual volume is covered")
+  expect tab.texts(css("dialog h2")) == ["Arbegona, December 2026"]
+
+  (everyone, place) = (histories(), histories(District.arbegona))
+  silent = place.filter(history => history.sent[23] is none).sorted_by(history => -history.usual)
+  guesses = silent.map(history => history.guess(23, everyone))
+  expect tab.texts(css(".ranking b")) == silent.map(history => history.facility.name)
+  expect tab.texts(css(".stake")).filter_map(text => number_in(text)) == guesses
+
+  totals = tab.texts(css(".month-totals dd"))
+  expect totals[0] == "{place.size - silent.size} of {place.size}"
+  expect number_in(totals[1]) == sent_in(place, 23) and number_in(totals[2]) == guesses.sum()
+  expect tab.texts(css("dialog .meter b")) == ["63%"]
+}
+
+test "a month in which nobody reported has no total, and not a zero" {
+  tab = open_tab("/")
+  tab.click("Aroresa, December 2026: 0% of the usual volume is covered")
+  expect tab.texts(css(".month-totals dd"))[1] == "No reports"
+}
+
+test "a complete month says so, and Escape goes back to its square" {
+  tab = open_tab("/")
+  square = "Dale, January 2025: 100% of the usual volume is covered"
+  tab.click(square)
+  expect tab.is_visible("Nothing is missing. Every facility has a usable report for this month.")
+  tab.press("escape")
+  expect tab.count(role(:dialog)) == 0 and tab.is_focused(square)
+}
+
+test "a facility's gap marks it among its district's, and Back closes the list" {
+  tab = open_tab("/")
+  tab.click("Dale: Missing reports")
+  silent = histories(District.dale).filter(history => history.sent[22] is none)
+  tab.click("{silent[1].facility.name}, November 2026: no report")
+  expect tab.count(css(".ranking li")) == silent.size
+  expect tab.texts(css(".chosen b")) == [silent[1].facility.name]
+  tab.back()
+  expect tab.count(role(:dialog)) == 0
+}
