@@ -36,7 +36,7 @@ pub view DistrictMap() {
 }
 
 view Tile(district: District) {
-  live wording = words.wording(state.district_verdicts[Int(district)])
+  live wording = words.wording(state.verdict_on(district))
   live is_open = state.district == district
 
   (row, column) = position(district)

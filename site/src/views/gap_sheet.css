@@ -18,3 +18,14 @@ p.chosen { padding-block: 0.5rem }
 .weight { height: 5px; margin-top: 0.3rem; border-radius: 3px; background: var(--gap) }
 .doubted .weight { background: var(--doubt) }
 .stake { font-weight: 600 }
+.settled { display: flex; align-items: center; gap: 0.3rem; color: var(--steady); font-weight: 600 }
+
+.so-far {
+  position: sticky;
+  bottom: 0;
+  display: grid;
+  padding: 0.6rem 0.9rem;
+  border-inline-start: 4px solid var(--tone);
+  background: var(--tint);
+  box-shadow: 0 1.5rem 0 0.6rem var(--popover), 0 0 0 0.6rem var(--popover);
+}

@@ -5,7 +5,7 @@ import ../rules/calendar { full_name }
 import ../rules/coverage { coverage_of }
 import ../rules/figures { Figure, in_month, in_place }
 import ../rules/gaps { at_stake, months_silent, most_important_first }
-import ../rules/places { name_of }
+import ../rules/places { District, name_of }
 import ../rules/totals { total_of }
 import ../state { Gap }
 import ./meter { CoverageMeter }
@@ -33,6 +33,7 @@ pub view GapSheet(gap: Gap) {
       }
     }
     <Ranking due={@due} gap={gap}/>
+    <VerdictSoFar place={gap.place}/>
   </dialog.Sheet>
 }
 
@@ -54,31 +55,64 @@ view MonthTotals(due: List<Figure>) {
 }
 
 view Ranking(due: List<Figure>, gap: Gap) {
-  live ranked = most_important_first(due)
-  live largest = max(1, @ranked.map(at_stake).max() else 0)
+  // The order is fixed as the sheet opens, so that a call doesn't move the rows under the pointer.
+  var order = most_important_first(due).map(figure => figure.facility.id)
+  live largest = max(1, due.map(at_stake).max() else 0)
 
-  if @ranked.is_empty() {
+  if @order.is_empty() {
     <p>"Nothing is missing. Every facility has a usable report for this month."</p>
     return
   }
   <hgroup>
     <h3>"Whose figures matter most"</h3>
-    <p class="hint">"Ranked by the estimated visits at stake."</p>
+    <p class="hint">
+      "Ranked by the estimated visits at stake. A pretend phone call gets the true figures for all of a facility’s unsettled months."
+    </p>
   </hgroup>
   <ol class="ranking">
-    for figure in @ranked key figure.facility.id {
-      <li class.chosen={figure.facility.id == gap.facility_id} class.doubted={figure.is_doubted()}>
-        <div>
-          <b>{figure.facility.name}</b>
-          <small>
-            if gap.place is none { "{figure.facility.district.label} · " }{trouble(figure)}
-          </small>
-          <div class="weight" style.width="{at_stake(figure) * 100 / @largest}%"></div>
-        </div>
-        <span class="stake estimate">{estimated_count(at_stake(figure))}</span>
-      </li>
+    for id in @order {
+      figure = due.first_where(other => other.facility.id == id) else continue
+      <Ranked figure={figure} gap={gap} largest={@largest}/>
     }
   </ol>
+}
+
+// The row has a tabindex so that it takes the focus when its button goes.
+view Ranked(figure: Figure, gap: Gap, largest: Int) {
+  facility = figure.facility
+
+  <li
+    tabindex="-1"
+    class.chosen={facility.id == gap.facility_id}
+    class.doubted={figure.is_doubted()}
+  >
+    <div>
+      <b>{facility.name}</b>
+      <small>
+        if gap.place is none { "{facility.district.label} · " }{trouble(figure)}
+      </small>
+      <div class="weight" style.width="{at_stake(figure) * 100 / largest}%"></div>
+    </div>
+    if figure.is_usable() {
+      <span class="settled">
+        <Icon name={icons.check}/>"{reported_count(figure.reported())} reported"
+      </span>
+    } else {
+      <span class="stake estimate">{estimated_count(at_stake(figure))}</span>
+      <button class="small" aria-label="Phone {facility.name}" on.click={state.phone(facility.id)}>
+        <Icon name={icons.phone}/>"Phone"
+      </button>
+    }
+  </li>
+}
+
+view VerdictSoFar(place: District?) {
+  live wording = words.wording(state.verdict_on(place))
+
+  <p class="so-far tone-{@wording.tone.name}" role="status">
+    <small>"{name_of(place)}, {words.this_year(state.quarter)}"</small>
+    <b>{@wording.headline}</b>
+  </p>
 }
 
 fn trouble(figure: Figure) -> Text {

@@ -1,8 +1,14 @@
 import test_tabs { css, open_tab, role }
+import ../invented/world { invent }
 import ../plain_model { histories, number_in, sent_in }
 import ../rules/places { District }
 
 with test_tabs
+
+fn true_visits(name: Str, month: Int) -> Int {
+  facts = invent(1).facts.filter(fact => fact.facility.name == name)
+  facts[month].visits
+}
 
 test "a gap lists its district's silent facilities, largest first, with estimates apart" {
   tab = open_tab("/")
@@ -45,4 +51,39 @@ test "a facility's gap marks it among its district's, and Back closes the list" 
   expect tab.texts(css(".chosen b")) == [silent[1].facility.name]
   tab.back()
   expect tab.count(role(:dialog)) == 0
+}
+
+test "phoning the largest silent facility lets a trend be called, and a double click phones just one" {
+  tab = open_tab("/")
+  tab.click("Arbegona, December 2026: 63% of the usual volume is covered")
+  names = tab.texts(css(".ranking b"))
+  expect tab.texts(css(".so-far b")) == ["Too little has been reported to call a trend"]
+  tab.double_click("Phone {names[0]}")
+  expect tab.texts(css(".ranking b")) == names
+  expect tab.texts(css(".so-far b"))
+    == ["The fall looks like missing reports, not missing patients"]
+
+  visits = true_visits(names[0], 23)
+  expect tab.texts(css(".settled")) == ["{visits.with_commas()} reported"]
+  before = sent_in(histories(District.arbegona), 23) else panic("some had reported")
+  expect number_in(tab.texts(css(".month-totals dd"))[1]) == before + visits
+}
+
+test "phoning facilities that have closed turns their gaps into zeros, and the fall is real" {
+  tab = open_tab("/?district=boricha")
+  tab.click("Boricha, December 2026: 80% of the usual volume is covered")
+  for name in tab.texts(css(".ranking b")) { tab.click("Phone {name}") }
+  expect tab.texts(css(".settled")) == ["0 reported", "0 reported"]
+  tab.click("Close")
+  expect tab.texts(css("h1")) == ["The fall is real"]
+  expect tab.is_visible("Boricha, October 2026: 100% of the usual volume is covered")
+}
+
+test "phoning about a typing error corrects it" {
+  tab = open_tab("/")
+  expect tab.is_visible("Aleta Wendo: Typing error")
+  tab.click("Aleta Wendo, November 2025: 90% of the usual volume is covered")
+  tab.click(css(".doubted button"))
+  tab.press("escape")
+  expect tab.is_visible("Aleta Wendo: No clear fall")
 }
