@@ -1,9 +1,11 @@
 import icons { Icon }
 import widgets/tooltips
+import ./rules/calendar { Quarter }
 import ./rules/places { District, region_name }
 import ./state
 import ./views/chart { Chart }
 import ./views/district_map { DistrictMap }
+import ./views/enough { Enough }
 import ./views/gap_sheet { GapSheet }
 import ./views/reporting_grid { ReportingGrid }
 import ./views/summary { Headline, TrendCards }
@@ -28,6 +30,7 @@ view Page() {
       </div>
       <div class="context">
         <DistrictMap/>
+        <Enough/>
       </div>
     </main>
     if state.gap is some(gap) { <GapSheet gap={gap}/> }
@@ -50,6 +53,14 @@ view Question() {
         for district in District.all { <option value={district.name}>{district.label}</option> }
       </select>
     </nav>
-    <p>"Clinic visits in {words.this_year(state.quarter)}, against a year before"</p>
+    <p>
+      "Clinic visits in"
+      <select aria-label="Quarter" value={state.quarter} on.change={state.set_quarter(value)}>
+        for quarter in Quarter.all {
+          <option value={quarter.name}>{words.this_year(quarter)}</option>
+        }
+      </select>
+      "against {words.last_year(state.quarter)}"
+    </p>
   </div>
 }

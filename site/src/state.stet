@@ -35,6 +35,10 @@ pub fn go_to(place: District?) {
   if place is some(chosen) { router.step("/?district={chosen.name}") } else { router.step("/") }
 }
 
+pub fn set_quarter(chosen: Quarter) { @quarter = chosen }
+
+pub fn set_bar(chosen: Bar) { @bar = chosen }
+
 // One call settles all of the facility's missing and doubted months.
 pub fn phone(facility_id: Int) {
   unsettled = at_facility(@region_figures, facility_id).filter(figure => not figure.is_usable())

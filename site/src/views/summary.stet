@@ -1,7 +1,7 @@
 // The verdict, and the three changes behind it.
 import ../rules/figures { facilities_in, reported_throughout }
 import ../rules/trends { Change, Comparison, Trends, compare }
-import ../state
+import ../state { Gap }
 import ./series { Series }
 import ./words { estimated_count, reported_count }
 
@@ -10,7 +10,15 @@ pub view Headline() {
 
   <div class="headline tone-{@wording.tone.name}" aria-live="polite">
     <h1>{@wording.headline}</h1>
-    <p>{words.explanation(state.place_verdict, state.bar)}</p>
+    <p>
+      <span>{words.explanation(state.place_verdict, state.bar)}</span>
+      if state.place_verdict is :too_little(month, _) {
+        " "
+        <button class="link" on.click={state.open_gap(Gap { place: state.district, month })}>
+          "See who’s missing"
+        </button>
+      }
+    </p>
   </div>
 }
 
