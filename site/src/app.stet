@@ -3,6 +3,7 @@ import widgets/tooltips
 import ./rules/calendar { Quarter }
 import ./rules/places { District, region_name }
 import ./state
+import ./views/breakdown { Breakdown }
 import ./views/chart { Chart }
 import ./views/district_map { DistrictMap }
 import ./views/enough { Enough }
@@ -31,6 +32,7 @@ view Page() {
       <div class="context">
         <DistrictMap/>
         <Enough/>
+        <Breakdown/>
       </div>
     </main>
     if state.gap is some(gap) { <GapSheet gap={gap}/> }
