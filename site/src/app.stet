@@ -8,6 +8,7 @@ import ./views/chart { Chart }
 import ./views/district_map { DistrictMap }
 import ./views/enough { Enough }
 import ./views/gap_sheet { GapSheet }
+import ./views/ledger { Ledger }
 import ./views/reporting_grid { ReportingGrid }
 import ./views/summary { Headline, TrendCards }
 import ./views/words
@@ -34,6 +35,7 @@ view Page() {
         <Enough/>
         <Breakdown/>
       </div>
+      <Ledger/>
     </main>
     if state.gap is some(gap) { <GapSheet gap={gap}/> }
     <tooltips.Tooltips/>
@@ -50,7 +52,7 @@ view Question() {
         <button class="link" on.click={state.go_to(none)}>"{region_name} Region"</button>
       }
       <Icon name={icons.chevron_right}/>
-      <select aria-label="District" value={state.district} on.change={state.go_to(value)}>
+      <select aria-label="Choose a district" value={state.district} on.change={state.go_to(value)}>
         <option value="">"All districts"</option>
         for district in District.all { <option value={district.name}>{district.label}</option> }
       </select>

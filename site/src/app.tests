@@ -17,7 +17,7 @@ test "a district on the map has its own verdict and address, and Back returns to
   expect tab.texts(css("h1")) == ["The fall is real"]
   expect tab.texts(css(".trend-card strong")) == ["−27.1%", "−24.2%", "−24.4%"]
   tab.reload()
-  expect tab.value("District") == "shebedino"
+  expect tab.value("Choose a district") == "shebedino"
   tab.back()
   expect tab.texts(css(".trend-card strong")) == ["−19.4%", "−1.0%", "−0.2%"]
 }

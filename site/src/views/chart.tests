@@ -40,7 +40,7 @@ test "the region's three lines are drawn from the reports" {
 test "drilling into each district redraws all three lines" {
   tab = open_tab("/")
   for district in District.all {
-    tab.type("District", district.label)
+    tab.type("Choose a district", district.label)
     expect_chart(tab, histories(district))
   }
 }

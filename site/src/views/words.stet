@@ -65,7 +65,7 @@ pub fn points(change: Change) -> Text { "{sign(change)}{tenths(change.abs())}" }
 
 pub fn reported_count(visits: Int?) -> Text { visits?.with_commas() else "No reports" }
 
-pub fn estimated_count(visits: Int) -> Text { "≈{visits.with_commas()}" }
+pub fn estimated_count(visits: Int) -> Text { "≈{visits.with_commas().replace("-", "−")}" }
 
 pub fn this_year(quarter: Quarter) -> Text { "{quarter.label} {first_year + 1}" }
 

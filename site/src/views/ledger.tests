@@ -1,0 +1,66 @@
+import test_tabs { BrowserTab, css, open_tab }
+import ../plain_model { History, histories, number_in, sent_in }
+import ../rules/places { District }
+
+with test_tabs
+
+// Returns the numbers down a column, where the names are column 1.
+fn numbers_in(tab: BrowserTab, position: Int) -> List<Int?> {
+  tab.texts(css(".ledger tbody td:nth-child({position})")).map(text => number_in(text))
+}
+
+fn expect_columns_add_up(tab: BrowserTab) {
+  for position in 2..=7 {
+    var numbers = numbers_in(tab, position)
+    total = numbers.pop() else panic("the ledger has rows")
+    expect numbers.size >= 10 and numbers.sum(number => number else 0) == (total else 0)
+  }
+}
+
+fn sent_from(start: Int, place: [History]) -> Int? {
+  sent = [start, start + 1, start + 2].filter_map(month => sent_in(place, month))
+  if sent.is_empty() { none } else { sent.sum() }
+}
+
+test "each district's reported totals are what it sent, and they add up to the region's" {
+  tab = open_tab("/")
+  var places = District.all.map(district => histories(district))
+  places.push(histories())
+  expect numbers_in(tab, 2) == places.map(place => sent_from(9, place))
+  expect numbers_in(tab, 3) == places.map(place => sent_from(21, place))
+  expect_columns_add_up(tab)
+}
+
+test "the region's estimates are in columns of their own" {
+  everyone = histories()
+  var missing = 0, in_gaps = 0, adjustment = 0
+  for history in everyone {
+    for month in 21..24 {
+      if history.believed(month) is not none { continue }
+      if history.sent[month] is some(typed) {
+        adjustment += history.guess(month, everyone) - typed
+      } else {
+        missing += 1
+        in_gaps += history.guess(month, everyone)
+      }
+    }
+  }
+
+  shown = open_tab("/").texts(css(".ledger .whole td")).filter_map(text => number_in(text))
+  expect shown[2..] == [missing, in_gaps, adjustment, shown[1] + in_gaps + adjustment]
+}
+
+test "a district's facilities add up to it, and a silent one has no total" {
+  tab = open_tab("/?district=boricha")
+  place = histories(District.boricha)
+  expect numbers_in(tab, 3)[..place.size] == place.map(history => sent_from(21, [history]))
+  reported = tab.texts(css(".ledger td:nth-child(3)"))
+  expect reported.has("No reports") and reported.has("0")
+  expect_columns_add_up(tab)
+}
+
+test "sorting leaves the total at the bottom" {
+  tab = open_tab("/")
+  tab.click("Reports missing")
+  expect tab.texts(css(".ledger td:first-child"))[11..] == ["Aroresa", "All of Sidama"]
+}
