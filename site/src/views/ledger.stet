@@ -1,9 +1,12 @@
 // The totals of a place's parts, and of the place itself.
+import browser
 import fields
+import icons { Icon }
 import extra/data_table { column }
 import ../rules/calendar { Quarter }
 import ../rules/figures { Figure, at_facility, facilities_in, in_district, in_months }
 import ../rules/places { District }
+import ../rules/spreadsheet { to_csv }
 import ../rules/trends { Comparison, compare }
 import ../state
 import ./words { estimated_count, reported_count }
@@ -44,6 +47,7 @@ pub view Ledger() {
           "Each column adds up exactly to its last row. The tinted columns hold the estimates for {words.this_year(state.quarter)}."
         </p>
       </hgroup>
+      <button on.click={download()}><Icon name={icons.download}/>"Download CSV"</button>
     </header>
     <data_table.Table
       table={@table}
@@ -79,6 +83,11 @@ view Amount(line: Line, field: Text) {
 
 view Estimate(visits: Int?) {
   <span class="estimate">{visits.map(estimated_count) else "–"}</span>
+}
+
+fn download() {
+  name = "invented-visits-{state.district?.name else "sidama"}.csv"
+  Files.download(File([to_csv(state.place_figures)], name))
 }
 
 fn lines_within(place: District?, figures: [Figure], quarter: Quarter) -> List<Line> {

@@ -64,3 +64,12 @@ test "sorting leaves the total at the bottom" {
   tab.click("Reports missing")
   expect tab.texts(css(".ledger td:first-child"))[11..] == ["Aroresa", "All of Sidama"]
 }
+
+test "the download has a row for every month of every facility in the place" {
+  tab = open_tab("/?district=hula")
+  tab.click("Download CSV")
+  file = tab.downloads()[0]
+  expect file.name == "invented-visits-hula.csv"
+  expect file.text().lines().size == 1 + histories(District.hula).size * 24
+  expect file.text().lines()[1..].all(line => line.starts_with("Hula,"))
+}
