@@ -10,6 +10,7 @@ header {
 }
 
 .name { display: flex; align-items: center; gap: 0.5rem; color: var(--primary-text); font-weight: 700 }
+.scenario { margin-inline-start: auto }
 
 main { display: grid; grid-template-columns: minmax(0, 1fr) 21.5rem; gap: 1.1rem; margin-top: 1.1rem }
 .evidence, .context { display: grid; grid-template-columns: minmax(0, 1fr); align-content: start; gap: 1.1rem }

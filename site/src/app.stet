@@ -7,6 +7,7 @@ import ./views/breakdown { Breakdown }
 import ./views/chart { Chart }
 import ./views/district_map { DistrictMap }
 import ./views/enough { Enough }
+import ./views/follow_up { FollowUp }
 import ./views/gap_sheet { GapSheet }
 import ./views/ledger { Ledger }
 import ./views/reporting_grid { ReportingGrid }
@@ -19,6 +20,12 @@ view Page() {
     <header>
       <span class="name"><Icon name={icons.activity}/>"Trends With Missing Reports"</span>
       <span class="hint">"Real places in Ethiopia, with invented facilities and figures"</span>
+      <div class="row scenario">
+        <span class="hint">"Scenario {state.scenario}"</span>
+        <button class="small" on.click={state.next_scenario()}>
+          <Icon name={icons.dices}/>"Invent another"
+        </button>
+      </div>
     </header>
     <main>
       <div class="evidence">
@@ -33,6 +40,7 @@ view Page() {
       <div class="context">
         <DistrictMap/>
         <Enough/>
+        <FollowUp/>
         <Breakdown/>
       </div>
       <Ledger/>

@@ -8,19 +8,28 @@ import ./rules/figures { at_facility, in_place }
 import ./rules/places { District, name_of }
 import ./rules/verdict { Verdict, judge }
 
+const scenario_count = 10_000
+
+type Scenario = Int where 1 <= it <= scenario_count
+
 // A square of the reporting grid.
 pub data Gap { place: District?, month: Month, facility_id: Int? = none }
 
-pub var gap: Gap? = none
-pub var calls = List<Call>()
+// What the analyst has done in one scenario.
+pub data Progress { calls: List<Call> = [], weeks_waited: Int = 0 }
+
 pub var quarter = Quarter.fourth
 pub var bar: Bar = default_bar
+pub var gap: Gap? = none
+var progress_by_scenario = Map<Int, Progress>()
 
-// The district is in the address, so Back and shared links work. None is the whole region.
+// These two are in the address, so that Back and shared links work.
+pub live scenario: Int = scenario_in_address() else 1
 pub live district = District.from_name(router.query("district") else "")
 
-pub live invented = invent(1)
-pub live region_figures = assess(@invented.entries(0, @calls))
+pub live progress: Progress = @progress_by_scenario.get(@scenario) else Progress {}
+pub live invented = invent(@scenario)
+pub live region_figures = assess(@invented.entries(@progress.weeks_waited, @progress.calls))
 
 pub live place_name = name_of(@district)
 pub live place_figures = in_place(@region_figures, @district)
@@ -30,9 +39,16 @@ pub fn verdict_on(place: District?) -> Verdict {
   judge(in_place(@region_figures, place), @quarter, @bar)
 }
 
+fn scenario_in_address() -> Scenario? { Scenario.of(try router.query("scenario")?.to_int()) }
+
+pub fn next_scenario() { router.step("/?scenario={@scenario % scenario_count + 1}") }
+
 pub fn go_to(place: District?) {
   if place == @district { return }
-  if place is some(chosen) { router.step("/?district={chosen.name}") } else { router.step("/") }
+  match place {
+    some(chosen) => router.step("/?scenario={@scenario}&district={chosen.name}")
+    none => router.step("/?scenario={@scenario}")
+  }
 }
 
 pub fn set_quarter(chosen: Quarter) { @quarter = chosen }
@@ -42,15 +58,21 @@ pub fn set_bar(chosen: Bar) { @bar = chosen }
 // One call settles all of the facility's missing and doubted months.
 pub fn phone(facility_id: Int) {
   unsettled = at_facility(@region_figures, facility_id).filter(figure => not figure.is_usable())
-  @calls += unsettled.map(figure => Call { facility_id, month: figure.month })
+  calls = @progress.calls + unsettled.map(figure => Call { facility_id, month: figure.month })
+  record(Progress { ..@progress, calls })
 }
+
+pub fn wait_until(weeks_waited: Int) { record(Progress { ..@progress, weeks_waited }) }
+
+pub fn start_over() { record(Progress {}) }
+
+fn record(take latest: Progress) { @progress_by_scenario[@scenario] = latest }
 
 pub fn open_gap(chosen: Gap) { @gap = chosen }
 
 pub fn close_gap() { @gap = none }
 
-// Back and Forward still work while a gap is open, and it shouldn't outlast the grid that it's
-// from.
+// Back and Forward still work while a gap is open, and it shouldn't outlast its grid.
 task close_gap_on_leaving {
   restart on router.url
 
