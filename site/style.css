@@ -39,6 +39,7 @@ h2 { font-size: 1.3rem }
 
 .series-reported { --series: var(--reported) }
 .series-steady { --series: var(--steady) }
+.series-truth { --series: light-dark(#2f8cf0, #5aa9ff) }
 .series-estimated { --series: var(--estimated); --stroke: dashed }
 
 .swatch { display: inline-block; flex: none; width: 1.25rem; border-top: 3px var(--stroke, solid) var(--series) }

@@ -12,6 +12,7 @@ import ./views/gap_sheet { GapSheet }
 import ./views/ledger { Ledger }
 import ./views/reporting_grid { ReportingGrid }
 import ./views/summary { Headline, TrendCards }
+import ./views/truth { Truth }
 import ./views/words
 
 view Page() {
@@ -34,6 +35,7 @@ view Page() {
         <section class="panel" aria-label="Three trends">
           <TrendCards/>
           <Chart/>
+          <Truth/>
         </section>
         <ReportingGrid/>
       </div>

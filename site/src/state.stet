@@ -16,7 +16,7 @@ type Scenario = Int where 1 <= it <= scenario_count
 pub data Gap { place: District?, month: Month, facility_id: Int? = none }
 
 // What the analyst has done in one scenario.
-pub data Progress { calls: List<Call> = [], weeks_waited: Int = 0 }
+pub data Progress { calls: List<Call> = [], weeks_waited: Int = 0, shows_truth: Bool = false }
 
 pub var quarter = Quarter.fourth
 pub var bar: Bar = default_bar
@@ -63,6 +63,8 @@ pub fn phone(facility_id: Int) {
 }
 
 pub fn wait_until(weeks_waited: Int) { record(Progress { ..@progress, weeks_waited }) }
+
+pub fn show_truth(shows_truth: Bool) { record(Progress { ..@progress, shows_truth }) }
 
 pub fn start_over() { record(Progress {}) }
 

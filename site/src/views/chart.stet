@@ -1,4 +1,5 @@
 // The three trends on one axis.
+import ../invented/answer_key { true_visits }
 import ../rules/calendar { full_name, short_name, year_of }
 import ../rules/timeline { Point, timeline_of }
 import ../state
@@ -8,7 +9,13 @@ import ./words
 
 pub view Chart() {
   live points = timeline_of(state.place_figures, state.bar)
-  live axis = Axis.reaching(highest(@points))
+  live truth: List<Int> = if state.progress.shows_truth {
+    true_visits(state.invented, state.district)
+  } else {
+    []
+  }
+
+  live axis = Axis.reaching(max(highest(@points), @truth.max() else 0))
 
   <div
     class="chart"
@@ -22,6 +29,9 @@ pub view Chart() {
     }
     <svg viewBox="0 0 {plot.width} {plot.height}" preserveAspectRatio="none" aria-hidden="true">
       <path class="band" d={@axis.band(values(:reported, @points), values(:estimated, @points))}/>
+      if not @truth.is_empty() {
+        <path class="line series-truth" d={@axis.line(@truth.map(visits => some(visits)))}/>
+      }
       for line in reverse Series.all {
         <path class="line series-{line.name}" d={@axis.line(values(line, @points))}/>
       }

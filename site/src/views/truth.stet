@@ -1,0 +1,36 @@
+// Lets the analyst see how close the verdict came.
+import ../invented/answer_key { districts_with, true_change }
+import ../invented/stories { Story }
+import ../state
+import ./words
+
+pub view Truth() {
+  <div class="truth series-truth">
+    <label>
+      <input
+        type="checkbox"
+        role="switch"
+        checked={state.progress.shows_truth}
+        on.change={state.show_truth(checked)}
+      />
+      "Reveal what really happened"
+    </label>
+    if state.progress.shows_truth { <AnswerKey/> }
+  </div>
+}
+
+view AnswerKey() {
+  if true_change(state.invented, state.district, state.quarter) is some(change) {
+    <p>
+      <span class="swatch"></span>
+      <strong>"Visits were really {words.movement(change)}."</strong>
+      " No analyst could see this, and the verdict doesn’t use it."
+    </p>
+  }
+  <ul>
+    for story in reverse Story.all {
+      names = districts_with(state.invented, story, state.district).map(district => district.label)
+      if not names.is_empty() { <li><b>"{names.join(", ")}: "</b>{story.telling}</li> }
+    }
+  </ul>
+}
