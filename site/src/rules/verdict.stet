@@ -62,8 +62,9 @@ fn finding_for(trends: Trends) -> Finding {
     return if is_hidden { :hidden_fall } else { :real_fall }
   }
 
-  // The reports are blamed only if they account for most of the fall.
-  if not is_fall(trends.reported) or trends.estimated * 2 <= trends.reported { return :no_fall }
+  // Gaps or typing errors are blamed only if they're the largest part of the fall.
+  worst_fault = min(trends.from_gaps, trends.from_typos)
+  if not is_fall(trends.reported) or trends.estimated <= worst_fault { return :no_fall }
   if trends.from_typos < trends.from_gaps { :typing_errors } else { :missing_reports }
 }
 

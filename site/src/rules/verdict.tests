@@ -92,6 +92,7 @@ test "reports can overstate a real fall, or hide it" {
 test "reports are blamed only for a fall that's mostly theirs" {
   expect finding(-52, -48, -48) == :no_fall
   expect finding(-100, none, -48) == :missing_reports
+  expect finding(-90, -40, -40, from_typos: -20) == :no_fall
   expect finding(-100, 0, 0, from_typos: -60) == :typing_errors
 }
 

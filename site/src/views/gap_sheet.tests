@@ -60,8 +60,7 @@ test "phoning the largest silent facility lets a trend be called, and a double c
   expect tab.texts(css(".so-far b")) == ["Too little has been reported to call a trend"]
   tab.double_click("Phone {names[0]}")
   expect tab.texts(css(".ranking b")) == names
-  expect tab.texts(css(".so-far b"))
-    == ["The fall looks like missing reports, not missing patients"]
+  expect tab.texts(css(".so-far b")) == ["The fall seems to come mainly from missing reports"]
 
   visits = true_visits(names[0], 23)
   expect tab.texts(css(".settled")) == ["{visits.with_commas()} reported"]

@@ -20,8 +20,8 @@ table phrases(judged: Verdict) -> (Tone, Str, Str) {
   :called(:real_fall, _)       => (:fall, "Real fall", "The fall is real")
   :called(:overstated_fall, _) => (:fall, "Partly real", "The fall is real, but smaller than reported")
   :called(:hidden_fall, _)     => (:fall, "Hidden fall", "The reports are hiding a fall")
-  :called(:missing_reports, _) => (:gaps, "Missing reports", "The fall looks like missing reports, not missing patients")
-  :called(:typing_errors, _)   => (:doubt, "Typing error", "The fall looks like a typing error")
+  :called(:missing_reports, _) => (:gaps, "Missing reports", "The fall seems to come mainly from missing reports")
+  :called(:typing_errors, _)   => (:doubt, "Typing error", "The fall seems to come mainly from mistyped figures")
   :called(:unclear, _)         => (:unknown, "Unclear", "The evidence points both ways")
   :called(:no_fall, _)         => (:calm, "No clear fall", "There’s no clear fall")
 }
