@@ -14,8 +14,9 @@ header {
 
 main { display: grid; grid-template-columns: minmax(0, 1fr) 21.5rem; gap: 1.1rem; margin-top: 1.1rem }
 .evidence, .context { display: grid; grid-template-columns: minmax(0, 1fr); align-content: start; gap: 1.1rem }
+.evidence:focus { outline: none }
 
-.question { display: flex; flex-wrap: wrap; align-items: center; justify-content: space-between; gap: 0.5rem 1rem }
+.question { scroll-margin-top: 5rem; display: flex; flex-wrap: wrap; align-items: center; justify-content: space-between; gap: 0.5rem 1rem }
 .question > * { display: flex; flex-wrap: wrap; align-items: center; gap: 0.4rem }
 .question select { width: auto }
 .question .link { font-weight: 700 }

@@ -29,7 +29,8 @@ view Page() {
       </div>
     </header>
     <main>
-      <div class="evidence">
+      // This takes the focus when a link to a district disappears.
+      <div class="evidence" tabindex="-1">
         <Question/>
         <Headline/>
         <section class="panel" aria-label="Three trends">
@@ -54,7 +55,7 @@ view Page() {
 
 // The place and the period that the verdict is about.
 view Question() {
-  <div class="question">
+  <div id="question" class="question">
     <nav aria-label="Place">
       if state.district is none {
         <b>"{region_name} Region"</b>

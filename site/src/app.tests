@@ -1,4 +1,4 @@
-import test_tabs { css, open_tab }
+import test_tabs { css, open_tab, wait }
 
 with test_tabs
 
@@ -36,4 +36,24 @@ test "no change is given for a district that reported too little" {
 
 test "an address that names no district shows the region" {
   expect open_tab("/?district=atlantis").title() == "Sidama · Trends With Missing Reports"
+}
+
+test "the region's verdict names the district whose fall is real" {
+  tab = open_tab("/")
+  expect tab.texts(css(".local-falls button")) == ["Shebedino"]
+  tab.click(css(".local-falls button"))
+  expect tab.texts(css("h1")) == ["The fall is real"] and tab.count(css(".local-falls")) == 0
+}
+
+test "on a phone the page fits, and drilling in from far down brings the verdict into view" {
+  tab = open_tab("/")
+  tab.resize(360, 740)
+  expect not tab.overflows_horizontally(css("html"))
+  tab.click(
+    if each(true, false) { css(".tile:last-child") } else { css("[role=grid] tr:last-child .link") }
+  )
+  wait(1s)
+  expect tab.value("Choose a district") == "wondo_genet"
+  expect 0.0 <= tab.bounding_box(css("h1")).y <= 400.0
+  expect not tab.overflows_horizontally(css("html"))
 }

@@ -51,6 +51,12 @@ pub fn go_to(place: District?) {
   }
 }
 
+// For a control that may be far down the page, where the new verdict would be out of sight.
+pub fn drill_to(place: District?) {
+  Window.scroll_into_view("question")
+  go_to(place)
+}
+
 pub fn set_quarter(chosen: Quarter) { @quarter = chosen }
 
 pub fn set_bar(chosen: Bar) { @bar = chosen }

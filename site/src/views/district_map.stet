@@ -47,7 +47,7 @@ view Tile(district: District) {
     style.left="{F64(column) * column_percent}%"
     aria-label="{district.label}: {@wording.label}"
     aria-pressed={@is_open}
-    on.click={state.go_to(district)}
+    on.click={state.drill_to(district)}
   >
     <b>{district.label}</b>
     <span>{@wording.label}</span>

@@ -83,7 +83,7 @@ view RowName(row: GridRow) {
   if row.place == state.district {
     {row.label}
   } else {
-    <button class="link" on.click={state.go_to(row.place)}>{row.label}</button>
+    <button class="link" on.click={state.drill_to(row.place)}>{row.label}</button>
   }
 }
 

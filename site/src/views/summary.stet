@@ -1,5 +1,6 @@
 // The verdict, and the three changes behind it.
 import ../rules/figures { facilities_in, reported_throughout }
+import ../rules/places { District }
 import ../rules/trends { Change, Comparison, Trends, compare }
 import ../state { Gap }
 import ./series { Series }
@@ -19,6 +20,25 @@ pub view Headline() {
         </button>
       }
     </p>
+    if state.district is none and @wording.tone != :fall { <LocalFalls/> }
+  </div>
+}
+
+// A reassuring verdict on the region mustn't bury a district where visits really fell.
+view LocalFalls() {
+  live fallen =
+    District.all.filter(district => words.wording(state.verdict_on(district)).tone == :fall)
+
+  if @fallen.is_empty() { return }
+  <div class="local-falls">
+    "But visits did fall in "
+    for i, district in @fallen key district.name {
+      if i > 0 {
+        if i == @fallen.size - 1 { " and " } else { ", " }
+      }
+      <button class="link" on.click={state.drill_to(district)}>{district.label}</button>
+    }
+    "."
   </div>
 }
 
