@@ -10,6 +10,7 @@ import ./views/enough { Enough }
 import ./views/follow_up { FollowUp }
 import ./views/gap_sheet { GapSheet }
 import ./views/ledger { Ledger }
+import ./views/method { Method }
 import ./views/reporting_grid { ReportingGrid }
 import ./views/summary { Headline, TrendCards }
 import ./views/truth { Truth }
@@ -48,6 +49,7 @@ view Page() {
       </div>
       <Ledger/>
     </main>
+    <Method/>
     if state.gap is some(gap) { <GapSheet gap={gap}/> }
     <tooltips.Tooltips/>
   </div>

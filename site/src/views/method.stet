@@ -1,0 +1,44 @@
+// The method, in the words that an analyst would need to defend it.
+import ../rules/assess { doubt_factor, least_neighbors }
+import ../rules/calendar { first_year }
+import ../rules/verdict { notable }
+import ../state
+
+pub view Method() {
+  <footer>
+    <h2>"How the page decides"</h2>
+    <div class="points">
+      <Point title="Missing isn’t zero">
+        "A facility that reports no visits counts as having reported. One that sends nothing is a gap, "
+        "and if a whole district sends nothing, its line breaks."
+      </Point>
+      <Point title="Usual volume">
+        "A facility’s usual volume is its median working month in {first_year}. "
+        "So a silent hospital is a bigger gap than a silent clinic."
+      </Point>
+      <Point title="Estimates">
+        "A gap gets its usual volume, scaled by how busy the district’s median facility was that month. "
+        "With fewer than {least_neighbors} usable reports there, the region’s is used."
+      </Point>
+      <Point title="Likely typing errors">
+        "A figure other than zero is doubted if it’s {doubt_factor} or more times too large or too small. "
+        "It stays in the reported total, but isn’t usable, so the estimated trend replaces it."
+      </Point>
+      <Point title="Calling a trend">
+        "Each compared month needs usable reports for {state.bar}% of the usual volume. A fall is "
+        "{notable / 10}% or more with gaps estimated, checked against the facilities that reported throughout."
+      </Point>
+      <Point title="What can fool it">
+        "A facility that closes may go silent too, and its estimate then hides a real fall. "
+        "No method can see that in the reports, so phone the ones that matter most."
+      </Point>
+    </div>
+  </footer>
+}
+
+view Point(title: Str, children: view()) {
+  <div>
+    <h3>{title}</h3>
+    <p class="hint">children()</p>
+  </div>
+}
