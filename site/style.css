@@ -24,15 +24,18 @@ html, body { background: var(--paper) }
 
 h1, h2 { font-family: var(--font-heading); letter-spacing: -0.01em }
 h2 { font-size: 1.3rem }
+p, ul { margin-block: 0 }
 
 .panel {
   display: grid;
   grid-template-columns: minmax(0, 1fr);
+  align-content: start;
   gap: 0.9rem;
   padding: 1.25rem;
   border: 1px solid var(--border);
   border-radius: 12px;
   background: var(--card);
+  --background: var(--card);
 }
 
 .hint { color: var(--muted-foreground); font-size: 0.85rem }

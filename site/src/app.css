@@ -13,7 +13,8 @@ header {
 .scenario { margin-inline-start: auto }
 
 main { display: grid; grid-template-columns: minmax(0, 1fr) 21.5rem; gap: 1.1rem; margin-top: 1.1rem }
-.evidence, .context { display: grid; grid-template-columns: minmax(0, 1fr); align-content: start; gap: 1.1rem }
+.evidence, .context { display: grid; grid-template-columns: minmax(0, 1fr); gap: 1.1rem }
+.evidence { grid-template-rows: auto auto auto 1fr }
 .evidence:focus { outline: none }
 
 .question { scroll-margin-top: 5rem; display: flex; flex-wrap: wrap; align-items: center; justify-content: space-between; gap: 0.5rem 1rem }
@@ -21,7 +22,12 @@ main { display: grid; grid-template-columns: minmax(0, 1fr) 21.5rem; gap: 1.1rem
 .question select { width: auto }
 .question .link { font-weight: 700 }
 
-@media (max-width: 1100px) {
+@media (max-width: 1200px) {
   main { grid-template-columns: minmax(0, 1fr) }
   .context { grid-template-columns: repeat(auto-fit, minmax(min(19rem, 100%), 1fr)) }
+}
+
+@media (max-width: 640px) {
+  .scenario { justify-content: space-between; width: 100% }
+  .question p { font-size: 0.78rem }
 }

@@ -31,6 +31,8 @@ pub fn Quarter.months_a_year_before(self) -> List<Month> { [@start - 12, @start 
 
 pub fn Quarter.compared_months(self) -> List<Month> { @months_a_year_before() + @months() }
 
+pub fn Quarter.compares(self, month: Month) -> Bool { @compared_months().has(month) }
+
 expect full_name(0) == "January 2025" and full_name(23) == "December 2026"
 expect short_name(20) == "Sep"
 expect Quarter.fourth.compared_months() == [9, 10, 11, 21, 22, 23]

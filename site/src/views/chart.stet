@@ -48,7 +48,7 @@ pub view Chart() {
 view MonthColumn(point: Point, axis: Axis) {
   <div
     class="month"
-    class.compared={state.quarter.compared_months().has(point.month)}
+    class.compared={state.quarter.compares(point.month)}
     class.thin={point.with_estimates is none}
     class.second-year={point.month >= 12}
     class.starts-quarter={point.month % 3 == 0}

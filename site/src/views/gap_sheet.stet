@@ -14,8 +14,9 @@ import ./words { estimated_count, reported_count }
 pub view GapSheet(gap: Gap) {
   live due = in_month(in_place(state.region_figures, gap.place), gap.month)
 
+  // It's on the left, so that it doesn't cover the latest months or the map.
   <dialog.Sheet
-    side={:right}
+    side={:left}
     class="gap-sheet"
     aria-labelledby="gap-title"
     on.close={state.close_gap()}
@@ -86,19 +87,19 @@ view Ranked(figure: Figure, gap: Gap, largest: Int) {
     class.chosen={facility.id == gap.facility_id}
     class.doubted={figure.is_doubted()}
   >
-    <div>
-      <b>{facility.name}</b>
-      <small>
-        if gap.place is none { "{facility.district.label} · " }{trouble(figure)}
-      </small>
-      <div class="weight" style.width="{at_stake(figure) * 100 / largest}%"></div>
-    </div>
+    <b>{facility.name}</b>
+    <small>
+      if gap.place is none { "{facility.district.label} · " }{trouble(figure)}
+    </small>
+    <div class="weight" style.width="{at_stake(figure) * 100 / largest}%"></div>
     if figure.is_usable() {
       <span class="settled">
         <Icon name={icons.check}/>"{reported_count(figure.reported())} reported"
       </span>
     } else {
-      <span class="stake estimate">{estimated_count(at_stake(figure))}</span>
+      <span class="stake estimate">
+        {estimated_count(at_stake(figure))} if figure.is_doubted() { " off" }
+      </span>
       <button class="small" aria-label="Phone {facility.name}" on.click={state.phone(facility.id)}>
         <Icon name={icons.phone}/>"Phone"
       </button>
@@ -119,7 +120,7 @@ fn trouble(figure: Figure) -> Text {
   usually = "usually {figure.usual.with_commas()}"
   match figure.reading {
     :missing(_) => "{months_silent(state.region_figures, figure).with_noun("month", "months")} silent · {usually}"
-    :doubted(typed, _) => "typed {typed.with_commas()} · {usually}"
+    :doubted(typed, _) => "{typed.with_commas()} looks mistyped · {usually}"
     :usable(_, _) => usually
   }
 }

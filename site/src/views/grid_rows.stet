@@ -5,7 +5,16 @@ import ../rules/figures { Figure, Reading, at_facility, facilities_in, in_month,
 import ../rules/places { District, Facility, name_of }
 import ./words
 
-pub type Shade = complete | small_gap | large_gap | too_little | missing | late | zero | phoned
+pub type Shade =
+  | complete
+  | small_gap
+  | large_gap
+  | too_little
+  | missing
+  | doubted
+  | late
+  | zero
+  | phoned
 
 pub data Square { shade: Shade, mark: Text, has_doubts: Bool, description: Text }
 
@@ -75,11 +84,12 @@ fn facility_square(figure: Figure) -> Square {
 }
 
 table look_of(reading: Reading) -> (Shade, Str) {
-  :missing(_)                            => (:missing, "?")
-  :usable(0, _)                          => (:zero, "0")
-  :usable(_, :late)                      => (:late, "L")
-  :usable(_, :by_phone)                  => (:phoned, "✓")
-  :usable(_, :on_time) or :doubted(_, _) => (:complete, "")
+  :missing(_)           => (:missing, "?")
+  :usable(0, _)         => (:zero, "0")
+  :usable(_, :late)     => (:late, "L")
+  :usable(_, :by_phone) => (:phoned, "✓")
+  :usable(_, :on_time)  => (:complete, "")
+  :doubted(_, _)        => (:doubted, "!")
 }
 
 expect [100, 90, 89, 70, 69].map(covered => shade_for(covered, 70))

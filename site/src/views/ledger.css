@@ -1,6 +1,11 @@
 .ledger { grid-column: 1 / -1 }
 header { display: flex; flex-wrap: wrap; align-items: center; justify-content: space-between; gap: 0.5rem 1rem }
 
+.diamond[role="img"] { display: inline-block; margin: 0 0.5rem 0.1rem }
+
+.ledger :global(tr:not(:hover)) { --row-background: var(--card) }
+.ledger :global(td) { height: auto; padding-block: 0.45rem }
+.ledger :global(:is(td, th):last-child) { padding-inline-end: 0.75rem }
 .ledger :global(td.estimated-column) { background: color-mix(in srgb, var(--gap) 9%, var(--card)) }
 
 .whole td { border-top: 2px solid var(--foreground); font-weight: 700; font-variant-numeric: tabular-nums }

@@ -11,11 +11,14 @@ import ../rules/trends { Comparison, compare }
 import ../state
 import ./words { estimated_count, reported_count }
 
+const doubt_warning = "Includes a likely typing error"
+
 pub data Line {
   name: Text,
   reports_missing: Int,
   reported_before: Int?,
   reported: Int?,
+  had_doubts_before: Bool,
   gap_estimate: Int?,
   typo_adjustment: Int?,
   with_estimates: Int,
@@ -66,19 +69,33 @@ pub view Ledger() {
         </tr>
       }
     </data_table.Table>
+    <ul class="legend"><li><span class="diamond"></span>{doubt_warning}</li></ul>
   </section>
 }
 
 view Amount(line: Line, field: Text) {
   match field {
-    "reported_before" => "{reported_count(line.reported_before)}"
-    "reported" => "{reported_count(line.reported)}"
+    "reported_before" => <Reported
+      visits={line.reported_before}
+      has_doubts={line.had_doubts_before}
+    />
+    "reported" => <Reported visits={line.reported} has_doubts={line.typo_adjustment is not none}/>
     "reports_missing" => "{line.reports_missing}"
     "gap_estimate" => <Estimate visits={line.gap_estimate}/>
     "typo_adjustment" => <Estimate visits={line.typo_adjustment}/>
+    "with_estimates"
+      if line.gap_estimate is none
+        and line.typo_adjustment is none => "{reported_count(line.reported)}"
     "with_estimates" => <Estimate visits={line.with_estimates}/>
     else => "{line.name}"
   }
+}
+
+view Reported(visits: Int?, has_doubts: Bool) {
+  if has_doubts {
+    <span class="diamond" role="img" aria-label={doubt_warning} data-tip={doubt_warning}></span>
+  }
+  {reported_count(visits)}
 }
 
 view Estimate(visits: Int?) {
@@ -102,6 +119,7 @@ fn lines_within(place: District?, figures: [Figure], quarter: Quarter) -> List<L
 fn line_for(name: Str, figures: [Figure], quarter: Quarter) -> Line {
   Comparison { before, after } = compare(figures, quarter)
   due = in_months(figures, quarter.months())
+  due_before = in_months(figures, quarter.months_a_year_before())
   reports_missing = due.count(figure => figure.is_missing())
   has_doubts = due.any(figure => figure.is_doubted())
   Line {
@@ -109,6 +127,7 @@ fn line_for(name: Str, figures: [Figure], quarter: Quarter) -> Line {
     reports_missing,
     reported_before: before.reported,
     reported: after.reported,
+    had_doubts_before: due_before.any(figure => figure.is_doubted()),
     gap_estimate: if reports_missing > 0 { after.gap_estimate } else { none },
     typo_adjustment: if has_doubts { after.typo_adjustment } else { none },
     with_estimates: after.with_estimates(),

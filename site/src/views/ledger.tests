@@ -59,6 +59,12 @@ test "a district's facilities add up to it, and a silent one has no total" {
   expect_columns_add_up(tab)
 }
 
+test "a total that includes a likely typing error is marked" {
+  tab = open_tab("/")
+  marked = tab.texts(css(".ledger tr:has(td:nth-child(2) .diamond) td:first-child"))
+  expect marked == ["Aleta Wendo", "All of Sidama"]
+}
+
 test "sorting leaves the total at the bottom" {
   tab = open_tab("/")
   tab.click("Reports missing")

@@ -34,6 +34,7 @@ thead b { display: block; color: var(--foreground) }
 .shade-small_gap { background: color-mix(in srgb, var(--gap) 24%, var(--card)); color: var(--foreground) }
 .shade-large_gap, .shade-missing { background: var(--gap); color: light-dark(#2b1a00, #fff); font-weight: 600 }
 .shade-too_little { background: light-dark(#6b3208, #ffd699); color: var(--card); font-weight: 600 }
+.shade-doubted { background: color-mix(in srgb, var(--doubt) 22%, var(--card)); color: var(--doubt); font-weight: 700 }
 .shade-zero { border: 1.5px solid var(--reported); background: var(--card); color: var(--reported); font-weight: 700 }
 
 @media (max-width: 640px) {

@@ -41,7 +41,7 @@ view Squares() {
             <th scope="row"><RowName row={row}/></th>
             for month, square in row.squares key month {
               here = Cell { line, column: month }
-              <td class.compared={state.quarter.compared_months().has(month)}>
+              <td class.compared={state.quarter.compares(month)}>
                 <button
                   id="square-{line}-{month}"
                   class="plain square shade-{square.shade.name}"
@@ -71,8 +71,8 @@ view MonthNames() {
   <tr>
     <td class="corner"></td>
     for month in 0..month_count {
-      <th scope="col" class.compared={state.quarter.compared_months().has(month)}>
-        if month % 12 == 0 { <b>"{year_of(month)}"</b> }
+      <th scope="col" class.compared={state.quarter.compares(month)}>
+        if month % 3 == 0 { <b>"{year_of(month)}"</b> }
         {short_name(month)}
       </th>
     }

@@ -1,6 +1,8 @@
 .headline { padding-inline-start: 1rem; border-inline-start: 5px solid var(--tone) }
 .headline h1 { font-size: clamp(1.6rem, 2.7vw, 2.3rem); line-height: 1.1 }
 .headline p { max-width: 48rem; min-height: 2lh; margin-top: 0.5rem; font-size: 1rem }
+.local-falls { margin-top: 0.4rem; color: var(--fall); font-size: 1rem; font-weight: 600 }
+.local-falls .link { color: inherit; font: inherit }
 
 .trend-cards { display: grid; grid-template-columns: repeat(3, 1fr); gap: 1.25rem }
 .trend-card + .trend-card { padding-inline-start: 1.25rem; border-inline-start: 1px solid var(--border) }
@@ -8,7 +10,7 @@
 .trend-card strong { display: block; color: var(--series); font-size: 2rem; line-height: 2.75rem; letter-spacing: -0.02em }
 .trend-card strong.withheld { color: var(--muted-foreground); font-size: 1.3rem; font-weight: 400 }
 .trend-card p { font-size: 0.85rem }
-.trend-card p:last-child { color: var(--muted-foreground); font-size: 0.78rem }
+.trend-card p:last-child { margin-top: 0.15rem; color: var(--muted-foreground); font-size: 0.78rem }
 
 @media (max-width: 640px) {
   .trend-cards { grid-template-columns: 1fr; gap: 0.6rem }

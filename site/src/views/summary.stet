@@ -55,7 +55,7 @@ pub view TrendCards() {
     <TrendCard line={:steady} change={@changes?.steady}>
       if not @steady.is_empty() { <p>{reported_span(compare(@steady, state.quarter))}</p> }
       <p>
-        "{facilities_in(@steady).size} of {facilities_in(state.place_figures).size} facilities had no gap or likely typo"
+        "{facilities_in(@steady).size} of {facilities_in(state.place_figures).size} facilities have a clean record"
       </p>
     </TrendCard>
     <TrendCard line={:estimated} change={@changes?.estimated}>
