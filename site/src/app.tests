@@ -57,3 +57,8 @@ test "on a phone the page fits, and drilling in from far down brings the verdict
   expect 0.0 <= tab.bounding_box(css("h1")).y <= 400.0
   expect not tab.overflows_horizontally(css("html"))
 }
+
+test "random clicking and typing doesn't break the page" {
+  set_time_limit(120s)
+  open_tab(each("/", "/?scenario=3&district=dale")).run_random_steps(60)
+}

@@ -1,4 +1,5 @@
 import ../rules/verdict { Verdict, judge }
+import ./answer_key { true_change }
 
 fn verdict_on(scenario: Int) -> Verdict {
   judge(assess.assess(invent(scenario).entries(0, [])), :fourth, 70)
@@ -40,4 +41,13 @@ test "a late report comes in its week as it was typed, and a call gets the true 
   expect world.entries(2, [])[0].report == Report { visits: 500, arrival: :late }
   expect world.entries(0, [Call { facility_id: 0, month: 22 }])[0].report
     == Report { visits: 50, arrival: :by_phone }
+}
+
+test "unless facilities close in silence, a called trend is within two points of the truth" {
+  set_time_limit(120s)
+  world = invent(each(1..=30))
+  if world.stories.has(:closures) { return }
+  :called(_, changes) = judge(assess.assess(world.entries(0, [])), :fourth, 70) else return
+  truth = true_change(world, none, :fourth) else panic("there were visits")
+  expect (changes.estimated - truth).abs() <= 20
 }

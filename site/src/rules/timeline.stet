@@ -14,7 +14,7 @@ pub data Point {
 }
 
 pub fn timeline_of(figures: [Figure], bar: Bar) -> List<Point> {
-  claim result.size == month_count
+  claim result.size == month_count and (every i, point in result { point.month == i })
 
   // A month in which nobody reported is a break in the line, and not a drop to zero.
   claim every point in result {

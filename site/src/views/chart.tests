@@ -1,4 +1,4 @@
-import test_tabs { BrowserTab, css, open_tab }
+import test_tabs { BrowserTab, browser_only, css, open_tab }
 import ../plain_model { History, covered_in, histories, number_in, sent_in }
 import ../rules/places { District }
 
@@ -33,6 +33,17 @@ fn best_guess(place: [History], month: Int, everyone: [History]) -> Int? {
   place.sum(history => history.believed(month) else history.guess(month, everyone))
 }
 
+fn card(tab: BrowserTab, name: Str) -> List<Int> {
+  tab.texts(css(".trend-card.series-{name} p"))[0]
+    .words()
+    .list()
+    .filter_map(word => number_in(word))
+}
+
+fn quarters(visits_in: fn(Int) -> Int?) -> List<Int> {
+  [[9, 10, 11].filter_map(visits_in).sum(), [21, 22, 23].filter_map(visits_in).sum()]
+}
+
 test "the region's three lines are drawn from the reports" {
   expect_chart(open_tab("/"), histories())
 }
@@ -43,4 +54,24 @@ test "drilling into each district redraws all three lines" {
     tab.type("Choose a district", district.label)
     expect_chart(tab, histories(district))
   }
+}
+
+test "pointing at a month reads out its three figures" {
+  tab = open_tab("/")
+  browser_only()
+  everyone = histories()
+  steady = everyone.filter(history => history.is_steady())
+  tab.hover(css(".month:last-child"))
+  expect tab.texts(css(".month:last-child .amount")).map(text => number_in(text))
+    == [sent_in(everyone, 23), sent_in(steady, 23), best_guess(everyone, 23, everyone)]
+}
+
+test "the cards above the chart add up its compared months" {
+  tab = open_tab("/")
+  everyone = histories()
+  steady = everyone.filter(history => history.is_steady())
+  expect card(tab, "reported") == quarters(month => sent_in(everyone, month))
+  expect card(tab, "steady") == quarters(month => sent_in(steady, month))
+  expect card(tab, "estimated") == quarters(month => best_guess(everyone, month, everyone))
+  expect tab.is_visible("{steady.size} of {everyone.size} facilities have a clean record")
 }
