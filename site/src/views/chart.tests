@@ -1,4 +1,4 @@
-import test_tabs { BrowserTab, browser_only, css, open_tab }
+import test_tabs { BrowserTab, css, open_tab }
 import ../plain_model { History, covered_in, histories, number_in, sent_in }
 import ../rules/places { District }
 
@@ -58,7 +58,6 @@ test "drilling into each district redraws all three lines" {
 
 test "pointing at a month reads out its three figures" {
   tab = open_tab("/")
-  browser_only()
   everyone = histories()
   steady = everyone.filter(history => history.is_steady())
   tab.hover(css(".month:last-child"))
