@@ -1,5 +1,5 @@
 // A slow, plain way to work out what the page should show, straight from the reports. It shares no
-// code with the rules.
+// calculation with the rules.
 import ./invented/world { invent }
 import ./rules/assess { Entry }
 import ./rules/places { District, Facility }
