@@ -50,6 +50,10 @@ pub fn sent_in(place: [History], month: Int) -> Int? {
   if counts.is_empty() { none } else { counts.sum() }
 }
 
+pub fn has_typo_in(place: [History], month: Int) -> Bool {
+  place.any(history => history.sent[month] != history.believed(month))
+}
+
 pub fn covered_in(place: [History], month: Int) -> Int {
   reporters = place.filter(history => history.believed(month) is not none)
   reporters.sum(history => history.usual) * 100 / place.sum(history => history.usual)

@@ -1,5 +1,5 @@
 import test_tabs { BrowserTab, css, open_tab }
-import ../plain_model { History, covered_in, histories, number_in, sent_in }
+import ../plain_model { History, covered_in, has_typo_in, histories, number_in, sent_in }
 import ../rules/places { District }
 
 with test_tabs
@@ -73,4 +73,23 @@ test "the cards above the chart add up its compared months" {
   expect card(tab, "steady") == quarters(month => sent_in(steady, month))
   expect card(tab, "estimated") == quarters(month => best_guess(everyone, month, everyone))
   expect tab.is_visible("{steady.size} of {everyone.size} facilities have a clean record")
+}
+
+test "the chart shades the compared months, and marks those with typing errors" {
+  tab = open_tab("/")
+  everyone = histories()
+  for month in 0..24 {
+    column = ".month:nth-last-child({24 - month})"
+    expect (tab.count(css("{column}.compared")) == 1) == (month % 12 >= 9)
+    expect (tab.count(css("{column} .diamond")) == 1) == has_typo_in(everyone, month)
+  }
+}
+
+test "a month's dot is at the height of its figure" {
+  tab = open_tab("/")
+  expect tab.texts(css(".tick")).last() == "140,000"
+  frame = tab.bounding_box(css(".chart"))
+  dot = tab.bounding_box(css(".month:last-child .dot.series-reported"))
+  height = frame.y + frame.height - (dot.y + dot.height / 2.0)
+  expect (height - frame.height * F64(sent_in(histories(), 23) else 0) / 140_000.0).abs() < 1.0
 }

@@ -10,6 +10,10 @@ fn true_visits(name: Str, month: Int) -> Int {
   facts[month].visits
 }
 
+fn usual_at(name: Str) -> Text {
+  histories().filter(history => history.facility.name == name)[0].usual.with_commas()
+}
+
 test "a gap lists its district's silent facilities, largest first, with estimates apart" {
   tab = open_tab("/")
   tab.click("Arbegona, December 2026: 63% of the usual volume is covered")
@@ -85,4 +89,13 @@ test "phoning about a typing error corrects it" {
   tab.click(css(".doubted button"))
   tab.press("escape")
   expect tab.is_visible("Aleta Wendo: No clear fall")
+}
+
+test "the region's list says where each facility is, and what's wrong with its figure" {
+  tab = open_tab("/")
+  tab.click("November 2025: 98%")
+  expect tab.texts(css(".ranking small")) == [
+    "Aleta Wendo · 12,466 looks mistyped · usually {usual_at("Wename Health Center")}",
+    "Aroresa · 1 month silent · usually {usual_at("Sadame Clinic")}",
+  ]
 }

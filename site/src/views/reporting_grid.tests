@@ -1,5 +1,5 @@
 import test_tabs { css, open_tab }
-import ../plain_model { History, covered_in, histories }
+import ../plain_model { History, covered_in, has_typo_in, histories }
 import ../rules/places { District }
 
 with test_tabs
@@ -32,4 +32,14 @@ test "the arrow keys move round the grid, and stop at its edge" {
   for key in ["right", "up", "down", "left"] { tab.press(key) }
   expect tab.is_focused(css("#square-1-22"))
   expect tab.count(css(".square[tabindex='0']")) == 1
+}
+
+test "a square is marked just where there's a likely typing error" {
+  tab = open_tab("/")
+  for i, district in District.all {
+    place = histories(district)
+    for month in 0..24 {
+      expect (tab.count(css("#square-{i + 1}-{month} .diamond")) == 1) == has_typo_in(place, month)
+    }
+  }
 }
