@@ -25,6 +25,7 @@ html, body { background: var(--paper) }
 h1, h2 { font-family: var(--font-heading); letter-spacing: -0.01em }
 h2 { font-size: 1.3rem }
 p, ul { margin-block: 0 }
+hgroup p { margin-top: 0.25rem }
 
 .panel {
   display: grid;

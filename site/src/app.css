@@ -24,10 +24,11 @@ main { display: grid; grid-template-columns: minmax(0, 1fr) 21.5rem; gap: 1.1rem
 
 @media (max-width: 1200px) {
   main { grid-template-columns: minmax(0, 1fr) }
-  .context { grid-template-columns: repeat(auto-fit, minmax(min(19rem, 100%), 1fr)) }
+  .context { grid-template-columns: repeat(2, minmax(0, 1fr)) }
 }
 
 @media (max-width: 640px) {
+  .context { grid-template-columns: minmax(0, 1fr) }
   .scenario { justify-content: space-between; width: 100% }
   .question p { font-size: 0.78rem }
 }

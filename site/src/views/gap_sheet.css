@@ -1,4 +1,4 @@
-.gap-sheet { width: min(28rem, 100vw); max-width: none }
+.gap-sheet { width: min(28rem, 100vw); max-width: none; scroll-padding-bottom: 8rem }
 .gap-sheet::backdrop { background: #0002; backdrop-filter: none }
 
 header { display: flex; align-items: center; justify-content: space-between }
