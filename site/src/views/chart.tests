@@ -65,6 +65,17 @@ test "pointing at a month reads out its three figures" {
     == [sent_in(everyone, 23), sent_in(steady, 23), best_guess(everyone, 23, everyone)]
 }
 
+test "a month in which nobody reported has no figures to read out, and no dots" {
+  tab = open_tab("/?district=aroresa")
+  tab.hover(css(".month:last-child"))
+  expect tab.texts(css(".month:last-child .amount"))
+    == ["No reports", "No reports", "Too little data"]
+  expect tab.count(css(".month:last-child .dot")) == 0
+
+  tab.type(css("#wait"), "10")
+  expect tab.count(css(".month:last-child .dot")) == 3
+}
+
 test "the cards above the chart add up its compared months" {
   tab = open_tab("/")
   everyone = histories()
