@@ -1,5 +1,5 @@
 import test_tabs { BrowserTab, css, open_tab }
-import ../plain_model { History, covered_in, has_typo_in, histories, number_in, sent_in }
+import ../plain_model { History, best_guess, has_typo_in, histories, number_in, sent_in }
 import ../rules/places { District }
 
 with test_tabs
@@ -26,11 +26,6 @@ fn expect_chart(tab: BrowserTab, place: [History]) {
   expect_line(tab, "reported", List.filled_by(24, month => sent_in(place, month)))
   expect_line(tab, "steady", List.filled_by(24, month => sent_in(steady, month)))
   expect_line(tab, "estimated", List.filled_by(24, month => best_guess(place, month, everyone)))
-}
-
-fn best_guess(place: [History], month: Int, everyone: [History]) -> Int? {
-  if covered_in(place, month) < 70 { return none }
-  place.sum(history => history.believed(month) else history.guess(month, everyone))
 }
 
 fn card(tab: BrowserTab, name: Str) -> List<Int> {

@@ -1,0 +1,101 @@
+// The rules against the plain model, with no page between them.
+import random { Rng }
+import ./invented/world { invent }
+import ./plain_model {
+  History, Inbox, best_guess, covered_in, has_typo_in, sent_in, verdict_from, within,
+}
+import ./rules/assess { Entry, Report, assess }
+import ./rules/calendar { Quarter }
+import ./rules/coverage { Bar }
+import ./rules/figures { in_place }
+import ./rules/places { District, Facility, Kind }
+import ./rules/timeline { Point, timeline_of }
+import ./rules/verdict { judge }
+
+type Scenario = Int where 1 <= it <= 10_000
+type Weeks = Int where 0 <= it <= 10
+
+fn expect_agreement(entries: [Entry], everyone: [History], district: District?, bar: Bar) {
+  all_figures = assess(entries)
+  for figure in all_figures {
+    history = everyone[figure.facility.id]
+    is_believed = history.believed(figure.month) is not none
+    expect figure.usual == history.usual and figure.reported() == history.sent[figure.month]
+    expect figure.is_usable() == is_believed
+    if not is_believed {
+      expect figure.estimate() == history.guess(figure.month, everyone)
+    }
+  }
+
+  (shown, place) = (in_place(all_figures, district), within(district, everyone))
+  steady = place.filter(history => history.is_steady())
+  expect timeline_of(shown, bar) == List.filled_by(24, month => Point {
+    month,
+    reported: sent_in(place, month),
+    steady: sent_in(steady, month),
+    with_estimates: best_guess(place, month, everyone, bar: bar),
+    coverage: covered_in(place, month),
+    has_doubts: has_typo_in(place, month),
+  })
+
+  for i, quarter in Quarter.all {
+    expect judge(shown, quarter, bar) == verdict_from(12 + 3 * i, place, everyone, bar)
+  }
+}
+
+test "the rules agree with the model in any scenario, after any wait and calls" (
+  scenario: Scenario,
+  weeks: Weeks,
+  phoned: List<u8>,
+  district: District?,
+  bar: Bar,
+) {
+  set_time_limit(120s)
+  var inbox = Inbox(scenario)
+  for number in phoned { inbox.phone(number % 137) }
+  inbox.weeks_waited = weeks
+  expect_agreement(invent(scenario).entries(weeks, inbox.calls), inbox.histories(), district, bar)
+}
+
+// `trouble` is the chance of a gap, a zero, a phone call or a figure near the edge of doubt.
+fn odd_report(volume: Int, trouble: F64, edit rng: Rng) -> Report? {
+  if not rng.chance(trouble) {
+    return Report { visits: volume * rng.between(80, 120) / 100, arrival: :on_time }
+  }
+
+  match rng.below(6) {
+    0 => Report { visits: 0, arrival: :on_time }
+    1 => Report { visits: volume * rng.between(3, 5), arrival: :late }
+    2 => Report { visits: volume / rng.between(3, 5), arrival: :on_time }
+    3 => Report { visits: rng.below(20), arrival: :by_phone }
+    else => none
+  }
+}
+
+// No scenario has a tiny facility, one with no history, or a region in which hardly anyone
+// reported.
+test "the rules agree with the model in a small, odd region, whatever the reports' order" (
+  seed: u32,
+  bar: Bar,
+) {
+  var rng = random.new(seed), entries = List<Entry>(), everyone = List<History>()
+  for id in 0..rng.between(1, 9) {
+    district = if id % 3 == 2 { District.hula } else { District.dale }
+    facility = Facility { id, name: "", district, kind: Kind.all[rng.below(3)] }
+    (volume, trouble) = ([1, 8, 300, 300, 1000][rng.below(5)], [0.0, 0.1, 0.6][rng.below(3)])
+    first_month = if rng.chance(0.1) { 12 } else { 0 }
+    var sent = List<Int?>(), months_phoned = List<Int>()
+    for month in 0..24 {
+      report = if month < first_month { none } else { odd_report(volume, trouble, edit rng) }
+      entries.push(Entry { facility, month, report })
+      sent.push(report?.visits)
+      if report?.arrival == :by_phone { months_phoned.push(month) }
+    }
+
+    everyone.push(History(facility, sent, months_phoned))
+  }
+
+  rng.shuffle(edit entries)
+  expect_agreement(entries, everyone, none, bar)
+  expect_agreement(entries, everyone, District.dale, 50)
+}
