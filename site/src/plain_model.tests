@@ -69,12 +69,12 @@ pub fn History.is_steady(self) -> Bool {
 }
 
 pub fn History.guess(self, month: Int, everyone: [History]) -> Int {
-  reporters = everyone.filter(other => other.believed(month) is not none)
+  reporters = everyone.filter(other => other.believed(month) is some(visits) and visits > 0)
   if reporters.size < 3 { return @usual }
   nearby = reporters.filter(other => other.facility.district == @facility.district)
   peers = if nearby.size >= 3 { nearby } else { reporters }
   pace = middle(peers.map(peer => nearest(100 * (peer.sent[month] else 0), peer.usual)))
-  nearest(@usual * pace, 100)
+  max(nearest(@usual * pace, 100), 1)
 }
 
 fn nearest(top: Int, bottom: Int) -> Int { (F64(top) / F64(bottom) + 0.5).floor().to_int() else -1 }

@@ -24,11 +24,14 @@ pub fn assess(entries: [Entry]) -> List<Figure> {
       and result[i].reported() == entry.report?.visits
   }
 
+  // Nor does a gap come back as a zero by way of its estimate.
+  claim every figure in result { figure.estimate() != 0 }
+
   usuals = usual_volumes(entries)
   paces = Paces(entries, usuals)
   entries.map(entry => {
     usual = usual_of(entry.facility, usuals)
-    estimate = (usual * paces.percent(entry.facility.district, entry.month) + 50) / 100
+    estimate = estimate_for(usual, paces.percent(entry.facility.district, entry.month))
     Figure {
       facility: entry.facility,
       month: entry.month,
@@ -37,6 +40,9 @@ pub fn assess(entries: [Entry]) -> List<Figure> {
     }
   })
 }
+
+// The facility is taken to have stayed open, so even a tiny one isn't rounded down to zero.
+fn estimate_for(usual: Volume, percent: Int) -> Visits { max(1, (usual * percent + 50) / 100) }
 
 fn reading_of(report: Report?, usual: Volume, estimate: Visits) -> Reading {
   claim (result is :missing(_)) == (report is none)
@@ -77,6 +83,7 @@ fn usual_of(facility: Facility, usuals: Map<Int, Int>) -> Volume {
 }
 
 // How busy the facilities that did report were, as the median percentage of their usual volumes.
+// One that sent a zero was closed, which says nothing about how busy an open one would be.
 type Paces { by_district: Map<(District, Month), Int>, by_month: Map<Month, Int> }
 
 fn Paces.new(entries: [Entry], usuals: Map<Int, Int>) -> Paces {
@@ -84,7 +91,7 @@ fn Paces.new(entries: [Entry], usuals: Map<Int, Int>) -> Paces {
   for entry in entries {
     report = entry.report else continue
     usual = usual_of(entry.facility, usuals)
-    if looks_mistyped(report, usual) { continue }
+    if report.visits == 0 or looks_mistyped(report, usual) { continue }
     percent = (report.visits * 100 + usual / 2) / usual
     by_district.get_or_insert((entry.facility.district, entry.month), []).push(percent)
     by_month.get_or_insert(entry.month, []).push(percent)

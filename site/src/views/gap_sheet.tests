@@ -37,6 +37,16 @@ test "a month in which nobody reported has no total, and not a zero" {
   expect tab.texts(css(".month-totals dd"))[1] == "No reports"
 }
 
+test "silent facilities aren't estimated at zero where most reports are zeros" {
+  tab = open_tab("/?scenario=1815&district=arbegona")
+  marks = tab.texts(css("tr:not(.whole) td:last-child .square"))
+  expect marks.size == 11 and marks.count(mark => mark == "0") == 5
+
+  // The two that are silent stayed open, and really had 994 and 875 visits.
+  tab.click(css("#square-0-23"))
+  expect tab.texts(css(".stake")) == ["≈943", "≈875"]
+}
+
 test "a complete month says so, and Escape goes back to its square" {
   tab = open_tab("/")
   square = "Dale, January 2025: 100% of the usual volume is covered"

@@ -17,8 +17,8 @@ pub view Method() {
         "So a silent hospital is a bigger gap than a silent clinic."
       </Point>
       <Point title="Estimates">
-        "A gap gets its usual volume, scaled by how busy the district’s median facility was that month. "
-        "With fewer than {least_neighbors} usable reports there, the region’s is used."
+        "A gap gets its usual volume, scaled by how busy the district’s median open facility was that month. "
+        "With fewer than {least_neighbors} such reports there, the region’s is used."
       </Point>
       <Point title="Likely typing errors">
         "A figure other than zero is doubted if it’s {doubt_factor} or more times too large or too small. "
