@@ -1,5 +1,6 @@
 // What's known about one facility in one month.
 import ./calendar { Month }
+import ./meaning { is_steady, month_of, steady_ones }
 import ./places { District, Facility, Volume }
 
 pub type Visits = Int where it >= 0
@@ -53,6 +54,8 @@ pub fn facilities_in(figures: [Figure]) -> List<Facility> {
 }
 
 pub fn in_month(figures: [Figure], month: Month) -> List<Figure> {
+  claim result == month_of(figures, month)
+
   figures.filter(figure => figure.month == month)
 }
 
@@ -62,6 +65,7 @@ pub fn in_months(figures: [Figure], months: [Month]) -> List<Figure> {
 
 // Keeps the facilities that have a usable report for every month.
 pub fn reported_throughout(figures: [Figure]) -> List<Figure> {
+  claim result == steady_ones(figures)
   claim every kept in result {
     every other in figures { other.facility.id != kept.facility.id or other.is_usable() }
   }
@@ -77,5 +81,6 @@ pub fn reported_throughout(figures: [Figure]) -> List<Figure> {
     if not figure.is_usable() { interrupted.add(figure.facility.id) }
   }
 
+  prove every id: Int { interrupted.has(id) == not is_steady(id, figures) }
   figures.filter(figure => not interrupted.has(figure.facility.id))
 }

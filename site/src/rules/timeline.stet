@@ -2,6 +2,7 @@
 import ./calendar { Month, month_count }
 import ./coverage { Bar, coverage_of, is_enough }
 import ./figures { Figure, in_month, reported_throughout }
+import ./meaning { as_estimated, as_reported, month_of, steady_ones }
 import ./totals { total_of }
 
 pub data Point {
@@ -25,6 +26,21 @@ pub fn timeline_of(figures: [Figure], bar: Bar) -> List<Point> {
   // The estimated line is a trend too, so it stops where too little was reported.
   claim every point in result {
     (point.with_estimates is not none) == is_enough(in_month(figures, point.month), bar)
+  }
+
+  // Two lines hold just what was sent, and only the third has estimates.
+  claim every point in result {
+    point.reported == as_reported(month_of(figures, point.month))
+  }
+
+  claim every point in result {
+    point.steady == as_reported(month_of(steady_ones(figures), point.month))
+  }
+
+  claim every point in result {
+    if point.with_estimates is some(visits) {
+      visits == as_estimated(month_of(figures, point.month))
+    }
   }
 
   steady = reported_throughout(figures)

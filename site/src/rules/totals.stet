@@ -1,5 +1,6 @@
 // Adds figures up. What was reported and what was estimated never share a field.
 import ./figures { Figure, in_district }
+import ./meaning { as_estimated, as_reported }
 import ./places { District }
 
 pub data Total {
@@ -15,6 +16,9 @@ pub fn total_of(figures: [Figure]) -> Total {
   claim (result.reported else 0) == figures.sum(reported_part)
   claim result.gap_estimate == figures.sum(gap_part)
   claim result.typo_adjustment == figures.sum(typo_part)
+  claim result.reported == as_reported(figures)
+  claim (result.reported else 0) + result.gap_estimate + result.typo_adjustment
+    == as_estimated(figures)
 
   is_silent = figures.all(figure => figure.is_missing())
   Total {
