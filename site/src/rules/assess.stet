@@ -27,6 +27,35 @@ pub fn assess(entries: [Entry]) -> List<Figure> {
   // Nor does a gap come back as a zero by way of its estimate.
   claim every figure in result { figure.estimate() != 0 }
 
+  // A gap is missing, and a zero is usable.
+  claim every i, entry in entries { (result[i].reading is :missing(_)) == (entry.report is none) }
+  claim every i, entry in entries {
+    if entry.report is some(sent) and sent.visits == 0 {
+      result[i].reading == :usable(0, sent.arrival)
+    }
+  }
+
+  claim every i, entry in entries {
+    if entry.report is some(sent) {
+      match result[i].reading {
+        :usable(visits, arrival) =>
+          visits == sent.visits and arrival == sent.arrival and is_believable(sent, result[i].usual)
+        :doubted(typed, _) => typed == sent.visits and not is_believable(sent, result[i].usual)
+        :missing(_) => false
+      }
+    }
+  }
+
+  // A facility weighs the same in every month, whatever it sends or withholds in the second year.
+  claim every figure in result {
+    spec months = working_months(entries, figure.facility.id)
+    if months.is_empty() {
+      figure.usual == figure.facility.kind.typical_volume
+    } else {
+      is_median(figure.usual, months)
+    }
+  }
+
   usuals = usual_volumes(entries)
   paces = Paces(entries, usuals)
   entries.map(entry => {
@@ -39,6 +68,25 @@ pub fn assess(entries: [Entry]) -> List<Figure> {
       reading: reading_of(entry.report, usual, estimate),
     }
   })
+}
+
+pub spec fn is_believable(report: Report, usual: Int) -> Bool {
+  report.visits == 0 or report.arrival == :by_phone or usual < 4 * report.visits < 16 * usual
+}
+
+// The visits that a facility reported in the first year, leaving out its zeros.
+pub spec fn working_months(entries: [Entry], id: Int) -> [Int] {
+  entries
+    .filter(entry => entry.facility.id == id and entry.month < 12 and visits_in(entry) > 0)
+    .map(visits_in)
+}
+
+pub spec fn visits_in(entry: Entry) -> Int { entry.report?.visits else 0 }
+
+// At least half of the numbers are no larger, and at least half are no smaller.
+pub spec fn is_median(middle: Int, numbers: [Int]) -> Bool {
+  2 * numbers.count(number => number <= middle) >= numbers.size
+    and 2 * numbers.count(number => number >= middle) >= numbers.size
 }
 
 // The facility is taken to have stayed open, so even a tiny one isn't rounded down to zero.
@@ -66,8 +114,21 @@ fn looks_mistyped(report: Report, usual: Volume) -> Bool {
 // A facility's usual volume is its median month in the first year, so a fall in the second year
 // can't lower the bar that it's measured against.
 fn usual_volumes(entries: [Entry]) -> Map<Int, Int> {
+  claim every id: Int {
+    spec months = working_months(entries, id)
+    if result.get(id) is some(usual) {
+      not months.is_empty() and is_median(usual, months)
+    } else {
+      months.is_empty()
+    }
+  }
+
   var open_months = Map<Int, List<Int>>()
-  for entry in entries {
+  for at, entry in entries {
+    invariant every id: Int {
+      (open_months.get(id) else []) == working_months(entries[..at], id)
+    }
+
     report = entry.report else continue
     if calendar.year_of(entry.month) == calendar.first_year and report.visits > 0 {
       open_months.get_or_insert(entry.facility.id, []).push(report.visits)
@@ -109,12 +170,20 @@ fn medians<K: Key + Copy>(
   groups: Map<K, List<Int>>,
   least_count: Int = least_neighbors,
 ) -> Map<K, Int> {
+  claim every name, numbers in groups { result.has(name) == (numbers.size >= least_count) }
+  claim every name, middle in result { groups.has(name) and is_median(middle, groups[name]) }
+
   var found = Map<K, Int>()
   for name, numbers in groups {
-    if numbers.size < least_count { continue }
-    sorted = numbers.sorted()
-    found[name] = (sorted[(sorted.size - 1) / 2] + sorted[sorted.size / 2]) / 2
+    if numbers.size >= least_count { found[name] = median(numbers) }
   }
 
   found
+}
+
+fn median(numbers: [Int]) -> Int {
+  claim is_median(result, numbers)
+
+  sorted = numbers.sorted()
+  (sorted[(sorted.size - 1) / 2] + sorted[sorted.size / 2]) / 2
 }
