@@ -29,7 +29,12 @@ pub fn Quarter.months(self) -> List<Month> { [@start, @start + 1, @start + 2] }
 
 pub fn Quarter.months_a_year_before(self) -> List<Month> { [@start - 12, @start - 11, @start - 10] }
 
-pub fn Quarter.compared_months(self) -> List<Month> { @months_a_year_before() + @months() }
+pub fn Quarter.compared_months(self) -> List<Month> {
+  // They're this quarter of each of the two years.
+  claim every month: Month { result.has(month) == (month % 12 / 3 == Int(self)) }
+
+  @months_a_year_before() + @months()
+}
 
 pub fn Quarter.compares(self, month: Month) -> Bool { @compared_months().has(month) }
 

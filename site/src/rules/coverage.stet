@@ -15,7 +15,8 @@ pub fn covered_part(figure: Figure) -> Int {
 }
 
 pub spec fn is_enough(figures: [Figure], bar: Bar) -> Bool {
-  figures.sum(usual_part) > 0 and figures.sum(covered_part) * 100 >= figures.sum(usual_part) * bar
+  usual = figures.sum(figure => figure.usual)
+  usual > 0 and figures.sum(covered_part) * 100 >= usual * bar
 }
 
 // Returns a percentage. It's rounded down, so that 69.9% is never shown as reaching a bar of 70%.

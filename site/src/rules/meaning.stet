@@ -1,9 +1,17 @@
 // The terms that the claims are written in. Nothing here runs, or calls code that does, so a slip
 // in the code can't change what a claim means.
+import ./calendar { Quarter }
 import ./figures { Figure }
+
+// Months count from January of the first year.
+pub spec fn start_of(quarter: Quarter) -> Int { 12 + 3 * Int(quarter) }
 
 pub spec fn month_of(figures: [Figure], month: Int) -> [Figure] {
   figures.filter(figure => figure.month == month)
+}
+
+pub spec fn quarter_from(figures: [Figure], start: Int) -> [Figure] {
+  figures.filter(figure => start <= figure.month < start + 3)
 }
 
 pub spec fn steady_ones(figures: [Figure]) -> [Figure] {
@@ -16,6 +24,14 @@ pub spec fn is_steady(id: Int, figures: [Figure]) -> Bool {
 
 pub spec fn is_silent(figures: [Figure]) -> Bool {
   every figure in figures { figure.reading is :missing(_) }
+}
+
+pub spec fn has_gap(figures: [Figure]) -> Bool {
+  any figure in figures { figure.reading is :missing(_) }
+}
+
+pub spec fn has_typo(figures: [Figure]) -> Bool {
+  any figure in figures { figure.reading is :doubted(_, _) }
 }
 
 // What was sent, as it was typed. No estimate comes into it.
@@ -33,9 +49,23 @@ pub spec fn visits_sent(figure: Figure) -> Int {
   }
 }
 
+pub spec fn visits_in_gap(figure: Figure) -> Int {
+  if figure.reading is :missing(estimate) { estimate } else { 0 }
+}
+
+pub spec fn visits_for_typo(figure: Figure) -> Int {
+  if figure.reading is :doubted(typed, estimate) { estimate - typed } else { 0 }
+}
+
 pub spec fn likely_visits(figure: Figure) -> Int {
   match figure.reading {
     :usable(visits, _) => visits
     :doubted(_, estimate) | :missing(estimate) => estimate
   }
+}
+
+// `change` is the rise from `before` to `after`, to the nearest tenth of a percent. Halves round
+// up.
+pub spec fn is_change(change: Int, before: Int, after: Int) -> Bool {
+  before > 0 and -before < 2 * (change * before - 1000 * (after - before)) <= before
 }

@@ -1,6 +1,6 @@
 // Adds figures up. What was reported and what was estimated never share a field.
 import ./figures { Figure, in_district }
-import ./meaning { as_estimated, as_reported }
+import ./meaning { as_estimated, as_reported, visits_for_typo, visits_in_gap }
 import ./places { District }
 
 pub data Total {
@@ -11,14 +11,20 @@ pub data Total {
   typo_adjustment: Int,
 }
 
+pub spec fn is_total(total: Total, figures: [Figure]) -> Bool {
+  total.reported == as_reported(figures)
+    and total.gap_estimate == figures.sum(visits_in_gap)
+    and total.typo_adjustment == figures.sum(visits_for_typo)
+    and (total.reported else 0) + total.gap_estimate + total.typo_adjustment
+      == as_estimated(figures)
+}
+
 pub fn total_of(figures: [Figure]) -> Total {
   claim (result.reported is none) == (every figure in figures { figure.reading is :missing(_) })
   claim (result.reported else 0) == figures.sum(reported_part)
   claim result.gap_estimate == figures.sum(gap_part)
   claim result.typo_adjustment == figures.sum(typo_part)
-  claim result.reported == as_reported(figures)
-  claim (result.reported else 0) + result.gap_estimate + result.typo_adjustment
-    == as_estimated(figures)
+  claim is_total(result, figures)
 
   is_silent = figures.all(figure => figure.is_missing())
   Total {

@@ -2,7 +2,8 @@
 import ./calendar { Month, Quarter }
 import ./coverage { Bar, coverage_of, is_enough }
 import ./figures { Figure, in_month }
-import ./trends { Change, Trends, trends_of }
+import ./meaning { as_estimated, has_gap, has_typo, month_of, quarter_from, start_of }
+import ./trends { Change, Trends, measures, trends_of }
 
 // A fall of less than 5%, or a difference of less than five points, is treated as noise.
 pub const notable: Change = 50
@@ -37,10 +38,48 @@ pub fn judge(figures: [Figure], quarter: Quarter, bar: Bar) -> Verdict {
     }
   }
 
+  // The month that's blamed is a compared one that fell short.
+  claim if result is :too_little(month, share) {
+    quarter.compared_months().has(month)
+      and share < bar
+      and not is_enough(month_of(figures, month), bar)
+  }
+
+  claim if result is :called(_, changes) { measures(changes, figures, quarter) }
+  claim if result is :called(finding, changes) {
+    match finding {
+      :real_fall | :overstated_fall | :hidden_fall =>
+        changes.estimated <= -50 and not is_disputed(changes)
+      :missing_reports | :typing_errors | :no_fall =>
+        changes.estimated > -50 and not is_disputed(changes)
+      :unclear => is_disputed(changes)
+    }
+  }
+
+  // In visits, a fall that's called real is more than 4.95%, which rounds to 5.0%.
+  spec before = quarter_from(figures, start_of(quarter) - 12)
+  spec after = quarter_from(figures, start_of(quarter))
+  claim if result is :called(:real_fall | :overstated_fall | :hidden_fall, _) {
+    as_estimated(after) * 10_000 < as_estimated(before) * 9505
+  }
+
+  // Facilities are never blamed for a fault that none of them made in the compared months.
+  claim if result is :called(:missing_reports, _) { has_gap(before) or has_gap(after) }
+
+  claim if result is :called(:typing_errors, _) { has_typo(before) or has_typo(after) }
+
   (thinnest, coverage) = thinnest_month(figures, quarter)
   if coverage < bar { return :too_little(thinnest, coverage) }
   trends = trends_of(figures, quarter) else return :no_baseline
   :called(finding_for(trends), trends)
+}
+
+// The estimates moved the trend, and they and the steady facilities lie on either side of a 5%
+// fall, five points or more apart.
+pub spec fn is_disputed(changes: Trends) -> Bool {
+  steady = changes.steady else return false
+  (low, high) = (min(steady, changes.estimated), max(steady, changes.estimated))
+  changes.estimated != changes.reported and low <= -50 < high and high - low >= 50
 }
 
 // Returns the compared month that has the least coverage, and that coverage.
