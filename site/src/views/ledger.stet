@@ -1,30 +1,13 @@
 // The totals of a place's parts, and of the place itself.
 import browser
-import fields
 import icons { Icon }
 import extra/data_table { column }
-import ../rules/calendar { Quarter }
-import ../rules/figures { Figure, at_facility, facilities_in, in_district, in_months }
-import ../rules/places { District }
 import ../rules/spreadsheet { to_csv }
-import ../rules/trends { Comparison, compare }
+import ../rules/tally { Line, tally_of }
 import ../state
 import ./words { estimated_count, reported_count }
 
 const doubt_warning = "Includes a likely typing error"
-
-pub data Line {
-  name: Text,
-  reports_missing: Int,
-  reported_before: Int?,
-  reported: Int?,
-  had_doubts_before: Bool,
-  gap_estimate: Int?,
-  typo_adjustment: Int?,
-  with_estimates: Int,
-}
-
-pub Line is fields.Fields
 
 pub view Ledger() {
   live columns = [
@@ -36,11 +19,8 @@ pub view Ledger() {
     column("typo_adjustment", "Typo adjustment", cell_class: "estimated-column"),
     column("with_estimates", "With estimates", cell_class: "estimated-column"),
   ]
-  live lines = lines_within(state.district, state.place_figures, state.quarter)
-  live table = data_table.table(@lines, line => line.name, @columns)
-
-  // This comes from the place's own figures. The rows are proved to add up to it.
-  live whole = line_for("All of {state.place_name}", state.place_figures, state.quarter)
+  live totals = tally_of(state.district, state.place_figures, state.quarter)
+  live table = data_table.table(@totals.lines, line => line.name, @columns)
 
   <section class="panel ledger">
     <header>
@@ -64,7 +44,7 @@ pub view Ledger() {
         }
         <tr class="whole">
           for shown in @columns key shown.field {
-            <td><Amount line={@whole} field={shown.field}/></td>
+            <td><Amount line={@totals.whole} field={shown.field}/></td>
           }
         </tr>
       }
@@ -105,31 +85,4 @@ view Estimate(visits: Int?) {
 fn download() {
   name = "invented-visits-{state.district?.name else "sidama"}.csv"
   Files.download(File([to_csv(state.place_figures)], name))
-}
-
-fn lines_within(place: District?, figures: [Figure], quarter: Quarter) -> List<Line> {
-  if place is none {
-    District.all.map(district => line_for(district.label, in_district(figures, district), quarter))
-  } else {
-    facilities_in(figures)
-      .map(facility => line_for(facility.name, at_facility(figures, facility.id), quarter))
-  }
-}
-
-fn line_for(name: Str, figures: [Figure], quarter: Quarter) -> Line {
-  Comparison { before, after } = compare(figures, quarter)
-  due = in_months(figures, quarter.months())
-  due_before = in_months(figures, quarter.months_a_year_before())
-  reports_missing = due.count(figure => figure.is_missing())
-  has_doubts = due.any(figure => figure.is_doubted())
-  Line {
-    name,
-    reports_missing,
-    reported_before: before.reported,
-    reported: after.reported,
-    had_doubts_before: due_before.any(figure => figure.is_doubted()),
-    gap_estimate: if reports_missing > 0 { after.gap_estimate } else { none },
-    typo_adjustment: if has_doubts { after.typo_adjustment } else { none },
-    with_estimates: after.with_estimates(),
-  }
 }

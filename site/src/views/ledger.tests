@@ -31,6 +31,17 @@ test "each district's reported totals are what it sent, and they add up to the r
   expect_columns_add_up(tab)
 }
 
+test "the rows and their total both follow the quarter that's chosen" {
+  district: District? = each(none, some(District.boricha))
+  tab = open_tab("/?district={district?.name else ""}")
+  for i, quarter in ["Jan–Mar 2026", "Apr–Jun 2026", "Jul–Sep 2026", "Oct–Dec 2026"] {
+    tab.type("Quarter", quarter)
+    expect numbers_in(tab, 2).last() == some(sent_from(3 * i, histories(district)))
+    expect numbers_in(tab, 3).last() == some(sent_from(12 + 3 * i, histories(district)))
+    expect_columns_add_up(tab)
+  }
+}
+
 test "the region's estimates are in columns of their own" {
   everyone = histories()
   var missing = 0, in_gaps = 0, adjustment = 0

@@ -1,0 +1,97 @@
+// The table in which a place's parts add up to the place.
+import fields
+import ./calendar { Quarter }
+import ./figures { Figure, at_facility, facilities_in, in_district, in_months }
+import ./meaning {
+  as_estimated, as_reported, has_gap, has_typo, quarter_from, start_of, visits_for_typo,
+  visits_in_gap,
+}
+import ./places { District, name_of }
+import ./trends { Comparison, compare }
+
+pub data Line {
+  name: Text,
+  reports_missing: Int,
+  reported_before: Int?,
+  reported: Int?,
+  had_doubts_before: Bool,
+  gap_estimate: Int?,
+  typo_adjustment: Int?,
+  with_estimates: Int,
+}
+
+pub Line is fields.Fields
+
+pub type Tally { pub readonly lines: List<Line>, pub readonly whole: Line }
+
+// The lines are the region's districts, or a district's facilities.
+pub fn tally_of(place: District?, figures: [Figure], quarter: Quarter) -> Tally {
+  claim describes(result.whole, figures, quarter)
+  claim if place is none { is_by_district(result.lines, figures, quarter) }
+
+  Tally {
+    lines: if place is none {
+      district_lines(figures, quarter)
+    } else {
+      facility_lines(figures, quarter)
+    },
+    whole: line_for("All of {name_of(place)}", figures, quarter),
+  }
+}
+
+pub spec fn describes(line: Line, figures: [Figure], quarter: Quarter) -> Bool {
+  before = quarter_from(figures, start_of(quarter) - 12)
+  after = quarter_from(figures, start_of(quarter))
+  line.reported_before == as_reported(before)
+    and line.had_doubts_before == has_typo(before)
+    and line.reported == as_reported(after)
+    and line.reports_missing == after.count(figure => figure.reading is :missing(_))
+    and line.gap_estimate == (if has_gap(after) { some(after.sum(visits_in_gap)) } else { none })
+    and line.typo_adjustment
+      == (if has_typo(after) { some(after.sum(visits_for_typo)) } else { none })
+    and line.with_estimates == as_estimated(after)
+}
+
+pub spec fn is_by_district(lines: [Line], figures: [Figure], quarter: Quarter) -> Bool {
+  lines.size == District.all.size and every i, district in District.all {
+    lines[i].name == district.label
+      and describes(
+        lines[i],
+        figures.filter(figure => figure.facility.district == district),
+        quarter,
+      )
+  }
+}
+
+fn district_lines(figures: [Figure], quarter: Quarter) -> List<Line> {
+  claim is_by_district(result, figures, quarter)
+
+  District.all.map(district => line_for(district.label, in_district(figures, district), quarter))
+}
+
+fn facility_lines(figures: [Figure], quarter: Quarter) -> List<Line> {
+  facilities_in(figures)
+    .map(facility => line_for(facility.name, at_facility(figures, facility.id), quarter))
+}
+
+fn line_for(name: Str, figures: [Figure], quarter: Quarter) -> Line {
+  claim result.name == name and describes(result, figures, quarter)
+
+  Comparison { before, after } = compare(figures, quarter)
+  due = in_months(figures, quarter.months())
+  due_before = in_months(figures, quarter.months_a_year_before())
+  prove due == quarter_from(figures, start_of(quarter))
+  prove due_before == quarter_from(figures, start_of(quarter) - 12)
+  reports_missing = due.count(figure => figure.is_missing())
+  has_doubts = due.any(figure => figure.is_doubted())
+  Line {
+    name,
+    reports_missing,
+    reported_before: before.reported,
+    reported: after.reported,
+    had_doubts_before: due_before.any(figure => figure.is_doubted()),
+    gap_estimate: if reports_missing > 0 { after.gap_estimate } else { none },
+    typo_adjustment: if has_doubts { after.typo_adjustment } else { none },
+    with_estimates: after.with_estimates(),
+  }
+}
