@@ -48,9 +48,28 @@ pub fn at_facility(figures: [Figure], id: Int) -> List<Figure> {
   figures.filter(figure => figure.facility.id == id)
 }
 
-// Every facility has a figure for every month, so the first month names each of them once.
 pub fn facilities_in(figures: [Figure]) -> List<Facility> {
-  in_month(figures, 0).map(figure => figure.facility)
+  // Each facility is named once, whichever months it has figures for.
+  claim every figure in figures {
+    result.count(facility => facility.id == figure.facility.id) == 1
+  }
+
+  claim every facility in result {
+    any figure in figures { figure.facility == facility }
+  }
+
+  var seen = Set<Int>(), facilities = List<Facility>()
+  for figure in figures {
+    invariant every id: Int {
+      facilities.count(facility => facility.id == id) == Int(seen.has(id))
+    }
+
+    if seen.has(figure.facility.id) { continue }
+    seen.add(figure.facility.id)
+    facilities.push(figure.facility)
+  }
+
+  facilities
 }
 
 pub fn in_month(figures: [Figure], month: Month) -> List<Figure> {

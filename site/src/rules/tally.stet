@@ -4,10 +4,12 @@ import ./calendar { Quarter }
 import ./figures { Figure, at_facility, facilities_in, in_district, in_months }
 import ./meaning {
   as_estimated, as_reported, has_gap, has_typo, quarter_from, start_of, visits_for_typo,
-  visits_in_gap,
+  visits_in_gap, visits_sent,
 }
-import ./places { District, name_of }
+import ./places { District, Facility, name_of }
 import ./trends { Comparison, compare }
+
+part tally_lemmas
 
 pub data Line {
   name: Text,
@@ -23,19 +25,51 @@ pub data Line {
 pub Line is fields.Fields
 
 pub type Tally { pub readonly lines: List<Line>, pub readonly whole: Line }
+  claim adds_up(@lines, @whole)
+
+pub type Column =
+  | reported_before
+  | reported
+  | reports_missing
+  | gap_estimate
+  | typo_adjustment
+  | with_estimates
+
+pub spec fn adds_up(lines: [Line], whole: Line) -> Bool {
+  every column: Column { lines.sum(line => cell(line, column)) == cell(whole, column) }
+}
+
+// A cell that has no number adds nothing to its column.
+pub spec fn cell(line: Line, column: Column) -> Int {
+  match column {
+    :reported_before => line.reported_before else 0
+    :reported => line.reported else 0
+    :reports_missing => line.reports_missing
+    :gap_estimate => line.gap_estimate else 0
+    :typo_adjustment => line.typo_adjustment else 0
+    :with_estimates => line.with_estimates
+  }
+}
 
 // The lines are the region's districts, or a district's facilities.
 pub fn tally_of(place: District?, figures: [Figure], quarter: Quarter) -> Tally {
   claim describes(result.whole, figures, quarter)
-  claim if place is none { is_by_district(result.lines, figures, quarter) }
+  claim if place is none {
+    is_by_district(result.lines, figures, quarter)
+  } else {
+    is_by_facility(result.lines, facilities_in(figures), figures, quarter)
+  }
 
-  Tally {
-    lines: if place is none {
-      district_lines(figures, quarter)
-    } else {
-      facility_lines(figures, quarter)
-    },
-    whole: line_for("All of {name_of(place)}", figures, quarter),
+  whole = line_for("All of {name_of(place)}", figures, quarter)
+  if place is none {
+    lines = district_lines(figures, quarter)
+    proof district_lines_add_up(lines, whole, figures, quarter)
+    Tally { lines, whole }
+  } else {
+    facilities = facilities_in(figures)
+    lines = facility_lines(facilities, figures, quarter)
+    proof facility_lines_add_up(lines, whole, facilities, figures, quarter)
+    Tally { lines, whole }
   }
 }
 
@@ -63,15 +97,28 @@ pub spec fn is_by_district(lines: [Line], figures: [Figure], quarter: Quarter) -
   }
 }
 
+pub spec fn is_by_facility(
+  lines: [Line],
+  facilities: [Facility],
+  figures: [Figure],
+  quarter: Quarter,
+) -> Bool {
+  lines.size == facilities.size and every i, facility in facilities {
+    lines[i].name == facility.name
+      and describes(lines[i], figures.filter(figure => figure.facility.id == facility.id), quarter)
+  }
+}
+
 fn district_lines(figures: [Figure], quarter: Quarter) -> List<Line> {
   claim is_by_district(result, figures, quarter)
 
   District.all.map(district => line_for(district.label, in_district(figures, district), quarter))
 }
 
-fn facility_lines(figures: [Figure], quarter: Quarter) -> List<Line> {
-  facilities_in(figures)
-    .map(facility => line_for(facility.name, at_facility(figures, facility.id), quarter))
+fn facility_lines(facilities: [Facility], figures: [Figure], quarter: Quarter) -> List<Line> {
+  claim is_by_facility(result, facilities, figures, quarter)
+
+  facilities.map(facility => line_for(facility.name, at_facility(figures, facility.id), quarter))
 }
 
 fn line_for(name: Str, figures: [Figure], quarter: Quarter) -> Line {

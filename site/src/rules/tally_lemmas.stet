@@ -1,0 +1,154 @@
+// Why the lines of a tally add up to its whole.
+part of tally
+
+proof fn district_lines_add_up(lines: [Line], whole: Line, figures: [Figure], quarter: Quarter) {
+  require is_by_district(lines, figures, quarter) and describes(whole, figures, quarter)
+  claim adds_up(lines, whole)
+
+  parts_add_up(
+    District.all,
+    (district, figure) => figure.facility.district == district,
+    lines,
+    whole,
+    figures,
+    quarter,
+  )
+}
+
+proof fn facility_lines_add_up(
+  lines: [Line],
+  whole: Line,
+  facilities: [Facility],
+  figures: [Figure],
+  quarter: Quarter,
+) {
+  require every figure in figures {
+    facilities.count(facility => facility.id == figure.facility.id) == 1
+  }
+
+  require is_by_facility(lines, facilities, figures, quarter) and describes(whole, figures, quarter)
+  claim adds_up(lines, whole)
+
+  parts_add_up(
+    facilities,
+    (facility, figure) => figure.facility.id == facility.id,
+    lines,
+    whole,
+    figures,
+    quarter,
+  )
+}
+
+// A part is a district or a facility, and each figure belongs to just one.
+proof fn parts_add_up<P: Exact>(
+  parts: [P],
+  owns: fn(P, Figure) -> Bool,
+  lines: [Line],
+  whole: Line,
+  figures: [Figure],
+  quarter: Quarter,
+) {
+  require every figure in figures { parts.count(owner => owns(owner, figure)) == 1 }
+  require lines.size == parts.size and describes(whole, figures, quarter)
+  require every i, owner in parts {
+    describes(lines[i], figures.filter(figure => owns(owner, figure)), quarter)
+  }
+
+  claim adds_up(lines, whole)
+
+  prove every column: Column { lines.sum(line => cell(line, column)) == cell(whole, column) } by {
+    cell_is_sum(whole, figures, quarter, column)
+    prove every i, owner in parts {
+      cell(lines[i], column) == figures
+        .filter(figure => owns(owner, figure))
+        .sum(figure => share(figure, quarter, column))
+    } by {
+      cell_is_sum(lines[i], figures.filter(figure => owns(owner, figure)), quarter, column)
+    }
+
+    sums_by_part(parts, owns, figures, figure => share(figure, quarter, column))
+    sums_match(
+      lines,
+      line => cell(line, column),
+      parts,
+      owner => figures
+        .filter(figure => owns(owner, figure))
+        .sum(figure => share(figure, quarter, column)),
+    )
+  }
+}
+
+// What one figure adds to a column.
+spec fn share(figure: Figure, quarter: Quarter, column: Column) -> Int {
+  start = first_month(quarter, column)
+  if start <= figure.month < start + 3 { amount_for(figure, column) } else { 0 }
+}
+
+spec fn first_month(quarter: Quarter, column: Column) -> Int {
+  if column == :reported_before { start_of(quarter) - 12 } else { start_of(quarter) }
+}
+
+spec fn amount_for(figure: Figure, column: Column) -> Int {
+  match column {
+    :reported_before | :reported => visits_sent(figure)
+    :reports_missing => Int(figure.reading is :missing(_))
+    :gap_estimate => visits_in_gap(figure)
+    :typo_adjustment => visits_for_typo(figure)
+    :with_estimates => meaning.likely_visits(figure)
+  }
+}
+
+proof fn cell_is_sum(line: Line, figures: [Figure], quarter: Quarter, column: Column) {
+  require describes(line, figures, quarter)
+  claim cell(line, column) == figures.sum(figure => share(figure, quarter, column))
+
+  due = quarter_from(figures, first_month(quarter, column))
+  prove cell(line, column) == due.sum(figure => amount_for(figure, column))
+}
+
+proof fn sums_by_part<P: Exact>(
+  parts: [P],
+  owns: fn(P, Figure) -> Bool,
+  figures: [Figure],
+  amount: fn(Figure) -> Int,
+) {
+  require every figure in figures { parts.count(owner => owns(owner, figure)) == 1 }
+  claim parts.sum(owner => figures.filter(figure => owns(owner, figure)).sum(amount))
+    == figures.sum(amount)
+
+  if figures.is_empty() { return }
+  (first, rest) = (figures[0], figures[1..])
+  sums_by_part(parts, owns, rest, amount)
+  sum_grows(
+    parts,
+    owner => owns(owner, first),
+    amount(first),
+    owner => rest.filter(figure => owns(owner, figure)).sum(amount),
+    owner => figures.filter(figure => owns(owner, figure)).sum(amount),
+  )
+}
+
+proof fn sum_grows<P: Exact>(
+  parts: [P],
+  gains: fn(P) -> Bool,
+  gain: Int,
+  before: fn(P) -> Int,
+  after: fn(P) -> Int,
+) {
+  require every owner in parts {
+    after(owner) == before(owner) + (if gains(owner) { gain } else { 0 })
+  }
+
+  claim parts.sum(after) == parts.sum(before) + parts.count(gains) * gain
+}
+
+proof fn sums_match<P: Exact>(
+  lines: [Line],
+  shown: fn(Line) -> Int,
+  parts: [P],
+  subtotal: fn(P) -> Int,
+) {
+  require lines.size == parts.size
+    and every i, owner in parts { shown(lines[i]) == subtotal(owner) }
+  claim lines.sum(shown) == parts.sum(subtotal)
+}
