@@ -20,12 +20,15 @@ fn expect_line(tab: BrowserTab, name: Str, expected: [Int?]) {
   }
 }
 
-fn expect_chart(tab: BrowserTab, place: [History]) {
-  everyone = histories()
+pub fn expect_chart(tab: BrowserTab, place: [History], everyone: [History], bar: Int) {
   steady = place.filter(history => history.is_steady())
   expect_line(tab, "reported", List.filled_by(24, month => sent_in(place, month)))
   expect_line(tab, "steady", List.filled_by(24, month => sent_in(steady, month)))
-  expect_line(tab, "estimated", List.filled_by(24, month => best_guess(place, month, everyone)))
+  expect_line(
+    tab,
+    "estimated",
+    List.filled_by(24, month => best_guess(place, month, everyone, bar: bar)),
+  )
 }
 
 fn card(tab: BrowserTab, name: Str) -> List<Int> {
@@ -40,14 +43,14 @@ fn quarters(visits_in: fn(Int) -> Int?) -> List<Int> {
 }
 
 test "the region's three lines are drawn from the reports" {
-  expect_chart(open_tab("/"), histories())
+  expect_chart(open_tab("/"), histories(), histories(), 70)
 }
 
 test "drilling into each district redraws all three lines" {
   tab = open_tab("/")
   for district in District.all {
     tab.type("Choose a district", district.label)
-    expect_chart(tab, histories(district))
+    expect_chart(tab, histories(district), histories(), 70)
   }
 }
 

@@ -1,0 +1,169 @@
+// Reads every panel of the page, and compares it with the plain model.
+import test_tabs { BrowserTab, css, open_tab }
+import ./plain_model {
+  History, Inbox, best_guess, covered_in, sent_in, sums_from, verdict_from, within,
+}
+import ./rules/places { District }
+import ./rules/trends { Trends }
+import ./rules/verdict { Verdict }
+import ./views/chart { expect_chart }
+
+with test_tabs
+
+// What the analyst is looking at. `start` is the first month of the chosen quarter.
+pub data Sight {
+  everyone: List<History>,
+  district: District? = none,
+  start: Int = 21,
+  bar: Int = 70,
+}
+
+pub fn Sight.place(self) -> List<History> { within(@district, @everyone) }
+
+fn Sight.verdict_on(self, district: District?) -> Verdict {
+  verdict_from(@start, within(district, @everyone), @everyone, @bar)
+}
+
+pub fn expect_page(tab: BrowserTab, sight: Sight) {
+  expect_verdicts(tab, sight)
+  expect_changes(tab, sight)
+  expect_chart(tab, sight.place(), sight.everyone, sight.bar)
+  expect_readouts(tab, sight)
+  expect_coverage(tab, sight)
+  expect_table(tab, sight)
+}
+
+table words_for(verdict: Verdict) -> (Str, Str) {
+  :too_little(_, _)            => ("Too little data", "Too little has been reported to call a trend")
+  :no_baseline                 => ("No baseline", "There are no earlier visits to compare with")
+  :called(:real_fall, _)       => ("Real fall", "The fall is real")
+  :called(:overstated_fall, _) => ("Partly real", "The fall is real, but smaller than reported")
+  :called(:hidden_fall, _)     => ("Hidden fall", "The reports are hiding a fall")
+  :called(:missing_reports, _) => ("Missing reports", "The fall seems to come mainly from missing reports")
+  :called(:typing_errors, _)   => ("Typing error", "The fall seems to come mainly from mistyped figures")
+  :called(:unclear, _)         => ("Unclear", "The evidence points both ways")
+  :called(:no_fall, _)         => ("No clear fall", "There’s no clear fall")
+}
+
+pub fn Sight.headline(self) -> Text { words_for(@verdict_on(@district)).1 }
+
+fn expect_verdicts(tab: BrowserTab, sight: Sight) {
+  expect tab.texts(css("h1")) == [sight.headline()]
+  verdicts = District.all.map(district => sight.verdict_on(district))
+  labels: List<Text> = verdicts.map(verdict => "{words_for(verdict).0}")
+  expect tab.texts(css(".tile span")) == labels
+
+  may_bury = sight.district is none and not is_fall(sight.verdict_on(none))
+  buried = District.all.filter(district => may_bury and is_fall(verdicts[Int(district)]))
+  expect tab.texts(css(".local-falls button")) == buried.map(district => "{district.label}")
+}
+
+fn is_fall(verdict: Verdict) -> Bool {
+  verdict is :called(:real_fall | :overstated_fall | :hidden_fall, _)
+}
+
+fn expect_changes(tab: BrowserTab, sight: Sight) {
+  before = sums_from(sight.start - 12, sight.place(), sight.everyone)
+  after = sums_from(sight.start, sight.place(), sight.everyone)
+  expect tab.texts(css(".trend-card p"))[0] == "{exactly(before.sent)} → {exactly(after.sent)}"
+
+  :called(_, changes) = sight.verdict_on(sight.district) else {
+    expect tab.texts(css(".trend-card strong")) == ["Not called", "Not called", "Not called"]
+    expect tab.count(css(".causes, .trend-card .estimate")) == 0
+    return
+  }
+
+  Trends { reported, steady, estimated, from_gaps, from_typos } = changes
+  steady_card = steady.map(change => "{signed(change)}%") else "Not called"
+  expect tab.texts(css(".trend-card strong"))
+    == ["{signed(reported)}%", steady_card, "{signed(estimated)}%"]
+  expect tab.texts(css(".trend-card .estimate"))
+    == ["{roughly(before.in_all())} → {roughly(after.in_all())}"]
+  expect tab.texts(css(".causes .estimate")) == [from_gaps, from_typos, estimated].map(signed)
+}
+
+fn expect_readouts(tab: BrowserTab, sight: Sight) {
+  place = sight.place()
+  steady = place.filter(history => history.is_steady())
+  for month in sight.start..sight.start + 3 {
+    column = ".month:nth-last-child({24 - month})"
+    guess = best_guess(place, month, sight.everyone, bar: sight.bar)
+    tab.hover(css(column))
+    expect tab.texts(css("{column} .amount")) == [
+      exactly(sent_in(place, month)),
+      exactly(sent_in(steady, month)),
+      guess.map(roughly) else "Too little data",
+    ]
+  }
+}
+
+fn expect_coverage(tab: BrowserTab, sight: Sight) {
+  place = sight.place()
+  shares = [-12, -11, -10, 0, 1, 2].map(offset => covered_in(place, sight.start + offset))
+  expect tab.texts(css(".months b")) == shares.map(share => "{share}%")
+  expect tab.texts(css(".months .short b"))
+    == shares.filter(share => share < sight.bar).map(share => "{share}%")
+
+  thin_months =
+    List.filled_by(24, month => covered_in(place, month)).count(share => share < sight.bar)
+  expect tab.count(css(".month.thin")) == thin_months
+  expect tab.count(css(".whole .shade-too_little")) == thin_months
+  if sight.district is none { return }
+
+  sent = place.flat_map(history => history.sent)
+  marks = tab.texts(css("tr:not(.whole) .square"))
+  expect marks.map(mark => mark == "0") == sent.map(visits => visits == 0)
+  expect marks.map(mark => mark == "?") == sent.map(visits => visits is none)
+}
+
+fn expect_table(tab: BrowserTab, sight: Sight) {
+  rows = if sight.district is none {
+    District.all.flat_map(district => row(district.label, within(district, sight.everyone), sight))
+  } else {
+    sight.place().flat_map(history => row(history.facility.name, [history], sight))
+  }
+
+  whole = row("All of {sight.district?.label else "Sidama"}", sight.place(), sight)
+  expect tab.texts(css(".ledger tbody td")) == rows + whole
+}
+
+fn row(name: Str, place: [History], sight: Sight) -> List<Text> {
+  sums = sums_from(sight.start, place, sight.everyone)
+  [
+    name,
+    exactly(sums_from(sight.start - 12, place, sight.everyone).sent),
+    exactly(sums.sent),
+    "{sums.missing}",
+    if sums.missing > 0 { roughly(sums.in_gaps) } else { "–" },
+    if sums.doubted > 0 { roughly(sums.for_typos) } else { "–" },
+    if sums.missing + sums.doubted > 0 { roughly(sums.in_all()) } else { exactly(sums.sent) },
+  ]
+}
+
+pub fn exactly(visits: Int?) -> Text { visits?.with_commas() else "No reports" }
+
+pub fn roughly(visits: Int) -> Text {
+  "≈{if visits < 0 { "−" } else { "" }}{visits.abs().with_commas()}"
+}
+
+fn signed(tenths: Int) -> Text {
+  "{if tenths > 0 { "+" } else { "" }}{(F64(tenths) / 10.0).to_fixed(1)}".replace("-", "−")
+}
+
+test "every panel agrees with the model, for each verdict that the scenarios give" {
+  set_time_limit(120s)
+  (scenario, name, label) = each(
+    (1, "", "Missing reports"),
+    (1, "aroresa", "Too little data"),
+    (1, "aleta_wendo", "Typing error"),
+    (1, "bensa", "No clear fall"),
+    (2, "", "Real fall"),
+    (3, "", "Too little data"),
+    (4, "", "Partly real"),
+    (5, "wondo_genet", "Unclear"),
+    (25, "gorche", "Hidden fall"),
+  )
+  sight = Sight { everyone: Inbox(scenario).histories(), district: District.from_name(name) }
+  expect words_for(sight.verdict_on(sight.district)).0 == label
+  expect_page(open_tab("/?scenario={scenario}&district={name}"), sight)
+}
