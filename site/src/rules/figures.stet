@@ -41,6 +41,8 @@ pub fn in_district(figures: [Figure], district: District) -> List<Figure> {
 }
 
 pub fn in_place(figures: [Figure], place: District?) -> List<Figure> {
+  claim result == figures.filter(figure => place is none or place == figure.facility.district)
+
   if place is some(district) { in_district(figures, district) } else { figures }
 }
 
