@@ -58,14 +58,6 @@ proof fn parts_add_up<P: Exact>(
 
   prove every column: Column { lines.sum(line => cell(line, column)) == cell(whole, column) } by {
     cell_is_sum(whole, figures, quarter, column)
-    prove every i, owner in parts {
-      cell(lines[i], column) == figures
-        .filter(figure => owns(owner, figure))
-        .sum(figure => share(figure, quarter, column))
-    } by {
-      cell_is_sum(lines[i], figures.filter(figure => owns(owner, figure)), quarter, column)
-    }
-
     sums_by_part(parts, owns, figures, figure => share(figure, quarter, column))
     sums_match(
       lines,
