@@ -26,7 +26,9 @@ fn Sight.verdict_on(self, district: District?) -> Verdict {
 
 pub fn expect_page(tab: BrowserTab, sight: Sight) {
   expect_verdicts(tab, sight)
+  expect_explanation(tab, sight)
   expect_changes(tab, sight)
+  expect_steady_card(tab, sight)
   expect_chart(tab, sight.place(), sight.everyone, sight.bar)
   expect_readouts(tab, sight)
   expect_coverage(tab, sight)
@@ -62,6 +64,25 @@ fn is_fall(verdict: Verdict) -> Bool {
   verdict is :called(:real_fall | :overstated_fall | :hidden_fall, _)
 }
 
+fn expect_explanation(tab: BrowserTab, sight: Sight) {
+  said = tab.texts(css(".headline p span"))[0]
+  match sight.verdict_on(sight.district) {
+    :too_little(_, share) => expect said.ends_with(
+      "cover {share}% of the usual volume. Every compared month needs {sight.bar}%."
+    )
+    :no_baseline => panic("every scenario has visits in the first year")
+    :called(finding, changes) => {
+      expect said.starts_with("Reported visits are {moved(changes.reported)}.")
+      expect said.contains("estimated, they’re {moved(changes.estimated)}")
+      steady = changes.steady else return
+      link = if finding == :unclear { "but" } else { "and" }
+      expect said.ends_with(
+        "{link} at facilities that reported throughout they’re {moved(steady)}."
+      )
+    }
+  }
+}
+
 fn expect_changes(tab: BrowserTab, sight: Sight) {
   before = sums_from(sight.start - 12, sight.place(), sight.everyone)
   after = sums_from(sight.start, sight.place(), sight.everyone)
@@ -82,13 +103,26 @@ fn expect_changes(tab: BrowserTab, sight: Sight) {
   expect tab.texts(css(".causes .estimate")) == [from_gaps, from_typos, estimated].map(signed)
 }
 
+fn expect_steady_card(tab: BrowserTab, sight: Sight) {
+  steady = sight.place().filter(history => history.is_steady())
+  var lines: List<Text> = ["{steady.size} of {sight.place().size} facilities have a clean record"]
+  if not steady.is_empty() {
+    (before, after) = (sums_from(sight.start - 12, steady, []), sums_from(sight.start, steady, []))
+    lines.insert(0, "{exactly(before.sent)} → {exactly(after.sent)}")
+  }
+
+  expect tab.texts(css(".trend-card.series-steady p")) == lines
+}
+
 fn expect_readouts(tab: BrowserTab, sight: Sight) {
   place = sight.place()
   steady = place.filter(history => history.is_steady())
   for month in sight.start..sight.start + 3 {
     column = ".month:nth-last-child({24 - month})"
     guess = best_guess(place, month, sight.everyone, bar: sight.bar)
-    tab.hover(css(column))
+    tab.hover(css("{column}.compared"))
+    expect tab.texts(css("{column} .hint"))
+      == ["Covers {covered_in(place, month)}% of the usual volume"]
     expect tab.texts(css("{column} .amount")) == [
       exactly(sent_in(place, month)),
       exactly(sent_in(steady, month)),
@@ -114,6 +148,12 @@ fn expect_coverage(tab: BrowserTab, sight: Sight) {
   marks = tab.texts(css("tr:not(.whole) .square"))
   expect marks.map(mark => mark == "0") == sent.map(visits => visits == 0)
   expect marks.map(mark => mark == "?") == sent.map(visits => visits is none)
+
+  // The squares' labels are what a tooltip or a screen reader says.
+  expect tab.count(css(".shade-zero[aria-label*='reported 0 visits']"))
+    == sent.count(visits => visits == 0)
+  expect tab.count(css(".shade-missing[aria-label$='no report']"))
+    == sent.count(visits => visits is none)
 }
 
 fn expect_table(tab: BrowserTab, sight: Sight) {
@@ -144,6 +184,14 @@ pub fn exactly(visits: Int?) -> Text { visits?.with_commas() else "No reports" }
 
 pub fn roughly(visits: Int) -> Text {
   "≈{if visits < 0 { "−" } else { "" }}{visits.abs().with_commas()}"
+}
+
+fn moved(tenths: Int) -> Text {
+  if tenths == 0 {
+    "unchanged"
+  } else {
+    "{signed(tenths)}%".replace("+", "up ").replace("−", "down ")
+  }
 }
 
 fn signed(tenths: Int) -> Text {

@@ -82,6 +82,13 @@ test "sorting leaves the total at the bottom" {
   expect tab.texts(css(".ledger td:first-child"))[11..] == ["Aroresa", "All of Sidama"]
 }
 
+test "sorting keeps silent facilities apart from those that reported zero" {
+  tab = open_tab("/?district=boricha")
+  tab.click("Reported, Oct–Dec 2026")
+  reported = tab.texts(css(".ledger tr:not(.whole) td:nth-child(3)"))
+  expect reported[0] == "0" and reported[reported.size - 2..] == ["No reports", "No reports"]
+}
+
 test "the download has a row for every month of every facility in the place" {
   tab = open_tab("/?district=hula")
   tab.click("Download CSV")
