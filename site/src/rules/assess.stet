@@ -35,6 +35,7 @@ pub fn assess(entries: [Entry]) -> List<Figure> {
     }
   }
 
+  // A report is doubted just when it isn't believable.
   claim every i, entry in entries {
     if entry.report is some(sent) {
       match result[i].reading {
@@ -46,7 +47,7 @@ pub fn assess(entries: [Entry]) -> List<Figure> {
     }
   }
 
-  // A facility weighs the same in every month, whatever it sends or withholds in the second year.
+  // Neither a gap nor a second-year figure counts toward a facility's usual volume.
   claim every figure in result {
     spec months = working_months(entries, figure.facility.id)
     if months.is_empty() {
