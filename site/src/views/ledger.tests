@@ -70,6 +70,15 @@ test "a district's facilities add up to it, and a silent one has no total" {
   expect_columns_add_up(tab)
 }
 
+// Wenancho Clinic sent nothing for October 2025, so its 756 visits are those of two months.
+test "a report that's missing from the earlier quarter is counted, under its own heading" {
+  tab = open_tab("/?district=boricha")
+  expect tab.texts(css(".ledger tbody tr:nth-child(8) td"))[..5]
+    == ["Wenancho Clinic", "756", "1,213", "1", "0"]
+  expect tab.texts(css(".ledger th"))[3..5]
+    == ["Reports missing, Oct–Dec 2025", "Reports missing, Oct–Dec 2026"]
+}
+
 test "a total that includes a likely typing error is marked" {
   tab = open_tab("/")
   marked = tab.texts(css(".ledger tr:has(td:nth-child(2) .diamond) td:first-child"))
