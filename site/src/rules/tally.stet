@@ -142,3 +142,18 @@ fn line_for(name: Str, figures: [Figure], quarter: Quarter) -> Line {
     with_estimates: after.with_estimates(),
   }
 }
+
+// In either quarter, a line with a gap never reads as it would had the facility reported zero.
+pub proof fn a_gap_never_reads_as_zero(
+  name: Str,
+  earlier: [Figure],
+  gap: Figure,
+  later: [Figure],
+  quarter: Quarter,
+) {
+  require gap.reading is :missing(_) and gap.month % 12 / 3 == Int(quarter)
+
+  spec zero = Figure { ..gap, reading: :usable(0, :on_time) }
+  claim line_for(name, earlier + [gap] + later, quarter)
+    != line_for(name, earlier + [zero] + later, quarter)
+}
