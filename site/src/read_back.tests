@@ -168,11 +168,13 @@ fn expect_table(tab: BrowserTab, sight: Sight) {
 }
 
 fn row(name: Str, place: [History], sight: Sight) -> List<Text> {
+  before = sums_from(sight.start - 12, place, sight.everyone)
   sums = sums_from(sight.start, place, sight.everyone)
   [
     name,
-    exactly(sums_from(sight.start - 12, place, sight.everyone).sent),
+    exactly(before.sent),
     exactly(sums.sent),
+    "{before.missing}",
     "{sums.missing}",
     if sums.missing > 0 { roughly(sums.in_gaps) } else { "–" },
     if sums.doubted > 0 { roughly(sums.for_typos) } else { "–" },

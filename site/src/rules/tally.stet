@@ -13,6 +13,7 @@ part tally_lemmas
 
 pub data Line {
   name: Text,
+  reports_missing_before: Int,
   reports_missing: Int,
   reported_before: Int?,
   reported: Int?,
@@ -30,6 +31,7 @@ pub type Tally { pub readonly lines: List<Line>, pub readonly whole: Line }
 pub type Column =
   | reported_before
   | reported
+  | reports_missing_before
   | reports_missing
   | gap_estimate
   | typo_adjustment
@@ -44,6 +46,7 @@ pub spec fn cell(line: Line, column: Column) -> Int {
   match column {
     :reported_before => line.reported_before else 0
     :reported => line.reported else 0
+    :reports_missing_before => line.reports_missing_before
     :reports_missing => line.reports_missing
     :gap_estimate => line.gap_estimate else 0
     :typo_adjustment => line.typo_adjustment else 0
@@ -78,6 +81,7 @@ pub spec fn describes(line: Line, figures: [Figure], quarter: Quarter) -> Bool {
   after = quarter_from(figures, start_of(quarter))
   line.reported_before == as_reported(before)
     and line.had_doubts_before == has_typo(before)
+    and line.reports_missing_before == before.count(figure => figure.reading is :missing(_))
     and line.reported == as_reported(after)
     and line.reports_missing == after.count(figure => figure.reading is :missing(_))
     and line.gap_estimate == (if has_gap(after) { some(after.sum(visits_in_gap)) } else { none })
@@ -133,6 +137,7 @@ fn line_for(name: Str, figures: [Figure], quarter: Quarter) -> Line {
   has_doubts = due.any(figure => figure.is_doubted())
   Line {
     name,
+    reports_missing_before: due_before.count(figure => figure.is_missing()),
     reports_missing,
     reported_before: before.reported,
     reported: after.reported,
@@ -152,6 +157,7 @@ pub proof fn a_gap_never_reads_as_zero(
   quarter: Quarter,
 ) {
   require gap.reading is :missing(_) and gap.month % 12 / 3 == Int(quarter)
+  require earlier.size + later.size < Size.max_items()
 
   spec zero = Figure { ..gap, reading: :usable(0, :on_time) }
   claim line_for(name, earlier + [gap] + later, quarter)

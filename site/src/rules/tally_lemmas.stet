@@ -77,13 +77,17 @@ spec fn share(figure: Figure, quarter: Quarter, column: Column) -> Int {
 }
 
 spec fn first_month(quarter: Quarter, column: Column) -> Int {
-  if column == :reported_before { start_of(quarter) - 12 } else { start_of(quarter) }
+  if column is :reported_before | :reports_missing_before {
+    start_of(quarter) - 12
+  } else {
+    start_of(quarter)
+  }
 }
 
 spec fn amount_for(figure: Figure, column: Column) -> Int {
   match column {
     :reported_before | :reported => visits_sent(figure)
-    :reports_missing => Int(figure.reading is :missing(_))
+    :reports_missing_before | :reports_missing => Int(figure.reading is :missing(_))
     :gap_estimate => visits_in_gap(figure)
     :typo_adjustment => visits_for_typo(figure)
     :with_estimates => meaning.likely_visits(figure)

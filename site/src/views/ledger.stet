@@ -14,7 +14,8 @@ pub view Ledger() {
     column("name", if state.district is none { "District" } else { "Facility" }),
     column("reported_before", "Reported, {words.last_year(state.quarter)}"),
     column("reported", "Reported, {words.this_year(state.quarter)}"),
-    column("reports_missing", "Reports missing"),
+    column("reports_missing_before", "Reports missing, {words.last_year(state.quarter)}"),
+    column("reports_missing", "Reports missing, {words.this_year(state.quarter)}"),
     column("gap_estimate", "Estimated in gaps", cell_class: "estimated-column"),
     column("typo_adjustment", "Typo adjustment", cell_class: "estimated-column"),
     column("with_estimates", "With estimates", cell_class: "estimated-column"),
@@ -60,6 +61,7 @@ view Amount(line: Line, field: Text) {
       has_doubts={line.had_doubts_before}
     />
     "reported" => <Reported visits={line.reported} has_doubts={line.typo_adjustment is not none}/>
+    "reports_missing_before" => "{line.reports_missing_before}"
     "reports_missing" => "{line.reports_missing}"
     "gap_estimate" => <Estimate visits={line.gap_estimate}/>
     "typo_adjustment" => <Estimate visits={line.typo_adjustment}/>

@@ -10,7 +10,7 @@ fn numbers_in(tab: BrowserTab, position: Int) -> List<Int?> {
 }
 
 fn expect_columns_add_up(tab: BrowserTab) {
-  for position in 2..=7 {
+  for position in 2..=8 {
     var numbers = numbers_in(tab, position)
     total = numbers.pop() else panic("the ledger has rows")
     expect numbers.size >= 10 and numbers.sum(number => number else 0) == (total else 0)
@@ -58,7 +58,7 @@ test "the region's estimates are in columns of their own" {
   }
 
   shown = open_tab("/").texts(css(".ledger .whole td")).filter_map(text => number_in(text))
-  expect shown[2..] == [missing, in_gaps, adjustment, shown[1] + in_gaps + adjustment]
+  expect shown[3..] == [missing, in_gaps, adjustment, shown[1] + in_gaps + adjustment]
 }
 
 test "a district's facilities add up to it, and a silent one has no total" {
@@ -87,7 +87,7 @@ test "a total that includes a likely typing error is marked" {
 
 test "sorting leaves the total at the bottom" {
   tab = open_tab("/")
-  tab.click("Reports missing")
+  tab.click("Reports missing, Oct–Dec 2026")
   expect tab.texts(css(".ledger td:first-child"))[11..] == ["Aroresa", "All of Sidama"]
 }
 
