@@ -102,3 +102,11 @@ test "a month's dot is at the height of its figure" {
   height = frame.y + frame.height - (dot.y + dot.height / 2.0)
   expect (height - frame.height * F64(sent_in(histories(), 23) else 0) / 140_000.0).abs() < 1.0
 }
+
+test "Tab reaches the chart, and reads out its latest month" {
+  tab = open_tab("/")
+  tab.focus(css(".local-falls button"))
+  expect not tab.is_visible("Covers 81% of the usual volume")
+  tab.press("tab")
+  expect tab.is_visible("Covers 81% of the usual volume")
+}
