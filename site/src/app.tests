@@ -58,6 +58,14 @@ test "on a phone the page fits, and drilling in from far down brings the verdict
   expect not tab.overflows_horizontally(css("html"))
 }
 
+// A tooltip shows on focus too. The table's diamond can't take it, but the legend has its words.
+test "nothing that has a tooltip or a readout needs a pointer" {
+  tab = open_tab(each("/", "/?district=aleta_wendo"))
+  expect tab.count(css("[data-tip]")) > 0 and tab.count(css(":has(> .readout)")) > 0
+  expect tab.count(css(":is([data-tip], :has(> .readout)):not(button, [tabindex], .diamond)")) == 0
+  expect tab.texts(css(".ledger .legend")) == ["Includes a likely typing error"]
+}
+
 test "random clicking and typing doesn't break the page" {
   set_time_limit(120s)
   open_tab(each("/", "/?scenario=3&district=dale")).run_random_steps(60)

@@ -110,3 +110,16 @@ test "Tab reaches the chart, and reads out its latest month" {
   tab.press("tab")
   expect tab.is_visible("Covers 81% of the usual volume")
 }
+
+test "the arrow keys read out each month just as pointing does, in any place" {
+  address = each("/", "/?district=aroresa", "/?scenario=5&district=hula")
+  (mouse, keyboard) = (open_tab(address), open_tab(address))
+  keyboard.focus("Reveal what really happened")
+  keyboard.press("shift+tab")
+  for month in reverse 0..24 {
+    mouse.hover(css(".month:nth-last-child({24 - month})"))
+    expect mouse.texts(css(".readout")).size == 1
+    expect keyboard.texts(css(".readout")) == mouse.texts(css(".readout"))
+    keyboard.press("left")
+  }
+}
