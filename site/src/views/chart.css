@@ -28,13 +28,13 @@ svg { position: absolute; inset: 0; z-index: 1; width: 100%; height: 100%; overf
 
 .month { position: relative; flex: 1 }
 .thin { background-image: var(--hatching) }
-.month:hover { background-color: color-mix(in srgb, var(--reported) 14%, transparent) }
+.month:is(:hover, :focus-visible) { background-color: color-mix(in srgb, var(--reported) 14%, transparent) }
 .month-name { position: absolute; top: calc(100% + 0.3rem); left: 50%; line-height: 1.2; text-align: center; translate: -50% }
 .month-name b { display: block; color: var(--foreground) }
 
 .dot { position: absolute; left: 50%; z-index: 2; translate: -50% 50% }
 .dot:not(.diamond) { width: 5px; height: 5px; border-radius: 50%; background: var(--series) }
-.month:hover .dot { scale: 1.6 }
+.month:is(:hover, :focus-visible) .dot { scale: 1.6 }
 
 .readout {
   position: absolute;
@@ -54,7 +54,7 @@ svg { position: absolute; inset: 0; z-index: 1; width: 100%; height: 100%; overf
 }
 
 .second-year .readout { right: calc(100% + 0.4rem); left: auto }
-.month:hover .readout { display: grid }
+.month:is(:hover, :focus-visible) .readout { display: grid }
 .readout p { display: flex; align-items: center; gap: 0.5rem }
 .amount { margin-inline-start: auto; padding-inline-start: 0.75rem; color: var(--series); font-weight: 600 }
 

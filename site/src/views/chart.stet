@@ -1,13 +1,15 @@
 // The three trends on one axis.
 import ../invented/answer_key { true_visits }
-import ../rules/calendar { full_name, short_name, year_of }
+import ../rules/calendar { full_name, month_count, short_name, year_of }
 import ../rules/timeline { Point, timeline_of }
 import ../state
 import ./plot { Axis }
 import ./series { Series }
 import ./words
 
+// Tab stops at one month, and the arrow keys move from there.
 pub view Chart() {
+  var cursor: Int = month_count - 1
   live points = timeline_of(state.place_figures, state.bar)
   live truth: List<Int> = if state.progress.shows_truth {
     true_visits(state.invented, state.district)
@@ -17,13 +19,26 @@ pub view Chart() {
 
   live axis = Axis.reaching(max(highest(@points), @truth.max() else 0))
 
+  fn move_cursor(event: KeyEvent) {
+    if event.alt or event.meta { return }
+    @cursor = match event.key {
+      "ArrowLeft" => max(@cursor - 1, 0)
+      "ArrowRight" => min(@cursor + 1, month_count - 1)
+      else => return
+    }
+
+    event.prevent_default()
+    Window.focus("month-{@cursor}")
+  }
+
   <div
     class="chart"
-    role="img"
+    role="group"
     aria-label="Monthly visits in {state.place_name}, measured in three ways"
+    on.keydown={move_cursor(event)}
   >
     for tick in @axis.ticks() {
-      <div class="tick" style.bottom="{@axis.percent_up(tick)}%">
+      <div class="tick" aria-hidden="true" style.bottom="{@axis.percent_up(tick)}%">
         <span>{tick.with_commas()}</span>
       </div>
     }
@@ -36,7 +51,9 @@ pub view Chart() {
         <path class="line series-{line.name}" d={@axis.line(values(line, @points))}/>
       }
     </svg>
-    for point in @points { <MonthColumn point={point} axis={@axis}/> }
+    for point in @points {
+      <MonthColumn point={point} axis={@axis} cursor={edit @cursor}/>
+    }
   </div>
   <ul class="legend">
     <li><span class="sample compared"></span>"Compared months"</li>
@@ -45,8 +62,13 @@ pub view Chart() {
   </ul>
 }
 
-view MonthColumn(point: Point, axis: Axis) {
+view MonthColumn(point: Point, axis: Axis, edit cursor: Int) {
   <div
+    id="month-{point.month}"
+    role="img"
+    aria-labelledby="readout-{point.month}"
+    tabindex={if point.month == @cursor { 0 } else { -1 }}
+    on.focus={@cursor = point.month}
     class="month"
     class.compared={state.quarter.compares(point.month)}
     class.thin={point.with_estimates is none}
@@ -70,7 +92,7 @@ view MonthColumn(point: Point, axis: Axis) {
 }
 
 view Readout(point: Point) {
-  <div class="readout">
+  <div id="readout-{point.month}" class="readout">
     <b>{full_name(point.month)}</b>
     for line in Series.all {
       <p class="series-{line.name}">

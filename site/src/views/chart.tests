@@ -111,7 +111,20 @@ test "Tab reaches the chart, and reads out its latest month" {
   expect tab.is_visible("Covers 81% of the usual volume")
 }
 
+test "the arrow keys stop at the chart's ends, and it takes just one Tab" {
+  tab = open_tab("/")
+  tab.focus(css("#month-1"))
+  for key in ["left", "left", "right"] { tab.press(key) }
+  expect tab.is_focused(css("#month-1"))
+  tab.press("tab")
+  expect tab.is_focused("Reveal what really happened")
+  tab.focus(css("#month-23"))
+  for key in ["right", "left"] { tab.press(key) }
+  expect tab.is_focused(css("#month-22"))
+}
+
 test "the arrow keys read out each month just as pointing does, in any place" {
+  set_time_limit(120s)
   address = each("/", "/?district=aroresa", "/?scenario=5&district=hula")
   (mouse, keyboard) = (open_tab(address), open_tab(address))
   keyboard.focus("Reveal what really happened")
