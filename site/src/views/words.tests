@@ -1,0 +1,21 @@
+import ../rules/assess { Entry, Report, assess }
+import ../rules/samples { clinic }
+import ../rules/verdict { judge }
+
+// No scenario has a quarter of zeros in the first year, so a page test can't see this.
+test "with no earlier visits, the verdict says that there's nothing to compare with" {
+  entries = List.filled_by(24, month => {
+    visits = if month is 9..=11 { 0 } else { 100 }
+    Entry { facility: clinic(1), month, report: Report { visits, arrival: :on_time } }
+  })
+
+  judged = judge(assess(entries), :fourth, 70)
+  expect wording(judged) == Wording {
+    tone: :unknown,
+    label: "No baseline",
+    headline: "There are no earlier visits to compare with",
+  }
+
+  expect explanation(judged, 70)
+    == "The reports for a year earlier add up to zero, so there’s no change to measure."
+}
