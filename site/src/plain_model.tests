@@ -93,6 +93,11 @@ pub fn covered_in(place: [History], month: Int) -> Int {
   reporters.sum(history => history.usual) * 100 / place.sum(history => history.usual)
 }
 
+pub fn steady_share_in(place: [History]) -> Int {
+  clean = place.filter(history => history.is_steady())
+  clean.sum(history => history.usual) * 100 / place.sum(history => history.usual)
+}
+
 pub fn best_guess(place: [History], month: Int, everyone: [History], bar: Int = 70) -> Int? {
   if covered_in(place, month) < bar { return none }
   place.sum(history => history.believed(month) else history.guess(month, everyone))
@@ -138,11 +143,13 @@ pub fn verdict_from(start: Int, place: [History], everyone: [History], bar: Int)
   estimated = change(before.in_all(), after.in_all()) else return :no_baseline
   gaps_filled = change(before.in_all() - before.for_typos, after.in_all() - after.for_typos)
     else panic("visits were reported")
-  clean = place.filter(history => history.is_steady())
+  steady_share = steady_share_in(place)
+  clean = place.filter(history => history.is_steady() and steady_share >= 25)
   steady = change(sums_from(start - 12, clean, []).sent, sums_from(start, clean, []).sent)
   changes = Trends {
     reported,
     steady,
+    steady_share,
     estimated,
     from_gaps: reported - gaps_filled,
     from_typos: gaps_filled - estimated,
@@ -156,7 +163,7 @@ fn change(before: Int?, after: Int?) -> Int? {
 }
 
 fn finding_from(changes: Trends) -> Finding {
-  Trends { reported, steady, estimated, from_gaps, from_typos } = changes
+  Trends { reported, steady, estimated, from_gaps, from_typos, .. } = changes
   if steady is some(other) and estimated != reported {
     (low, high) = (min(other, estimated), max(other, estimated))
     if low <= -50 < high and high - low >= 50 { return :unclear }

@@ -1,7 +1,7 @@
 // Reads every panel of the page, and compares it with the plain model.
 import test_tabs { BrowserTab, css, open_tab }
 import ./plain_model {
-  History, Inbox, best_guess, covered_in, sent_in, sums_from, verdict_from, within,
+  History, Inbox, best_guess, covered_in, sent_in, steady_share_in, sums_from, verdict_from, within,
 }
 import ./rules/places { District }
 import ./rules/trends { Trends }
@@ -74,11 +74,13 @@ fn expect_explanation(tab: BrowserTab, sight: Sight) {
     :called(finding, changes) => {
       expect said.starts_with("Reported visits are {moved(changes.reported)}.")
       expect said.contains("estimated, they’re {moved(changes.estimated)}")
-      steady = changes.steady else return
       link = if finding == :unclear { "but" } else { "and" }
-      expect said.ends_with(
-        "{link} at facilities that reported throughout they’re {moved(steady)}."
-      )
+      check = match changes.steady {
+        some(steady) => "{link} at facilities that reported throughout they’re {moved(steady)}."
+        none => "but too few facilities reported throughout to check against."
+      }
+
+      expect said.ends_with(check)
     }
   }
 }
@@ -94,7 +96,7 @@ fn expect_changes(tab: BrowserTab, sight: Sight) {
     return
   }
 
-  Trends { reported, steady, estimated, from_gaps, from_typos } = changes
+  Trends { reported, steady, estimated, from_gaps, from_typos, .. } = changes
   steady_card = steady.map(change => "{signed(change)}%") else "Not called"
   expect tab.texts(css(".trend-card strong"))
     == ["{signed(reported)}%", steady_card, "{signed(estimated)}%"]
@@ -105,7 +107,10 @@ fn expect_changes(tab: BrowserTab, sight: Sight) {
 
 fn expect_steady_card(tab: BrowserTab, sight: Sight) {
   steady = sight.place().filter(history => history.is_steady())
-  var lines: List<Text> = ["{steady.size} of {sight.place().size} facilities have a clean record"]
+  var lines: List<Text> = [
+    "{steady_share_in(sight.place())}% of the usual volume",
+    "{steady.size} of {sight.place().size} facilities have a clean record",
+  ]
   if not steady.is_empty() {
     (before, after) = (sums_from(sight.start - 12, steady, []), sums_from(sight.start, steady, []))
     lines.insert(0, "{exactly(before.sent)} → {exactly(after.sent)}")
@@ -210,6 +215,7 @@ test "every panel agrees with the model, for each verdict that the scenarios giv
     (2, "", "Real fall"),
     (3, "", "Too little data"),
     (4, "", "Partly real"),
+    (25, "aleta_wendo", "Partly real"),
     (5, "wondo_genet", "Unclear"),
     (25, "gorche", "Hidden fall"),
   )

@@ -1,5 +1,6 @@
 // How much of the usual volume has a usable report. A hospital counts for more than a clinic.
-import ./figures { Figure }
+import ./figures { Figure, reported_throughout }
+import ./meaning { steady_ones, usual_volume }
 
 // The least coverage at which a trend may be called. Nobody can set it below half.
 pub type Bar = Int where 50 <= it <= 100
@@ -25,4 +26,15 @@ pub fn coverage_of(figures: [Figure]) -> Int {
 
   usual = figures.sum(usual_part)
   if usual <= 0 { 0 } else { figures.sum(covered_part) * 100 / usual }
+}
+
+// Returns the percentage of the usual volume that's at facilities that reported throughout, rounded
+// down.
+pub fn steady_share_of(figures: [Figure]) -> Int {
+  spec whole = usual_volume(figures)
+  spec part = usual_volume(steady_ones(figures))
+  claim if whole > 0 { result * whole <= 100 * part < (result + 1) * whole } else { result == 0 }
+
+  usual = figures.sum(usual_part)
+  if usual <= 0 { 0 } else { reported_throughout(figures).sum(usual_part) * 100 / usual }
 }

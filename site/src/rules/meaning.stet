@@ -22,6 +22,13 @@ pub spec fn is_steady(id: Int, figures: [Figure]) -> Bool {
   every figure in figures { figure.facility.id != id or figure.reading is :usable(_, _) }
 }
 
+pub spec fn usual_volume(figures: [Figure]) -> Int { figures.sum(figure => figure.usual) }
+
+// The facilities that reported throughout hold a quarter or more of the usual volume.
+pub spec fn has_enough_steady(figures: [Figure]) -> Bool {
+  4 * usual_volume(steady_ones(figures)) >= usual_volume(figures)
+}
+
 pub spec fn is_silent(figures: [Figure]) -> Bool {
   every figure in figures { figure.reading is :missing(_) }
 }

@@ -18,3 +18,11 @@ pub fn sample(
 ) -> Figure {
   Figure { facility: clinic(id, district), month, usual, reading }
 }
+
+// A facility that reports its usual volume, except in the months that are given.
+pub fn history(id: Int, usual: Int, exceptions: [(Month, Reading)] = []) -> List<Figure> {
+  List.filled_by(24, month => {
+    reading = exceptions.first_where(exception => exception.0 == month)?.1 else sent(usual)
+    sample(id, reading, month: month, usual: usual)
+  })
+}

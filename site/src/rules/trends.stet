@@ -1,11 +1,16 @@
 // A quarter against the same quarter a year before, measured in three ways.
 import ./calendar { Quarter }
+import ./coverage { steady_share_of }
 import ./figures { Figure, in_months, reported_throughout }
 import ./meaning {
-  as_estimated, has_gap, has_typo, is_change, is_silent, quarter_from, start_of, steady_ones,
+  as_estimated, has_enough_steady, has_gap, has_typo, is_change, is_silent, quarter_from, start_of, steady_ones,
   visits_for_typo, visits_in_gap, visits_sent,
 }
 import ./totals { Total, is_total, total_of }
+
+// The percentage of the usual volume that the steady facilities need for their change to be called.
+// The analyst's bar doesn't move it.
+pub const least_steady_share = 25
 
 // A change in tenths of a percent. Verdicts go by this rounded number, which is the one on show.
 pub type Change = Int
@@ -16,6 +21,7 @@ pub data Comparison { before: Total, after: Total }
 pub data Trends {
   reported: Change,
   steady: Change?,
+  steady_share: Int,
   estimated: Change,
   from_gaps: Change,
   from_typos: Change,
@@ -38,12 +44,13 @@ pub spec fn measures(trends: Trends, figures: [Figure], quarter: Quarter) -> Boo
   is_change(trends.reported, before.sum(visits_sent), after.sum(visits_sent))
     and is_change(trends.estimated, as_estimated(before), as_estimated(after))
     and is_steady_change(trends.steady, figures, quarter)
+    and (trends.steady_share >= 25) == has_enough_steady(figures)
 }
 
 pub spec fn is_steady_change(change: Change?, figures: [Figure], quarter: Quarter) -> Bool {
   before = quarter_from(steady_ones(figures), start_of(quarter) - 12).sum(visits_sent)
   after = quarter_from(steady_ones(figures), start_of(quarter))
-  if before == 0 or is_silent(after) { return change is none }
+  if not has_enough_steady(figures) or before == 0 or is_silent(after) { return change is none }
   change is some(amount) and is_change(amount, before, after.sum(visits_sent))
 }
 
@@ -69,9 +76,11 @@ pub fn trends_of(figures: [Figure], quarter: Quarter) -> Trends? {
   gaps_filled =
     try change_between(sent_before + before.gap_estimate, sent_after + after.gap_estimate)
   estimated = try change_between(before.with_estimates(), after.with_estimates())
+  steady_share = steady_share_of(figures)
   Trends {
     reported,
-    steady: steady_change(figures, quarter),
+    steady: if steady_share >= least_steady_share { steady_change(figures, quarter) } else { none },
+    steady_share,
     estimated,
     from_gaps: reported - gaps_filled,
     from_typos: gaps_filled - estimated,
@@ -85,7 +94,7 @@ proof fn estimates_need_faults(figures: [Figure]) {
 }
 
 fn steady_change(figures: [Figure], quarter: Quarter) -> Change? {
-  claim is_steady_change(result, figures, quarter)
+  claim if has_enough_steady(figures) { is_steady_change(result, figures, quarter) }
 
   steady = compare(reported_throughout(figures), quarter)
   change_between(try steady.before.reported, try steady.after.reported)

@@ -2,7 +2,9 @@
 import ./calendar { Month, Quarter }
 import ./coverage { Bar, coverage_of, is_enough }
 import ./figures { Figure, in_month }
-import ./meaning { as_estimated, has_gap, has_typo, month_of, quarter_from, start_of }
+import ./meaning {
+  as_estimated, has_enough_steady, has_gap, has_typo, month_of, quarter_from, start_of,
+}
 import ./trends { Change, Trends, measures, trends_of }
 
 // A fall of less than 5%, or a difference of less than five points, is treated as noise.
@@ -54,6 +56,12 @@ pub fn judge(figures: [Figure], quarter: Quarter, bar: Bar) -> Verdict {
         changes.estimated > -50 and not is_disputed(changes)
       :unclear => is_disputed(changes)
     }
+  }
+
+  // Wherever the bar is set, a small part of the place neither has its change shown nor sways the
+  // verdict.
+  claim if result is :called(finding, changes) and not has_enough_steady(figures) {
+    changes.steady is none and finding != :unclear
   }
 
   // In visits, a fall that's called real is more than 4.95%, which rounds to 5.0%.

@@ -1,13 +1,4 @@
-import ./figures { Reading }
-import ./samples { sample, sent }
-
-// A facility that reports its usual volume, except in the months that are given.
-fn history(id: Int, usual: Int, exceptions: [(Month, Reading)] = []) -> List<Figure> {
-  List.filled_by(24, month => {
-    reading = exceptions.first_where(exception => exception.0 == month)?.1 else sent(usual)
-    sample(id, reading, month: month, usual: usual)
-  })
-}
+import ./samples { history, sent }
 
 fn finding(
   reported: Change,
@@ -18,6 +9,7 @@ fn finding(
   finding_for(Trends {
     reported,
     steady,
+    steady_share: 50,
     estimated,
     from_typos,
     from_gaps: reported - estimated - from_typos,
@@ -29,6 +21,7 @@ test "a missing report isn't a fall, but a reported zero is" {
   expect judge(silent, :fourth, 70) == :called(:missing_reports, Trends {
     reported: -100,
     steady: 0,
+    steady_share: 70,
     estimated: 0,
     from_gaps: -100,
     from_typos: 0,
@@ -38,6 +31,7 @@ test "a missing report isn't a fall, but a reported zero is" {
   expect judge(closed, :fourth, 70) == :called(:real_fall, Trends {
     reported: -100,
     steady: -100,
+    steady_share: 100,
     estimated: -100,
     from_gaps: 0,
     from_typos: 0,
@@ -49,6 +43,7 @@ test "a typing error last year looks like a fall this year" {
   expect judge(figures, :fourth, 70) == :called(:typing_errors, Trends {
     reported: -250,
     steady: 0,
+    steady_share: 90,
     estimated: 0,
     from_gaps: 0,
     from_typos: -250,
@@ -101,4 +96,14 @@ test "it's unclear when the steady facilities contradict the estimates" {
   expect finding(-200, 10, -90) == :unclear
   expect finding(-200, -55, -20) == :missing_reports
   expect finding(-90, 10, -90) == :real_fall
+}
+
+test "steady facilities can dispute a verdict from a quarter of the usual volume, at any bar" {
+  (usual, bar) = (each(2499, 2500), each(50, 90))
+  figures = history(1, usual, [(23, sent(1500))])
+    + history(2, 9000 - usual, [(0, :missing(9000 - usual))])
+    + history(3, 1000, [(22, :missing(1000))])
+  :called(found, changes) = judge(figures, :fourth, bar) else panic("enough was reported")
+  expect (found, changes.steady, changes.steady_share)
+    == if usual == 2500 { (:unclear, some(-133), 25) } else { (:missing_reports, none, 24) }
 }

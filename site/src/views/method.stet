@@ -1,6 +1,7 @@
 // The method, in the words that an analyst would need to defend it.
 import ../rules/assess { doubt_factor, least_neighbors }
 import ../rules/calendar { first_year }
+import ../rules/trends { least_steady_share }
 import ../rules/verdict { notable }
 import ../state
 
@@ -26,7 +27,8 @@ pub view Method() {
       </Point>
       <Point title="Calling a trend">
         "Each compared month needs usable reports for {state.bar}% of the usual volume. A fall is "
-        "{notable / 10}% or more with gaps estimated, checked against the facilities that reported throughout."
+        "{notable / 10}% or more with gaps estimated, checked against the facilities that reported throughout "
+        "if they hold {least_steady_share}% of the usual volume."
       </Point>
       <Point title="What can fool it">
         "A facility that closes may go silent too, and its estimate then hides a real fall. "

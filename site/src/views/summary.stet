@@ -1,4 +1,5 @@
 // The verdict, and the three changes behind it.
+import ../rules/coverage { steady_share_of }
 import ../rules/figures { facilities_in, reported_throughout }
 import ../rules/places { District }
 import ../rules/trends { Change, Comparison, Trends, compare }
@@ -54,6 +55,7 @@ pub view TrendCards() {
     </TrendCard>
     <TrendCard line={:steady} change={@changes?.steady}>
       if not @steady.is_empty() { <p>{reported_span(compare(@steady, state.quarter))}</p> }
+      <p>"{steady_share_of(state.place_figures)}% of the usual volume"</p>
       <p>
         "{facilities_in(@steady).size} of {facilities_in(state.place_figures).size} facilities have a clean record"
       </p>

@@ -1,3 +1,4 @@
+import test_tabs { css, open_tab }
 import ../rules/figures { Reading }
 import ../rules/samples { sample, sent }
 
@@ -11,4 +12,24 @@ test "a card tells a quarter with no reports from one with no visits" {
   expect span_of(sent(1200), sent(0)) == "1,200 → 0"
   expect span_of(:missing(90), sent(1200)) == "No reports → 1,200"
   expect span_of(sent(0), :doubted(1200, 90)) == "0 → 1,200"
+}
+
+test "steady facilities with a fifth of the volume can't make a verdict unclear" with test_tabs {
+  tab = open_tab("/?scenario=25&district=aleta_wendo")
+  expect tab.texts(css(".trend-card strong")) == ["−37.8%", "Not called", "−5.1%"]
+  expect tab.is_visible("19% of the usual volume")
+  expect tab.has_text(css(".headline"), "too few facilities reported throughout to check against")
+  expect tab.is_visible("Aleta Wendo: Partly real")
+}
+
+test "the steady share is rounded down, and needs 25% wherever the bar is set" with test_tabs {
+  (address, share, change) = each(
+    ("/?scenario=271&district=hula", 24, "Not called"),
+    ("/?scenario=168&district=shebedino", 25, "+1.1%"),
+  )
+  tab = open_tab(address)
+  tab.type(css("#bar"), each("70", "50"))
+  expect tab.is_visible("{share}% of the usual volume")
+  expect tab.texts(css(".series-steady strong")) == [change]
+  expect tab.count(css(".series-reported .withheld")) == 0
 }

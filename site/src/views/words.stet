@@ -2,7 +2,7 @@
 import ../rules/calendar { Quarter, first_year, full_name }
 import ../rules/coverage { Bar }
 import ../rules/figures { Reading }
-import ../rules/trends { Change, Trends }
+import ../rules/trends { Change, Trends, least_steady_share }
 import ../rules/verdict { Finding, Verdict }
 
 pub type Tone = fall | gaps | doubt | calm | unknown
@@ -38,6 +38,10 @@ pub fn explanation(judged: Verdict, bar: Bar) -> Text {
 
 fn second_look(finding: Finding, changes: Trends) -> Text {
   estimated = "With gaps and likely typing errors estimated, they’re {movement(changes.estimated)}"
+  if changes.steady_share < least_steady_share {
+    return "{estimated}, but too few facilities reported throughout to check against."
+  }
+
   steady =
     changes.steady else return "{estimated}. There are no steady reporters to check that against."
   link = if finding == :unclear { "but" } else { "and" }
