@@ -1,13 +1,17 @@
 import test_tabs { css, open_tab, wait }
+import ./plain_model { histories }
+import ./read_back { Sight }
 
 with test_tabs
 
 test "the page opens on the region's verdict and its three trends" {
   tab = open_tab("/")
-  expect tab.texts(css("h1")) == ["The fall seems to come mainly from missing reports"]
+  expect tab.texts(css("h1"))
+    == ["The fall seems to come mainly from missing reports, if silent facilities stayed open"]
   expect tab.texts(css(".trend-card strong")) == ["−19.4%", "−1.0%", "−0.2%"]
+  warning = Sight { everyone: histories() }.warnings()[0]
   expect tab.texts(css(".headline p")) == [
-    "Reported visits are down 19.4%. With gaps and likely typing errors estimated, they’re down 0.2%, and at facilities that reported throughout they’re down 1.0%.",
+    "Reported visits are down 19.4%. With gaps and likely typing errors estimated, they’re down 0.2%, and at facilities that reported throughout they’re down 1.0%. {warning}",
   ]
 }
 

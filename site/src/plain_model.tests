@@ -2,6 +2,7 @@
 // calculation with the rules.
 import ./invented/world { Call, Fact, invent }
 import ./rules/places { District, Facility }
+import ./rules/silence { Silence }
 import ./rules/trends { Trends }
 import ./rules/verdict { Finding, Verdict }
 
@@ -155,7 +156,13 @@ pub fn verdict_from(start: Int, place: [History], everyone: [History], bar: Int)
     from_typos: gaps_filled - estimated,
   }
 
-  :called(finding_from(changes), changes)
+  silence = Silence {
+    facilities: place.count(history => history.sent[start..start + 3].has(none)),
+    visits: after.in_gaps,
+  }
+
+  rests_on_silence = F64(after.in_gaps) >= F64(before.in_all()) / 20.0
+  :called(finding_from(changes), changes, if rests_on_silence { silence } else { none })
 }
 
 fn change(before: Int?, after: Int?) -> Int? {

@@ -36,21 +36,48 @@ pub fn expect_page(tab: BrowserTab, sight: Sight) {
 }
 
 table words_for(verdict: Verdict) -> (Str, Str) {
-  :too_little(_, _)            => ("Too little data", "Too little has been reported to call a trend")
-  :no_baseline                 => ("No baseline", "There are no earlier visits to compare with")
-  :called(:real_fall, _)       => ("Real fall", "The fall is real")
-  :called(:overstated_fall, _) => ("Partly real", "The fall is real, but smaller than reported")
-  :called(:hidden_fall, _)     => ("Hidden fall", "The reports are hiding a fall")
-  :called(:missing_reports, _) => ("Missing reports", "The fall seems to come mainly from missing reports")
-  :called(:typing_errors, _)   => ("Typing error", "The fall seems to come mainly from mistyped figures")
-  :called(:unclear, _)         => ("Unclear", "The evidence points both ways")
-  :called(:no_fall, _)         => ("No clear fall", "There’s no clear fall")
+  :too_little(_, _)               => ("Too little data", "Too little has been reported to call a trend")
+  :no_baseline                    => ("No baseline", "There are no earlier visits to compare with")
+  :called(:real_fall, _, _)       => ("Real fall", "The fall is real")
+  :called(:overstated_fall, _, _) => ("Partly real", "The fall is real, but smaller than reported")
+  :called(:hidden_fall, _, _)     => ("Hidden fall", "The reports are hiding a fall")
+  :called(:missing_reports, _, _) => ("Missing reports", "The fall seems to come mainly from missing reports")
+  :called(:typing_errors, _, _)   => ("Typing error", "The fall seems to come mainly from mistyped figures")
+  :called(:unclear, _, _)         => ("Unclear", "The evidence points both ways")
+  :called(:no_fall, _, _)         => ("No clear fall", "There’s no clear fall")
 }
 
-pub fn Sight.headline(self) -> Text { words_for(@verdict_on(@district)).1 }
+pub fn Sight.headline(self) -> Text {
+  verdict = @verdict_on(@district)
+  (label, headline) = words_for(verdict)
+  if verdict is not :called(_, _, some(_)) { return headline }
+  match label {
+    "Missing reports" | "Typing error" | "No clear fall" =>
+      "{headline}, if silent facilities stayed open"
+    "Partly real" =>
+      "The fall is real, and is smaller than reported if silent facilities stayed open"
+    else => headline
+  }
+}
+
+// There's one if the verdict rests on silence, and otherwise there are none.
+pub fn Sight.warnings(self) -> List<Text> {
+  :called(_, _, some(silence)) = @verdict_on(@district) else return []
+  at_risk = "up to {roughly(silence.visits)} of the estimated visits never happened"
+  if silence.facilities == 1 {
+    [
+      "This assumes that 1 silent facility stayed open. If it closed, {at_risk}. Phone it to find out.",
+    ]
+  } else {
+    [
+      "This assumes that {silence.facilities} silent facilities stayed open. If they closed, {at_risk}. Phone them to find out.",
+    ]
+  }
+}
 
 fn expect_verdicts(tab: BrowserTab, sight: Sight) {
   expect tab.texts(css("h1")) == [sight.headline()]
+  expect tab.texts(css(".headline .silence")) == sight.warnings()
   verdicts = District.all.map(district => sight.verdict_on(district))
   labels: List<Text> = verdicts.map(verdict => "{words_for(verdict).0}")
   expect tab.texts(css(".tile span")) == labels
@@ -61,7 +88,7 @@ fn expect_verdicts(tab: BrowserTab, sight: Sight) {
 }
 
 fn is_fall(verdict: Verdict) -> Bool {
-  verdict is :called(:real_fall | :overstated_fall | :hidden_fall, _)
+  verdict is :called(:real_fall | :overstated_fall | :hidden_fall, _, _)
 }
 
 fn expect_explanation(tab: BrowserTab, sight: Sight) {
@@ -71,7 +98,7 @@ fn expect_explanation(tab: BrowserTab, sight: Sight) {
       "cover {share}% of the usual volume. Every compared month needs {sight.bar}%."
     )
     :no_baseline => panic("every scenario has visits in the first year")
-    :called(finding, changes) => {
+    :called(finding, changes, _) => {
       expect said.starts_with("Reported visits are {moved(changes.reported)}.")
       expect said.contains("estimated, they’re {moved(changes.estimated)}")
       link = if finding == :unclear { "but" } else { "and" }
@@ -90,7 +117,7 @@ fn expect_changes(tab: BrowserTab, sight: Sight) {
   after = sums_from(sight.start, sight.place(), sight.everyone)
   expect tab.texts(css(".trend-card p"))[0] == "{exactly(before.sent)} → {exactly(after.sent)}"
 
-  :called(_, changes) = sight.verdict_on(sight.district) else {
+  :called(_, changes, _) = sight.verdict_on(sight.district) else {
     expect tab.texts(css(".trend-card strong")) == ["Not called", "Not called", "Not called"]
     expect tab.count(css(".causes, .trend-card .estimate")) == 0
     return

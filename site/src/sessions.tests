@@ -99,6 +99,7 @@ fn expect_sheet(tab: BrowserTab, month: Int, sight: Sight) {
   expect tab.texts(css(".month-totals dd")) == totals
   expect tab.texts(css("dialog .meter b")) == ["{covered_in(place, month)}%"]
   expect tab.texts(css(".so-far b")) == [sight.headline()]
+  expect tab.texts(css(".so-far .silence")) == sight.warnings()
 }
 
 // Checks the file's last three columns, which are what's reported, the estimate and the usual

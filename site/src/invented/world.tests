@@ -6,10 +6,10 @@ fn verdict_on(scenario: Int) -> Verdict {
 }
 
 test "the first scenarios show each kind of answer" {
-  expect verdict_on(1) is :called(:missing_reports, _)
-  expect verdict_on(2) is :called(:real_fall, _)
+  expect verdict_on(1) is :called(:missing_reports, _, _)
+  expect verdict_on(2) is :called(:real_fall, _, _)
   expect verdict_on(3) is :too_little(_, _)
-  expect verdict_on(4) is :called(:overstated_fall, _)
+  expect verdict_on(4) is :called(:overstated_fall, _, _)
 }
 
 test "every facility has one entry for every month" {
@@ -47,7 +47,7 @@ test "unless facilities close in silence, a called trend is within two points of
   set_time_limit(120s)
   world = invent(each(1..=30))
   if world.stories.has(:closures) { return }
-  :called(_, changes) = judge(assess.assess(world.entries(0, [])), :fourth, 70) else return
+  :called(_, changes, _) = judge(assess.assess(world.entries(0, [])), :fourth, 70) else return
   truth = true_change(world, none, :fourth) else panic("there were visits")
   expect (changes.estimated - truth).abs() <= 20
 }

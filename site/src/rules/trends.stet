@@ -3,8 +3,8 @@ import ./calendar { Quarter }
 import ./coverage { steady_share_of }
 import ./figures { Figure, in_months, reported_throughout }
 import ./meaning {
-  as_estimated, has_enough_steady, has_gap, has_typo, is_change, is_silent, quarter_from, start_of, steady_ones,
-  visits_for_typo, visits_in_gap, visits_sent,
+  as_estimated, has_enough_steady, has_gap, has_typo, is_change, is_silent, quarter_from, start_of,
+  steady_ones, visits_for_typo, visits_in_gap, visits_sent,
 }
 import ./totals { Total, is_total, total_of }
 

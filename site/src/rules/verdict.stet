@@ -4,7 +4,9 @@ import ./coverage { Bar, coverage_of, is_enough }
 import ./figures { Figure, in_month }
 import ./meaning {
   as_estimated, has_enough_steady, has_gap, has_typo, month_of, quarter_from, start_of,
+  visits_in_gap,
 }
+import ./silence { Silence, is_silence, silence_in }
 import ./trends { Change, Trends, measures, trends_of }
 
 // A fall of less than 5%, or a difference of less than five points, is treated as noise.
@@ -20,10 +22,11 @@ pub type Finding =
   | no_fall
 
 // Only a verdict that's called holds any trends, so the page has none to show for the others.
+// It holds a silence only if it rests on one.
 pub type Verdict =
   | too_little(month: Month, coverage: Int)
   | no_baseline
-  | called(finding: Finding, trends: Trends)
+  | called(finding: Finding, trends: Trends, silence: Silence?)
 
 pub fn judge(figures: [Figure], quarter: Quarter, bar: Bar) -> Verdict {
   spec is_covered = every month in quarter.compared_months() {
@@ -31,10 +34,10 @@ pub fn judge(figures: [Figure], quarter: Quarter, bar: Bar) -> Verdict {
   }
 
   claim (result is :too_little(_, _)) == not is_covered
-  claim (result is :called(_, _)) == (is_covered and trends_of(figures, quarter) is not none)
+  claim (result is :called(_, _, _)) == (is_covered and trends_of(figures, quarter) is not none)
 
   // Wherever the bar is set, no trend rests on a month that's all guesswork.
-  claim if result is :called(_, _) {
+  claim if result is :called(_, _, _) {
     every month in quarter.compared_months() {
       any figure in figures { figure.month == month and figure.reading is :usable(_, _) }
     }
@@ -47,8 +50,8 @@ pub fn judge(figures: [Figure], quarter: Quarter, bar: Bar) -> Verdict {
       and not is_enough(month_of(figures, month), bar)
   }
 
-  claim if result is :called(_, changes) { measures(changes, figures, quarter) }
-  claim if result is :called(finding, changes) {
+  claim if result is :called(_, changes, _) { measures(changes, figures, quarter) }
+  claim if result is :called(finding, changes, _) {
     match finding {
       :real_fall | :overstated_fall | :hidden_fall =>
         changes.estimated <= -50 and not is_disputed(changes)
@@ -60,26 +63,37 @@ pub fn judge(figures: [Figure], quarter: Quarter, bar: Bar) -> Verdict {
 
   // Wherever the bar is set, a small part of the place neither has its change shown nor sways the
   // verdict.
-  claim if result is :called(finding, changes) and not has_enough_steady(figures) {
+  claim if result is :called(finding, changes, _) and not has_enough_steady(figures) {
     changes.steady is none and finding != :unclear
   }
 
   // In visits, a fall that's called real is more than 4.95%, which rounds to 5.0%.
   spec before = quarter_from(figures, start_of(quarter) - 12)
   spec after = quarter_from(figures, start_of(quarter))
-  claim if result is :called(:real_fall | :overstated_fall | :hidden_fall, _) {
+  claim if result is :called(:real_fall | :overstated_fall | :hidden_fall, _, _) {
     as_estimated(after) * 10_000 < as_estimated(before) * 9505
   }
 
   // Facilities are never blamed for a fault that none of them made in the compared months.
-  claim if result is :called(:missing_reports, _) { has_gap(before) or has_gap(after) }
+  claim if result is :called(:missing_reports, _, _) { has_gap(before) or has_gap(after) }
 
-  claim if result is :called(:typing_errors, _) { has_typo(before) or has_typo(after) }
+  claim if result is :called(:typing_errors, _, _) { has_typo(before) or has_typo(after) }
+
+  claim if result is :called(_, _, silence) { is_silence(silence, figures, quarter) }
+
+  // Nobody is sent to phone when no report is missing.
+  claim if result is :called(_, _, some(_)) { has_gap(after) }
+
+  // A verdict that reassures with no warning hides no fall of 10%, even if every silent facility
+  // has closed.
+  claim if result is :called(:missing_reports | :typing_errors | :no_fall, _, none) {
+    10 * (as_estimated(after) - after.sum(visits_in_gap)) > 9 * as_estimated(before)
+  }
 
   (thinnest, coverage) = thinnest_month(figures, quarter)
   if coverage < bar { return :too_little(thinnest, coverage) }
   trends = trends_of(figures, quarter) else return :no_baseline
-  :called(finding_for(trends), trends)
+  :called(finding_for(trends), trends, silence_in(figures, quarter))
 }
 
 // The estimates moved the trend, and they and the steady facilities lie on either side of a 5%

@@ -18,36 +18,48 @@ fn finding(
 
 test "a missing report isn't a fall, but a reported zero is" {
   silent = history(1, 700) + history(2, 300, [(23, :missing(300))])
-  expect judge(silent, :fourth, 70) == :called(:missing_reports, Trends {
-    reported: -100,
-    steady: 0,
-    steady_share: 70,
-    estimated: 0,
-    from_gaps: -100,
-    from_typos: 0,
-  })
+  expect judge(silent, :fourth, 70) == :called(
+    :missing_reports,
+    Trends {
+      reported: -100,
+      steady: 0,
+      steady_share: 70,
+      estimated: 0,
+      from_gaps: -100,
+      from_typos: 0,
+    },
+    Silence { facilities: 1, visits: 300 },
+  )
 
   closed = history(1, 700) + history(2, 300, [(23, sent(0))])
-  expect judge(closed, :fourth, 70) == :called(:real_fall, Trends {
-    reported: -100,
-    steady: -100,
-    steady_share: 100,
-    estimated: -100,
-    from_gaps: 0,
-    from_typos: 0,
-  })
+  expect judge(closed, :fourth, 70) == :called(
+    :real_fall,
+    Trends {
+      reported: -100,
+      steady: -100,
+      steady_share: 100,
+      estimated: -100,
+      from_gaps: 0,
+      from_typos: 0,
+    },
+    none,
+  )
 }
 
 test "a typing error last year looks like a fall this year" {
   figures = history(1, 900) + history(2, 100, [(10, :doubted(1100, 100))])
-  expect judge(figures, :fourth, 70) == :called(:typing_errors, Trends {
-    reported: -250,
-    steady: 0,
-    steady_share: 90,
-    estimated: 0,
-    from_gaps: 0,
-    from_typos: -250,
-  })
+  expect judge(figures, :fourth, 70) == :called(
+    :typing_errors,
+    Trends {
+      reported: -250,
+      steady: 0,
+      steady_share: 90,
+      estimated: 0,
+      from_gaps: 0,
+      from_typos: -250,
+    },
+    none,
+  )
 }
 
 test "one compared month just under the bar stops the call, and no other month does" {
@@ -56,7 +68,7 @@ test "one compared month just under the bar stops the call, and no other month d
   if month is 6..=8 | 18..=20 {
     expect verdict == :too_little(month, 69)
   } else {
-    expect verdict is :called(:no_fall, _)
+    expect verdict is :called(:no_fall, _, _)
   }
 }
 
@@ -103,7 +115,7 @@ test "steady facilities can dispute a verdict from a quarter of the usual volume
   figures = history(1, usual, [(23, sent(1500))])
     + history(2, 9000 - usual, [(0, :missing(9000 - usual))])
     + history(3, 1000, [(22, :missing(1000))])
-  :called(found, changes) = judge(figures, :fourth, bar) else panic("enough was reported")
+  :called(found, changes, _) = judge(figures, :fourth, bar) else panic("enough was reported")
   expect (found, changes.steady, changes.steady_share)
     == if usual == 2500 { (:unclear, some(-133), 25) } else { (:missing_reports, none, 24) }
 }

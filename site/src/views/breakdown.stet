@@ -9,7 +9,7 @@ pub view Breakdown() {
       <h2>"What moved the total"</h2>
       <p class="hint">"An estimate of each cause, in percentage points."</p>
     </hgroup>
-    if state.place_verdict is :called(_, changes) {
+    if state.place_verdict is :called(_, changes, _) {
       largest = max(changes.from_gaps.abs(), max(changes.from_typos.abs(), changes.estimated.abs()))
       <dl class="causes">
         <Cause label="Missing reports" part={changes.from_gaps} largest={largest} tone={:gaps}/>

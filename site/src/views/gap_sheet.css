@@ -1,4 +1,4 @@
-.gap-sheet { width: min(28rem, 100vw); max-width: none; scroll-padding-bottom: 8rem }
+.gap-sheet { width: min(28rem, 100vw); max-width: none; scroll-padding-bottom: 12rem }
 .gap-sheet::backdrop { background: #0002; backdrop-filter: none }
 
 header { display: flex; align-items: center; justify-content: space-between }
@@ -28,3 +28,4 @@ p.chosen { padding-block: 0.5rem }
   background: var(--tint);
   box-shadow: 0 1.5rem 0 0.6rem var(--popover), 0 0 0 0.6rem var(--popover);
 }
+.silence { font-size: 0.78rem }

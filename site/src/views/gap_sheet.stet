@@ -113,6 +113,7 @@ view VerdictSoFar(place: District?) {
   <p class="so-far tone-{@wording.tone.name}" role="status">
     <small>"{name_of(place)}, {words.this_year(state.quarter)}"</small>
     <b>{@wording.headline}</b>
+    if @wording.warning is some(warning) { <span class="silence">{warning}</span> }
   </p>
 }
 

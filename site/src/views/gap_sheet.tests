@@ -74,7 +74,8 @@ test "phoning the largest silent facility lets a trend be called, and a double c
   expect tab.texts(css(".so-far b")) == ["Too little has been reported to call a trend"]
   tab.double_click("Phone {names[0]}")
   expect tab.texts(css(".ranking b")) == names
-  expect tab.texts(css(".so-far b")) == ["The fall seems to come mainly from missing reports"]
+  expect tab.texts(css(".so-far b"))
+    == ["The fall seems to come mainly from missing reports, if silent facilities stayed open"]
 
   visits = true_visits(names[0], 23)
   expect tab.texts(css(".settled")) == ["{visits.with_commas()} reported"]

@@ -1,6 +1,7 @@
 // The method, in the words that an analyst would need to defend it.
 import ../rules/assess { doubt_factor, least_neighbors }
 import ../rules/calendar { first_year }
+import ../rules/silence { notable_silence }
 import ../rules/trends { least_steady_share }
 import ../rules/verdict { notable }
 import ../state
@@ -32,7 +33,8 @@ pub view Method() {
       </Point>
       <Point title="What can fool it">
         "A facility that closes may go silent too, and its estimate then hides a real fall. "
-        "No method can see that in the reports, so phone the ones that matter most."
+        "No method can see that in the reports, so phone the ones that matter most. "
+        "A verdict warns of it when the quarter’s gaps come to {notable_silence}% of the visits a year before."
       </Point>
     </div>
   </footer>

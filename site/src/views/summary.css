@@ -1,6 +1,7 @@
 .headline { padding-inline-start: 1rem; border-inline-start: 5px solid var(--tone) }
 .headline h1 { font-size: clamp(1.6rem, 2.7vw, 2.3rem); line-height: 1.1 }
 .headline p { max-width: 48rem; min-height: 2lh; margin-top: 0.5rem; font-size: 1rem }
+.silence { font-weight: 600 }
 .local-falls { margin-top: 0.4rem; color: var(--fall); font-size: 1rem; font-weight: 600 }
 .local-falls .link { color: inherit; font: inherit }
 

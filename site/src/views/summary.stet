@@ -14,6 +14,7 @@ pub view Headline() {
     <h1>{@wording.headline}</h1>
     <p>
       <span>{words.explanation(state.place_verdict, state.bar)}</span>
+      if @wording.warning is some(warning) { " " <b class="silence">{warning}</b> }
       if state.place_verdict is :too_little(month, _) {
         " "
         <button class="link" on.click={state.open_gap(Gap { place: state.district, month })}>
@@ -44,7 +45,7 @@ view LocalFalls() {
 }
 
 pub view TrendCards() {
-  live changes: Trends? = if state.place_verdict is :called(_, found) { found } else { none }
+  live changes: Trends? = if state.place_verdict is :called(_, found, _) { found } else { none }
   live steady = reported_throughout(state.place_figures)
   live totals = compare(state.place_figures, state.quarter)
 

@@ -33,3 +33,40 @@ test "the steady share is rounded down, and needs 25% wherever the bar is set" w
   expect tab.texts(css(".series-steady strong")) == [change]
   expect tab.count(css(".series-reported .withheld")) == 0
 }
+
+test "a verdict that rests on silence ends with a warning, and keeps its figures" with test_tabs {
+  tab = open_tab("/?scenario=5")
+  expect tab.texts(css("h1"))
+    == ["The fall seems to come mainly from missing reports, if silent facilities stayed open"]
+  expect tab.texts(css(".headline p"))[0].ends_with(
+    "up 0.6%. This assumes that 24 silent facilities stayed open. If they closed, up to ≈44,728 of the estimated visits never happened. Phone them to find out."
+  )
+  expect tab.texts(css(".trend-card strong")) == ["−14.5%", "+0.6%", "−1.9%"]
+  expect tab.is_visible("62% of the usual volume")
+  tab.type("Choose a district", each("Dale", "Bensa"))
+  expect not tab.has_text(css(".headline"), "silent")
+}
+
+test "a district warns of its own silent facilities, from just over 5%" with test_tabs {
+  (address, silent, visits) = each(
+    ("/?scenario=9&district=arbegona", 3, "≈941"),
+    ("/?scenario=25&district=aleta_wendo", 3, "≈7,667"),
+    ("/?scenario=5&district=aleta_wendo", 2, "≈6,040"),
+  )
+  expect open_tab(address).has_text(
+    css(".headline"),
+    "that {silent} silent facilities stayed open. If they closed, up to {visits} of",
+  )
+}
+
+test "phoning the silent facilities takes the condition and the warning away" with test_tabs {
+  tab = open_tab("/?scenario=5&district=aleta_wendo")
+  tab.click("December 2026: 84%")
+  hedged = "The fall is real, and is smaller than reported if silent facilities stayed open"
+  expect tab.texts(css("h1, .so-far b")) == [hedged, hedged] and tab.count(css(".silence")) == 2
+  tab.click("Phone Wename Health Center")
+  tab.click("Phone Wenela Health Center")
+  expect tab.texts(css("h1, .so-far b")) == ["The fall is real", "The fall is real"]
+  expect tab.count(css(".silence")) == 0
+  expect tab.texts(css(".trend-card strong")) == ["−22.8%", "−18.8%", "−22.8%"]
+}

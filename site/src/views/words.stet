@@ -2,28 +2,48 @@
 import ../rules/calendar { Quarter, first_year, full_name }
 import ../rules/coverage { Bar }
 import ../rules/figures { Reading }
+import ../rules/silence { Silence }
 import ../rules/trends { Change, Trends, least_steady_share }
 import ../rules/verdict { Finding, Verdict }
 
 pub type Tone = fall | gaps | doubt | calm | unknown
 
-pub data Wording { tone: Tone, label: Text, headline: Text }
+pub data Wording { tone: Tone, label: Text, headline: Text, warning: Text? = none }
 
 pub fn wording(judged: Verdict) -> Wording {
+  claim (result.warning is not none) == (judged is :called(_, _, some(_)))
+
   (tone, label, headline) = phrases(judged)
-  Wording { tone, label, headline }
+  :called(finding, _, some(silence)) = judged else return Wording { tone, label, headline }
+  Wording { tone, label, headline: hedged(headline, finding), warning: warning_of(silence) }
 }
 
 table phrases(judged: Verdict) -> (Tone, Str, Str) {
-  :too_little(_, _)            => (:unknown, "Too little data", "Too little has been reported to call a trend")
-  :no_baseline                 => (:unknown, "No baseline", "There are no earlier visits to compare with")
-  :called(:real_fall, _)       => (:fall, "Real fall", "The fall is real")
-  :called(:overstated_fall, _) => (:fall, "Partly real", "The fall is real, but smaller than reported")
-  :called(:hidden_fall, _)     => (:fall, "Hidden fall", "The reports are hiding a fall")
-  :called(:missing_reports, _) => (:gaps, "Missing reports", "The fall seems to come mainly from missing reports")
-  :called(:typing_errors, _)   => (:doubt, "Typing error", "The fall seems to come mainly from mistyped figures")
-  :called(:unclear, _)         => (:unknown, "Unclear", "The evidence points both ways")
-  :called(:no_fall, _)         => (:calm, "No clear fall", "There’s no clear fall")
+  :too_little(_, _)               => (:unknown, "Too little data", "Too little has been reported to call a trend")
+  :no_baseline                    => (:unknown, "No baseline", "There are no earlier visits to compare with")
+  :called(:real_fall, _, _)       => (:fall, "Real fall", "The fall is real")
+  :called(:overstated_fall, _, _) => (:fall, "Partly real", "The fall is real, but smaller than reported")
+  :called(:hidden_fall, _, _)     => (:fall, "Hidden fall", "The reports are hiding a fall")
+  :called(:missing_reports, _, _) => (:gaps, "Missing reports", "The fall seems to come mainly from missing reports")
+  :called(:typing_errors, _, _)   => (:doubt, "Typing error", "The fall seems to come mainly from mistyped figures")
+  :called(:unclear, _, _)         => (:unknown, "Unclear", "The evidence points both ways")
+  :called(:no_fall, _, _)         => (:calm, "No clear fall", "There’s no clear fall")
+}
+
+// Closures would only deepen a fall, so a headline that plainly finds one needs no condition.
+fn hedged(headline: Str, finding: Finding) -> Text {
+  match finding {
+    :missing_reports | :typing_errors | :no_fall => "{headline}, if silent facilities stayed open"
+    :overstated_fall =>
+      "The fall is real, and is smaller than reported if silent facilities stayed open"
+    :real_fall | :hidden_fall | :unclear => headline
+  }
+}
+
+fn warning_of(silence: Silence) -> Text {
+  silent = silence.facilities.with_noun("silent facility", "silent facilities")
+  (they, them) = if silence.facilities == 1 { ("it", "it") } else { ("they", "them") }
+  "This assumes that {silent} stayed open. If {they} closed, up to {estimated_count(silence.visits)} of the estimated visits never happened. Phone {them} to find out."
 }
 
 pub fn explanation(judged: Verdict, bar: Bar) -> Text {
@@ -31,7 +51,7 @@ pub fn explanation(judged: Verdict, bar: Bar) -> Text {
     :too_little(month, covered) => "In {full_name(month)}, usable reports cover {covered}% of the usual volume. Every compared month needs {bar}%."
     :no_baseline =>
       "The reports for a year earlier add up to zero, so there’s no change to measure."
-    :called(finding, changes) =>
+    :called(finding, changes, _) =>
       "Reported visits are {movement(changes.reported)}. {second_look(finding, changes)}"
   }
 }

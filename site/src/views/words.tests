@@ -25,3 +25,38 @@ test "steady facilities that are many, but had no earlier visits, aren't said to
   judged = judge(reopened + history(2, 500, [(0, :missing(500))]), :fourth, 70)
   expect explanation(judged, 70).ends_with("There are no steady reporters to check that against.")
 }
+
+test "resting on silence adds a condition to four headlines, and a warning to all" {
+  (finding, headline) = each(
+    (Finding.real_fall, "The fall is real"),
+    (
+      Finding.overstated_fall,
+      "The fall is real, and is smaller than reported if silent facilities stayed open",
+    ),
+    (Finding.hidden_fall, "The reports are hiding a fall"),
+    (
+      Finding.missing_reports,
+      "The fall seems to come mainly from missing reports, if silent facilities stayed open",
+    ),
+    (
+      Finding.typing_errors,
+      "The fall seems to come mainly from mistyped figures, if silent facilities stayed open",
+    ),
+    (Finding.unclear, "The evidence points both ways"),
+    (Finding.no_fall, "There’s no clear fall, if silent facilities stayed open"),
+  )
+  changes = Trends {
+    reported: 0,
+    steady: 0,
+    steady_share: 50,
+    estimated: 0,
+    from_gaps: 0,
+    from_typos: 0,
+  }
+
+  expect wording(:called(finding, changes, Silence { facilities: 1, visits: 1200 })) == Wording {
+    ..wording(:called(finding, changes, none)),
+    headline,
+    warning: "This assumes that 1 silent facility stayed open. If it closed, up to ≈1,200 of the estimated visits never happened. Phone it to find out.",
+  }
+}
