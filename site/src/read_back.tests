@@ -81,6 +81,8 @@ fn expect_verdicts(tab: BrowserTab, sight: Sight) {
   verdicts = District.all.map(district => sight.verdict_on(district))
   labels: List<Text> = verdicts.map(verdict => "{words_for(verdict).0}")
   expect tab.texts(css(".tile span")) == labels
+  marked = District.all.filter(district => verdicts[Int(district)] is :called(_, _, some(_)))
+  expect tab.texts(css(".tile:has(.silence-mark) b")) == marked.map(district => "{district.label}")
 
   may_bury = sight.district is none and not is_fall(sight.verdict_on(none))
   buried = District.all.filter(district => may_bury and is_fall(verdicts[Int(district)]))

@@ -24,3 +24,6 @@
 .tile:focus-visible b { text-decoration: underline }
 .tile[aria-pressed="true"]::before { background-color: var(--tone) }
 .tile[aria-pressed="true"] :is(b, span) { color: var(--card) }
+
+.silence-mark { flex: none; width: 1.25em; border-radius: 50%; background: var(--foreground); color: var(--card); font-style: normal; font-weight: 700; line-height: 1.25; text-align: center }
+.tile .silence-mark { position: absolute; top: 1.9cqw; left: 50%; translate: -50% }

@@ -32,6 +32,12 @@ pub view DistrictMap() {
     <div class="map" role="group" aria-label="Schematic map of the districts">
       for district in District.all { <Tile district={district}/> }
     </div>
+    <ul class="legend">
+      <li>
+        <SilenceMark/>
+        <span id="silence-legend">"Verdict assumes silent facilities stayed open"</span>
+      </li>
+    </ul>
   </section>
 }
 
@@ -46,10 +52,14 @@ view Tile(district: District) {
     style.top="{F64(row) * row_percent}%"
     style.left="{F64(column) * column_percent}%"
     aria-label="{district.label}: {@wording.label}"
+    aria-describedby={if @wording.warning is not none { "silence-legend" }}
     aria-pressed={@is_open}
     on.click={state.drill_to(district)}
   >
+    if @wording.warning is not none { <SilenceMark/> }
     <b>{district.label}</b>
     <span>{@wording.label}</span>
   </button>
 }
+
+view SilenceMark() { <i class="silence-mark" aria-hidden="true">"?"</i> }
