@@ -72,6 +72,13 @@ fn phone_first_in(tab: BrowserTab, month: Int, sight: Sight, edit inbox: Inbox) 
     roughly(stake(history, month, sight)) + if history.sent[month] is none { "" } else { " off" }
   })
 
+  after_zeros = ranked.filter(history => {
+    history.sent[month] is none and history.sent[..month].filter_map(visits => visits).last() == 0
+  })
+
+  expect tab.texts(css("li:has(.after-zero) b"))
+    == after_zeros.map(history => history.facility.name)
+
   expect_sheet(tab, month, sight)
 
   if ranked.first() is some(top) {

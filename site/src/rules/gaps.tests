@@ -15,3 +15,13 @@ test "a silence runs from the facility's own last report" {
   ]
   expect figures.map(figure => months_silent(figures, figure)) == [1, 0, 1, 2, 0, 0]
 }
+
+test "a gap follows a zero if that's its own facility's latest report before it" {
+  figures = [
+    sample(1, :missing(9)), sample(1, sent(0), month: 1), sample(1, :missing(9), month: 2),
+    sample(1, :missing(9), month: 3), sample(1, :doubted(90, 9), month: 4),
+    sample(1, :missing(9), month: 5), sample(2, sent(9), month: 2), sample(2, sent(0), month: 4),
+  ]
+  known = if each(true, false) { figures.reversed() } else { figures[..] }
+  expect figures.filter(figure => follows_a_zero(known, figure)).map(gap => gap.month) == [2, 3]
+}

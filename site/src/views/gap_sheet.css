@@ -9,12 +9,13 @@ dt { color: var(--muted-foreground); font-size: 0.78rem }
 dd { margin: 0; font-size: 1.25rem; font-weight: 600 }
 
 .ranking { margin: 0; padding: 0; list-style: none }
-.ranking li { display: grid; grid-template: 1.9rem auto auto / 1fr auto auto; align-items: center; gap: 0 0.75rem; margin: 0; padding: 0.6rem 0; border-top: 1px solid var(--border) }
+.ranking li { display: grid; grid-template: 1.9rem auto auto auto / 1fr auto auto; align-items: center; gap: 0 0.75rem; margin: 0; padding: 0.6rem 0; border-top: 1px solid var(--border) }
 .ranking small { grid-area: 2 / 1 / 3 / -1; color: var(--muted-foreground) }
+.after-zero { grid-area: 3 / 1 / 4 / -1; font-size: 0.85rem; font-weight: 600 }
 .chosen { background: var(--selected); box-shadow: 0.5rem 0 var(--selected), -0.5rem 0 var(--selected) }
 p.chosen { padding-block: 0.5rem }
 
-.weight { grid-area: 3 / 1 / 4 / -1; height: 5px; margin-top: 0.3rem; border-radius: 3px; background: var(--gap) }
+.weight { grid-area: 4 / 1 / 5 / -1; height: 5px; margin-top: 0.3rem; border-radius: 3px; background: var(--gap) }
 .doubted .weight { background: var(--doubt) }
 .stake { font-weight: 600 }
 .settled { grid-column: span 2; display: flex; align-items: center; gap: 0.3rem; color: var(--steady); font-weight: 600 }

@@ -4,7 +4,7 @@ import widgets/dialog
 import ../rules/calendar { full_name }
 import ../rules/coverage { coverage_of }
 import ../rules/figures { Figure, in_month, in_place }
-import ../rules/gaps { at_stake, months_silent, most_important_first }
+import ../rules/gaps { at_stake, follows_a_zero, months_silent, most_important_first }
 import ../rules/places { District, name_of }
 import ../rules/totals { total_of }
 import ../state { Gap }
@@ -91,6 +91,9 @@ view Ranked(figure: Figure, gap: Gap, largest: Int) {
     <small>
       if gap.place is none { "{facility.district.label} · " }{trouble(figure)}
     </small>
+    if follows_a_zero(state.region_figures, figure) {
+      <p class="after-zero">"Last report was zero, so it may have closed"</p>
+    }
     <div class="weight" style.width="{at_stake(figure) * 100 / largest}%"></div>
     if figure.is_usable() {
       <span class="settled">

@@ -110,3 +110,15 @@ test "the region's list says where each facility is, and what's wrong with its f
     "Aroresa · 1 month silent · usually {usual_at("Sadame Clinic")}",
   ]
 }
+
+test "a facility that went silent after a zero keeps its estimate and its place, with a note" {
+  tab = open_tab("/?scenario=5&district=hula")
+  tab.click(css("#square-0-23"))
+  expect tab.texts(css(".ranking b"))
+    == ["Telore Health Center", "Odisa Health Center", "Galela Clinic"]
+  expect tab.texts(css(".stake")) == ["≈1,200", "≈747", "≈392"]
+  expect tab.texts(css("li:has(.after-zero) b")) == ["Galela Clinic"]
+  expect tab.texts(css(".after-zero")) == ["Last report was zero, so it may have closed"]
+  tab.click("Phone Galela Clinic")
+  expect tab.count(css(".after-zero")) == 0
+}
