@@ -1,16 +1,13 @@
 // What the analyst is looking at. Everything on the page is derived from this.
 import router
+import ./address { Address, Scenario, scenario_count }
 import ./invented/world { Call, invent }
 import ./rules/assess { assess }
 import ./rules/calendar { Month, Quarter }
-import ./rules/coverage { Bar, default_bar }
+import ./rules/coverage { Bar }
 import ./rules/figures { at_facility, in_place }
 import ./rules/places { District, name_of }
 import ./rules/verdict { Verdict, judge }
-
-const scenario_count = 10_000
-
-type Scenario = Int where 1 <= it <= scenario_count
 
 // A square of the reporting grid.
 pub data Gap { place: District?, month: Month, facility_id: Int? = none }
@@ -18,14 +15,17 @@ pub data Gap { place: District?, month: Month, facility_id: Int? = none }
 // What the analyst has done in one scenario.
 pub data Progress { calls: List<Call> = [], weeks_waited: Int = 0, shows_truth: Bool = false }
 
-pub var quarter = Quarter.fourth
-pub var bar: Bar = default_bar
+live in_address = Address.parse(router.url)
+
+// These start from the address, and after that it follows them, so that Back doesn't undo them.
+pub var quarter = @in_address.quarter
+pub var bar: Bar = @in_address.bar
 pub var gap: Gap? = none
 var progress_by_scenario = Map<Int, Progress>()
 
-// These two are in the address, so that Back and shared links work.
-pub live scenario: Int = scenario_in_address() else 1
-pub live district = District.from_name(router.query("district") else "")
+// These two follow the address, so that Back and Forward change them.
+pub live scenario: Scenario = @in_address.scenario
+pub live district = @in_address.district
 
 pub live progress: Progress = @progress_by_scenario.get(@scenario) else Progress {}
 pub live invented = invent(@scenario)
@@ -39,16 +39,23 @@ pub fn verdict_on(place: District?) -> Verdict {
   judge(in_place(@region_figures, place), @quarter, @bar)
 }
 
-fn scenario_in_address() -> Scenario? { Scenario.of(try router.query("scenario")?.to_int()) }
+live on_show = Address { scenario: @scenario, district: @district, quarter: @quarter, bar: @bar }
 
-pub fn next_scenario() { router.step("/?scenario={@scenario % scenario_count + 1}") }
+// An address that Back or Forward returns to may be out of date, so it's rewritten too.
+task keep_address {
+  restart on @in_address, @on_show
+
+  if @in_address != @on_show { router.replace(@on_show.href()) }
+}
+
+pub fn next_scenario() {
+  router.step(
+    Address { ..@on_show, scenario: @scenario % scenario_count + 1, district: none }.href()
+  )
+}
 
 pub fn go_to(place: District?) {
-  if place == @district { return }
-  match place {
-    some(chosen) => router.step("/?scenario={@scenario}&district={chosen.name}")
-    none => router.step("/?scenario={@scenario}")
-  }
+  if place != @district { router.step(Address { ..@on_show, district: place }.href()) }
 }
 
 // For a control that may be far down the page, where the new verdict would be out of sight.
@@ -82,7 +89,7 @@ pub fn close_gap() { @gap = none }
 
 // Back and Forward still work while a gap is open, and it shouldn't outlast its grid.
 task close_gap_on_leaving {
-  restart on router.url
+  restart on @scenario, @district
 
   close_gap()
 }

@@ -6,6 +6,7 @@ import ./meaning { steady_ones, usual_volume }
 pub type Bar = Int where 50 <= it <= 100
 
 pub const default_bar: Bar = 70
+pub const bar_step = 5
 
 pub fn usual_part(figure: Figure) -> Int { figure.usual }
 

@@ -1,6 +1,6 @@
 // The coverage of each compared month, and the bar that they all have to reach.
 import ../rules/calendar { full_name, short_name, year_of }
-import ../rules/coverage { coverage_of }
+import ../rules/coverage { bar_step, coverage_of }
 import ../rules/figures { in_month }
 import ../state { Gap }
 import ./meter { CoverageMeter }
@@ -32,7 +32,7 @@ pub view Enough() {
         type="range"
         min="50"
         max="100"
-        step="5"
+        step={bar_step}
         value={state.bar}
         on.input={state.set_bar(value)}
       />

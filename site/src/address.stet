@@ -1,0 +1,49 @@
+// What the page's address holds, so that a reload or a shared link gives the same answer.
+import web
+import ./rules/calendar { Quarter }
+import ./rules/coverage { Bar, bar_step, default_bar }
+import ./rules/places { District }
+
+pub const scenario_count = 10_000
+
+pub type Scenario = Int where 1 <= it <= scenario_count
+
+pub data Address {
+  scenario: Scenario = 1,
+  district: District? = none,
+  quarter: Quarter = :fourth,
+  bar: Bar = default_bar,
+}
+
+// A part that's absent, or that no control could have set, keeps its default.
+pub fn Address.parse(url: Str) -> Address {
+  parts = web.query_pairs(url)
+  usual = Address {}
+  Address {
+    scenario: scenario_from(part(parts, "scenario")) else usual.scenario,
+    district: District.from_name(part(parts, "district")),
+    quarter: Quarter.from_name(part(parts, "quarter")) else usual.quarter,
+    bar: bar_from(part(parts, "require")) else usual.bar,
+  }
+}
+
+// Defaults are left out, apart from the scenario.
+pub fn Address.href(self) -> Href {
+  usual = Address {}
+  var url = "/?scenario={@scenario}"
+  if @district is some(district) { url.add("&district={district.name}") }
+  if @quarter != usual.quarter { url.add("&quarter={@quarter.name}") }
+  if @bar != usual.bar { url.add("&require={@bar}") }
+  Href.on_this_site(url) else panic("the address is a path on this site")
+}
+
+fn part(parts: [(Text, Text)], name: Str) -> Text {
+  parts.first_where(pair => pair.0 == name)?.1 else ""
+}
+
+fn scenario_from(text: Str) -> Scenario? { Scenario.of(try text.to_int()) }
+
+fn bar_from(text: Str) -> Bar? {
+  bar = try Bar.of(try text.to_int())
+  if bar % bar_step == 0 { bar } else { none }
+}

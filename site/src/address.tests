@@ -1,0 +1,12 @@
+test "an address reads back as it was written" (address: Address) {
+  settable = Address { ..address, bar: address.bar / 5 * 5 }
+  expect Address.parse(settable.href()) == settable
+}
+
+test "a part that makes no sense is ignored, and the rest is used" {
+  junk = each("", "-5", "45.5", "73", "10005", "fifth", "%", "%FF", "99999999999999999999")
+  expect Address.parse("/?scenario=5&district={junk}&quarter={junk}&require=80&{junk}#top")
+    == Address { scenario: 5, bar: 80 }
+  expect Address.parse("/?require={junk}&quarter=third&district=hula")
+    == Address { district: District.hula, quarter: :third }
+}
