@@ -10,3 +10,9 @@ test "a part that makes no sense is ignored, and the rest is used" {
   expect Address.parse("/?require={junk}&quarter=third&district=hula")
     == Address { district: District.hula, quarter: :third }
 }
+
+test "a wait or a call that makes no sense is ignored, and the other calls are kept" {
+  junk = each("", "11", "-1", "4.24", "4.-1", "4.2.3", "x.3", ".", "99999999999999999999.1")
+  expect Address.parse("/?wait={junk}&calls=3.21_{junk}_5.0")
+    == Address { calls: [Call { facility_id: 3, month: 21 }, Call { facility_id: 5, month: 0 }] }
+}

@@ -59,6 +59,10 @@ fn expect_session(first_scenario: Int, steps: [Step]) {
   }
 
   expect_download(tab, sight)
+
+  fresh = open_tab(tab.address(), browser: "fresh")
+  expect fresh.texts(css("main")) == tab.texts(css("main"))
+  expect_download(fresh, sight)
 }
 
 // Opens the month's gap, reads its list, and phones the facility at the top.

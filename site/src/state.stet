@@ -1,8 +1,8 @@
 // What the analyst is looking at. Everything on the page is derived from this.
 import router
-import ./address { Address, Scenario, scenario_count }
-import ./invented/world { Call, invent }
-import ./rules/assess { assess }
+import ./address { Address, Scenario, Weeks, scenario_count }
+import ./invented/world { invent }
+import ./rules/assess { Call, assess }
 import ./rules/calendar { Month, Quarter }
 import ./rules/coverage { Bar }
 import ./rules/figures { at_facility, in_place }
@@ -13,7 +13,7 @@ import ./rules/verdict { Verdict, judge }
 pub data Gap { place: District?, month: Month, facility_id: Int? = none }
 
 // What the analyst has done in one scenario.
-pub data Progress { calls: List<Call> = [], weeks_waited: Int = 0, shows_truth: Bool = false }
+pub data Progress { calls: List<Call> = [], weeks_waited: Weeks = 0, shows_truth: Bool = false }
 
 live in_address = Address.parse(router.url)
 
@@ -27,7 +27,8 @@ var progress_by_scenario = Map<Int, Progress>()
 pub live scenario: Scenario = @in_address.scenario
 pub live district = @in_address.district
 
-pub live progress: Progress = @progress_by_scenario.get(@scenario) else Progress {}
+// The address counts only in a scenario that hasn't been on show since the page was loaded.
+pub live progress: Progress = @progress_by_scenario.get(@scenario) else progress_in_address()
 pub live invented = invent(@scenario)
 pub live region_figures = assess(@invented.entries(@progress.weeks_waited, @progress.calls))
 
@@ -39,18 +40,37 @@ pub fn verdict_on(place: District?) -> Verdict {
   judge(in_place(@region_figures, place), @quarter, @bar)
 }
 
-live on_show = Address { scenario: @scenario, district: @district, quarter: @quarter, bar: @bar }
+fn progress_in_address() -> Progress {
+  possible = @invented.possible_calls()
+  var calls = List<Call>()
+  for call in @in_address.calls {
+    if possible.has(call) and not calls.has(call) { calls.push(call) }
+  }
 
-// An address that Back or Forward returns to may be out of date, so it's rewritten too.
+  Progress { calls, weeks_waited: @in_address.weeks_waited }
+}
+
+live on_show = Address {
+  scenario: @scenario,
+  district: @district,
+  quarter: @quarter,
+  bar: @bar,
+  weeks_waited: @progress.weeks_waited,
+  calls: @progress.calls,
+}
+
+// An address that Back or Forward returns to may be out of date. So what's on show is remembered,
+// and that address is rewritten too.
 task keep_address {
   restart on @in_address, @on_show
 
+  if not @progress_by_scenario.has(@scenario) { record(@progress) }
   if @in_address != @on_show { router.replace(@on_show.href()) }
 }
 
 pub fn next_scenario() {
   router.step(
-    Address { ..@on_show, scenario: @scenario % scenario_count + 1, district: none }.href()
+    Address { scenario: @scenario % scenario_count + 1, quarter: @quarter, bar: @bar }.href()
   )
 }
 
@@ -75,7 +95,7 @@ pub fn phone(facility_id: Int) {
   record(Progress { ..@progress, calls })
 }
 
-pub fn wait_until(weeks_waited: Int) { record(Progress { ..@progress, weeks_waited }) }
+pub fn wait_until(weeks_waited: Weeks) { record(Progress { ..@progress, weeks_waited }) }
 
 pub fn show_truth(shows_truth: Bool) { record(Progress { ..@progress, shows_truth }) }
 

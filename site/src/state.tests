@@ -1,4 +1,4 @@
-import test_tabs { css, open_tab }
+import test_tabs { BrowserTab, browser_only, css, open_tab }
 
 with test_tabs
 
@@ -19,4 +19,95 @@ test "the quarter and the required share outlast a reload, and Back and Forward 
 test "an address with only a scenario or a district is left as it is" {
   url = each("/", "/?district=dale", "/?scenario=5&district=hula")
   expect open_tab(url).address() == url
+}
+
+fn phone_aleta_wendo(tab: BrowserTab) {
+  tab.type("Choose a district", "Aleta Wendo")
+  tab.click("December 2026: 84%")
+  tab.click("Phone Wename Health Center")
+  tab.click("Phone Wenela Health Center")
+  tab.click("Close")
+}
+
+test "Back keeps the calls, and a fresh browser opens on them and the settings" {
+  if each(true, false) { browser_only() }
+  tab = open_tab("/?scenario=5")
+  phone_aleta_wendo(tab)
+  if each(true, false) { tab.reload() }
+  tab.back()
+  expect tab.value("Choose a district") == "" and tab.is_visible("2 facilities phoned")
+  expect tab.has_text(
+    css(".headline"),
+    "that 22 silent facilities stayed open. If they closed, up to ≈38,688 of",
+  )
+
+  tab.type("Choose a district", "Aleta Wendo")
+  tab.type("Quarter", "Jul–Sep 2026")
+  tab.type(css("#bar"), "80")
+  fresh = open_tab(tab.address(), browser: "fresh")
+  expect fresh.value("Choose a district") == "aleta_wendo" and fresh.value("Quarter") == "third"
+  expect fresh.value(css("#bar")) == "80" and fresh.is_visible("2 facilities phoned")
+  expect fresh.texts(css(".trend-card strong")) == ["+2.1%", "+2.1%", "+2.1%"]
+}
+
+fn csv_of(tab: BrowserTab) -> Text {
+  tab.click("Download CSV")
+  tab.downloads()[0].text()
+}
+
+// Waits, phones a facility that's three months behind, and then changes the wait.
+fn shared_csv(weeks_before: Int, weeks_after: Int) -> Text {
+  name = "{weeks_before} then {weeks_after}"
+  tab = open_tab("/?district=aroresa", browser: name)
+  tab.type(css("#wait"), "{weeks_before}")
+  tab.click(css("#square-0-23"))
+  tab.click("Phone Saduma Health Center")
+  tab.click("Close")
+  tab.type(css("#wait"), "{weeks_after}")
+  (fresh, file) = (open_tab(tab.address(), browser: "fresh, {name}"), csv_of(tab))
+  expect fresh.texts(css("main")) == tab.texts(css("main")) and csv_of(fresh) == file
+  file
+}
+
+test "the order of a wait and a call changes the figures, and the address keeps the difference" {
+  expect shared_csv(0, 6) != shared_csv(6, 6)
+  expect shared_csv(0, 0) != shared_csv(6, 0)
+}
+
+test "each scenario's address has its own calls, which Back finds even after a reload" {
+  tab = open_tab("/?scenario=5&wait=2")
+  phone_aleta_wendo(tab)
+  with_calls = tab.address()
+  tab.click("Invent another")
+  expect tab.address() == "/?scenario=6"
+  if each(true, false) { tab.reload() }
+  tab.back()
+  expect tab.address() == with_calls
+  tab.back()
+  expect tab.is_visible("2 facilities phoned") and tab.value(css("#wait")) == "2"
+  tab.forward()
+  tab.forward()
+  expect tab.address() == "/?scenario=6" and tab.is_visible("0 facilities phoned")
+}
+
+test "starting over keeps the settings, and Back doesn't bring the calls back" {
+  tab = open_tab("/?scenario=5&require=80&wait=2")
+  phone_aleta_wendo(tab)
+  tab.click("Start over")
+  if each(true, false) { tab.reload() }
+  tab.back()
+  expect tab.address() == "/?scenario=5&require=80" and tab.is_disabled("Start over")
+}
+
+test "the address never reveals what really happened" {
+  tab = open_tab("/?scenario=5&wait=2")
+  tab.click("Reveal what really happened")
+  expect tab.address() == "/?scenario=5&wait=2" and tab.count(css("path.series-truth")) == 1
+  tab.reload()
+  expect tab.count(css("path.series-truth, .truth li")) == 0
+}
+
+test "a call is ignored if it's repeated, to no facility, or about a report that was never in doubt" {
+  tab = open_tab("/?scenario=5&calls=137.23_-1.23_0.0_3.23_3.23")
+  expect tab.is_visible("1 facility phoned") and tab.address() == "/?scenario=5&calls=3.23"
 }

@@ -1,7 +1,7 @@
 // Invents what really happened at each facility, and how it was reported. The rules only ever see
 // what `entries` gives them.
 import random { Rng }
-import ../rules/assess { Entry, Report }
+import ../rules/assess { Call, Entry, Report }
 import ../rules/calendar { Month, month_count }
 import ../rules/figures { Visits }
 import ../rules/places { District, Facility }
@@ -20,9 +20,6 @@ const trouble_month = 21
 pub data Fact { facility: Facility, month: Month, visits: Visits, typed: Visits, weeks_late: Int? }
 
 pub data World { stories: List<Story>, facts: List<Fact> }
-
-// A phone call to a facility about one month.
-pub data Call { facility_id: Int, month: Month }
 
 pub fn invent(scenario: Int) -> World {
   var rng = random.new(scenario)
@@ -53,6 +50,12 @@ pub fn World.entries(self, weeks_waited: Int, calls: [Call]) -> List<Entry> {
 
     Entry { facility: fact.facility, month: fact.month, report }
   })
+}
+
+// A call is only ever about a report that was missing or mistyped before any wait.
+pub fn World.possible_calls(self) -> Set<Call> {
+  unsettled = @facts.filter(fact => fact.report_after(0)?.visits != fact.visits)
+  Set.of(unsettled.map(fact => Call { facility_id: fact.facility.id, month: fact.month }))
 }
 
 fn Fact.report_after(self, weeks_waited: Int) -> Report? {

@@ -51,3 +51,12 @@ test "unless facilities close in silence, a called trend is within two points of
   truth = true_change(world, none, :fourth) else panic("there were visits")
   expect (changes.estimated - truth).abs() <= 20
 }
+
+test "the calls that are possible are just those about a figure that some wait leaves unsettled" {
+  (world, weeks) = (invent(each(1..=10)), each(0, 4, 10))
+  possible = world.possible_calls()
+  for figure in assess.assess(world.entries(weeks, [])) {
+    is_possible = possible.has(Call { facility_id: figure.facility.id, month: figure.month })
+    expect if figure.is_usable() { weeks > 0 or not is_possible } else { is_possible }
+  }
+}

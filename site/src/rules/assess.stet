@@ -15,6 +15,9 @@ pub data Report { visits: Visits, arrival: Arrival }
 // A report that was due. There's one entry for every facility in every month.
 pub data Entry { facility: Facility, month: Month, report: Report? }
 
+// A phone call to a facility about one month.
+pub data Call { facility_id: Int, month: Month }
+
 pub fn assess(entries: [Entry]) -> List<Figure> {
   // Every report is passed on just as it was sent, and none is made up for a gap.
   claim result.size == entries.size

@@ -1,5 +1,6 @@
 // Ways to get more reports in, and to undo them.
 import icons { Icon }
+import ../address { longest_wait }
 import ../state
 
 pub view FollowUp() {
@@ -19,7 +20,7 @@ pub view FollowUp() {
         id="wait"
         type="range"
         min="0"
-        max="10"
+        max={longest_wait}
         value={@weeks}
         on.input={state.wait_until(value)}
       />
