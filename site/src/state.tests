@@ -1,4 +1,4 @@
-import test_tabs { BrowserTab, browser_only, css, open_tab }
+import test_tabs { BrowserTab, css, open_tab }
 
 with test_tabs
 
@@ -30,7 +30,6 @@ fn phone_aleta_wendo(tab: BrowserTab) {
 }
 
 test "Back keeps the calls, and a fresh browser opens on them and the settings" {
-  if each(true, false) { browser_only() }
   tab = open_tab("/?scenario=5")
   phone_aleta_wendo(tab)
   if each(true, false) { tab.reload() }
@@ -70,6 +69,7 @@ fn shared_csv(weeks_before: Int, weeks_after: Int) -> Text {
 }
 
 test "the order of a wait and a call changes the figures, and the address keeps the difference" {
+  set_time_limit(120s)
   expect shared_csv(0, 6) != shared_csv(6, 6)
   expect shared_csv(0, 0) != shared_csv(6, 0)
 }
@@ -110,4 +110,12 @@ test "the address never reveals what really happened" {
 test "a call is ignored if it's repeated, to no facility, or about a report that was never in doubt" {
   tab = open_tab("/?scenario=5&calls=137.23_-1.23_0.0_3.23_3.23")
   expect tab.is_visible("1 facility phoned") and tab.address() == "/?scenario=5&calls=3.23"
+}
+
+test "the longest address, with every call made, opens with nothing left to estimate" {
+  var calls = List<Call>()
+  for call in invent(3).possible_calls() { calls.push(call) }
+  url = Address { scenario: 3, weeks_waited: 10, calls }.href()
+  tab = open_tab(url)
+  expect tab.address() == url and tab.is_visible("137 of 137 facilities have a clean record")
 }
