@@ -4,7 +4,7 @@ header { display: flex; flex-wrap: wrap; align-items: center; justify-content: s
 .diamond[role="img"] { display: inline-block; margin: 0 0.5rem 0.1rem }
 
 .ledger :global(tr:not(:hover)) { --row-background: var(--card) }
-.ledger :global(:is(th, th *)) { white-space: normal }
+.ledger :global(:is(th, th *)) { white-space: pre }
 .ledger :global(th button) { height: auto; text-align: inherit }
 .ledger :global(td) { height: auto; padding-block: 0.45rem }
 .ledger :global(:is(td, th):last-child) { padding-inline-end: 0.75rem }

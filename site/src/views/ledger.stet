@@ -10,15 +10,16 @@ import ./words { estimated_count, reported_count }
 const doubt_warning = "Includes a likely typing error"
 
 pub view Ledger() {
+  // A heading breaks only where it says to, since a browser would break it after a quarter's dash.
   live columns = [
     column("name", if state.district is none { "District" } else { "Facility" }),
-    column("reported_before", "Reported, {words.last_year(state.quarter)}"),
-    column("reported", "Reported, {words.this_year(state.quarter)}"),
-    column("reports_missing_before", "Reports missing, {words.last_year(state.quarter)}"),
-    column("reports_missing", "Reports missing, {words.this_year(state.quarter)}"),
-    column("gap_estimate", "Estimated in gaps", cell_class: "estimated-column"),
-    column("typo_adjustment", "Typo adjustment", cell_class: "estimated-column"),
-    column("with_estimates", "With estimates", cell_class: "estimated-column"),
+    column("reported_before", "Reported,\n{words.last_year(state.quarter)}"),
+    column("reported", "Reported,\n{words.this_year(state.quarter)}"),
+    column("reports_missing_before", "Reports missing,\n{words.last_year(state.quarter)}"),
+    column("reports_missing", "Reports missing,\n{words.this_year(state.quarter)}"),
+    column("gap_estimate", "Estimated\nin gaps", cell_class: "estimated-column"),
+    column("typo_adjustment", "Typo\nadjustment", cell_class: "estimated-column"),
+    column("with_estimates", "With\nestimates", cell_class: "estimated-column"),
   ]
   live totals = tally_of(state.district, state.place_figures, state.quarter)
   live table = data_table.table(@totals.lines, line => line.name, @columns)

@@ -106,3 +106,10 @@ test "the download has a row for every month of every facility in the place" {
   expect file.text().lines().size == 1 + histories(District.hula).size * 24
   expect file.text().lines()[1..].all(line => line.starts_with("Hula,"))
 }
+
+test "no heading is squeezed onto a third line, which would break its quarter" {
+  tab = open_tab("/")
+  roomy = tab.bounding_box(css(".ledger thead")).height
+  tab.resize(each(1000, 760, 360), 800)
+  expect tab.bounding_box(css(".ledger thead")).height == roomy
+}

@@ -37,6 +37,11 @@ thead b { display: block; color: var(--foreground) }
 .shade-doubted { background: color-mix(in srgb, var(--doubt) 22%, var(--card)); color: var(--doubt); font-weight: 700 }
 .shade-zero { border: 1.5px solid var(--reported); background: var(--card); color: var(--reported); font-weight: 700 }
 
+/* The year is repeated only for a screen on which its first month may be scrolled away. */
+@media (min-width: 841px) {
+  thead .repeated { display: none }
+}
+
 @media (max-width: 640px) {
   .scroller { --names-width: 7rem }
 }

@@ -72,7 +72,7 @@ view MonthNames() {
     <td class="corner"></td>
     for month in 0..month_count {
       <th scope="col" class.compared={state.quarter.compares(month)}>
-        if month % 3 == 0 { <b>"{year_of(month)}"</b> }
+        if month % 3 == 0 { <b class.repeated={month % 12 != 0}>"{year_of(month)}"</b> }
         {short_name(month)}
       </th>
     }

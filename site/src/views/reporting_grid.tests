@@ -43,3 +43,10 @@ test "a square is marked just where there's a likely typing error" {
     }
   }
 }
+
+test "a wide screen names each year once, and a narrow one at each quarter" {
+  tab = open_tab("/")
+  expect tab.texts(css("[role=grid] thead b")) == ["2025", "2026"]
+  tab.resize(390, 800)
+  expect tab.count(css("[role=grid] thead b")) == 8
+}
