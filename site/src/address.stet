@@ -3,7 +3,7 @@ import web
 import ./rules/assess { Call }
 import ./rules/calendar { Month, Quarter }
 import ./rules/coverage { Bar, bar_step, default_bar }
-import ./rules/places { District }
+import ./sidama { Woreda }
 
 pub const scenario_count = 10_000
 pub const longest_wait = 10
@@ -13,7 +13,7 @@ pub type Weeks = Int where 0 <= it <= longest_wait
 
 pub data Address {
   scenario: Scenario = 1,
-  district: District? = none,
+  district: Woreda? = none,
   quarter: Quarter = :fourth,
   bar: Bar = default_bar,
   weeks_waited: Weeks = 0,
@@ -27,7 +27,7 @@ pub fn Address.parse(url: Str) -> Address {
   usual = Address {}
   Address {
     scenario: scenario_from(part(parts, "scenario")) else usual.scenario,
-    district: District.from_name(part(parts, "district")),
+    district: Woreda.from_name(part(parts, "district")),
     quarter: Quarter.from_name(part(parts, "quarter")) else usual.quarter,
     bar: bar_from(part(parts, "require")) else usual.bar,
     weeks_waited: weeks_from(part(parts, "wait")) else usual.weeks_waited,

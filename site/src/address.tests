@@ -8,7 +8,7 @@ test "a part that makes no sense is ignored, and the rest is used" {
   expect Address.parse("/?scenario=5&district={junk}&quarter={junk}&require=80&{junk}#top")
     == Address { scenario: 5, bar: 80 }
   expect Address.parse("/?require={junk}&quarter=third&district=hula")
-    == Address { district: District.hula, quarter: :third }
+    == Address { district: Woreda.hula, quarter: :third }
 }
 
 test "a wait or a call that makes no sense is ignored, and the other calls are kept" {

@@ -12,6 +12,8 @@ import ./rules/places { District, Facility, Kind }
 import ./rules/timeline { Point, timeline_of }
 import ./rules/verdict { judge }
 
+import ./sidama { Woreda }
+
 type Scenario = Int where 1 <= it <= 10_000
 type Weeks = Int where 0 <= it <= 10
 
@@ -47,14 +49,19 @@ test "the rules agree with the model in any scenario, after any wait and calls" 
   scenario: Scenario,
   weeks: Weeks,
   phoned: List<u8>,
-  district: District?,
+  woreda: Woreda?,
   bar: Bar,
 ) {
   set_time_limit(120s)
   var inbox = Inbox(scenario)
   for number in phoned { inbox.phone(number % 137) }
   inbox.weeks_waited = weeks
-  expect_agreement(invent(scenario).entries(weeks, inbox.calls), inbox.histories(), district, bar)
+  expect_agreement(
+    invent(scenario).entries(weeks, inbox.calls),
+    inbox.histories(),
+    woreda?.district(),
+    bar,
+  )
 }
 
 // `trouble` is the chance of a gap, a zero, a phone call or a figure near the edge of doubt.
@@ -80,7 +87,7 @@ test "the rules agree with the model in a small, odd region, whatever the report
 ) {
   var rng = random.new(seed), entries = List<Entry>(), everyone = List<History>()
   for id in 0..rng.between(1, 9) {
-    district = if id % 3 == 2 { District.hula } else { District.dale }
+    district = if id % 3 == 2 { Woreda.hula.district() } else { Woreda.dale.district() }
     facility = Facility { id, name: "", district, kind: Kind.all[rng.below(3)] }
     (volume, trouble) = ([1, 8, 300, 300, 1000][rng.below(5)], [0.0, 0.1, 0.6][rng.below(3)])
     first_month = if rng.chance(0.1) { 12 } else { 0 }
@@ -97,5 +104,5 @@ test "the rules agree with the model in a small, odd region, whatever the report
 
   rng.shuffle(edit entries)
   expect_agreement(entries, everyone, none, bar)
-  expect_agreement(entries, everyone, District.dale, 50)
+  expect_agreement(entries, everyone, Woreda.dale.district(), 50)
 }

@@ -1,7 +1,6 @@
 import icons { Icon }
 import widgets/tooltips
 import ./rules/calendar { Quarter }
-import ./rules/places { District, region_name }
 import ./state
 import ./views/breakdown { Breakdown }
 import ./views/chart { Chart }
@@ -60,14 +59,18 @@ view Question() {
   <div id="question" class="question">
     <nav aria-label="Place">
       if state.district is none {
-        <b>"{region_name} Region"</b>
+        <b>"{state.region_name} Region"</b>
       } else {
-        <button class="link" on.click={state.go_to(none)}>"{region_name} Region"</button>
+        <button class="link" on.click={state.go_to(none)}>"{state.region_name} Region"</button>
       }
       <Icon name={icons.chevron_right}/>
-      <select aria-label="Choose a district" value={state.district} on.change={state.go_to(value)}>
+      <select
+        aria-label="Choose a district"
+        value={state.district?.name else ""}
+        on.change={state.go_to(state.districts.first_where(district => district.name == value))}
+      >
         <option value="">"All districts"</option>
-        for district in District.all { <option value={district.name}>{district.label}</option> }
+        for district in state.districts { <option value={district.name}>{district.label}</option> }
       </select>
     </nav>
     <p>

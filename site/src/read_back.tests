@@ -8,6 +8,8 @@ import ./rules/trends { Trends }
 import ./rules/verdict { Verdict }
 import ./views/chart { expect_chart }
 
+import ./sidama { Woreda }
+
 with test_tabs
 
 // What the analyst is looking at. `start` is the first month of the chosen quarter.
@@ -78,14 +80,14 @@ pub fn Sight.warnings(self) -> List<Text> {
 fn expect_verdicts(tab: BrowserTab, sight: Sight) {
   expect tab.texts(css("h1")) == [sight.headline()]
   expect tab.texts(css(".headline .silence")) == sight.warnings()
-  verdicts = District.all.map(district => sight.verdict_on(district))
+  verdicts = sidama.districts.map(district => sight.verdict_on(district))
   labels: List<Text> = verdicts.map(verdict => "{words_for(verdict).0}")
   expect tab.texts(css(".tile span")) == labels
-  marked = District.all.filter(district => verdicts[Int(district)] is :called(_, _, some(_)))
+  marked = sidama.districts.filter(district => sight.verdict_on(district) is :called(_, _, some(_)))
   expect tab.texts(css(".tile:has(.silence-mark) b")) == marked.map(district => "{district.label}")
 
   may_bury = sight.district is none and not is_fall(sight.verdict_on(none))
-  buried = District.all.filter(district => may_bury and is_fall(verdicts[Int(district)]))
+  buried = sidama.districts.filter(district => may_bury and is_fall(sight.verdict_on(district)))
   expect tab.texts(css(".local-falls button")) == buried.map(district => "{district.label}")
 }
 
@@ -192,7 +194,9 @@ fn expect_coverage(tab: BrowserTab, sight: Sight) {
 
 fn expect_table(tab: BrowserTab, sight: Sight) {
   rows = if sight.district is none {
-    District.all.flat_map(district => row(district.label, within(district, sight.everyone), sight))
+    sidama.districts.flat_map(
+      district => row(district.label, within(district, sight.everyone), sight)
+    )
   } else {
     sight.place().flat_map(history => row(history.facility.name, [history], sight))
   }
@@ -248,7 +252,11 @@ test "every panel agrees with the model, for each verdict that the scenarios giv
     (5, "wondo_genet", "Unclear"),
     (25, "gorche", "Hidden fall"),
   )
-  sight = Sight { everyone: Inbox(scenario).histories(), district: District.from_name(name) }
+  sight = Sight {
+    everyone: Inbox(scenario).histories(),
+    district: Woreda.from_name(name)?.district(),
+  }
+
   expect words_for(sight.verdict_on(sight.district)).0 == label
   expect_page(open_tab("/?scenario={scenario}&district={name}"), sight)
 }

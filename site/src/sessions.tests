@@ -6,6 +6,8 @@ import ./read_back { Sight, exactly, expect_page, roughly }
 import ./rules/calendar { Month, Quarter }
 import ./rules/places { District }
 
+import ./sidama { Woreda }
+
 with test_tabs
 
 type Notch = Int where 0 <= it <= 10
@@ -138,7 +140,7 @@ fn expect_download(tab: BrowserTab, sight: Sight) {
 test "the page follows calls to a silent district, a wait, and the wait's undoing" {
   set_time_limit(120s)
   expect_session(1, [
-    :go_to(District.aroresa),
+    :go_to(Woreda.aroresa.district()),
     :phone_first_in(23),
     :move_bar(0),
     :wait(6),
@@ -158,7 +160,7 @@ test "the page follows calls that find closures and typing errors, and a new sce
     :invent_another,
     :choose(:fourth),
     :move_bar(4),
-    :go_to(District.wondo_genet),
+    :go_to(Woreda.wondo_genet.district()),
     :phone_first_in(23),
   ])
 }
@@ -168,7 +170,7 @@ test "the page follows every kind of step, in a shuffled order and a random scen
   set_time_limit(120s)
   var rng = random.new(each(1..=8))
   var steps: List<Step> = [
-    :go_to(District.all[rng.below(12)]), :go_to(none), :choose(Quarter.all[rng.below(4)]),
+    :go_to(sidama.districts[rng.below(12)]), :go_to(none), :choose(Quarter.all[rng.below(4)]),
     :move_bar(rng.below(11)), :wait(rng.below(11)), :phone_first_in(rng.below(24)),
     :phone_first_in(rng.between(21, 23)), :start_over, :invent_another,
   ]

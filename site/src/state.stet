@@ -6,8 +6,9 @@ import ./rules/assess { Call, assess }
 import ./rules/calendar { Month, Quarter }
 import ./rules/coverage { Bar }
 import ./rules/figures { at_facility, in_place }
-import ./rules/places { District, name_of }
+import ./rules/places { District }
 import ./rules/verdict { Verdict, judge }
+import ./sidama { Woreda }
 
 // A square of the reporting grid.
 pub data Gap { place: District?, month: Month, facility_id: Int? = none }
@@ -25,16 +26,21 @@ var progress_by_scenario = Map<Int, Progress>()
 
 // These two follow the address, so that Back and Forward change them.
 pub live scenario: Scenario = @in_address.scenario
-pub live district = @in_address.district
+pub live district = @districts.first_where(other => other.name == @in_address.district?.name)
 
 // The address counts only in a scenario that hasn't been on show since the page was loaded.
 pub live progress: Progress = @progress_by_scenario.get(@scenario) else progress_in_address()
 pub live invented = invent(@scenario)
 pub live region_figures = assess(@invented.entries(@progress.weeks_waited, @progress.calls))
 
+pub live region_name: Text = sidama.region_name
+pub live districts = sidama.districts
+
 pub live place_name = name_of(@district)
 pub live place_figures = in_place(@region_figures, @district)
 pub live place_verdict = verdict_on(@district)
+
+pub fn name_of(place: District?) -> Text { place?.label else @region_name }
 
 pub fn verdict_on(place: District?) -> Verdict {
   judge(in_place(@region_figures, place), @quarter, @bar)
@@ -52,7 +58,7 @@ fn progress_in_address() -> Progress {
 
 live on_show = Address {
   scenario: @scenario,
-  district: @district,
+  district: @in_address.district,
   quarter: @quarter,
   bar: @bar,
   weeks_waited: @progress.weeks_waited,
@@ -75,7 +81,8 @@ pub fn next_scenario() {
 }
 
 pub fn go_to(place: District?) {
-  if place != @district { router.step(Address { ..@on_show, district: place }.href()) }
+  if place == @district { return }
+  router.step(Address { ..@on_show, district: Woreda.from_name(place?.name else "") }.href())
 }
 
 // For a control that may be far down the page, where the new verdict would be out of sight.

@@ -2,6 +2,7 @@
 import ../rules/calendar { Quarter, month_count }
 import ../rules/places { District }
 import ../rules/trends { Change, change_between }
+import ../sidama { Woreda }
 import ./stories { Story }
 import ./world { World }
 
@@ -21,9 +22,8 @@ pub fn true_change(invented: World, place: District?, quarter: Quarter) -> Chang
 }
 
 pub fn districts_with(invented: World, story: Story, place: District?) -> List<District> {
-  District.all.filter(
-    district => is_within(district, place) and invented.stories[Int(district)] == story
-  )
+  told = Woreda.all.filter(woreda => invented.stories[Int(woreda)] == story)
+  told.map(woreda => woreda.district()).filter(district => is_within(district, place))
 }
 
 fn is_within(district: District, place: District?) -> Bool { place is none or place == district }

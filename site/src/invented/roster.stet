@@ -1,6 +1,7 @@
 // The invented facilities, which are the same in every scenario.
 import random { Rng }
-import ../rules/places { District, Facility, Kind }
+import ../rules/places { Facility, Kind }
+import ../sidama { Woreda }
 
 const name_starts = [
   "Ab", "Bal", "Bur", "Chek", "Dob", "Dul", "Fur", "Gal", "Gid", "Har", "Jal", "Keb",
@@ -18,10 +19,16 @@ pub fn roster() -> List<Site> {
   rng.shuffle(edit names)
 
   var sites = List<Site>()
-  for district in District.all {
-    for kind in kinds_in(district, edit rng) {
+  for woreda in Woreda.all {
+    for kind in kinds_in(woreda, edit rng) {
       id = sites.size
-      facility = Facility { id, name: "{names[id]} {kind.label}", district, kind }
+      facility = Facility {
+        id,
+        name: "{names[id]} {kind.label}",
+        district: woreda.district(),
+        kind,
+      }
+
       sites.push(Site { facility, volume: F64(kind.typical_volume) * (0.65 + 0.7 * rng.float()) })
     }
   }
@@ -29,8 +36,8 @@ pub fn roster() -> List<Site> {
   sites
 }
 
-fn kinds_in(district: District, edit rng: Rng) -> List<Kind> {
-  hospitals = if district is :aleta_wendo | :bensa | :dale | :hula | :shebedino { 1 } else { 0 }
+fn kinds_in(woreda: Woreda, edit rng: Rng) -> List<Kind> {
+  hospitals = if woreda is :aleta_wendo | :bensa | :dale | :hula | :shebedino { 1 } else { 0 }
   List.filled(hospitals, Kind.hospital)
     + List.filled(rng.between(6, 7), Kind.health_center)
     + List.filled(rng.between(4, 5), Kind.clinic)

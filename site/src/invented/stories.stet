@@ -1,6 +1,6 @@
 // What's really going on in each district of a scenario.
 import random { Rng }
-import ../rules/places { District }
+import ../sidama
 
 pub table Story | telling: Str {
   ordinary      | "Nothing unusual happened."
@@ -20,7 +20,7 @@ table Plot        | backlog: Int | outage: Int | stock_out: Int | closures: Int 
   silent_closures | 0            | 0           | 0              | 8             | 0
 }
 
-// Returns a story for each of `District.all`.
+// Returns a story for each of `sidama.districts`.
 pub fn deal_stories(scenario: Int, edit rng: Rng) -> List<Story> {
   plot = Plot.all[(scenario - 1).floor_mod(Plot.all.size)]
   var stories = List.filled(plot.backlog, Story.backlog)
@@ -28,7 +28,7 @@ pub fn deal_stories(scenario: Int, edit rng: Rng) -> List<Story> {
   stories.grow_by(plot.stock_out, :stock_out)
   stories.grow_by(plot.closures, :closures)
   stories.grow_by(plot.extra_digit, :extra_digit)
-  stories.grow_by(District.all.size - stories.size, :ordinary)
+  stories.grow_by(sidama.districts.size - stories.size, :ordinary)
   rng.shuffle(edit stories)
   stories
 }

@@ -4,7 +4,8 @@ import random { Rng }
 import ../rules/assess { Call, Entry, Report }
 import ../rules/calendar { Month, month_count }
 import ../rules/figures { Visits }
-import ../rules/places { District, Facility }
+import ../rules/places { Facility }
+import ../sidama
 import ./roster { Site, roster }
 import ./stories { Story, deal_stories }
 
@@ -26,7 +27,7 @@ pub fn invent(scenario: Int) -> World {
   stories = deal_stories(scenario, edit rng)
   all_sites = roster()
   var facts = List<Fact>()
-  for i, district in District.all {
+  for i, district in sidama.districts {
     sites = all_sites.filter(site => site.facility.district == district)
     affected = affected_by(stories[i], sites, edit rng)
     for site in sites {

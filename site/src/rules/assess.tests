@@ -1,6 +1,6 @@
-import ./samples { clinic, sent }
+import ./samples { clinic, dale, hula, sent }
 
-fn entry(id: Int, month: Month, visits: Visits?, district: District = :dale) -> Entry {
+fn entry(id: Int, month: Month, visits: Visits?, district: District = dale) -> Entry {
   Entry {
     facility: clinic(id, district),
     month,
@@ -57,26 +57,26 @@ test "a zero and a figure from a phone call are believed" {
 }
 
 test "a gap follows the middle facility of its own district" {
-  expect gap_among(neighbors(2, :dale, [90, 30, 70]) + neighbors(5, :hula, [120, 130, 140]))
+  expect gap_among(neighbors(2, dale, [90, 30, 70]) + neighbors(5, hula, [120, 130, 140]))
     == :missing(700)
 }
 
 test "a gap follows the region if its district has too few usable reports" {
-  expect gap_among(neighbors(2, :dale, [60, 70, 900]) + neighbors(5, :hula, [120, 130, 140]))
+  expect gap_among(neighbors(2, dale, [60, 70, 900]) + neighbors(5, hula, [120, 130, 140]))
     == :missing(1200)
 }
 
 test "neighbors that closed don't drag a gap down to zero, or toward it" {
-  expect gap_among(neighbors(2, :dale, [0, 0, 0, 0, 90, 60, 70])) == :missing(700)
-  expect gap_among(neighbors(2, :dale, [0, 0, 0, 90, 60, 70])) == :missing(700)
-  expect gap_among(neighbors(2, :dale, [90, 0, 70]) + neighbors(5, :hula, [120, 130, 140]))
+  expect gap_among(neighbors(2, dale, [0, 0, 0, 0, 90, 60, 70])) == :missing(700)
+  expect gap_among(neighbors(2, dale, [0, 0, 0, 90, 60, 70])) == :missing(700)
+  expect gap_among(neighbors(2, dale, [90, 0, 70]) + neighbors(5, hula, [120, 130, 140]))
     == :missing(1200)
-  expect gap_among(neighbors(2, :dale, [0, 0, 0])) == :missing(1000)
+  expect gap_among(neighbors(2, dale, [0, 0, 0])) == :missing(1000)
 }
 
 test "a tiny facility's gap isn't rounded down to zero" {
   var entries: List<Entry> = [entry(1, 12, none), entry(1, 0, 1)]
-  entries.extend(neighbors(2, :dale, [30, 30, 30]))
+  entries.extend(neighbors(2, dale, [30, 30, 30]))
   expect assess(entries)[0].reading == :missing(1)
 }
 

@@ -50,6 +50,30 @@ pub fn at_facility(figures: [Figure], id: Int) -> List<Figure> {
   figures.filter(figure => figure.facility.id == id)
 }
 
+pub fn districts_in(figures: [Figure]) -> List<District> {
+  // Each district is named once.
+  claim every figure in figures {
+    result.count(district => district == figure.facility.district) == 1
+  }
+
+  claim every district in result {
+    any figure in figures { figure.facility.district == district }
+  }
+
+  var seen = Set<District>(), districts = List<District>()
+  for figure in figures {
+    invariant every other: District {
+      districts.count(district => district == other) == Int(seen.has(other))
+    }
+
+    if seen.has(figure.facility.district) { continue }
+    seen.add(figure.facility.district)
+    districts.push(figure.facility.district)
+  }
+
+  districts
+}
+
 pub fn facilities_in(figures: [Figure]) -> List<Facility> {
   // Each facility is named once, whichever months it has figures for.
   claim every figure in figures {

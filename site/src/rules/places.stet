@@ -1,24 +1,8 @@
-// The region and its districts (woredas) are real places. Every facility and figure is invented.
+// A region's districts and facilities.
 
-pub const region_name = "Sidama"
-
-pub table District | label: Str {
-  aleta_wendo      | "Aleta Wendo"
-  arbegona         | "Arbegona"
-  aroresa          | "Aroresa"
-  bensa            | "Bensa"
-  boricha          | "Boricha"
-  dale             | "Dale"
-  gorche           | "Gorche"
-  hawassa_zuria    | "Hawassa Zuria"
-  hula             | "Hula"
-  loka_abaya       | "Loka Abaya"
-  shebedino        | "Shebedino"
-  wondo_genet      | "Wondo Genet"
-}
-
-// Where a district is optional, none stands for the whole region.
-pub fn name_of(place: District?) -> Text { place?.label else region_name }
+// `name` stands for the district in an address, and `label` is what's shown. Where a district is
+// optional, none stands for the whole region.
+pub data District { key name: Text, label: Text }
 
 // The visits in an ordinary month. It's never zero, so every missing report has some weight.
 pub type Volume = Int where it >= 1

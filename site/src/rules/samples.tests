@@ -3,7 +3,10 @@ import ./calendar { Month }
 import ./figures { Figure, Reading, Visits }
 import ./places { District, Facility, Volume }
 
-pub fn clinic(id: Int, district: District = :dale) -> Facility {
+pub const dale = District { name: "dale", label: "Dale" }
+pub const hula = District { name: "hula", label: "Hula" }
+
+pub fn clinic(id: Int, district: District = dale) -> Facility {
   Facility { id, name: "Clinic {id}", district, kind: :clinic }
 }
 
@@ -14,7 +17,7 @@ pub fn sample(
   reading: Reading,
   month: Month = 0,
   usual: Volume = 100,
-  district: District = :dale,
+  district: District = dale,
 ) -> Figure {
   Figure { facility: clinic(id, district), month, usual, reading }
 }

@@ -1,12 +1,12 @@
 // The table in which a place's parts add up to the place.
 import fields
 import ./calendar { Quarter }
-import ./figures { Figure, at_facility, facilities_in, in_district, in_months }
+import ./figures { Figure, at_facility, districts_in, facilities_in, in_district, in_months }
 import ./meaning {
   as_estimated, as_reported, has_gap, has_typo, quarter_from, start_of, visits_for_typo,
   visits_in_gap, visits_sent,
 }
-import ./places { District, Facility, name_of }
+import ./places { District, Facility }
 import ./trends { Comparison, compare }
 
 part tally_lemmas
@@ -55,18 +55,19 @@ pub spec fn cell(line: Line, column: Column) -> Int {
 }
 
 // The lines are the region's districts, or a district's facilities.
-pub fn tally_of(place: District?, figures: [Figure], quarter: Quarter) -> Tally {
+pub fn tally_of(name: Str, place: District?, figures: [Figure], quarter: Quarter) -> Tally {
   claim describes(result.whole, figures, quarter)
   claim if place is none {
-    is_by_district(result.lines, figures, quarter)
+    is_by_district(result.lines, districts_in(figures), figures, quarter)
   } else {
     is_by_facility(result.lines, facilities_in(figures), figures, quarter)
   }
 
-  whole = line_for("All of {name_of(place)}", figures, quarter)
+  whole = line_for("All of {name}", figures, quarter)
   if place is none {
-    lines = district_lines(figures, quarter)
-    proof district_lines_add_up(lines, whole, figures, quarter)
+    districts = districts_in(figures)
+    lines = district_lines(districts, figures, quarter)
+    proof district_lines_add_up(lines, whole, districts, figures, quarter)
     Tally { lines, whole }
   } else {
     facilities = facilities_in(figures)
@@ -90,8 +91,13 @@ pub spec fn describes(line: Line, figures: [Figure], quarter: Quarter) -> Bool {
     and line.with_estimates == as_estimated(after)
 }
 
-pub spec fn is_by_district(lines: [Line], figures: [Figure], quarter: Quarter) -> Bool {
-  lines.size == District.all.size and every i, district in District.all {
+pub spec fn is_by_district(
+  lines: [Line],
+  districts: [District],
+  figures: [Figure],
+  quarter: Quarter,
+) -> Bool {
+  lines.size == districts.size and every i, district in districts {
     lines[i].name == district.label
       and describes(
         lines[i],
@@ -113,10 +119,10 @@ pub spec fn is_by_facility(
   }
 }
 
-fn district_lines(figures: [Figure], quarter: Quarter) -> List<Line> {
-  claim is_by_district(result, figures, quarter)
+fn district_lines(districts: [District], figures: [Figure], quarter: Quarter) -> List<Line> {
+  claim is_by_district(result, districts, figures, quarter)
 
-  District.all.map(district => line_for(district.label, in_district(figures, district), quarter))
+  districts.map(district => line_for(district.label, in_district(figures, district), quarter))
 }
 
 fn facility_lines(facilities: [Facility], figures: [Figure], quarter: Quarter) -> List<Line> {

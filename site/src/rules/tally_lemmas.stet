@@ -1,12 +1,22 @@
 // Why the lines of a tally add up to its whole.
 part of tally
 
-proof fn district_lines_add_up(lines: [Line], whole: Line, figures: [Figure], quarter: Quarter) {
-  require is_by_district(lines, figures, quarter) and describes(whole, figures, quarter)
+proof fn district_lines_add_up(
+  lines: [Line],
+  whole: Line,
+  districts: [District],
+  figures: [Figure],
+  quarter: Quarter,
+) {
+  require every figure in figures {
+    districts.count(district => district == figure.facility.district) == 1
+  }
+
+  require is_by_district(lines, districts, figures, quarter) and describes(whole, figures, quarter)
   claim adds_up(lines, whole)
 
   parts_add_up(
-    District.all,
+    districts,
     (district, figure) => figure.facility.district == district,
     lines,
     whole,

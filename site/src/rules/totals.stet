@@ -55,31 +55,50 @@ pub proof fn only_reports_count_as_reported(before: [Figure], figure: Figure, af
   }
 }
 
+// `districts_in` claims this of the districts that it finds.
+pub spec fn each_is_in_one(figures: [Figure], districts: [District]) -> Bool {
+  every figure in figures {
+    districts.count(district => district == figure.facility.district) == 1
+  }
+}
+
 // This holds for any figures, and so for any month or quarter.
-pub proof fn districts_add_up(figures: [Figure], subtotal: fn(District) -> Total) {
-  require every district in District.all {
+pub proof fn districts_add_up(
+  districts: [District],
+  figures: [Figure],
+  subtotal: fn(District) -> Total,
+) {
+  require each_is_in_one(figures, districts)
+  require every district in districts {
     subtotal(district) == total_of(in_district(figures, district))
   }
 
   spec region = total_of(figures)
-  claim District.all.sum(district => subtotal(district).reported else 0) == (region.reported else 0)
-  claim District.all.sum(district => subtotal(district).gap_estimate) == region.gap_estimate
-  claim District.all.sum(district => subtotal(district).typo_adjustment) == region.typo_adjustment
+  claim districts.sum(district => subtotal(district).reported else 0) == (region.reported else 0)
+  claim districts.sum(district => subtotal(district).gap_estimate) == region.gap_estimate
+  claim districts.sum(district => subtotal(district).typo_adjustment) == region.typo_adjustment
 
-  sums_by_district(figures, reported_part, district => subtotal(district).reported else 0)
-  sums_by_district(figures, gap_part, district => subtotal(district).gap_estimate)
-  sums_by_district(figures, typo_part, district => subtotal(district).typo_adjustment)
+  sums_by_district(
+    districts,
+    figures,
+    reported_part,
+    district => subtotal(district).reported else 0,
+  )
+  sums_by_district(districts, figures, gap_part, district => subtotal(district).gap_estimate)
+  sums_by_district(districts, figures, typo_part, district => subtotal(district).typo_adjustment)
 }
 
 // Every figure is in exactly one district, so none is lost or counted twice.
 proof fn sums_by_district(
+  districts: [District],
   figures: [Figure],
   part: fn(Figure) -> Int,
   subtotal: fn(District) -> Int,
 ) {
-  require every district in District.all {
+  require each_is_in_one(figures, districts)
+  require every district in districts {
     subtotal(district) == in_district(figures, district).sum(part)
   }
 
-  claim District.all.sum(subtotal) == figures.sum(part)
+  claim districts.sum(subtotal) == figures.sum(part)
 }

@@ -1,6 +1,7 @@
 import test_tabs { BrowserTab, css, open_tab }
 import ../plain_model { History, best_guess, has_typo_in, histories, number_in, sent_in }
-import ../rules/places { District }
+
+import ../sidama
 
 with test_tabs
 
@@ -48,7 +49,7 @@ test "the region's three lines are drawn from the reports" {
 
 test "drilling into each district redraws all three lines" {
   tab = open_tab("/")
-  for district in District.all {
+  for district in sidama.districts {
     tab.type("Choose a district", district.label)
     expect_chart(tab, histories(district), histories(), 70)
   }

@@ -1,5 +1,6 @@
 // A schematic map, with one hexagon for each district, roughly where it lies.
 import ../rules/places { District }
+import ../sidama { Woreda }
 import ../state
 import ./words
 
@@ -8,7 +9,7 @@ const column_percent = 100.0 / 8.0
 const row_percent = 75.0 / 3.25
 
 // Returns a row and a column. Columns are half a hexagon wide, since the rows are staggered.
-table position(district: District) -> (Int, Int) {
+table position(woreda: Woreda) -> (Int, Int) {
   :hawassa_zuria => (0, 2)
   :wondo_genet   => (0, 4)
   :boricha       => (1, 1)
@@ -30,7 +31,14 @@ pub view DistrictMap() {
       <p class="hint">"Each gets its own verdict. Choose one to drill in."</p>
     </hgroup>
     <div class="map" role="group" aria-label="Schematic map of the districts">
-      for district in District.all { <Tile district={district}/> }
+      for woreda in Woreda.all {
+        (row, column) = position(woreda)
+        <Tile
+          district={woreda.district()}
+          style.top="{F64(row) * row_percent}%"
+          style.left="{F64(column) * column_percent}%"
+        />
+      }
     </div>
     <ul class="legend">
       <li>
@@ -41,20 +49,17 @@ pub view DistrictMap() {
   </section>
 }
 
-view Tile(district: District) {
+view Tile(district: District, ...button) {
   live wording = words.wording(state.verdict_on(district))
   live is_open = state.district == district
 
-  (row, column) = position(district)
-
   <button
     class="plain tile tone-{@wording.tone.name}"
-    style.top="{F64(row) * row_percent}%"
-    style.left="{F64(column) * column_percent}%"
     aria-label="{district.label}: {@wording.label}"
     aria-describedby={if @wording.warning is not none { "silence-legend" }}
     aria-pressed={@is_open}
     on.click={state.drill_to(district)}
+    ...
   >
     if @wording.warning is not none { <SilenceMark/> }
     <b>{district.label}</b>

@@ -1,6 +1,7 @@
 import test_tabs { css, open_tab }
 import ../plain_model { covered_in, histories, sent_in }
-import ../rules/places { District }
+
+import ../sidama { Woreda }
 
 with test_tabs
 
@@ -24,7 +25,7 @@ test "the lowest bar lets some districts be called, but not one that was silent"
 test "another quarter is compared with its own months a year before" {
   tab = open_tab("/?district=aroresa")
   tab.type("Quarter", "Jan–Mar 2026")
-  place = histories(District.aroresa)
+  place = histories(Woreda.aroresa.district())
   expect tab.texts(css(".months b"))
     == [0, 1, 2, 12, 13, 14].map(month => "{covered_in(place, month)}%")
 

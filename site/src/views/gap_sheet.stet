@@ -5,7 +5,7 @@ import ../rules/calendar { full_name }
 import ../rules/coverage { coverage_of }
 import ../rules/figures { Figure, in_month, in_place }
 import ../rules/gaps { at_stake, follows_a_zero, months_silent, most_important_first }
-import ../rules/places { District, name_of }
+import ../rules/places { District }
 import ../rules/totals { total_of }
 import ../state { Gap }
 import ./meter { CoverageMeter }
@@ -22,7 +22,7 @@ pub view GapSheet(gap: Gap) {
     on.close={state.close_gap()}
   >
     <header>
-      <h2 id="gap-title">"{name_of(gap.place)}, {full_name(gap.month)}"</h2>
+      <h2 id="gap-title">"{state.name_of(gap.place)}, {full_name(gap.month)}"</h2>
       <button class="ghost icon" aria-label="Close" on.click={state.close_gap()}>
         <Icon name={icons.x}/>
       </button>
@@ -114,7 +114,7 @@ view VerdictSoFar(place: District?) {
   live wording = words.wording(state.verdict_on(place))
 
   <p class="so-far tone-{@wording.tone.name}" role="status">
-    <small>"{name_of(place)}, {words.this_year(state.quarter)}"</small>
+    <small>"{state.name_of(place)}, {words.this_year(state.quarter)}"</small>
     <b>{@wording.headline}</b>
     if @wording.warning is some(warning) { <span class="silence">{warning}</span> }
   </p>

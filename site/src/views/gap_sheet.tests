@@ -1,7 +1,8 @@
 import test_tabs { css, open_tab, role }
 import ../invented/world { invent }
 import ../plain_model { histories, number_in, sent_in }
-import ../rules/places { District }
+
+import ../sidama { Woreda }
 
 with test_tabs
 
@@ -19,7 +20,7 @@ test "a gap lists its district's silent facilities, largest first, with estimate
   tab.click("Arbegona, December 2026: 63% of the usual volume is covered")
   expect tab.texts(css("dialog h2")) == ["Arbegona, December 2026"]
 
-  (everyone, place) = (histories(), histories(District.arbegona))
+  (everyone, place) = (histories(), histories(Woreda.arbegona.district()))
   silent = place.filter(history => history.sent[23] is none).sorted_by(history => -history.usual)
   guesses = silent.map(history => history.guess(23, everyone))
   expect tab.texts(css(".ranking b")) == silent.map(history => history.facility.name)
@@ -59,7 +60,7 @@ test "a complete month says so, and Escape goes back to its square" {
 test "a facility's gap marks it among its district's, and Back closes the list" {
   tab = open_tab("/")
   tab.click("Dale: Missing reports")
-  silent = histories(District.dale).filter(history => history.sent[22] is none)
+  silent = histories(Woreda.dale.district()).filter(history => history.sent[22] is none)
   tab.click("{silent[1].facility.name}, November 2026: no report")
   expect tab.count(css(".ranking li")) == silent.size
   expect tab.texts(css(".chosen b")) == [silent[1].facility.name]
@@ -79,7 +80,7 @@ test "phoning the largest silent facility lets a trend be called, and a double c
 
   visits = true_visits(names[0], 23)
   expect tab.texts(css(".settled")) == ["{visits.with_commas()} reported"]
-  before = sent_in(histories(District.arbegona), 23) else panic("some had reported")
+  before = sent_in(histories(Woreda.arbegona.district()), 23) else panic("some had reported")
   expect number_in(tab.texts(css(".month-totals dd"))[1]) == before + visits
 }
 

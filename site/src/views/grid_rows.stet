@@ -1,8 +1,10 @@
 // What each square of the reporting grid shows.
 import ../rules/calendar { Month, full_name, month_count }
 import ../rules/coverage { Bar, coverage_of }
-import ../rules/figures { Figure, Reading, at_facility, facilities_in, in_month, in_place }
-import ../rules/places { District, Facility, name_of }
+import ../rules/figures {
+  Figure, Reading, at_facility, districts_in, facilities_in, in_month, in_place,
+}
+import ../rules/places { District, Facility }
 import ./words
 
 pub type Shade =
@@ -23,11 +25,11 @@ pub data GridRow { key label: Text, place: District?, facility_id: Int?, squares
 
 // The first row is the place itself. The rest are the region's districts or a district's
 // facilities.
-pub fn rows_for(place: District?, figures: [Figure], bar: Bar) -> List<GridRow> {
-  var rows: List<GridRow> = [place_row(place, figures, bar)]
+pub fn rows_for(name: Str, place: District?, figures: [Figure], bar: Bar) -> List<GridRow> {
+  var rows: List<GridRow> = [place_row(name, place, figures, bar)]
   if place is none {
-    for district in District.all {
-      rows.push(place_row(district, in_place(figures, district), bar))
+    for district in districts_in(figures) {
+      rows.push(place_row(district.label, district, in_place(figures, district), bar))
     }
   } else {
     for facility in facilities_in(figures) { rows.push(facility_row(facility, figures)) }
@@ -36,8 +38,7 @@ pub fn rows_for(place: District?, figures: [Figure], bar: Bar) -> List<GridRow> 
   rows
 }
 
-fn place_row(place: District?, figures: [Figure], bar: Bar) -> GridRow {
-  label = name_of(place)
+fn place_row(label: Str, place: District?, figures: [Figure], bar: Bar) -> GridRow {
   squares = List.filled_by(month_count, month => place_square(label, month, figures, bar))
   GridRow { label, place, facility_id: none, squares }
 }

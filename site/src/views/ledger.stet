@@ -21,7 +21,7 @@ pub view Ledger() {
     column("typo_adjustment", "Typo\nadjustment", cell_class: "estimated-column"),
     column("with_estimates", "With\nestimates", cell_class: "estimated-column"),
   ]
-  live totals = tally_of(state.district, state.place_figures, state.quarter)
+  live totals = tally_of(state.place_name, state.district, state.place_figures, state.quarter)
   live table = data_table.table(@totals.lines, line => line.name, @columns)
 
   <section class="panel ledger">

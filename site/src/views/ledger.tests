@@ -2,6 +2,8 @@ import test_tabs { BrowserTab, css, open_tab }
 import ../plain_model { History, histories, number_in, sent_in }
 import ../rules/places { District }
 
+import ../sidama { Woreda }
+
 with test_tabs
 
 // Returns the numbers down a column, where the names are column 1.
@@ -24,7 +26,7 @@ fn sent_from(start: Int, place: [History]) -> Int? {
 
 test "each district's reported totals are what it sent, and they add up to the region's" {
   tab = open_tab("/")
-  var places = District.all.map(district => histories(district))
+  var places = sidama.districts.map(district => histories(district))
   places.push(histories())
   expect numbers_in(tab, 2) == places.map(place => sent_from(9, place))
   expect numbers_in(tab, 3) == places.map(place => sent_from(21, place))
@@ -32,7 +34,7 @@ test "each district's reported totals are what it sent, and they add up to the r
 }
 
 test "the rows and their total both follow the quarter that's chosen" {
-  district: District? = each(none, some(District.boricha))
+  district: District? = each(none, some(Woreda.boricha.district()))
   tab = open_tab("/?district={district?.name else ""}")
   for i, quarter in ["Jan–Mar 2026", "Apr–Jun 2026", "Jul–Sep 2026", "Oct–Dec 2026"] {
     tab.type("Quarter", quarter)
@@ -63,7 +65,7 @@ test "the region's estimates are in columns of their own" {
 
 test "a district's facilities add up to it, and a silent one has no total" {
   tab = open_tab("/?district=boricha")
-  place = histories(District.boricha)
+  place = histories(Woreda.boricha.district())
   expect numbers_in(tab, 3)[..place.size] == place.map(history => sent_from(21, [history]))
   reported = tab.texts(css(".ledger td:nth-child(3)"))
   expect reported.has("No reports") and reported.has("0")
@@ -103,7 +105,7 @@ test "the download has a row for every month of every facility in the place" {
   tab.click("Download CSV")
   file = tab.downloads()[0]
   expect file.name == "invented-visits-hula.csv"
-  expect file.text().lines().size == 1 + histories(District.hula).size * 24
+  expect file.text().lines().size == 1 + histories(Woreda.hula.district()).size * 24
   expect file.text().lines()[1..].all(line => line.starts_with("Hula,"))
 }
 

@@ -21,7 +21,7 @@ pub view ReportingGrid() {
 // Tab stops at one square, and the arrow keys move from there.
 view Squares() {
   var cursor = Cell { line: 0, column: month_count - 1 }
-  live rows = rows_for(state.district, state.place_figures, state.bar)
+  live rows = rows_for(state.place_name, state.district, state.place_figures, state.bar)
 
   fn move_cursor(event: KeyEvent) {
     if event.alt { return }

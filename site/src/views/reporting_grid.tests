@@ -1,6 +1,7 @@
 import test_tabs { css, open_tab }
 import ../plain_model { History, covered_in, has_typo_in, histories }
-import ../rules/places { District }
+
+import ../sidama { Woreda }
 
 with test_tabs
 
@@ -12,14 +13,14 @@ fn coverage_marks(place: [History]) -> List<Text> {
 
 test "the region's grid gives the coverage of the region, and then of each district" {
   tab = open_tab("/")
-  districts = District.all.flat_map(district => coverage_marks(histories(district)))
+  districts = sidama.districts.flat_map(district => coverage_marks(histories(district)))
   expect tab.texts(css(".square")) == coverage_marks(histories()) + districts
 }
 
 test "a district's grid tells a missing report from a reported zero" {
   tab = open_tab("/")
   tab.click(css("[role=grid] .link", text: "Boricha"))
-  sent = histories(District.boricha).flat_map(history => history.sent)
+  sent = histories(Woreda.boricha.district()).flat_map(history => history.sent)
   marks = tab.texts(css("tr:not(.whole) .square"))
   expect marks.has("0") and marks.has("?")
   expect marks.map(mark => mark == "0") == sent.map(visits => visits == 0)
@@ -36,7 +37,7 @@ test "the arrow keys move round the grid, and stop at its edge" {
 
 test "a square is marked just where there's a likely typing error" {
   tab = open_tab("/")
-  for i, district in District.all {
+  for i, district in sidama.districts {
     place = histories(district)
     for month in 0..24 {
       expect (tab.count(css("#square-{i + 1}-{month} .diamond")) == 1) == has_typo_in(place, month)

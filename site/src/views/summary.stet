@@ -1,7 +1,6 @@
 // The verdict, and the three changes behind it.
 import ../rules/coverage { steady_share_of }
 import ../rules/figures { facilities_in, reported_throughout }
-import ../rules/places { District }
 import ../rules/trends { Change, Comparison, Trends, compare }
 import ../state { Gap }
 import ./series { Series }
@@ -29,7 +28,7 @@ pub view Headline() {
 // A reassuring verdict on the region mustn't bury a district where visits really fell.
 view LocalFalls() {
   live fallen =
-    District.all.filter(district => words.wording(state.verdict_on(district)).tone == :fall)
+    state.districts.filter(district => words.wording(state.verdict_on(district)).tone == :fall)
 
   if @fallen.is_empty() { return }
   <div class="local-falls">

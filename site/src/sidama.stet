@@ -1,0 +1,23 @@
+// The region of the invented scenarios. It and its districts (woredas) are real places.
+import ./rules/places { District }
+
+pub const region_name = "Sidama"
+
+pub table Woreda | label: Str {
+  aleta_wendo    | "Aleta Wendo"
+  arbegona       | "Arbegona"
+  aroresa        | "Aroresa"
+  bensa          | "Bensa"
+  boricha        | "Boricha"
+  dale           | "Dale"
+  gorche         | "Gorche"
+  hawassa_zuria  | "Hawassa Zuria"
+  hula           | "Hula"
+  loka_abaya     | "Loka Abaya"
+  shebedino      | "Shebedino"
+  wondo_genet    | "Wondo Genet"
+}
+
+pub fn Woreda.district(self) -> District { District { name: @name, label: @label } }
+
+pub const districts: List<District> = Woreda.all.map(woreda => woreda.district())
