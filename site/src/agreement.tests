@@ -31,7 +31,7 @@ fn expect_agreement(entries: [Entry], everyone: [History], district: District?, 
 
   (shown, place) = (in_place(all_figures, district), within(district, everyone))
   steady = place.filter(history => history.is_steady())
-  expect timeline_of(shown, bar) == List.filled_by(24, month => Point {
+  expect timeline_of(shown, sidama.period, bar) == List.filled_by(24, month => Point {
     month,
     reported: sent_in(place, month),
     steady: sent_in(steady, month),

@@ -1,6 +1,5 @@
 import icons { Icon }
 import widgets/tooltips
-import ./rules/calendar { Quarter }
 import ./state
 import ./views/breakdown { Breakdown }
 import ./views/chart { Chart }
@@ -76,11 +75,11 @@ view Question() {
     <p>
       "Clinic visits in"
       <select aria-label="Quarter" value={state.quarter} on.change={state.set_quarter(value)}>
-        for quarter in Quarter.all {
-          <option value={quarter.name}>{words.this_year(quarter)}</option>
+        for quarter in state.period.quarters() {
+          <option value={quarter.name}>{words.this_year(quarter, state.period)}</option>
         }
       </select>
-      "against {words.last_year(state.quarter)}"
+      "against {words.last_year(state.quarter, state.period)}"
     </p>
   </div>
 }

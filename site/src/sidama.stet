@@ -1,7 +1,9 @@
 // The region of the invented scenarios. It and its districts (woredas) are real places.
+import ./rules/calendar { Period }
 import ./rules/places { District }
 
 pub const region_name = "Sidama"
+pub const period = Period { first_year: 2025, first: 0, last: 23 }
 
 pub table Woreda | label: Str {
   aleta_wendo    | "Aleta Wendo"

@@ -34,6 +34,7 @@ pub live invented = invent(@scenario)
 pub live region_figures = assess(@invented.entries(@progress.weeks_waited, @progress.calls))
 
 pub live region_name: Text = sidama.region_name
+pub live period = sidama.period
 pub live districts = sidama.districts
 
 pub live place_name = name_of(@district)

@@ -134,7 +134,7 @@ fn usual_volumes(entries: [Entry]) -> Map<Int, Int> {
     }
 
     report = entry.report else continue
-    if calendar.year_of(entry.month) == calendar.first_year and report.visits > 0 {
+    if entry.month < 12 and report.visits > 0 {
       open_months.get_or_insert(entry.facility.id, []).push(report.visits)
     }
   }

@@ -1,7 +1,6 @@
 // The page covers two years, so that a quarter can be compared with the same season a year earlier.
 
 pub const month_count = 24
-pub const first_year = 2025
 
 const month_names = [
   "January", "February", "March", "April", "May", "June",
@@ -11,11 +10,30 @@ const month_names = [
 // Months count from January of the first year.
 pub type Month = Int where 0 <= it < month_count
 
-pub fn year_of(month: Month) -> Int { first_year + month / 12 }
+// The months that the figures cover. Any other month isn't a gap, since no report was due.
+pub data Period { first_year: Int, first: Month, last: Month } where first <= last
+
+pub fn Period.month_count(self) -> Size { @last - @first + 1 }
+
+pub fn Period.months(self) -> List<Month> { List.filled_by(@month_count(), i => @first + i) }
+
+pub fn Period.year_of(self, month: Month) -> Int { @first_year + month / 12 }
+
+// Returns the quarters that can be compared, earliest first.
+pub fn Period.quarters(self) -> List<Quarter> {
+  claim every quarter: Quarter {
+    result.has(quarter)
+      == every month: Month { month % 12 / 3 != Int(quarter) or @first <= month <= @last }
+  }
+
+  Quarter.all.filter(quarter => @first <= quarter.start - 12 and quarter.start + 2 <= @last)
+}
 
 pub fn short_name(month: Month) -> Text { month_names[month % 12].first_bytes(3) }
 
-pub fn full_name(month: Month) -> Text { "{month_names[month % 12]} {year_of(month)}" }
+pub fn Period.full_name(self, month: Month) -> Text {
+  "{month_names[month % 12]} {@year_of(month)}"
+}
 
 // A quarter of the second year.
 pub table Quarter | start: Month | label: Str {
@@ -38,7 +56,15 @@ pub fn Quarter.compared_months(self) -> List<Month> {
 
 pub fn Quarter.compares(self, month: Month) -> Bool { @compared_months().has(month) }
 
-expect full_name(0) == "January 2025" and full_name(23) == "December 2026"
 expect short_name(20) == "Sep"
 expect Quarter.fourth.compared_months() == [9, 10, 11, 21, 22, 23]
 expect Quarter.first.compared_months() == [0, 1, 2, 12, 13, 14]
+
+test "a period names its months, and has just the quarters that it covers in both years" {
+  period = Period { first_year: 2023, first: 2, last: 19 }
+  expect period.months().map(month => period.full_name(month))[9..11]
+    == ["December 2023", "January 2024"]
+  expect period.quarters() == [:second]
+  expect Period { ..period, first: 3, last: 20 }.quarters() == [:second, :third]
+  expect Period { ..period, last: 16 }.quarters() == []
+}

@@ -23,7 +23,8 @@ pub fn most_important_first(figures: [Figure]) -> List<Figure> {
 // Counts the facility's missing reports in a row, up to and including this one.
 pub fn months_silent(figures: [Figure], gap: Figure) -> Int {
   if not gap.is_missing() { return 0 }
-  gap.month - (last_heard(figures, gap).map(last => Int(last.month)) else -1)
+  since = last_heard(figures, gap).map(last => Int(last.month)) else -1
+  figures.count(other => other.facility.id == gap.facility.id and since < other.month <= gap.month)
 }
 
 // Says whether this is a gap, and the facility's latest report before it was a zero.

@@ -25,3 +25,8 @@ test "a gap follows a zero if that's its own facility's latest report before it"
   known = if each(true, false) { figures.reversed() } else { figures[..] }
   expect figures.filter(figure => follows_a_zero(known, figure)).map(gap => gap.month) == [2, 3]
 }
+
+test "the months before the figures begin aren't part of a silence" {
+  figures = [sample(1, :missing(9), month: 2), sample(1, :missing(9), month: 3)]
+  expect figures.map(figure => months_silent(figures, figure)) == [1, 2]
+}

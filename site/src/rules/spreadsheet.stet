@@ -1,10 +1,10 @@
 // The figures as a CSV file. A missing report is an empty cell, and estimates have their own
 // column.
 import csv
-import ./calendar { year_of }
+import ./calendar { Period }
 import ./figures { Figure, Reading }
 
-pub fn to_csv(figures: [Figure]) -> Text {
+pub fn to_csv(figures: [Figure], period: Period) -> Text {
   var sheet = csv.Writer.for_people(',')
   sheet.write_row([
     "district", "facility", "year", "month", "status", "reported", "estimate", "usual",
@@ -13,7 +13,7 @@ pub fn to_csv(figures: [Figure]) -> Text {
     sheet.write_row([
       figure.facility.district.label,
       figure.facility.name,
-      "{year_of(figure.month)}",
+      "{period.year_of(figure.month)}",
       "{figure.month % 12 + 1}",
       status(figure.reading),
       number_or_blank(figure.reported()),

@@ -1,5 +1,5 @@
 // The three trends, month by month.
-import ./calendar { Month, month_count }
+import ./calendar { Month, Period }
 import ./coverage { Bar, coverage_of, is_enough }
 import ./figures { Figure, in_month, reported_throughout }
 import ./meaning { as_estimated, as_reported, month_of, steady_ones }
@@ -14,8 +14,9 @@ pub data Point {
   has_doubts: Bool,
 }
 
-pub fn timeline_of(figures: [Figure], bar: Bar) -> List<Point> {
-  claim result.size == month_count and (every i, point in result { point.month == i })
+pub fn timeline_of(figures: [Figure], period: Period, bar: Bar) -> List<Point> {
+  claim result.size == period.last - period.first + 1
+  claim every i, point in result { point.month == period.first + i }
 
   // A month in which nobody reported is a break in the line, and not a drop to zero.
   claim every point in result {
@@ -44,7 +45,7 @@ pub fn timeline_of(figures: [Figure], bar: Bar) -> List<Point> {
   }
 
   steady = reported_throughout(figures)
-  List.filled_by(month_count, month => {
+  period.months().map(month => {
     due = in_month(figures, month)
     (total, covered) = (total_of(due), coverage_of(due))
     Point {

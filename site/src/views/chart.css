@@ -53,7 +53,7 @@ svg { position: absolute; inset: 0; z-index: 1; width: 100%; height: 100%; overf
   pointer-events: none;
 }
 
-.second-year .readout { right: calc(100% + 0.4rem); left: auto }
+.second-half .readout { right: calc(100% + 0.4rem); left: auto }
 .month:is(:hover, :focus-visible) .readout { display: grid }
 .readout p { display: flex; align-items: center; gap: 0.5rem }
 .amount { margin-inline-start: auto; padding-inline-start: 0.75rem; color: var(--series); font-weight: 600 }

@@ -1,6 +1,6 @@
 // The three trends on one axis.
 import ../invented/answer_key { true_visits }
-import ../rules/calendar { full_name, month_count, short_name, year_of }
+import ../rules/calendar { short_name }
 import ../rules/timeline { Point, timeline_of }
 import ../state
 import ./plot { Axis }
@@ -9,8 +9,8 @@ import ./words
 
 // Tab stops at one month, and the arrow keys move from there.
 pub view Chart() {
-  var cursor: Int = month_count - 1
-  live points = timeline_of(state.place_figures, state.bar)
+  var cursor: Int = state.period.last
+  live points = timeline_of(state.place_figures, state.period, state.bar)
   live truth: List<Int> = if state.progress.shows_truth {
     true_visits(state.invented, state.district)
   } else {
@@ -22,8 +22,8 @@ pub view Chart() {
   fn move_cursor(event: KeyEvent) {
     if event.alt or event.meta { return }
     @cursor = match event.key {
-      "ArrowLeft" => max(@cursor - 1, 0)
-      "ArrowRight" => min(@cursor + 1, month_count - 1)
+      "ArrowLeft" => max(@cursor - 1, state.period.first)
+      "ArrowRight" => min(@cursor + 1, state.period.last)
       else => return
     }
 
@@ -42,7 +42,11 @@ pub view Chart() {
         <span>{tick.with_commas()}</span>
       </div>
     }
-    <svg viewBox="0 0 {plot.width} {plot.height}" preserveAspectRatio="none" aria-hidden="true">
+    <svg
+      viewBox="0 0 {@points.size * plot.month_width} {plot.height}"
+      preserveAspectRatio="none"
+      aria-hidden="true"
+    >
       <path class="band" d={@axis.band(values(:reported, @points), values(:estimated, @points))}/>
       if not @truth.is_empty() {
         <path class="line series-truth" d={@axis.line(@truth.map(visits => some(visits)))}/>
@@ -72,7 +76,7 @@ view MonthColumn(point: Point, axis: Axis, edit cursor: Int) {
     class="month"
     class.compared={state.quarter.compares(point.month)}
     class.thin={point.with_estimates is none}
-    class.second-year={point.month >= 12}
+    class.second-half={2 * point.month > state.period.first + state.period.last}
     class.starts-quarter={point.month % 3 == 0}
   >
     for line in reverse Series.all {
@@ -85,7 +89,9 @@ view MonthColumn(point: Point, axis: Axis, edit cursor: Int) {
     }
     <span class="month-name">
       {short_name(point.month)}
-      if point.month % 12 == 0 { <b>"{year_of(point.month)}"</b> }
+      if words.names_its_year(point.month, state.period) {
+        <b>"{state.period.year_of(point.month)}"</b>
+      }
     </span>
     <Readout point={point}/>
   </div>
@@ -93,7 +99,7 @@ view MonthColumn(point: Point, axis: Axis, edit cursor: Int) {
 
 view Readout(point: Point) {
   <div id="readout-{point.month}" class="readout">
-    <b>{full_name(point.month)}</b>
+    <b>{state.period.full_name(point.month)}</b>
     for line in Series.all {
       <p class="series-{line.name}">
         <span class="swatch"></span>{line.label}<span class="amount">{amount(line, point)}</span>

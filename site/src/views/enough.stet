@@ -1,5 +1,5 @@
 // The coverage of each compared month, and the bar that they all have to reach.
-import ../rules/calendar { full_name, short_name, year_of }
+import ../rules/calendar { short_name }
 import ../rules/coverage { bar_step, coverage_of }
 import ../rules/figures { in_month }
 import ../state { Gap }
@@ -18,10 +18,13 @@ pub view Enough() {
         covered = coverage_of(in_month(state.place_figures, month))
         <button
           class="plain"
-          aria-label="{full_name(month)}: {covered}%"
+          aria-label="{state.period.full_name(month)}: {covered}%"
           on.click={state.open_gap(Gap { place: state.district, month })}
         >
-          <CoverageMeter label="{short_name(month)} {year_of(month)}" covered={covered}/>
+          <CoverageMeter
+            label="{short_name(month)} {state.period.year_of(month)}"
+            covered={covered}
+          />
         </button>
       }
     </div>

@@ -1,7 +1,6 @@
 // The facilities behind one square of the grid, with those that matter most first.
 import icons { Icon }
 import widgets/dialog
-import ../rules/calendar { full_name }
 import ../rules/coverage { coverage_of }
 import ../rules/figures { Figure, in_month, in_place }
 import ../rules/gaps { at_stake, follows_a_zero, months_silent, most_important_first }
@@ -22,7 +21,7 @@ pub view GapSheet(gap: Gap) {
     on.close={state.close_gap()}
   >
     <header>
-      <h2 id="gap-title">"{state.name_of(gap.place)}, {full_name(gap.month)}"</h2>
+      <h2 id="gap-title">"{state.name_of(gap.place)}, {state.period.full_name(gap.month)}"</h2>
       <button class="ghost icon" aria-label="Close" on.click={state.close_gap()}>
         <Icon name={icons.x}/>
       </button>
@@ -114,7 +113,7 @@ view VerdictSoFar(place: District?) {
   live wording = words.wording(state.verdict_on(place))
 
   <p class="so-far tone-{@wording.tone.name}" role="status">
-    <small>"{state.name_of(place)}, {words.this_year(state.quarter)}"</small>
+    <small>"{state.name_of(place)}, {words.this_year(state.quarter, state.period)}"</small>
     <b>{@wording.headline}</b>
     if @wording.warning is some(warning) { <span class="silence">{warning}</span> }
   </p>

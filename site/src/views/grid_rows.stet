@@ -1,5 +1,5 @@
 // What each square of the reporting grid shows.
-import ../rules/calendar { Month, full_name, month_count }
+import ../rules/calendar { Month, Period }
 import ../rules/coverage { Bar, coverage_of }
 import ../rules/figures {
   Figure, Reading, at_facility, districts_in, facilities_in, in_month, in_place,
@@ -18,40 +18,47 @@ pub type Shade =
   | zero
   | phoned
 
-pub data Square { shade: Shade, mark: Text, has_doubts: Bool, description: Text }
+pub data Square { key month: Month, shade: Shade, mark: Text, has_doubts: Bool, description: Text }
 
 // A row is about one facility in its place, or else about the whole place.
 pub data GridRow { key label: Text, place: District?, facility_id: Int?, squares: List<Square> }
 
 // The first row is the place itself. The rest are the region's districts or a district's
 // facilities.
-pub fn rows_for(name: Str, place: District?, figures: [Figure], bar: Bar) -> List<GridRow> {
-  var rows: List<GridRow> = [place_row(name, place, figures, bar)]
+pub fn rows_for(
+  name: Str,
+  place: District?,
+  figures: [Figure],
+  period: Period,
+  bar: Bar,
+) -> List<GridRow> {
+  var rows: List<GridRow> = [place_row(name, place, figures, period, bar)]
   if place is none {
     for district in districts_in(figures) {
-      rows.push(place_row(district.label, district, in_place(figures, district), bar))
+      rows.push(place_row(district.label, district, in_place(figures, district), period, bar))
     }
   } else {
-    for facility in facilities_in(figures) { rows.push(facility_row(facility, figures)) }
+    for facility in facilities_in(figures) { rows.push(facility_row(facility, figures, period)) }
   }
 
   rows
 }
 
-fn place_row(label: Str, place: District?, figures: [Figure], bar: Bar) -> GridRow {
-  squares = List.filled_by(month_count, month => place_square(label, month, figures, bar))
+fn place_row(label: Str, place: District?, figures: [Figure], period: Period, bar: Bar) -> GridRow {
+  squares = period.months().map(month => place_square(label, month, figures, period, bar))
   GridRow { label, place, facility_id: none, squares }
 }
 
-fn place_square(name: Str, month: Month, figures: [Figure], bar: Bar) -> Square {
+fn place_square(name: Str, month: Month, figures: [Figure], period: Period, bar: Bar) -> Square {
   due = in_month(figures, month)
   covered = coverage_of(due)
   shade = shade_for(covered, bar)
   Square {
+    month,
     shade,
     mark: coverage_mark(covered),
     has_doubts: due.any(figure => figure.is_doubted()),
-    description: "{name}, {full_name(month)}: {covered}% of the usual volume is covered",
+    description: "{name}, {period.full_name(month)}: {covered}% of the usual volume is covered",
   }
 }
 
@@ -73,15 +80,16 @@ fn shade_for(covered: Int, bar: Bar) -> Shade {
   }
 }
 
-fn facility_row(facility: Facility, figures: [Figure]) -> GridRow {
-  squares = at_facility(figures, facility.id).map(facility_square)
+fn facility_row(facility: Facility, figures: [Figure], period: Period) -> GridRow {
+  squares = at_facility(figures, facility.id).map(figure => facility_square(figure, period))
   GridRow { label: facility.name, place: facility.district, facility_id: facility.id, squares }
 }
 
-fn facility_square(figure: Figure) -> Square {
+fn facility_square(figure: Figure, period: Period) -> Square {
   (shade, mark) = look_of(figure.reading)
-  description = "{figure.facility.name}, {full_name(figure.month)}: {words.status(figure.reading)}"
-  Square { shade, mark, has_doubts: figure.is_doubted(), description }
+  description =
+    "{figure.facility.name}, {period.full_name(figure.month)}: {words.status(figure.reading)}"
+  Square { month: figure.month, shade, mark, has_doubts: figure.is_doubted(), description }
 }
 
 table look_of(reading: Reading) -> (Shade, Str) {

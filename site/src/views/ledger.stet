@@ -13,10 +13,13 @@ pub view Ledger() {
   // A heading breaks only where it says to, since a browser would break it after a quarter's dash.
   live columns = [
     column("name", if state.district is none { "District" } else { "Facility" }),
-    column("reported_before", "Reported,\n{words.last_year(state.quarter)}"),
-    column("reported", "Reported,\n{words.this_year(state.quarter)}"),
-    column("reports_missing_before", "Reports missing,\n{words.last_year(state.quarter)}"),
-    column("reports_missing", "Reports missing,\n{words.this_year(state.quarter)}"),
+    column("reported_before", "Reported,\n{words.last_year(state.quarter, state.period)}"),
+    column("reported", "Reported,\n{words.this_year(state.quarter, state.period)}"),
+    column(
+      "reports_missing_before",
+      "Reports missing,\n{words.last_year(state.quarter, state.period)}",
+    ),
+    column("reports_missing", "Reports missing,\n{words.this_year(state.quarter, state.period)}"),
     column("gap_estimate", "Estimated\nin gaps", cell_class: "estimated-column"),
     column("typo_adjustment", "Typo\nadjustment", cell_class: "estimated-column"),
     column("with_estimates", "With\nestimates", cell_class: "estimated-column"),
@@ -29,7 +32,7 @@ pub view Ledger() {
       <hgroup>
         <h2>"How it adds up"</h2>
         <p class="hint">
-          "Each column adds up exactly to its last row. The tinted columns hold the estimates for {words.this_year(state.quarter)}."
+          "Each column adds up exactly to its last row. The tinted columns hold the estimates for {words.this_year(state.quarter, state.period)}."
         </p>
       </hgroup>
       <button on.click={download()}><Icon name={icons.download}/>"Download CSV"</button>
@@ -87,5 +90,5 @@ view Estimate(visits: Int?) {
 
 fn download() {
   name = "invented-visits-{state.district?.name else "sidama"}.csv"
-  Files.download(File([to_csv(state.place_figures)], name))
+  Files.download(File([to_csv(state.place_figures, state.period)], name))
 }

@@ -1,6 +1,5 @@
 // The method, in the words that an analyst would need to defend it.
 import ../rules/assess { doubt_factor, least_neighbors }
-import ../rules/calendar { first_year }
 import ../rules/silence { notable_silence }
 import ../rules/trends { least_steady_share }
 import ../rules/verdict { notable }
@@ -15,7 +14,7 @@ pub view Method() {
         "and if a whole district sends nothing, its line breaks."
       </Point>
       <Point title="Usual volume">
-        "A facility’s usual volume is its median working month in {first_year}. "
+        "A facility’s usual volume is its median working month in {state.period.first_year}. "
         "So a silent hospital is a bigger gap than a silent clinic."
       </Point>
       <Point title="Estimates">

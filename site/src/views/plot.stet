@@ -1,8 +1,7 @@
 // The chart's geometry. The drawing is stretched to fit, so these units aren't pixels.
 
-pub const width = 960
 pub const height = 240
-const month_width = 40
+pub const month_width = 40
 
 // An axis that starts at zero, so that a small fall looks small.
 pub data Axis { step: Int, top: Int } where top > 0

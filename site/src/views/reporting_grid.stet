@@ -1,8 +1,9 @@
 // Who reported in which month. Its columns line up with the chart's months.
 import extra/data_table/cells { Cell, move_for }
-import ../rules/calendar { month_count, short_name, year_of }
+import ../rules/calendar { short_name }
 import ../state { Gap }
 import ./grid_rows { GridRow, Shade, rows_for }
+import ./words
 
 pub view ReportingGrid() {
   <section class="panel">
@@ -20,14 +21,15 @@ pub view ReportingGrid() {
 
 // Tab stops at one square, and the arrow keys move from there.
 view Squares() {
-  var cursor = Cell { line: 0, column: month_count - 1 }
-  live rows = rows_for(state.place_name, state.district, state.place_figures, state.bar)
+  var cursor = Cell { line: 0, column: state.period.month_count() - 1 }
+  live rows =
+    rows_for(state.place_name, state.district, state.place_figures, state.period, state.bar)
 
   fn move_cursor(event: KeyEvent) {
     if event.alt { return }
     move = move_for(event.key, event.ctrl or event.meta, false) else return
     event.prevent_default()
-    last = Cell { line: @rows.size - 1, column: month_count - 1 }
+    last = Cell { line: @rows.size - 1, column: state.period.month_count() - 1 }
     @cursor = @cursor.after(move, last, @rows.size)
     Window.focus("square-{@cursor.line}-{@cursor.column}")
   }
@@ -39,11 +41,11 @@ view Squares() {
         for line, row in @rows {
           <tr class.whole={line == 0}>
             <th scope="row"><RowName row={row}/></th>
-            for month, square in row.squares key month {
-              here = Cell { line, column: month }
+            for column, square in row.squares {
+              (here, month) = (Cell { line, column }, square.month)
               <td class.compared={state.quarter.compares(month)}>
                 <button
-                  id="square-{line}-{month}"
+                  id="square-{line}-{column}"
                   class="plain square shade-{square.shade.name}"
                   tabindex={if here == @cursor { 0 } else { -1 }}
                   aria-label={square.description}
@@ -70,9 +72,13 @@ view Squares() {
 view MonthNames() {
   <tr>
     <td class="corner"></td>
-    for month in 0..month_count {
+    for month in state.period.months() {
       <th scope="col" class.compared={state.quarter.compares(month)}>
-        if month % 3 == 0 { <b class.repeated={month % 12 != 0}>"{year_of(month)}"</b> }
+        if month % 3 == 0 {
+          <b class.repeated={not words.names_its_year(month, state.period)}>
+            "{state.period.year_of(month)}"
+          </b>
+        }
         {short_name(month)}
       </th>
     }

@@ -12,7 +12,7 @@ pub view Headline() {
   <div class="headline tone-{@wording.tone.name}" aria-live="polite">
     <h1>{@wording.headline}</h1>
     <p>
-      <span>{words.explanation(state.place_verdict, state.bar)}</span>
+      <span>{words.explanation(state.place_verdict, state.period, state.bar)}</span>
       if @wording.warning is some(warning) { " " <b class="silence">{warning}</b> }
       if state.place_verdict is :too_little(month, _) {
         " "

@@ -1,5 +1,5 @@
 // How numbers and verdicts are put into words.
-import ../rules/calendar { Quarter, first_year, full_name }
+import ../rules/calendar { Month, Period, Quarter }
 import ../rules/coverage { Bar }
 import ../rules/figures { Reading }
 import ../rules/silence { Silence }
@@ -46,9 +46,9 @@ fn warning_of(silence: Silence) -> Text {
   "This assumes that {silent} stayed open. If {they} closed, up to {estimated_count(silence.visits)} of the estimated visits never happened. Phone {them} to find out."
 }
 
-pub fn explanation(judged: Verdict, bar: Bar) -> Text {
+pub fn explanation(judged: Verdict, period: Period, bar: Bar) -> Text {
   match judged {
-    :too_little(month, covered) => "In {full_name(month)}, usable reports cover {covered}% of the usual volume. Every compared month needs {bar}%."
+    :too_little(month, covered) => "In {period.full_name(month)}, usable reports cover {covered}% of the usual volume. Every compared month needs {bar}%."
     :no_baseline =>
       "The reports for a year earlier add up to zero, so there’s no change to measure."
     :called(finding, changes, _) =>
@@ -91,9 +91,16 @@ pub fn reported_count(visits: Int?) -> Text { visits?.with_commas() else "No rep
 
 pub fn estimated_count(visits: Int) -> Text { "≈{visits.with_commas().replace("-", "−")}" }
 
-pub fn this_year(quarter: Quarter) -> Text { "{quarter.label} {first_year + 1}" }
+pub fn this_year(quarter: Quarter, period: Period) -> Text {
+  "{quarter.label} {period.first_year + 1}"
+}
 
-pub fn last_year(quarter: Quarter) -> Text { "{quarter.label} {first_year}" }
+pub fn last_year(quarter: Quarter, period: Period) -> Text { "{quarter.label} {period.first_year}" }
+
+// A year is named where its first quarter begins, since a narrow chart names no other months.
+pub fn names_its_year(month: Month, period: Period) -> Bool {
+  month == 12 or month == period.first.ceil_div(3) * 3
+}
 
 fn sign(number: Int) -> Str {
   if number < 0 { "−" } else if number > 0 { "+" } else { "" }
