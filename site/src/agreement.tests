@@ -2,13 +2,14 @@
 import random { Rng }
 import ./invented/world { invent }
 import ./plain_model {
-  History, Inbox, best_guess, covered_in, has_typo_in, sent_in, verdict_from, within,
+  History, Inbox, Record, best_guess, covered_in, has_typo_in, histories_of, sent_in, verdict_from,
+  within,
 }
 import ./rules/assess { Entry, Report, assess }
 import ./rules/calendar { Quarter }
 import ./rules/coverage { Bar }
 import ./rules/figures { in_place }
-import ./rules/places { District, Facility, Kind }
+import ./rules/places { District, Facility }
 import ./rules/timeline { Point, timeline_of }
 import ./rules/verdict { judge }
 
@@ -85,12 +86,12 @@ test "the rules agree with the model in a small, odd region, whatever the report
   seed: u32,
   bar: Bar,
 ) {
-  var rng = random.new(seed), entries = List<Entry>(), everyone = List<History>()
+  var rng = random.new(seed), entries = List<Entry>(), records = List<Record>()
   for id in 0..rng.between(1, 9) {
     district = if id % 3 == 2 { Woreda.hula.district() } else { Woreda.dale.district() }
-    facility = Facility { id, name: "", district, kind: Kind.all[rng.below(3)] }
+    facility = Facility { id, name: "", district }
     (volume, trouble) = ([1, 8, 300, 300, 1000][rng.below(5)], [0.0, 0.1, 0.6][rng.below(3)])
-    first_month = if rng.chance(0.1) { 12 } else { 0 }
+    first_month = if rng.chance(0.2) { 12 * rng.between(1, 2) } else { 0 }
     var sent = List<Int?>(), months_phoned = List<Int>()
     for month in 0..24 {
       report = if month < first_month { none } else { odd_report(volume, trouble, edit rng) }
@@ -99,9 +100,10 @@ test "the rules agree with the model in a small, odd region, whatever the report
       if report?.arrival == :by_phone { months_phoned.push(month) }
     }
 
-    everyone.push(History(facility, sent, months_phoned))
+    records.push(Record { facility, sent, months_phoned })
   }
 
+  everyone = histories_of(records)
   rng.shuffle(edit entries)
   expect_agreement(entries, everyone, none, bar)
   expect_agreement(entries, everyone, Woreda.dale.district(), 50)

@@ -8,12 +8,26 @@ import ./rules/trends { Trends }
 import ./rules/verdict { Finding, Verdict }
 
 // One facility's 24 months.
+pub data Record { facility: Facility, sent: List<Int?>, months_phoned: List<Int> }
+
 pub data History { facility: Facility, usual: Int, sent: List<Int?>, months_phoned: List<Int> }
 
-pub fn History.new(facility: Facility, sent: [Int?], months_phoned: [Int]) -> History {
-  working = sent[..12].filter_map(visits => visits).filter(visits => visits > 0)
-  usual = if working.is_empty() { facility.kind.typical_volume } else { middle(working) }
-  History { facility, usual, sent, months_phoned }
+pub fn histories_of(records: [Record]) -> List<History> {
+  known = records.filter_map(record => own_usual(record.sent))
+  records.map(record => {
+    Record { facility, sent, months_phoned } = record
+    usual = own_usual(sent) else (if known.is_empty() { 1 } else { middle(known) })
+    History { facility, usual, sent, months_phoned }
+  })
+}
+
+fn own_usual(sent: [Int?]) -> Int? {
+  for start in [0, 12] {
+    working = sent[start..start + 12].filter_map(visits => visits).filter(visits => visits > 0)
+    if not working.is_empty() { return middle(working) }
+  }
+
+  none
 }
 
 // What has reached the ministry in one scenario, after a wait and some calls.
@@ -22,17 +36,17 @@ pub data Inbox { facts: List<Fact>, weeks_waited: Int = 0, calls: List<Call> = [
 pub fn Inbox.new(scenario: Int) -> Inbox { Inbox { facts: invent(scenario).facts } }
 
 pub fn Inbox.histories(self) -> List<History> {
-  List.filled_by(@facts.size / 24, id => @history_of(id))
+  histories_of(List.filled_by(@facts.size / 24, id => @record_of(id)))
 }
 
 pub fn Inbox.phone(edit self, facility_id: Int) {
-  history = @history_of(facility_id)
+  history = histories_of([@record_of(facility_id)])[0]
   for month in 0..24 {
     if history.believed(month) is none { @calls.push(Call { facility_id, month }) }
   }
 }
 
-fn Inbox.history_of(self, id: Int) -> History {
+fn Inbox.record_of(self, id: Int) -> Record {
   facts = @facts[id * 24..id * 24 + 24]
   months_phoned = @calls.filter(call => call.facility_id == id).map(call => Int(call.month))
   var sent: List<Int?> = List.filled(24, none)
@@ -42,7 +56,7 @@ fn Inbox.history_of(self, id: Int) -> History {
     if months_phoned.has(month) { sent[month] = fact.visits }
   }
 
-  History(facts[0].facility, sent, months_phoned)
+  Record { facility: facts[0].facility, sent, months_phoned }
 }
 
 // The page as it opens: scenario 1, with no wait and no calls.

@@ -1,6 +1,6 @@
 // The invented facilities, which are the same in every scenario.
 import random { Rng }
-import ../rules/places { Facility, Kind }
+import ../rules/places { Facility, Volume }
 import ../sidama { Woreda }
 
 const name_starts = [
@@ -10,8 +10,14 @@ const name_starts = [
 
 const name_endings = ["ancho", "ela", "icha", "ame", "uma", "isa", "ado", "ore"]
 
+pub table Kind  | label: Str      | typical_volume: Volume {
+  hospital      | "Hospital"      | 2400
+  health_center | "Health Center" | 1000
+  clinic        | "Clinic"        | 320
+}
+
 // `volume` is the facility's true size, which the analysis never sees.
-pub data Site { facility: Facility, volume: F64 }
+pub data Site { facility: Facility, kind: Kind, volume: F64 }
 
 pub fn roster() -> List<Site> {
   var rng = random.new(7)
@@ -25,11 +31,10 @@ pub fn roster() -> List<Site> {
       facility = Facility {
         id,
         name: "{names[id]} {kind.label}",
-        district: woreda.district(),
-        kind,
+        district: woreda.district()
       }
 
-      sites.push(Site { facility, volume: F64(kind.typical_volume) * (0.65 + 0.7 * rng.float()) })
+      sites.push(Site { facility, kind, volume: F64(kind.typical_volume) * (0.65 + 0.7 * rng.float()) })
     }
   }
 

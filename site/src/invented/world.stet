@@ -6,7 +6,7 @@ import ../rules/calendar { Month, month_count }
 import ../rules/figures { Visits }
 import ../rules/places { Facility }
 import ../sidama
-import ./roster { Site, roster }
+import ./roster { Kind, Site, roster }
 import ./stories { Story, deal_stories }
 
 // Visits rise with malaria after each of the two rainy seasons.
@@ -73,7 +73,7 @@ fn affected_by(story: Story, sites: [Site], edit rng: Rng) -> List<Int> {
   chosen = match story {
     :ordinary | :outage | :stock_out => shuffled
     :backlog | :closures => up_to_a_quarter(shuffled)
-    :extra_digit => rng.sample(sites.filter(site => site.facility.kind == :health_center), 1)
+    :extra_digit => rng.sample(sites.filter(site => site.kind == :health_center), 1)
   }
 
   chosen.map(site => site.facility.id)
@@ -101,7 +101,7 @@ fn invent_fact(site: Site, month: Month, story: Story, edit rng: Rng) -> Fact {
     month,
     visits,
     typed: if has_extra_digit { visits * 10 + visits % 10 } else { type_in(visits, edit rng) },
-    weeks_late: delay(site.facility, month, story, edit rng),
+    weeks_late: delay(site.kind, month, story, edit rng),
   }
 }
 
@@ -123,20 +123,20 @@ fn type_in(visits: Visits, edit rng: Rng) -> Visits {
   }
 }
 
-fn delay(facility: Facility, month: Month, story: Story, edit rng: Rng) -> Int? {
-  if month < trouble_month { return everyday_delay(facility, edit rng) }
+fn delay(kind: Kind, month: Month, story: Story, edit rng: Rng) -> Int? {
+  if month < trouble_month { return everyday_delay(kind, edit rng) }
   match story {
     :backlog => weeks_since_due(month) + rng.between(1, 8)
     :outage if rng.chance(0.5 + 0.25 * F64(month - trouble_month)) =>
       weeks_since_due(month) + rng.between(3, 10)
-    :closures if facility.kind != :clinic => none
-    else => everyday_delay(facility, edit rng)
+    :closures if kind != :clinic => none
+    else => everyday_delay(kind, edit rng)
   }
 }
 
 // Small clinics have the most trouble in getting a report out.
-fn everyday_delay(facility: Facility, edit rng: Rng) -> Int? {
-  (lost, late) = if facility.kind == :clinic { (0.035, 0.1) } else { (0.004, 0.025) }
+fn everyday_delay(kind: Kind, edit rng: Rng) -> Int? {
+  (lost, late) = if kind == :clinic { (0.035, 0.1) } else { (0.004, 0.025) }
   if rng.chance(lost) { return none }
   if rng.chance(late) { rng.between(1, 6) } else { 0 }
 }

@@ -50,20 +50,22 @@ pub fn assess(entries: [Entry]) -> List<Figure> {
     }
   }
 
-  // Neither a gap nor a second-year figure counts toward a facility's usual volume.
+  // A gap never counts toward a facility's usual volume, and a second-year figure does only if the
+  // first year has none. A facility with no working month takes the median of those that have one.
+  spec own = own_volumes(entries)
   claim every figure in result {
-    spec months = working_months(entries, figure.facility.id)
+    spec months = telling_months(entries, figure.facility.id)
     if months.is_empty() {
-      figure.usual == figure.facility.kind.typical_volume
+      own.is_empty() or is_median(figure.usual, own.values())
     } else {
       is_median(figure.usual, months)
     }
   }
 
-  usuals = usual_volumes(entries)
+  usuals = Usuals(entries)
   paces = Paces(entries, usuals)
   entries.map(entry => {
-    usual = usual_of(entry.facility, usuals)
+    usual = usuals.at(entry.facility)
     estimate = estimate_for(usual, paces.percent(entry.facility.district, entry.month))
     Figure {
       facility: entry.facility,
@@ -78,10 +80,16 @@ pub spec fn is_believable(report: Report, usual: Int) -> Bool {
   report.visits == 0 or report.arrival == :by_phone or usual < 4 * report.visits < 16 * usual
 }
 
-// The visits that a facility reported in the first year, leaving out its zeros.
-pub spec fn working_months(entries: [Entry], id: Int) -> [Int] {
+// The months that a facility's usual volume is taken from.
+pub spec fn telling_months(entries: [Entry], id: Int) -> [Int] {
+  first = working_months(entries, id, 0)
+  if first.is_empty() { working_months(entries, id, 1) } else { first }
+}
+
+// The visits that a facility reported in one year, leaving out its zeros.
+pub spec fn working_months(entries: [Entry], id: Int, year: Int) -> [Int] {
   entries
-    .filter(entry => entry.facility.id == id and entry.month < 12 and visits_in(entry) > 0)
+    .filter(entry => entry.facility.id == id and entry.month / 12 == year and visits_in(entry) > 0)
     .map(visits_in)
 }
 
@@ -115,26 +123,48 @@ fn looks_mistyped(report: Report, usual: Volume) -> Bool {
   report.visits >= usual * doubt_factor or report.visits * doubt_factor <= usual
 }
 
-// A facility's usual volume is its median month in the first year, so a fall in the second year
-// can't lower the bar that it's measured against.
-fn usual_volumes(entries: [Entry]) -> Map<Int, Int> {
+// `typical` is for a facility that has no working month, which is never taken to be empty.
+type Usuals { own: Map<Int, Int>, typical: Volume }
+
+fn Usuals.new(entries: [Entry]) -> Usuals {
+  own = own_volumes(entries)
+
+  // If nobody had a visit, the facilities all weigh the same.
+  Usuals { own, typical: if own.is_empty() { 1 } else { median(own.values()) } }
+}
+
+fn Usuals.at(self, facility: Facility) -> Volume { @own.get(facility.id) else @typical }
+
+// The first year counts wherever it can, so that a fall in the second can't lower the bar that it's
+// measured against.
+fn own_volumes(entries: [Entry]) -> Map<Int, Int> {
+  claim every id: Int { is_volume_from(result.get(id), telling_months(entries, id)) }
+
+  var volumes = median_months(entries, 1)
+  for id, volume in median_months(entries, 0) { volumes[id] = volume }
+
+  volumes
+}
+
+spec fn is_volume_from(volume: Int?, months: [Int]) -> Bool {
+  middle = volume else return months.is_empty()
+  not months.is_empty() and is_median(middle, months)
+}
+
+// Returns each facility's median working month in year 0 or year 1.
+fn median_months(entries: [Entry], year: Int) -> Map<Int, Int> {
   claim every id: Int {
-    spec months = working_months(entries, id)
-    if result.get(id) is some(usual) {
-      not months.is_empty() and is_median(usual, months)
-    } else {
-      months.is_empty()
-    }
+    is_volume_from(result.get(id), working_months(entries, id, year))
   }
 
   var open_months = Map<Int, List<Int>>()
   for at, entry in entries {
     invariant every id: Int {
-      (open_months.get(id) else []) == working_months(entries[..at], id)
+      (open_months.get(id) else []) == working_months(entries[..at], id, year)
     }
 
     report = entry.report else continue
-    if entry.month < 12 and report.visits > 0 {
+    if entry.month / 12 == year and report.visits > 0 {
       open_months.get_or_insert(entry.facility.id, []).push(report.visits)
     }
   }
@@ -142,20 +172,15 @@ fn usual_volumes(entries: [Entry]) -> Map<Int, Int> {
   medians(open_months, least_count: 1)
 }
 
-// A facility with no history is taken to be typical of its kind, and never to be empty.
-fn usual_of(facility: Facility, usuals: Map<Int, Int>) -> Volume {
-  usuals.get(facility.id) else facility.kind.typical_volume
-}
-
 // How busy the facilities that did report were, as the median percentage of their usual volumes.
 // One that sent a zero was closed, which says nothing about how busy an open one would be.
 type Paces { by_district: Map<(District, Month), Int>, by_month: Map<Month, Int> }
 
-fn Paces.new(entries: [Entry], usuals: Map<Int, Int>) -> Paces {
+fn Paces.new(entries: [Entry], usuals: Usuals) -> Paces {
   var by_district = Map<(District, Month), List<Int>>(), by_month = Map<Month, List<Int>>()
   for entry in entries {
     report = entry.report else continue
-    usual = usual_of(entry.facility, usuals)
+    usual = usuals.at(entry.facility)
     if report.visits == 0 or looks_mistyped(report, usual) { continue }
     percent = (report.visits * 100 + usual / 2) / usual
     by_district.get_or_insert((entry.facility.district, entry.month), []).push(percent)

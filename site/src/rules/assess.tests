@@ -39,9 +39,22 @@ test "the usual volume ignores gaps, closures, a wild figure and the second year
   expect figures[0].usual == 200
 }
 
-test "a facility that never reported is taken to be typical of its kind" {
-  figure = assess([entry(1, 0, none)])[0]
-  expect figure.usual == 320 and figure.reading == :missing(320)
+test "with no working month in the first year, the usual volume comes from the second" {
+  figures =
+    assess([entry(1, 0, 0), entry(1, 1, none), entry(1, 12, 50), entry(1, 13, 0), entry(1, 14, 70)])
+  expect figures[1].usual == 60 and figures[1].reading == :missing(60)
+}
+
+test "a facility with no working month takes the median of the facilities that have one" {
+  figure = assess([
+    entry(1, 0, none), entry(1, 12, 0), entry(2, 0, 0), entry(3, 1, 100), entry(3, 2, 100),
+    entry(3, 3, 100), entry(4, 12, 300), entry(5, 1, 9000, hula),
+  ])[0]
+  expect figure.usual == 300 and figure.reading == :missing(300)
+}
+
+test "a gap has some weight even if nobody ever had a visit" {
+  expect assess([entry(1, 0, none), entry(2, 0, 0)])[0].reading == :missing(1)
 }
 
 test "a figure is doubted from four times the usual volume, and from a quarter of it" {

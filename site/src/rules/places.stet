@@ -7,10 +7,4 @@ pub data District { key name: Text, label: Text }
 // The visits in an ordinary month. It's never zero, so every missing report has some weight.
 pub type Volume = Int where it >= 1
 
-pub table Kind  | label: Str      | typical_volume: Volume {
-  hospital      | "Hospital"      | 2400
-  health_center | "Health Center" | 1000
-  clinic        | "Clinic"        | 320
-}
-
-pub data Facility { key id: Int, name: Text, district: District, kind: Kind }
+pub data Facility { key id: Int, name: Text, district: District }

@@ -7,7 +7,7 @@ pub const dale = District { name: "dale", label: "Dale" }
 pub const hula = District { name: "hula", label: "Hula" }
 
 pub fn clinic(id: Int, district: District = dale) -> Facility {
-  Facility { id, name: "Clinic {id}", district, kind: :clinic }
+  Facility { id, name: "Clinic {id}", district }
 }
 
 pub fn sent(visits: Visits) -> Reading { :usable(visits, :on_time) }

@@ -14,8 +14,9 @@ pub view Method() {
         "and if a whole district sends nothing, its line breaks."
       </Point>
       <Point title="Usual volume">
-        "A facility’s usual volume is its median working month in {state.period.first_year}. "
-        "So a silent hospital is a bigger gap than a silent clinic."
+        "A facility’s usual volume is its median working month in {state.period.first_year}, or else in {state.period.first_year + 1}. "
+        "With none, it takes the median of the other facilities’. "
+        "A silent hospital is thus a bigger gap than a silent clinic."
       </Point>
       <Point title="Estimates">
         "A gap gets its usual volume, scaled by how busy the district’s median open facility was that month. "
