@@ -22,7 +22,9 @@ pub fn to_csv(figures: [Figure], period: Period) -> Text {
     ])
   }
 
-  sheet.take_text()
+  // Without a byte-order mark, Excel garbles a name that isn't ASCII.
+  text = sheet.take_text()
+  if text.bytes.all(byte => byte < 128) { text } else { "\u{feff}{text}" }
 }
 
 fn number_or_blank(number: Int?) -> Text { number.map(known => "{known}") else "" }
