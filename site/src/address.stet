@@ -50,6 +50,27 @@ pub fn Address.href(self) -> Href {
   Href.on_this_site(url) else panic("the address is a path on this site")
 }
 
+// A file's address holds nothing from the file. `opening` counts the files that were opened since
+// the page was loaded, and a district goes by its number.
+pub data FileAddress { opening: Int, district: Int? = none, bar: Bar = default_bar }
+
+// Returns none for a scenario's address.
+pub fn FileAddress.parse(url: Str) -> FileAddress? {
+  parts = web.query_pairs(url)
+  FileAddress {
+    opening: try part(parts, "file").to_int(),
+    district: part(parts, "district").to_int(),
+    bar: bar_from(part(parts, "require")) else default_bar,
+  }
+}
+
+pub fn FileAddress.href(self) -> Href {
+  var url = "/?file={@opening}"
+  if @district is some(number) { url.add("&district={number}") }
+  if @bar != default_bar { url.add("&require={@bar}") }
+  Href.on_this_site(url) else panic("the address is a path on this site")
+}
+
 fn part(parts: [(Text, Text)], name: Str) -> Text {
   parts.first_where(pair => pair.0 == name)?.1 else ""
 }

@@ -16,3 +16,12 @@ test "a wait or a call that makes no sense is ignored, and the other calls are k
   expect Address.parse("/?wait={junk}&calls=3.21_{junk}_5.0")
     == Address { calls: [Call { facility_id: 3, month: 21 }, Call { facility_id: 5, month: 0 }] }
 }
+
+test "a file's address reads back, and a scenario's is never taken for one" (
+  file: FileAddress,
+  scenario: Address,
+) {
+  settable = FileAddress { ..file, bar: file.bar / 5 * 5 }
+  expect FileAddress.parse(settable.href()) == settable
+  expect FileAddress.parse(scenario.href()) is none
+}

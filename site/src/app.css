@@ -10,7 +10,6 @@ header {
 }
 
 .name { display: flex; align-items: center; gap: 0.5rem; color: var(--primary-text); font-weight: 700 }
-.scenario { margin-inline-start: auto }
 
 main { display: grid; grid-template-columns: minmax(0, 1fr) 21.5rem; gap: 1.1rem; margin-top: 1.1rem }
 .evidence, .context { display: grid; grid-template-columns: minmax(0, 1fr); gap: 1.1rem }
@@ -29,6 +28,5 @@ main { display: grid; grid-template-columns: minmax(0, 1fr) 21.5rem; gap: 1.1rem
 
 @media (max-width: 640px) {
   .context { grid-template-columns: minmax(0, 1fr) }
-  .scenario { justify-content: space-between; width: 100% }
   .question p { font-size: 0.78rem }
 }

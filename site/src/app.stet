@@ -1,5 +1,6 @@
 import icons { Icon }
 import widgets/tooltips
+import ./own_file
 import ./state
 import ./views/breakdown { Breakdown }
 import ./views/chart { Chart }
@@ -10,57 +11,74 @@ import ./views/gap_sheet { GapSheet }
 import ./views/ledger { Ledger }
 import ./views/method { Method }
 import ./views/reporting_grid { ReportingGrid }
+import ./views/sources { FileWanted, RefusalNotice, Sources }
 import ./views/summary { Headline, TrendCards }
 import ./views/truth { Truth }
 import ./views/words
 
 view Page() {
-  <title>"{state.place_name} · Trends With Missing Reports"</title>
+  live has_figures = state.is_invented or own_file.is_on_show
+
+  subject = if @has_figures { "{state.place_name} · " } else { "" }
+
+  <title>"{subject}Trends With Missing Reports"</title>
   <div class="page">
     <header>
       <span class="name"><Icon name={icons.activity}/>"Trends With Missing Reports"</span>
-      <span class="hint">"Real places in Ethiopia, with invented facilities and figures"</span>
-      <div class="row scenario">
-        <span class="hint">"Scenario {state.scenario}"</span>
-        <button class="small" on.click={state.next_scenario()}>
-          <Icon name={icons.dices}/>"Invent another"
-        </button>
-      </div>
+      <span class="hint">
+        if state.is_invented {
+          "Real places in Ethiopia, with invented facilities and figures"
+        } else {
+          "Your file is read on this device, and sent nowhere"
+        }
+      </span>
+      <Sources/>
     </header>
-    <main>
-      // This takes the focus when a link to a district disappears.
-      <div class="evidence" tabindex="-1">
-        <Question/>
-        <Headline/>
-        <section class="panel" aria-label="Three trends">
-          <TrendCards/>
-          <Chart/>
-          <Truth/>
-        </section>
-        <ReportingGrid/>
-      </div>
-      <div class="context">
-        <DistrictMap/>
-        <Enough/>
-        <FollowUp/>
-        <Breakdown/>
-      </div>
-      <Ledger/>
-    </main>
-    <Method/>
-    if state.gap is some(gap) { <GapSheet gap={gap}/> }
+    if own_file.refused is some(refused) { <RefusalNotice refused={refused}/> }
+    if @has_figures {
+      <Dashboard key={if state.is_invented { 0 } else { own_file.openings }}/>
+    } else {
+      <FileWanted/>
+    }
     <tooltips.Tooltips/>
   </div>
 }
 
+view Dashboard() {
+  <main>
+    // This takes the focus when a link to a district disappears.
+    <div class="evidence" tabindex="-1">
+      <Question/>
+      <Headline/>
+      <section class="panel" aria-label="Three trends">
+        <TrendCards/>
+        <Chart/>
+        if state.is_invented { <Truth/> }
+      </section>
+      <ReportingGrid/>
+    </div>
+    <div class="context">
+      <DistrictMap/>
+      <Enough/>
+      if state.is_invented { <FollowUp/> }
+      <Breakdown/>
+    </div>
+    <Ledger/>
+  </main>
+  <Method/>
+  if state.gap is some(gap) { <GapSheet gap={gap}/> }
+}
+
 // The place and the period that the verdict is about.
 view Question() {
+  live region = if state.is_invented { "{state.region_name} Region" } else { state.region_name }
+
   <div id="question" class="question">
     <nav aria-label="Place">
       if state.district is none {
-        <b>"{state.region_name} Region"</b>
+        <b>{@region}</b>
       } else {
-        <button class="link" on.click={state.go_to(none)}>"{state.region_name} Region"</button>
+        <button class="link" on.click={state.go_to(none)}>{@region}</button>
       }
       <Icon name={icons.chevron_right}/>
       <select

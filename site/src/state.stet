@@ -2,6 +2,8 @@
 import router
 import ./address { Address, Scenario, Weeks, scenario_count }
 import ./invented/world { invent }
+import ./opened/dataset { Dataset }
+import ./own_file
 import ./rules/assess { Call, assess }
 import ./rules/calendar { Month, Quarter }
 import ./rules/coverage { Bar }
@@ -19,24 +21,45 @@ pub data Progress { calls: List<Call> = [], weeks_waited: Weeks = 0, shows_truth
 live in_address = Address.parse(router.url)
 
 // These start from the address, and after that it follows them, so that Back doesn't undo them.
-pub var quarter = @in_address.quarter
-pub var bar: Bar = @in_address.bar
-pub var gap: Gap? = none
+var scenario_quarter = @in_address.quarter
+var scenario_bar: Bar = @in_address.bar
 var progress_by_scenario = Map<Int, Progress>()
 
-// These two follow the address, so that Back and Forward change them.
+// The scenario that was last on show, which closing a file returns to.
+var last_shown = Address {}
+
+pub var gap: Gap? = none
+
+// This follows the address, as the district does, so that Back and Forward change it.
 pub live scenario: Scenario = @in_address.scenario
-pub live district = @districts.first_where(other => other.name == @in_address.district?.name)
 
 // The address counts only in a scenario that hasn't been on show since the page was loaded.
 pub live progress: Progress = @progress_by_scenario.get(@scenario) else progress_in_address()
 pub live invented = invent(@scenario)
-pub live region_figures = assess(@invented.entries(@progress.weeks_waited, @progress.calls))
 
-pub live region_name: Text = sidama.region_name
-pub live period = sidama.period
-pub live districts = sidama.districts
+// All that's on show comes from the file or from the scenario, and this is where it's chosen.
+pub live is_invented = not own_file.is_addressed
+live shown_file: Dataset? = if own_file.is_on_show { own_file.opened } else { none }
+pub live region_name: Text = @shown_file?.region_name else sidama.region_name
+pub live period = @shown_file?.period else sidama.period
+pub live districts = @shown_file?.districts else sidama.districts
+pub live quarter = if own_file.is_on_show { own_file.quarter } else { @scenario_quarter }
+pub live bar: Bar = if own_file.is_on_show { own_file.bar } else { @scenario_bar }
+pub live shows_truth = @is_invented and @progress.shows_truth
 
+pub live region_figures = if @shown_file is some(file) {
+  assess(file.entries)
+} else {
+  assess(@invented.entries(@progress.weeks_waited, @progress.calls))
+}
+
+live district_name: Text? = if @is_invented {
+  @in_address.district?.name
+} else {
+  own_file.district_name
+}
+
+pub live district = @districts.first_where(other => other.name == @district_name)
 pub live place_name = name_of(@district)
 pub live place_figures = in_place(@region_figures, @district)
 pub live place_verdict = verdict_on(@district)
@@ -60,8 +83,8 @@ fn progress_in_address() -> Progress {
 live on_show = Address {
   scenario: @scenario,
   district: @in_address.district,
-  quarter: @quarter,
-  bar: @bar,
+  quarter: @scenario_quarter,
+  bar: @scenario_bar,
   weeks_waited: @progress.weeks_waited,
   calls: @progress.calls,
 }
@@ -69,8 +92,10 @@ live on_show = Address {
 // An address that Back or Forward returns to may be out of date. So what's on show is remembered,
 // and that address is rewritten too.
 task keep_address {
+  run while @is_invented
   restart on @in_address, @on_show
 
+  @last_shown = @on_show
   if not @progress_by_scenario.has(@scenario) { record(@progress) }
   if @in_address != @on_show { router.replace(@on_show.href()) }
 }
@@ -81,8 +106,16 @@ pub fn next_scenario() {
   )
 }
 
+pub fn show_invented() { router.step(@last_shown.href()) }
+
+pub fn close_file() {
+  own_file.close()
+  show_invented()
+}
+
 pub fn go_to(place: District?) {
   if place == @district { return }
+  if not @is_invented { return own_file.go_to(place) }
   router.step(Address { ..@on_show, district: Woreda.from_name(place?.name else "") }.href())
 }
 
@@ -92,9 +125,13 @@ pub fn drill_to(place: District?) {
   go_to(place)
 }
 
-pub fn set_quarter(chosen: Quarter) { @quarter = chosen }
+pub fn set_quarter(chosen: Quarter) {
+  if @is_invented { @scenario_quarter = chosen } else { own_file.set_quarter(chosen) }
+}
 
-pub fn set_bar(chosen: Bar) { @bar = chosen }
+pub fn set_bar(chosen: Bar) {
+  if @is_invented { @scenario_bar = chosen } else { own_file.set_bar(chosen) }
+}
 
 // One call settles all of the facility's missing and doubted months.
 pub fn phone(facility_id: Int) {
@@ -105,7 +142,7 @@ pub fn phone(facility_id: Int) {
 
 pub fn wait_until(weeks_waited: Weeks) { record(Progress { ..@progress, weeks_waited }) }
 
-pub fn show_truth(shows_truth: Bool) { record(Progress { ..@progress, shows_truth }) }
+pub fn show_truth(is_shown: Bool) { record(Progress { ..@progress, shows_truth: is_shown }) }
 
 pub fn start_over() { record(Progress {}) }
 
@@ -117,7 +154,7 @@ pub fn close_gap() { @gap = none }
 
 // Back and Forward still work while a gap is open, and it shouldn't outlast its grid.
 task close_gap_on_leaving {
-  restart on @scenario, @district
+  restart on @scenario, @district, @is_invented, own_file.is_on_show
 
   close_gap()
 }

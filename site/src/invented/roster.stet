@@ -28,13 +28,13 @@ pub fn roster() -> List<Site> {
   for woreda in Woreda.all {
     for kind in kinds_in(woreda, edit rng) {
       id = sites.size
-      facility = Facility {
-        id,
-        name: "{names[id]} {kind.label}",
-        district: woreda.district()
-      }
+      facility = Facility { id, name: "{names[id]} {kind.label}", district: woreda.district() }
 
-      sites.push(Site { facility, kind, volume: F64(kind.typical_volume) * (0.65 + 0.7 * rng.float()) })
+      sites.push(Site {
+        facility,
+        kind,
+        volume: F64(kind.typical_volume) * (0.65 + 0.7 * rng.float()),
+      })
     }
   }
 

@@ -11,7 +11,7 @@ import ./words
 pub view Chart() {
   var cursor: Int = state.period.last
   live points = timeline_of(state.place_figures, state.period, state.bar)
-  live truth: List<Int> = if state.progress.shows_truth {
+  live truth: List<Int> = if state.shows_truth {
     true_visits(state.invented, state.district)
   } else {
     []

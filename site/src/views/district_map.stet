@@ -1,4 +1,5 @@
-// A schematic map, with one hexagon for each district, roughly where it lies.
+// A schematic map, with one hexagon for each district, roughly where it lies. A file's districts
+// get plain tiles.
 import ../rules/places { District }
 import ../sidama { Woreda }
 import ../state
@@ -30,16 +31,13 @@ pub view DistrictMap() {
       <h2>"District by district"</h2>
       <p class="hint">"Each gets its own verdict. Choose one to drill in."</p>
     </hgroup>
-    <div class="map" role="group" aria-label="Schematic map of the districts">
-      for woreda in Woreda.all {
-        (row, column) = position(woreda)
-        <Tile
-          district={woreda.district()}
-          style.top="{F64(row) * row_percent}%"
-          style.left="{F64(column) * column_percent}%"
-        />
-      }
-    </div>
+    if state.is_invented {
+      <Hexagons/>
+    } else {
+      <div class="tiles" role="group" aria-label="The districts, in order of name">
+        for district in state.districts { <Tile district={district}/> }
+      </div>
+    }
     <ul class="legend">
       <li>
         <SilenceMark/>
@@ -47,6 +45,19 @@ pub view DistrictMap() {
       </li>
     </ul>
   </section>
+}
+
+view Hexagons() {
+  <div class="map" role="group" aria-label="Schematic map of the districts">
+    for woreda in Woreda.all {
+      (row, column) = position(woreda)
+      <Tile
+        district={woreda.district()}
+        style.top="{F64(row) * row_percent}%"
+        style.left="{F64(column) * column_percent}%"
+      />
+    }
+  </div>
 }
 
 view Tile(district: District, ...button) {

@@ -66,7 +66,10 @@ view Ranking(due: List<Figure>, gap: Gap) {
   <hgroup>
     <h3>"Whose figures matter most"</h3>
     <p class="hint">
-      "Ranked by the estimated visits at stake. A pretend phone call gets the true figures for all of a facility’s unsettled months."
+      "Ranked by the estimated visits at stake. "
+      if state.is_invented {
+        "A pretend phone call gets the true figures for all of a facility’s unsettled months."
+      }
     </p>
   </hgroup>
   <ol class="ranking">
@@ -102,9 +105,15 @@ view Ranked(figure: Figure, gap: Gap, largest: Int) {
       <span class="stake estimate">
         {estimated_count(at_stake(figure))} if figure.is_doubted() { " off" }
       </span>
-      <button class="small" aria-label="Phone {facility.name}" on.click={state.phone(facility.id)}>
-        <Icon name={icons.phone}/>"Phone"
-      </button>
+      if state.is_invented {
+        <button
+          class="small"
+          aria-label="Phone {facility.name}"
+          on.click={state.phone(facility.id)}
+        >
+          <Icon name={icons.phone}/>"Phone"
+        </button>
+      }
     }
   </li>
 }

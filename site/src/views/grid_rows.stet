@@ -21,7 +21,7 @@ pub type Shade =
 pub data Square { key month: Month, shade: Shade, mark: Text, has_doubts: Bool, description: Text }
 
 // A row is about one facility in its place, or else about the whole place.
-pub data GridRow { key label: Text, place: District?, facility_id: Int?, squares: List<Square> }
+pub data GridRow { label: Text, place: District?, facility_id: Int?, squares: List<Square> }
 
 // The first row is the place itself. The rest are the region's districts or a district's
 // facilities.

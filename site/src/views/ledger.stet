@@ -89,6 +89,11 @@ view Estimate(visits: Int?) {
 }
 
 fn download() {
-  name = "invented-visits-{state.district?.name else "sidama"}.csv"
+  name = if state.is_invented {
+    "invented-visits-{state.district?.name else "sidama"}.csv"
+  } else {
+    "visits-{state.place_name}.csv"
+  }
+
   Files.download(File([to_csv(state.place_figures, state.period)], name))
 }

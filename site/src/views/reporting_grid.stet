@@ -14,7 +14,7 @@ pub view ReportingGrid() {
         <b>"Click a gap to see whose figures matter most."</b>
       </p>
     </hgroup>
-    <Squares key={state.place_name}/>
+    <Squares key={state.district?.name else ""}/>
     <Legend/>
   </section>
 }
@@ -38,7 +38,7 @@ view Squares() {
     <table role="grid" aria-label="Reports by month" on.keydown={move_cursor(event)}>
       <thead><MonthNames/></thead>
       <tbody>
-        for line, row in @rows {
+        for line, row in @rows key line {
           <tr class.whole={line == 0}>
             <th scope="row"><RowName row={row}/></th>
             for column, square in row.squares {

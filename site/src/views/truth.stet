@@ -10,12 +10,12 @@ pub view Truth() {
       <input
         type="checkbox"
         role="switch"
-        checked={state.progress.shows_truth}
+        checked={state.shows_truth}
         on.change={state.show_truth(checked)}
       />
       "Reveal what really happened"
     </label>
-    if state.progress.shows_truth { <AnswerKey/> }
+    if state.shows_truth { <AnswerKey/> }
   </div>
 }
 

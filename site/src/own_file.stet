@@ -1,0 +1,67 @@
+// The file that the analyst has opened. It stays open while Back shows an invented scenario.
+import router
+import ./address { FileAddress }
+import ./opened/dataset { Dataset }
+import ./opened/rows { Refusal }
+import ./rules/calendar { Quarter }
+import ./rules/coverage { Bar, default_bar }
+import ./rules/places { District }
+
+pub data Refused { file_name: Text, why: Refusal }
+
+pub var opened: Dataset? = none
+pub var refused: Refused? = none
+pub var openings = 0
+
+// A file has its own settings, so that a scenario's stay as they were left.
+pub var quarter = Quarter.fourth
+pub var bar: Bar = default_bar
+
+live in_address = FileAddress.parse(router.url)
+
+// The address may be of a file that's gone, as after a reload.
+pub live is_addressed = @in_address is not none
+pub live is_on_show = @opened is not none and @in_address?.opening == @openings
+pub live district_name: Text? = @in_address?.district.map(number => "{number}")
+
+task keep_address {
+  run while @is_on_show
+  restart on @in_address, @bar
+
+  if @in_address is some(here) and here.bar != @bar {
+    router.replace(FileAddress { ..here, bar: @bar }.href())
+  }
+}
+
+pub action open(file: File, required: Bar) {
+  restart if running
+
+  @refused = none
+  found = await read(file) catch why {
+    @refused = Refused { file_name: Files.name(file), why }
+    return
+  }
+
+  (@quarter, @bar) = (found.latest_quarter, required)
+  @opened = found
+  @openings += 1
+  go_to(none)
+}
+
+fn read(file: File) -> Dataset fails Refusal {
+  text = await Files.read_text(file)
+    else fail Refusal { reason: "It can’t be read as UTF-8 text. Save it as “CSV UTF-8”." }
+  Dataset.read(Files.name(file), text)
+}
+
+pub fn close() { (@opened, @refused) = (none, none) }
+
+pub fn dismiss_refusal() { @refused = none }
+
+pub fn go_to(place: District?) {
+  router.step(FileAddress { opening: @openings, district: place?.name.to_int(), bar: @bar }.href())
+}
+
+pub fn set_quarter(chosen: Quarter) { @quarter = chosen }
+
+pub fn set_bar(chosen: Bar) { @bar = chosen }

@@ -1,0 +1,155 @@
+import test_tabs { css, open_tab, role }
+import ./file_steps { cards, choose_file, downloaded, tab_with, warns_of }
+import ./opened/small_file { small_file, with_four_bad_rows, with_line }
+
+with test_tabs
+
+test "a scenario's download opens on the same figures, whatever its estimates say" {
+  tab = open_tab("/?scenario=5")
+  var lines = downloaded(tab)
+  if each(false, true) {
+    for edit line in lines[1..] { line = "{line.split(',').list()[..6].join(",")},1,1" }
+  }
+
+  choose_file(tab, "mine.csv", lines)
+  expect tab.title() == "mine · Trends With Missing Reports" and tab.value("Quarter") == "fourth"
+  expect cards(tab) == ["−14.5%", "+0.6%", "−1.9%"]
+  expect warns_of(tab, "24 silent facilities", "≈44,728")
+  expect tab.texts(css(".ledger .whole td"))[..3] == ["All of mine", "338,835", "289,744"]
+}
+
+test "the small file shows just its own months and years" {
+  tab = tab_with(small_file())
+  expect tab.texts(css("[aria-label=Quarter] option")) == ["Apr–Jun 2024"]
+  expect tab.has_text(css(".question"), "against Apr–Jun 2023")
+  expect cards(tab) == ["0.0%", "0.0%", "0.0%"]
+  expect tab.texts(css(".ledger .whole td"))[1..3] == ["6,000", "6,000"]
+  expect tab.is_visible("5 of 5 facilities have a clean record")
+  expect tab.count(css(".square")) == 3 * 18 and tab.count(css(".square.shade-complete")) == 3 * 18
+  expect tab.count(css(".month")) == 18 and tab.count(css(".month.thin")) == 0
+  expect tab.texts(css("[role=grid] thead b, .month-name b")) == ["2023", "2024", "2023", "2024"]
+  expect not tab.screen().contains("2025") and not tab.screen().contains("2026")
+  expect downloaded(tab).size == 91 and tab.downloads()[0].name == "visits-small.csv"
+}
+
+test "an absent row and an empty figure are missing reports, and zeros are a real fall" {
+  gaps =
+    with_line(with_line(small_file(), "North,C,2024,5,", ""), "North,C,2024,6,", "North,C,2024,6,")
+  tab = tab_with(gaps)
+  tab.click("North: Missing reports")
+  expect cards(tab) == ["−20.0%", "0.0%", "0.0%"] and warns_of(tab, "1 silent facility", "≈600")
+
+  choose_file(
+    tab,
+    "zeros.csv",
+    with_line(gaps, "North,C,2024,6,", "North,C,2024,6,0") + ["North,C,2024,5,0"],
+  )
+  tab.click("North: Real fall")
+  expect cards(tab) == ["−20.0%", "−20.0%", "−20.0%"] and tab.count(css(".silence")) == 0
+}
+
+test "facilities with no first year take their usual volumes from the second, or from the others" {
+  tab = tab_with(small_file() + [" south ,E,2024,4,50", "South,F,2024,4,"])
+  expect tab.texts(css(".tile b")) == ["North", "South"]
+  tab.type("Choose a district", "South")
+  expect cards(tab) == ["+1.7%", "0.0%", "0.0%"] and warns_of(tab, "2 silent facilities", "≈850")
+  tab.click("May 2024: 76%")
+  expect tab.texts(css(".ranking b")) == ["F", "E"] and tab.texts(css(".stake")) == ["≈250", "≈50"]
+  expect tab.texts(css(".ranking small"))
+    == ["15 months silent · usually 250", "1 month silent · usually 50"]
+}
+
+test "a refused file gets its reasons, and what was on show stays" {
+  tab = if each(true, false) { open_tab("/?scenario=5&wait=2") } else { tab_with(small_file()) }
+  before = (tab.texts(css("main")), tab.address())
+  choose_file(tab, "bad.csv", with_four_bad_rows())
+  expect tab.texts(css(".refusal h2")) == ["bad.csv wasn’t opened"]
+  expect tab.texts(css(".refusal li b")) == ["Line 3:", "Line 4:", "Line 5:", "Line 92:"]
+
+  choose_file(tab, "bad.csv", small_file() + ["North,A,2022,12,100"])
+  expect tab.texts(css(".refusal li b")) == ["Line 92:"]
+  choose_file(tab, "bad.csv", small_file().map(line => Text(line.cut_last(',').0)))
+  expect tab.has_text(role(:alert), "no column named reported")
+  choose_file(
+    tab,
+    "bad.csv",
+    small_file().filter(line => not [6, 7, 8].any(month => line.contains("2024,{month}"))),
+  )
+  expect tab.has_text(role(:alert), "no quarter to compare")
+  tab.add_file("latin.csv", "text/csv", concat([
+    small_file().join("\n"),
+    "\nNorth,Caf",
+    [0xe9],
+    ",2024,4,5",
+  ]))
+  tab.type(css("input[type=file]"), "latin.csv")
+  expect tab.has_text(role(:alert), "can’t be read as UTF-8")
+  expect (tab.texts(css("main")), tab.address()) == before
+
+  choose_file(tab, "good.csv", small_file())
+  expect tab.count(css(".refusal")) == 0
+}
+
+test "a refusal gives the first ten bad rows, and how many more there are" {
+  (count, ending) =
+    each((10, "Dismiss"), (11, "And 1 more bad row."), (90, "And 80 more bad rows."))
+  var lines = small_file()
+  for edit line in lines[1..=count] { line.add("x") }
+  tab = tab_with(lines)
+  expect tab.texts(css(".refusal li b")) == List.filled_by(10, i => "Line {i + 2}:")
+  expect tab.texts(css(".refusal ul + *")) == [ending]
+  tab.click("Dismiss")
+  expect tab.count(css(".refusal")) == 0
+}
+
+test "a file's address asks for the file, and closing it returns to the scenario" {
+  tab = open_tab("/?scenario=5")
+  tab.type(css("#wait"), "2")
+  choose_file(tab, "north.csv", small_file())
+  tab.type("Choose a district", "North")
+  expect tab.address() == "/?file=1&district=1"
+
+  fresh = open_tab(tab.address(), browser: "fresh")
+  expect fresh.texts(css("h1")) == ["Open the file to see its figures"]
+  expect fresh.count(css(".headline, .trend-card, .tile")) == 0 and fresh.is_visible("Open a file")
+  fresh.click("See the invented scenarios")
+  expect fresh.is_visible("Scenario 1")
+
+  tab.click("Close file")
+  expect tab.address() == "/?scenario=5&wait=2" and cards(tab) == ["−14.0%", "+0.6%", "−1.9%"]
+  tab.back()
+  expect tab.texts(css("h1")) == ["Open the file to see its figures"]
+}
+
+test "a file shows nothing invented, and leaves the scenario as it was" {
+  tab = open_tab("/?scenario=1&district=hula&quarter=third&require=80&wait=2")
+  tab.click("Reveal what really happened")
+  before = (tab.texts(css("main")), tab.address())
+  choose_file(tab, "small.csv", with_line(small_file(), "North,A,2024,5,", ""))
+  expect tab.value(css("#bar")) == "80" and tab.count(css(".series-truth, #wait")) == 0
+  tab.type(css("#bar"), "55")
+  expect tab.address() == "/?file=1&require=55"
+  tab.click("May 2024: 95%")
+  shown = tab.screen().lower_ascii()
+  expect not ["invent", "pretend", "scenario", "sidama", "really"].any(word => shown.contains(word))
+  tab.click("Close")
+  if each(true, false) { tab.click("Close file") } else { tab.back() }
+  expect (tab.texts(css("main")), tab.address()) == before
+}
+
+test "after a reload, the file can be opened again with the same required share" {
+  tab = tab_with(small_file())
+  tab.type(css("#bar"), "85")
+  tab.reload()
+  expect tab.title() == "Trends With Missing Reports" and tab.count(css(".headline")) == 0
+  choose_file(tab, "small.csv", small_file())
+  expect tab.value(css("#bar")) == "85" and cards(tab) == ["0.0%", "0.0%", "0.0%"]
+}
+
+test "a file, a district and a facility may share a name" {
+  tab = open_tab("/")
+  choose_file(tab, "A.csv", small_file().map(line => line.replace("North", "A")))
+  expect tab.texts(css("[role=grid] tbody th")) == ["A", "A", "South"]
+  tab.click("A: No clear fall")
+  expect tab.texts(css("[role=grid] tbody th")) == ["A", "A", "B", "C", "D"]
+}
