@@ -3,6 +3,7 @@ import icons { Icon }
 import uploads
 import ../own_file { Refused }
 import ../state
+import ./file_form { FileForm, FileFormButton }
 
 const bad_rows_shown = 10
 
@@ -23,7 +24,10 @@ pub view Sources() {
         <Icon name={icons.file_spreadsheet}/>"Return to your file"
       </button>
     }
-    if state.is_invented or own_file.is_on_show { <OpenButton class="small"/> }
+    if state.is_invented or own_file.is_on_show {
+      <OpenButton class="small"/>
+      <FileFormButton/>
+    }
   </div>
 }
 
@@ -48,6 +52,8 @@ pub view FileWanted() {
       <OpenButton class="primary"/>
       <button on.click={state.show_invented()}>"See the invented scenarios"</button>
     </div>
+    <h2>"What the file needs"</h2>
+    <FileForm/>
   </main>
 }
 
