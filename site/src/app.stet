@@ -6,6 +6,7 @@ import ./views/breakdown { Breakdown }
 import ./views/chart { Chart }
 import ./views/district_map { DistrictMap }
 import ./views/enough { Enough }
+import ./views/entries { Entries }
 import ./views/follow_up { FollowUp }
 import ./views/gap_sheet { GapSheet }
 import ./views/ledger { Ledger }
@@ -60,7 +61,7 @@ view Dashboard() {
     <div class="context">
       <DistrictMap/>
       <Enough/>
-      if state.is_invented { <FollowUp/> }
+      if state.is_invented { <FollowUp/> } else { <Entries/> }
       <Breakdown/>
     </div>
     <Ledger/>

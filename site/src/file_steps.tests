@@ -24,3 +24,14 @@ pub fn warns_of(tab: BrowserTab, silent: Str, visits: Str) -> Bool {
   warnings = tab.texts(css(".headline .silence"))
   warnings.any(text => text.contains("that {silent} stayed") and text.contains("up to {visits} of"))
 }
+
+// Enters a figure in the gap list for a column of the grid, which counts from 0.
+pub fn enter(tab: BrowserTab, facility: Str, column: Int, figure: Str) {
+  tab.click(css("#square-0-{column}"))
+  tab.click("Enter figure for {facility}")
+  tab.type(css(".entry-form input"), figure)
+  tab.click("Save")
+  tab.click("Close")
+}
+
+pub fn listed(tab: BrowserTab) -> List<Text> { tab.texts(css(".entries small")) }

@@ -1,10 +1,14 @@
 // The file that the analyst has opened. It stays open while Back shows an invented scenario.
 import router
 import ./address { FileAddress }
+import ./opened/cells { Count }
 import ./opened/dataset { Dataset }
+import ./opened/entering { Answer }
 import ./opened/rows { Refusal }
+import ./rules/assess { Call }
 import ./rules/calendar { Quarter }
 import ./rules/coverage { Bar, default_bar }
+import ./rules/figures { Figure }
 import ./rules/places { District }
 
 pub data Refused { file_name: Text, why: Refusal }
@@ -12,6 +16,9 @@ pub data Refused { file_name: Text, why: Refusal }
 pub var opened: Dataset? = none
 pub var refused: Refused? = none
 pub var openings = 0
+
+// These are the page's "entries", in the order that they were made.
+pub var answers = Map<Call, Answer>()
 
 // A file has its own settings, so that a scenario's stay as they were left.
 pub var quarter = Quarter.fourth
@@ -44,6 +51,7 @@ pub action open(file: File, required: Bar) {
 
   (@quarter, @bar) = (found.latest_quarter, required)
   @opened = found
+  @answers.clear()
   @openings += 1
   go_to(none)
 }
@@ -54,7 +62,19 @@ fn read(file: File) -> Dataset fails Refusal {
   Dataset.read(Files.name(file), text)
 }
 
-pub fn close() { (@opened, @refused) = (none, none) }
+pub fn close() {
+  (@opened, @refused) = (none, none)
+  @answers.clear()
+}
+
+pub fn enter(figure: Figure, visits: Count) {
+  call = Call { facility_id: figure.facility.id, month: figure.month }
+  @answers[call] = Answer { facility: figure.facility, visits, replaced: figure.reported() }
+}
+
+pub fn take_back(call: Call) { @answers.retain((other, _) => other != call) }
+
+pub fn start_over() { @answers.clear() }
 
 pub fn dismiss_refusal() { @refused = none }
 

@@ -3,6 +3,7 @@ import router
 import ./address { Address, Scenario, Weeks, scenario_count }
 import ./invented/world { invent }
 import ./opened/dataset { Dataset }
+import ./opened/entering { with_answers }
 import ./own_file
 import ./rules/assess { Call, assess }
 import ./rules/calendar { Month, Quarter }
@@ -48,7 +49,7 @@ pub live bar: Bar = if own_file.is_on_show { own_file.bar } else { @scenario_bar
 pub live shows_truth = @is_invented and @progress.shows_truth
 
 pub live region_figures = if @shown_file is some(file) {
-  assess(file.entries)
+  assess(with_answers(file.entries, own_file.answers))
 } else {
   assess(@invented.entries(@progress.weeks_waited, @progress.calls))
 }

@@ -1,4 +1,4 @@
-.gap-sheet { width: min(28rem, 100vw); max-width: none; scroll-padding-bottom: 12rem }
+.gap-sheet { width: min(28rem, 100vw); max-width: none; overflow-wrap: anywhere; scroll-padding-bottom: 12rem }
 .gap-sheet::backdrop { background: #0002; backdrop-filter: none }
 
 header { display: flex; align-items: center; justify-content: space-between }
@@ -9,7 +9,7 @@ dt { color: var(--muted-foreground); font-size: 0.78rem }
 dd { margin: 0; font-size: 1.25rem; font-weight: 600 }
 
 .ranking { margin: 0; padding: 0; list-style: none }
-.ranking li { display: grid; grid-template: 1.9rem auto auto auto / 1fr auto auto; align-items: center; gap: 0 0.75rem; margin: 0; padding: 0.6rem 0; border-top: 1px solid var(--border) }
+.ranking li { display: grid; grid-template: minmax(1.9rem, auto) auto auto auto / minmax(0, 1fr) auto auto; align-items: center; gap: 0 0.75rem; margin: 0; padding: 0.6rem 0; border-top: 1px solid var(--border) }
 .ranking small { grid-area: 2 / 1 / 3 / -1; color: var(--muted-foreground) }
 .after-zero { grid-area: 3 / 1 / 4 / -1; font-size: 0.85rem; font-weight: 600 }
 .chosen { background: var(--selected); box-shadow: 0.5rem 0 var(--selected), -0.5rem 0 var(--selected) }

@@ -7,6 +7,7 @@ import ../rules/gaps { at_stake, follows_a_zero, months_silent, most_important_f
 import ../rules/places { District }
 import ../rules/totals { total_of }
 import ../state { Gap }
+import ./entries { EntryForm }
 import ./meter { CoverageMeter }
 import ./words { estimated_count, reported_count }
 
@@ -69,6 +70,8 @@ view Ranking(due: List<Figure>, gap: Gap) {
       "Ranked by the estimated visits at stake. "
       if state.is_invented {
         "A pretend phone call gets the true figures for all of a facility’s unsettled months."
+      } else {
+        "Enter what a facility told you for this month: 0 if it was closed, or the same number to confirm a doubted one."
       }
     </p>
   </hgroup>
@@ -82,7 +85,12 @@ view Ranking(due: List<Figure>, gap: Gap) {
 
 // The row has a tabindex so that it takes the focus when its button goes.
 view Ranked(figure: Figure, gap: Gap, largest: Int) {
+  var is_entering = false
+
   facility = figure.facility
+
+  // In a file, two districts may each have a facility of the same name.
+  district = if gap.place is none { ", {facility.district.label}" } else { "" }
 
   <li
     tabindex="-1"
@@ -112,6 +120,16 @@ view Ranked(figure: Figure, gap: Gap, largest: Int) {
           on.click={state.phone(facility.id)}
         >
           <Icon name={icons.phone}/>"Phone"
+        </button>
+      } else if @is_entering {
+        <EntryForm figure={figure} on.close={@is_entering = false}/>
+      } else {
+        <button
+          class="small"
+          aria-label="Enter figure for {facility.name}{district}"
+          on.click={@is_entering = true}
+        >
+          <Icon name={icons.pencil}/>"Enter figure"
         </button>
       }
     }

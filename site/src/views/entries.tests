@@ -1,0 +1,79 @@
+import test_tabs { BrowserTab, css, open_tab, role }
+import ../file_steps { cards, choose_file, downloaded, enter, listed, tab_with, warns_of }
+import ../opened/small_file { small_file, with_line }
+
+with test_tabs
+
+fn expect_closures(tab: BrowserTab) {
+  tab.type("Choose a district", "Aleta Wendo")
+  expect tab.texts(css("h1")) == ["The fall is real"] and tab.count(css(".silence")) == 0
+  expect cards(tab) == ["−22.8%", "−9.9%", "−22.8%"]
+  expect tab.count(css(".shade-doubted[aria-label^='Wename Health Center, August 2025']")) == 1
+  tab.type("Choose a district", "All districts")
+  expect cards(tab) == ["−14.5%", "−0.5%", "−3.7%"]
+  expect warns_of(tab, "22 silent facilities", "≈38,688")
+}
+
+test "zeros record a closure for their months alone, and the download keeps them" {
+  set_time_limit(120s)
+  tab = open_tab("/?scenario=5")
+  choose_file(tab, "mine.csv", downloaded(tab))
+  tab.type("Choose a district", "Aleta Wendo")
+  for name in ["Wename Health Center", "Wenela Health Center"] {
+    for month in 21..24 { enter(tab, name, month, "0") }
+  }
+
+  expect listed(tab).size == 6 and tab.is_visible("6 entries")
+  expect listed(tab)[0] == "October 2026: 0 in place of a missing report"
+  expect_closures(tab)
+  expect_closures(tab_with(downloaded(tab)))
+}
+
+fn north_with_a_doubt() -> BrowserTab {
+  tab = tab_with(with_line(small_file(), "North,D,2024,4,", `North,D,2024,4,"1,600"`))
+  tab.click("North: Too little data")
+  tab
+}
+
+test "what isn't a figure is refused, and changes nothing" {
+  tab = north_with_a_doubt()
+  before = tab.texts(css("main"))
+  tab.click("April 2024: 60%")
+  tab.click("Enter figure for D")
+  tab.type("Visits in April 2024", each("12.5", "−1", "-1", "", "1,000,001"))
+  tab.press("enter")
+  expect tab.texts(role(:alert)) == ["Type a whole number from 0 to 1,000,000."]
+  tab.press("escape")
+  expect tab.is_visible("Enter figure for D")
+  tab.click("Close")
+  expect tab.texts(css("main")) == before
+}
+
+test "the same number confirms a doubted figure, and an entry can be taken back" {
+  tab = north_with_a_doubt()
+  before = tab.texts(css("main"))
+  enter(tab, "D", 13, each("1600", " 1,600 "))
+  expect cards(tab) == ["+40.0%", "+40.0%", "+40.0%"]
+  expect listed(tab) == ["April 2024: 1,600 in place of 1,600"]
+  tab.click("Take back D, North, April 2024")
+  expect tab.texts(css("main")) == before
+
+  enter(tab, "D", 13, "160")
+  expect tab.is_visible("North: Real fall") and cards(tab) == ["−8.0%", "−8.0%", "−8.0%"]
+  expect listed(tab) == ["April 2024: 160 in place of 1,600"]
+  expect downloaded(tab).has("North,D,2024,4,by phone,160,,400")
+}
+
+test "facilities of the same name have their own entries, and starting over takes back all" {
+  tab = tab_with(with_line(with_line(small_file(), "North,A,2024,5,", ""), "South,A,2024,5,", ""))
+  before = tab.texts(css("main"))
+  enter(tab, "A, South", 14, "900")
+  enter(tab, "A, North", 14, "90")
+  expect tab.texts(css(".entries b")) == ["A, South", "A, North"]
+  expect tab.texts(css(".ledger td:nth-child(3)")) == ["2,990", "2,900", "5,890"]
+  tab.click("Take back A, South, May 2024")
+  expect tab.texts(css(".ledger td:nth-child(3)")) == ["2,990", "2,000", "4,990"]
+  enter(tab, "A, South", 14, "0")
+  tab.click("Start over")
+  expect tab.texts(css("main")) == before and tab.is_disabled("Start over")
+}
