@@ -1,4 +1,5 @@
 import icons { Icon }
+import widgets/dialog
 import widgets/tooltips
 import ./own_file
 import ./state
@@ -41,6 +42,7 @@ view Page() {
     } else {
       <FileWanted/>
     }
+    <dialog.ConfirmDialog/>
     <tooltips.Tooltips/>
   </div>
 }

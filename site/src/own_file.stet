@@ -1,5 +1,7 @@
 // The file that the analyst has opened. It stays open while Back shows an invented scenario.
+import browser
 import router
+import widgets/dialog
 import ./address { FileAddress }
 import ./opened/cells { Count }
 import ./opened/dataset { Dataset }
@@ -49,6 +51,7 @@ pub action open(file: File, required: Bar) {
     return
   }
 
+  if not await may_lose_answers("Open {Files.name(file)}?", "Discard and open") { return }
   (@quarter, @bar) = (found.latest_quarter, required)
   @opened = found
   @answers.clear()
@@ -62,9 +65,31 @@ fn read(file: File) -> Dataset fails Refusal {
   Dataset.read(Files.name(file), text)
 }
 
-pub fn close() {
+// Returns false if the analyst would rather keep their entries.
+pub fn close() -> Bool {
+  if not await may_lose_answers("Close the file?", "Discard and close") { return false }
   (@opened, @refused) = (none, none)
   @answers.clear()
+  true
+}
+
+fn may_lose_answers(question: Str, accept: Str) -> Bool {
+  if @answers.is_empty() { return true }
+  entries = @answers.size.with_noun("entry", "entries")
+  await dialog.confirm(
+    question,
+    detail: "You’ll lose {entries}. To keep what you’ve entered, first download your file’s region as CSV.",
+    accept: accept,
+    is_destructive: true,
+  )
+}
+
+// The router's own question would come at Back and Forward too, which lose nothing.
+task ask_before_reload {
+  run while not @answers.is_empty()
+
+  window.on_beforeunload(event => event.prevent_default())
+  await until false
 }
 
 pub fn enter(figure: Figure, visits: Count) {
@@ -74,7 +99,11 @@ pub fn enter(figure: Figure, visits: Count) {
 
 pub fn take_back(call: Call) { @answers.retain((other, _) => other != call) }
 
-pub fn start_over() { @answers.clear() }
+pub action start_over() {
+  skip if running
+
+  if await may_lose_answers("Start over?", "Take back all") { @answers.clear() }
+}
 
 pub fn dismiss_refusal() { @refused = none }
 

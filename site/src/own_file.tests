@@ -1,5 +1,5 @@
-import test_tabs { css, open_tab, role }
-import ./file_steps { cards, choose_file, downloaded, tab_with, warns_of }
+import test_tabs { BrowserTab, css, open_tab, role }
+import ./file_steps { cards, choose_file, downloaded, listed, tab_with, warns_of }
 import ./opened/small_file { small_file, with_four_bad_rows, with_line }
 
 with test_tabs
@@ -152,4 +152,81 @@ test "a file, a district and a facility may share a name" {
   expect tab.texts(css("[role=grid] tbody th")) == ["A", "A", "South"]
   tab.click("A: No clear fall")
   expect tab.texts(css("[role=grid] tbody th")) == ["A", "A", "B", "C", "D"]
+}
+
+fn with_a_gap() -> List<Text> { with_line(small_file(), "North,C,2024,5,", "") }
+
+fn tab_with_an_entry() -> BrowserTab {
+  tab = tab_with(with_a_gap())
+  tab.click("North: Missing reports")
+  file_steps.enter(tab, "C", 14, "777")
+  expect tab.address() == "/?file=1&district=1"
+  tab
+}
+
+fn try_to_leave(tab: BrowserTab, way: Str) {
+  if way == "Open a file" { choose_file(tab, "next.csv", with_a_gap()) } else { tab.click(way) }
+}
+
+test "the page asks before entries are lost, and keeps them unless it's told to go on" {
+  (way, accept) = each(
+    ("Close file", "Discard and close"),
+    ("Open a file", "Discard and open"),
+    ("Start over", "Take back all"),
+  )
+  tab = tab_with_an_entry()
+  before = tab.texts(css("main"))
+  try_to_leave(tab, way)
+  expect tab.has_text(css("dialog"), "You’ll lose 1 entry.")
+  tab.click("Cancel")
+  expect tab.texts(css("main")) == before
+
+  try_to_leave(tab, way)
+  tab.click(accept)
+  expect listed(tab).is_empty() and not downloaded(tab).any(line => line.contains("phone"))
+  tab.reload()
+  expect tab.browser_messages().is_empty()
+}
+
+test "a file that's refused asks nothing, and loses no entry" {
+  tab = tab_with_an_entry()
+  choose_file(tab, "bad.csv", with_four_bad_rows())
+  expect tab.count(css("dialog")) == 0 and listed(tab).size == 1
+}
+
+test "Back and Forward ask nothing, and lose no entry" {
+  tab = tab_with_an_entry()
+  before = tab.texts(css("main"))
+  tab.back()
+  expect tab.value("Choose a district") == "" and listed(tab).size == 1
+  tab.back()
+  expect cards(tab) == ["−19.4%", "−1.0%", "−0.2%"] and listed(tab).is_empty()
+  tab.forward()
+  tab.forward()
+  expect tab.texts(css("main")) == before and tab.browser_messages().is_empty()
+  tab.reload()
+  expect tab.browser_messages() == ["Leave site?"]
+}
+
+test "entries that Back has put out of sight can be returned to, and are still asked about" {
+  tab = tab_with_an_entry()
+  tab.back()
+  tab.back()
+  tab.click("Invent another")
+  choose_file(tab, "next.csv", small_file())
+  tab.click("Cancel")
+  tab.click("Return to your file")
+  expect listed(tab) == ["May 2024: 777 in place of a missing report"]
+  tab.back()
+  tab.reload()
+  expect tab.browser_messages() == ["Leave site?"]
+}
+
+test "an earlier file's address never shows a later file" {
+  tab = tab_with(with_a_gap())
+  choose_file(tab, "next.csv", small_file())
+  tab.back()
+  expect tab.texts(css("h1")) == ["Open the file to see its figures"]
+  tab.click("Return to your file")
+  expect tab.title() == "next · Trends With Missing Reports"
 }

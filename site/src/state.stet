@@ -109,9 +109,10 @@ pub fn next_scenario() {
 
 pub fn show_invented() { router.step(@last_shown.href()) }
 
-pub fn close_file() {
-  own_file.close()
-  show_invented()
+pub action close_file() {
+  skip if running
+
+  if await own_file.close() { show_invented() }
 }
 
 pub fn go_to(place: District?) {

@@ -75,5 +75,6 @@ test "facilities of the same name have their own entries, and starting over take
   expect tab.texts(css(".ledger td:nth-child(3)")) == ["2,990", "2,000", "4,990"]
   enter(tab, "A, South", 14, "0")
   tab.click("Start over")
+  tab.click("Take back all")
   expect tab.texts(css("main")) == before and tab.is_disabled("Start over")
 }
