@@ -8,7 +8,7 @@ import ./own_file
 import ./rules/assess { Call, assess }
 import ./rules/calendar { Month, Quarter }
 import ./rules/coverage { Bar }
-import ./rules/figures { at_facility, in_place }
+import ./rules/figures { Figure, by_district, by_facility }
 import ./rules/places { District }
 import ./rules/verdict { Verdict, judge }
 import ./sidama { Woreda }
@@ -54,6 +54,9 @@ pub live region_figures = if @shown_file is some(file) {
   assess(@invented.entries(@progress.weeks_waited, @progress.calls))
 }
 
+live district_figures = by_district(@region_figures)
+live facility_figures = by_facility(@region_figures)
+
 live district_name: Text? = if @is_invented {
   @in_address.district?.name
 } else {
@@ -62,14 +65,19 @@ live district_name: Text? = if @is_invented {
 
 pub live district = @districts.first_where(other => other.name == @district_name)
 pub live place_name = name_of(@district)
-pub live place_figures = in_place(@region_figures, @district)
+pub live place_figures = figures_in(@district)
 pub live place_verdict = verdict_on(@district)
 
 pub fn name_of(place: District?) -> Text { place?.label else @region_name }
 
-pub fn verdict_on(place: District?) -> Verdict {
-  judge(in_place(@region_figures, place), @quarter, @bar)
+pub fn figures_in(place: District?) -> List<Figure> {
+  chosen = place else return @region_figures
+  @district_figures.get(chosen) else []
 }
+
+pub fn figures_at(facility_id: Int) -> List<Figure> { @facility_figures.get(facility_id) else [] }
+
+pub fn verdict_on(place: District?) -> Verdict { judge(figures_in(place), @quarter, @bar) }
 
 fn progress_in_address() -> Progress {
   possible = @invented.possible_calls()
@@ -137,7 +145,7 @@ pub fn set_bar(chosen: Bar) {
 
 // One call settles all of the facility's missing and doubted months.
 pub fn phone(facility_id: Int) {
-  unsettled = at_facility(@region_figures, facility_id).filter(figure => not figure.is_usable())
+  unsettled = figures_at(facility_id).filter(figure => not figure.is_usable())
   calls = @progress.calls + unsettled.map(figure => Call { facility_id, month: figure.month })
   record(Progress { ..@progress, calls })
 }

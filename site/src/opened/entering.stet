@@ -12,15 +12,15 @@ pub fn with_answers(entries: [Entry], answers: Map<Call, Answer>) -> List<Entry>
   claim result.size == entries.size
   claim every i, entry in entries {
     match answers.get(Call { facility_id: entry.facility.id, month: entry.month }) {
-      some(answer) =>
-        result[i] == Entry { ..entry, report: Report { visits: answer.visits, arrival: :by_phone } }
+      some(answer) => result[i]
+        == Entry { ..entry, report: Report { visits: answer.visits, arrival: :by_phone } }
       none => result[i] == entry
     }
   }
 
   entries.map(entry => {
-    answer = answers.get(Call { facility_id: entry.facility.id, month: entry.month })
-      else return entry
+    answer =
+      answers.get(Call { facility_id: entry.facility.id, month: entry.month }) else return entry
     Entry { ..entry, report: Report { visits: answer.visits, arrival: :by_phone } }
   })
 }

@@ -50,6 +50,22 @@ pub fn at_facility(figures: [Figure], id: Int) -> List<Figure> {
   figures.filter(figure => figure.facility.id == id)
 }
 
+// These two go through the figures once, where a filter for each place would be slow in a large
+// file.
+pub fn by_district(figures: [Figure]) -> Map<District, List<Figure>> {
+  claim every district: District {
+    (result.get(district) else []) == in_district(figures, district)
+  }
+
+  figures.group_by(figure => figure.facility.district)
+}
+
+pub fn by_facility(figures: [Figure]) -> Map<Int, List<Figure>> {
+  claim every id: Int { (result.get(id) else []) == at_facility(figures, id) }
+
+  figures.group_by(figure => figure.facility.id)
+}
+
 pub fn districts_in(figures: [Figure]) -> List<District> {
   // Each district is named once.
   claim every figure in figures {

@@ -1,7 +1,7 @@
 // The table in which a place's parts add up to the place.
 import fields
 import ./calendar { Quarter }
-import ./figures { Figure, at_facility, districts_in, facilities_in, in_district, in_months }
+import ./figures { Figure, by_facility, districts_in, facilities_in, in_district, in_months }
 import ./meaning {
   as_estimated, as_reported, has_gap, has_typo, quarter_from, start_of, visits_for_typo,
   visits_in_gap, visits_sent,
@@ -128,7 +128,8 @@ fn district_lines(districts: [District], figures: [Figure], quarter: Quarter) ->
 fn facility_lines(facilities: [Facility], figures: [Figure], quarter: Quarter) -> List<Line> {
   claim is_by_facility(result, facilities, figures, quarter)
 
-  facilities.map(facility => line_for(facility.name, at_facility(figures, facility.id), quarter))
+  groups = by_facility(figures)
+  facilities.map(facility => line_for(facility.name, groups.get(facility.id) else [], quarter))
 }
 
 fn line_for(name: Str, figures: [Figure], quarter: Quarter) -> Line {

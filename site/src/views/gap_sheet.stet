@@ -2,17 +2,21 @@
 import icons { Icon }
 import widgets/dialog
 import ../rules/coverage { coverage_of }
-import ../rules/figures { Figure, in_month, in_place }
+import ../rules/figures { Figure, in_month }
 import ../rules/gaps { at_stake, follows_a_zero, months_silent, most_important_first }
 import ../rules/places { District }
 import ../rules/totals { total_of }
 import ../state { Gap }
 import ./entries { EntryForm }
 import ./meter { CoverageMeter }
+import ./pager { Pager, page_of }
 import ./words { estimated_count, reported_count }
 
+// A scenario's list always fits on one page.
+const ranked_a_page = 150
+
 pub view GapSheet(gap: Gap) {
-  live due = in_month(in_place(state.region_figures, gap.place), gap.month)
+  live due = in_month(state.figures_in(gap.place), gap.month)
 
   // It's on the left, so that it doesn't cover the latest months or the map.
   <dialog.Sheet
@@ -58,6 +62,7 @@ view MonthTotals(due: List<Figure>) {
 view Ranking(due: List<Figure>, gap: Gap) {
   // The order is fixed as the sheet opens, so that a call doesn't move the rows under the pointer.
   var order = most_important_first(due).map(figure => figure.facility.id)
+  var page: Size = (@order.find_where(id => id == gap.facility_id) else 0) / ranked_a_page + 1
   live largest = max(1, due.map(at_stake).max() else 0)
 
   if @order.is_empty() {
@@ -75,8 +80,9 @@ view Ranking(due: List<Figure>, gap: Gap) {
       }
     </p>
   </hgroup>
+  <Pager page={edit @page} count={@order.size} page_size={ranked_a_page} label="Pages of the list"/>
   <ol class="ranking">
-    for id in @order {
+    for id in page_of(@order, @page, ranked_a_page) {
       figure = due.first_where(other => other.facility.id == id) else continue
       <Ranked figure={figure} gap={gap} largest={@largest}/>
     }
@@ -101,7 +107,7 @@ view Ranked(figure: Figure, gap: Gap, largest: Int) {
     <small>
       if gap.place is none { "{facility.district.label} · " }{trouble(figure)}
     </small>
-    if follows_a_zero(state.region_figures, figure) {
+    if follows_a_zero(state.figures_at(figure.facility.id), figure) {
       <p class="after-zero">"Last report was zero, so it may have closed"</p>
     }
     <div class="weight" style.width="{at_stake(figure) * 100 / largest}%"></div>
@@ -149,7 +155,7 @@ view VerdictSoFar(place: District?) {
 fn trouble(figure: Figure) -> Text {
   usually = "usually {figure.usual.with_commas()}"
   match figure.reading {
-    :missing(_) => "{months_silent(state.region_figures, figure).with_noun("month", "months")} silent · {usually}"
+    :missing(_) => "{months_silent(state.figures_at(figure.facility.id), figure).with_noun("month", "months")} silent · {usually}"
     :doubted(typed, _) => "{typed.with_commas()} looks mistyped · {usually}"
     :usable(_, _) => usually
   }

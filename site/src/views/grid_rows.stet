@@ -1,10 +1,9 @@
 // What each square of the reporting grid shows.
 import ../rules/calendar { Month, Period }
 import ../rules/coverage { Bar, coverage_of }
-import ../rules/figures {
-  Figure, Reading, at_facility, districts_in, facilities_in, in_month, in_place,
-}
+import ../rules/figures { Figure, Reading, at_facility, by_district, facilities_in, in_month }
 import ../rules/places { District, Facility }
+import ./pager { page_of, rows_a_page }
 import ./words
 
 pub type Shade =
@@ -23,7 +22,7 @@ pub data Square { key month: Month, shade: Shade, mark: Text, has_doubts: Bool, 
 // A row is about one facility in its place, or else about the whole place.
 pub data GridRow { label: Text, place: District?, facility_id: Int?, squares: List<Square> }
 
-// The first row is the place itself. The rest are the region's districts or a district's
+// The first row is the place itself. The rest are the region's districts, or a page of a district's
 // facilities.
 pub fn rows_for(
   name: Str,
@@ -31,14 +30,17 @@ pub fn rows_for(
   figures: [Figure],
   period: Period,
   bar: Bar,
+  page: Int,
 ) -> List<GridRow> {
   var rows: List<GridRow> = [place_row(name, place, figures, period, bar)]
   if place is none {
-    for district in districts_in(figures) {
-      rows.push(place_row(district.label, district, in_place(figures, district), period, bar))
+    for district, own in by_district(figures) {
+      rows.push(place_row(district.label, district, own, period, bar))
     }
   } else {
-    for facility in facilities_in(figures) { rows.push(facility_row(facility, figures, period)) }
+    for facility in page_of(facilities_in(figures), page, rows_a_page) {
+      rows.push(facility_row(facility, figures, period))
+    }
   }
 
   rows

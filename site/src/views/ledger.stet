@@ -1,15 +1,18 @@
 // The totals of a place's parts, and of the place itself.
 import browser
 import icons { Icon }
-import extra/data_table { column }
+import extra/data_table { Query, column }
 import ../rules/spreadsheet { to_csv }
 import ../rules/tally { Line, tally_of }
 import ../state
+import ./pager { rows_a_page }
 import ./words { estimated_count, reported_count }
 
 const doubt_warning = "Includes a likely typing error"
 
 pub view Ledger() {
+  var query = Query { page_size: rows_a_page }
+
   // A heading breaks only where it says to, since a browser would break it after a quarter's dash.
   live columns = [
     column("name", if state.district is none { "District" } else { "Facility" }),
@@ -25,14 +28,23 @@ pub view Ledger() {
     column("with_estimates", "With\nestimates", cell_class: "estimated-column"),
   ]
   live totals = tally_of(state.place_name, state.district, state.place_figures, state.quarter)
-  live table = data_table.table(@totals.lines, line => line.name, @columns)
+  live table =
+    data_table.table(@totals.lines, line => line.name, @columns, @query, on.query: @query = value)
+
+  task start_at_first_page {
+    restart on state.district
+
+    @query.page = 1
+  }
 
   <section class="panel ledger">
     <header>
       <hgroup>
         <h2>"How it adds up"</h2>
         <p class="hint">
-          "Each column adds up exactly to its last row. The tinted columns hold the estimates for {words.this_year(state.quarter, state.period)}."
+          "Each column adds up exactly to its last row"
+          if @table.page_count > 1 { ", over all the pages" }
+          ". The tinted columns hold the estimates for {words.this_year(state.quarter, state.period)}."
         </p>
       </hgroup>
       <button on.click={download()}><Icon name={icons.download}/>"Download CSV"</button>
@@ -54,6 +66,9 @@ pub view Ledger() {
         </tr>
       }
     </data_table.Table>
+    if @table.page_count > 1 {
+      <data_table.Footer table={@table} label="Pages of the table"/>
+    }
     <ul class="legend"><li><span class="diamond"></span>{doubt_warning}</li></ul>
   </section>
 }

@@ -1,8 +1,10 @@
 // Who reported in which month. Its columns line up with the chart's months.
 import extra/data_table/cells { Cell, move_for }
 import ../rules/calendar { short_name }
+import ../rules/figures { facilities_in }
 import ../state { Gap }
 import ./grid_rows { GridRow, Shade, rows_for }
+import ./pager { Pager, rows_a_page }
 import ./words
 
 pub view ReportingGrid() {
@@ -14,16 +16,26 @@ pub view ReportingGrid() {
         <b>"Click a gap to see whose figures matter most."</b>
       </p>
     </hgroup>
-    <Squares key={state.district?.name else ""}/>
+    <Pages key={state.district?.name else ""}/>
     <Legend/>
   </section>
 }
 
+view Pages() {
+  var page: Size = 1
+
+  if state.district is not none {
+    count = facilities_in(state.place_figures).size
+    <Pager page={edit @page} count={count} page_size={rows_a_page} label="Pages of the grid"/>
+  }
+  <Squares key={@page} page={@page}/>
+}
+
 // Tab stops at one square, and the arrow keys move from there.
-view Squares() {
+view Squares(page: Int) {
   var cursor = Cell { line: 0, column: state.period.month_count() - 1 }
   live rows =
-    rows_for(state.place_name, state.district, state.place_figures, state.period, state.bar)
+    rows_for(state.place_name, state.district, state.place_figures, state.period, state.bar, page)
 
   fn move_cursor(event: KeyEvent) {
     if event.alt { return }

@@ -1,0 +1,62 @@
+// The page with as many facilities as a file may have.
+import random
+import test_tabs { css }
+import ./file_steps { downloaded, tab_with }
+import ./plain_model { number_in }
+
+with test_tabs
+
+// Over a quarter of the facilities are silent in the last quarter, and other reports are missing
+// now and then.
+pub fn largest_file(districts: Int) -> List<Text> {
+  var rng = random.new(1), lines: List<Text> = ["district,facility,year,month,reported"]
+  for id in 0..1000 {
+    for month in 0..24 {
+      is_missing = (id % 7 < 2 and month >= 21) or rng.chance(0.01)
+      figure = if is_missing { "" } else { "{rng.between(1800, 2200)}" }
+      lines.push(
+        "Woreda {id % districts + 1},Health Center {id + 1},{2016 + month / 12},{month % 12 + 1},{figure}"
+      )
+    }
+  }
+
+  lines
+}
+
+test "sixty districts are all on show, in order of name, and add up" {
+  set_time_limit(120s)
+  tab = tab_with(largest_file(60))
+  names = List.filled_by(60, i => "Woreda {i + 1}")
+  expect tab.texts(css(".tile b")) == names and tab.texts(css("[role=grid] .link")) == names
+  expect tab.texts(css(".ledger td:first-child"))[..60] == names
+  totals = tab.texts(css(".ledger td:nth-child(3)")).filter_map(text => number_in(text))
+  expect totals[..60].sum() == totals[60] and downloaded(tab).size == 24_001
+}
+
+test "a thousand facilities in one district come a page at a time" {
+  set_time_limit(120s)
+  tab = tab_with(largest_file(1))
+  tab.type("Choose a district", "Woreda 1")
+  expect tab.count(css("[role=grid] tbody tr")) == 61 and tab.count(css(".ledger tbody tr")) == 61
+  whole = tab.texts(css(".ledger .whole td"))
+  tab.click(css("[aria-label='Pages of the table'] button", text: "17"))
+  expect tab.texts(css(".ledger td:first-child"))[39..] == ["Health Center 1000", "All of Woreda 1"]
+  expect tab.texts(css(".ledger .whole td")) == whole
+
+  tab.click(css("[aria-label='Pages of the grid'] button", text: "17"))
+  expect tab.is_visible("Facilities 961–1,000 of 1,000")
+  expect tab.texts(css("[role=grid] tbody th"))[..2] == ["Woreda 1", "Health Center 961"]
+
+  // A facility's own square opens the list at the page that it's on.
+  for id in [967, 968, 974, 975] {
+    tab.click("Health Center {id}, December 2017: no report")
+    expect tab.texts(css(".chosen b")) == ["Health Center {id}"]
+    tab.click("Close")
+  }
+
+  tab.click(css("#square-0-23"))
+  first_page = tab.texts(css(".ranking b"))
+  tab.click(css("[aria-label='Pages of the list'] button", text: "2"))
+  silent = largest_file(1).count(line => line.ends_with("2017,12,"))
+  expect first_page.size == 150 and Set.of(first_page + tab.texts(css(".ranking b"))).size == silent
+}
