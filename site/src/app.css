@@ -17,9 +17,9 @@ main { display: grid; grid-template-columns: minmax(0, 1fr) 21.5rem; gap: 1.1rem
 .evidence:focus { outline: none }
 
 .question { scroll-margin-top: 5rem; display: flex; flex-wrap: wrap; align-items: center; justify-content: space-between; gap: 0.5rem 1rem }
-.question > * { display: flex; flex-wrap: wrap; align-items: center; gap: 0.4rem }
-.question select { width: auto }
-.question .link { font-weight: 700 }
+.question > * { display: flex; flex-wrap: wrap; align-items: center; gap: 0.4rem; min-width: 0; overflow-wrap: anywhere }
+.question select { width: auto; max-width: min(16rem, 100%) }
+.question .link { max-width: 100%; font-weight: 700; text-align: start }
 
 @media (max-width: 1200px) {
   main { grid-template-columns: minmax(0, 1fr) }

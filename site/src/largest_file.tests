@@ -1,7 +1,7 @@
 // The page with as many facilities as a file may have.
 import random
-import test_tabs { css }
-import ./file_steps { downloaded, tab_with }
+import test_tabs { css, open_tab }
+import ./file_steps { choose_file, downloaded, tab_with }
 import ./plain_model { number_in }
 
 with test_tabs
@@ -44,7 +44,7 @@ test "a thousand facilities in one district come a page at a time" {
   expect tab.texts(css(".ledger .whole td")) == whole
 
   tab.click(css("[aria-label='Pages of the grid'] button", text: "17"))
-  expect tab.is_visible("Facilities 961–1,000 of 1,000")
+  expect tab.texts(css(".pager .hint")) == List.filled(2, "Facilities 961–1,000 of 1,000")
   expect tab.texts(css("[role=grid] tbody th"))[..2] == ["Woreda 1", "Health Center 961"]
 
   // A facility's own square opens the list at the page that it's on.
@@ -59,4 +59,20 @@ test "a thousand facilities in one district come a page at a time" {
   tab.click(css("[aria-label='Pages of the list'] button", text: "2"))
   silent = largest_file(1).count(line => line.ends_with("2017,12,"))
   expect first_page.size == 150 and Set.of(first_page + tab.texts(css(".ranking b"))).size == silent
+}
+
+test "on a phone the largest file fits, even with long names and the largest figures" {
+  set_time_limit(120s)
+  long = "Highlands".repeat(8)
+  tab = open_tab("/")
+  tab.resize(360, 740)
+  lines = largest_file(60).map(line => line.replace("Woreda 1,Health", "{long},{long}"))
+  choose_file(tab, "{long}.csv", lines.map(line => line.replace(",2000", ",1000000")))
+  expect not tab.overflows_horizontally(css("html"))
+  expect tab.bounding_box(css(".ledger .whole td:first-child")).width < 200.0
+  tab.type("Choose a district", long)
+  expect not tab.overflows_horizontally(css("html"))
+  tab.click(css("#square-0-23"))
+  tab.click(css(".ranking li:first-child button"))
+  expect not tab.overflows_horizontally(css("dialog"))
 }

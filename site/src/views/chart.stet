@@ -39,7 +39,7 @@ pub view Chart() {
   >
     for tick in @axis.ticks() {
       <div class="tick" aria-hidden="true" style.bottom="{@axis.percent_up(tick)}%">
-        <span>{tick.with_commas()}</span>
+        <span>{@axis.label(tick)}</span>
       </div>
     }
     <svg

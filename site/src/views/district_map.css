@@ -18,6 +18,6 @@
 .map .silence-mark { position: absolute; top: 1.9cqw; left: 50%; translate: -50% }
 
 .tiles { display: grid; grid-template-columns: repeat(auto-fill, minmax(5.8rem, 1fr)); gap: 1px }
-.tiles .tile { position: relative; isolation: isolate; height: auto; min-height: 3rem; padding: 0.4rem; border-radius: 8px; font-size: 0.8rem; overflow-wrap: anywhere }
+.tiles .tile { position: relative; isolation: isolate; height: auto; min-height: 3rem; padding: 0.75rem 0.4rem 0.5rem; border-radius: 8px; font-size: 0.8rem; overflow-wrap: anywhere }
 .tiles .tile::before { inset: 2px; border-radius: 6px }
 .tiles .silence-mark { position: absolute; top: 0; right: 0; font-size: 0.7rem }

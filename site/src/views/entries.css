@@ -1,5 +1,5 @@
-.entry-form { grid-area: 5 / 1 / 6 / -1; display: grid; grid-template-columns: minmax(0, 1fr) auto auto; align-items: end; gap: 0.4rem; margin-top: 0.6rem }
-.entry-form > * { margin: 0 }
+.entry-form { grid-area: 5 / 1 / 6 / -1; display: grid; grid-template-columns: minmax(0, 1fr) auto auto; gap: 0.4rem; margin-top: 0.6rem }
+.entry-form > * { align-self: end; margin: 0 }
 .entry-form p { grid-column: 1 / -1; font-size: 0.85rem }
 
 .panel:focus { outline: none }

@@ -1,4 +1,4 @@
-.gap-sheet { width: min(28rem, 100vw); max-width: none; overflow-wrap: anywhere; scroll-padding-bottom: 12rem }
+.gap-sheet { width: min(28rem, 100vw); max-width: none; overflow-wrap: anywhere; scroll-padding-bottom: 14rem }
 .gap-sheet::backdrop { background: #0002; backdrop-filter: none }
 
 header { display: flex; align-items: center; justify-content: space-between }

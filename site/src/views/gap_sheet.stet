@@ -47,7 +47,7 @@ view MonthTotals(due: List<Figure>) {
 
   <dl class="month-totals">
     <div>
-      <dt>"Reports in"</dt><dd>"{due.count(figure => not figure.is_missing())} of {due.size}"</dd>
+      <dt>"Reports in"</dt><dd>"{due.count(figure => not figure.is_missing()).with_commas()} of {due.size.with_commas()}"</dd>
     </div>
     <div><dt>"Reported visits"</dt><dd>{reported_count(@total.reported)}</dd></div>
     if due.any(figure => figure.is_missing()) {
@@ -62,7 +62,7 @@ view MonthTotals(due: List<Figure>) {
 view Ranking(due: List<Figure>, gap: Gap) {
   // The order is fixed as the sheet opens, so that a call doesn't move the rows under the pointer.
   var order = most_important_first(due).map(figure => figure.facility.id)
-  var page: Size = (@order.find_where(id => id == gap.facility_id) else 0) / ranked_a_page + 1
+  var page: Int = (@order.find_where(id => id == gap.facility_id) else 0) / ranked_a_page + 1
   live largest = max(1, due.map(at_stake).max() else 0)
 
   if @order.is_empty() {

@@ -12,3 +12,9 @@ header { display: flex; flex-wrap: wrap; align-items: center; justify-content: s
 
 .whole td { border-top: 2px solid var(--foreground); font-weight: 700; font-variant-numeric: tabular-nums }
 .whole td + td { text-align: end }
+
+/* The names are pinned, so a long one mustn't cover the figures. */
+.line-name { display: block; width: max-content; max-width: min(20rem, 42vw); white-space: normal; overflow-wrap: anywhere }
+
+.long :global(.pin-first) { max-height: 75vh }
+.long .whole td { position: sticky; bottom: 0; background: var(--card) }

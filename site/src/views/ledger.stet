@@ -5,7 +5,7 @@ import extra/data_table { Query, column }
 import ../rules/spreadsheet { to_csv }
 import ../rules/tally { Line, tally_of }
 import ../state
-import ./pager { rows_a_page }
+import ./pager { Pager, rows_a_page, rows_in_sight }
 import ./words { estimated_count, reported_count }
 
 const doubt_warning = "Includes a likely typing error"
@@ -37,7 +37,7 @@ pub view Ledger() {
     @query.page = 1
   }
 
-  <section class="panel ledger">
+  <section class="panel ledger" class.long={@totals.lines.size > rows_in_sight}>
     <header>
       <hgroup>
         <h2>"How it adds up"</h2>
@@ -49,6 +49,12 @@ pub view Ledger() {
       </hgroup>
       <button on.click={download()}><Icon name={icons.download}/>"Download CSV"</button>
     </header>
+    <Pager
+      page={edit @query.page}
+      count={@totals.lines.size}
+      page_size={rows_a_page}
+      label="Pages of the table"
+    />
     <data_table.Table
       table={@table}
       label="Visits in {state.place_name}"
@@ -66,9 +72,6 @@ pub view Ledger() {
         </tr>
       }
     </data_table.Table>
-    if @table.page_count > 1 {
-      <data_table.Footer table={@table} label="Pages of the table"/>
-    }
     <ul class="legend"><li><span class="diamond"></span>{doubt_warning}</li></ul>
   </section>
 }
@@ -88,7 +91,7 @@ view Amount(line: Line, field: Text) {
       if line.gap_estimate is none
         and line.typo_adjustment is none => "{reported_count(line.reported)}"
     "with_estimates" => <Estimate visits={line.with_estimates}/>
-    else => "{line.name}"
+    else => <span class="line-name">"{line.name}"</span>
   }
 }
 

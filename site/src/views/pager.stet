@@ -5,12 +5,15 @@ import ../opened/dataset { most_districts }
 // A region's districts always fit on one page.
 pub const rows_a_page = most_districts
 
+// A table with more rows than this, which only a file has, keeps its headings in sight.
+pub const rows_in_sight = 20
+
 // Pages count from 1.
 pub fn page_of<T: Copy + Owned>(items: [T], page: Int, page_size: Int) -> List<T> {
   items[min((page - 1) * page_size, items.size)..min(page * page_size, items.size)]
 }
 
-pub view Pager(edit page: Size, count: Size, page_size: Size, label: Str) {
+pub view Pager(edit page: Int, count: Size, page_size: Size, label: Str) {
   if count <= page_size { return }
 
   (first, last) = ((@page - 1) * page_size + 1, min(@page * page_size, count))

@@ -20,6 +20,15 @@ pub fn Axis.reaching(highest: Int) -> Axis {
 
 pub fn Axis.ticks(self) -> List<Int> { List.filled_by(@top / @step + 1, i => i * @step) }
 
+// Eight digits wouldn't fit beside the chart on a phone.
+pub fn Axis.label(self, tick: Int) -> Text {
+  if @top >= 10_000_000 and tick > 0 {
+    "{(tick / 1_000_000).with_commas()}M"
+  } else {
+    tick.with_commas()
+  }
+}
+
 pub fn Axis.percent_up(self, visits: Int) -> F64 { F64(visits) * 100.0 / F64(@top) }
 
 // Returns an SVG path through each month's value, with a break where there's none.
@@ -54,6 +63,8 @@ fn Axis.position(self, month: Int, visits: Int) -> Text {
 
 expect Axis.reaching(118_000).ticks() == [0, 20_000, 40_000, 60_000, 80_000, 100_000, 120_000]
 expect Axis.reaching(0).ticks() == [0, 1]
+expect Axis.reaching(7_999_999).label(2_000_000) == "2,000,000"
+expect Axis.reaching(8_000_000).label(2_000_000) == "2M"
 
 test "a line goes down to a zero, and breaks at a gap" {
   axis = Axis { step: 50, top: 100 }

@@ -20,6 +20,16 @@ thead b { display: block; color: var(--foreground) }
   white-space: nowrap;
 }
 
+.panel { container-type: inline-size }
+.long { align-items: start; max-height: 75vh }
+.long thead { position: sticky; top: 0; z-index: 3; background: var(--card) }
+.long .square { scroll-margin-top: 2.5rem }
+
+/* Where the months all fit, they stick to the window, and the grid needn't scroll. */
+@container (min-width: 47rem) {
+  .long { max-height: none; overflow: visible }
+}
+
 .whole th { font-weight: 700 }
 .whole > * { padding-bottom: 0.5rem }
 .link { font-size: inherit }

@@ -4,7 +4,7 @@ import ../rules/calendar { short_name }
 import ../rules/figures { facilities_in }
 import ../state { Gap }
 import ./grid_rows { GridRow, Shade, rows_for }
-import ./pager { Pager, rows_a_page }
+import ./pager { Pager, rows_a_page, rows_in_sight }
 import ./words
 
 pub view ReportingGrid() {
@@ -22,7 +22,7 @@ pub view ReportingGrid() {
 }
 
 view Pages() {
-  var page: Size = 1
+  var page = 1
 
   if state.district is not none {
     count = facilities_in(state.place_figures).size
@@ -46,7 +46,7 @@ view Squares(page: Int) {
     Window.focus("square-{@cursor.line}-{@cursor.column}")
   }
 
-  <div class="scroller">
+  <div class="scroller" class.long={@rows.size > rows_in_sight}>
     <table role="grid" aria-label="Reports by month" on.keydown={move_cursor(event)}>
       <thead><MonthNames/></thead>
       <tbody>

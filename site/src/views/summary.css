@@ -2,8 +2,8 @@
 .headline h1 { font-size: clamp(1.6rem, 2.7vw, 2.3rem); line-height: 1.1 }
 .headline p { max-width: 48rem; min-height: 2lh; margin-top: 0.5rem; font-size: 1rem }
 .silence { font-weight: 600 }
-.local-falls { margin-top: 0.4rem; color: var(--fall); font-size: 1rem; font-weight: 600 }
-.local-falls .link { color: inherit; font: inherit }
+.local-falls { margin-top: 0.4rem; color: var(--fall); font-size: 1rem; font-weight: 600; overflow-wrap: anywhere }
+.local-falls .link { max-width: 100%; color: inherit; font: inherit }
 
 .trend-cards { display: grid; grid-template-columns: repeat(3, 1fr); gap: 1.25rem }
 .trend-card + .trend-card { padding-inline-start: 1.25rem; border-inline-start: 1px solid var(--border) }
