@@ -1,15 +1,18 @@
 // The rules against the plain model, with no page between them.
 import random { Rng }
 import ./invented/world { invent }
+import ./opened/dataset { Dataset }
+import ./opened/entering { Answer, with_answers }
 import ./plain_model {
   History, Inbox, Record, best_guess, covered_in, has_typo_in, histories_of, sent_in, verdict_from,
   within,
 }
-import ./rules/assess { Entry, Report, assess }
-import ./rules/calendar { Quarter }
+import ./rules/assess { Call, Entry, Report, assess }
+import ./rules/calendar { Period, Quarter }
 import ./rules/coverage { Bar }
 import ./rules/figures { in_place }
 import ./rules/places { District, Facility }
+import ./rules/spreadsheet { to_csv }
 import ./rules/timeline { Point, timeline_of }
 import ./rules/verdict { judge }
 
@@ -19,9 +22,13 @@ type Scenario = Int where 1 <= it <= 10_000
 type Weeks = Int where 0 <= it <= 10
 
 fn expect_agreement(entries: [Entry], everyone: [History], district: District?, bar: Bar) {
+  (first, last) = (everyone[0].first, everyone[0].last)
+  period = Period { first_year: 2025, first, last }
+  by_name = Map.of(everyone, history => (history.facility.name, history))
   all_figures = assess(entries)
+  expect all_figures.size == everyone.size * (last - first + 1)
   for figure in all_figures {
-    history = everyone[figure.facility.id]
+    history = by_name[figure.facility.name]
     is_believed = history.believed(figure.month) is not none
     expect figure.usual == history.usual and figure.reported() == history.sent[figure.month]
     expect figure.is_usable() == is_believed
@@ -32,16 +39,20 @@ fn expect_agreement(entries: [Entry], everyone: [History], district: District?, 
 
   (shown, place) = (in_place(all_figures, district), within(district, everyone))
   steady = place.filter(history => history.is_steady())
-  expect timeline_of(shown, sidama.period, bar) == List.filled_by(24, month => Point {
-    month,
-    reported: sent_in(place, month),
-    steady: sent_in(steady, month),
-    with_estimates: best_guess(place, month, everyone, bar: bar),
-    coverage: covered_in(place, month),
-    has_doubts: has_typo_in(place, month),
-  })
+  expect timeline_of(shown, period, bar)
+    == List.filled_by(24, month => Point {
+      month,
+      reported: sent_in(place, month),
+      steady: sent_in(steady, month),
+      with_estimates: best_guess(place, month, everyone, bar: bar),
+      coverage: covered_in(place, month),
+      has_doubts: has_typo_in(place, month),
+    })[first..=last]
 
   for i, quarter in Quarter.all {
+    is_covered = first <= 3 * i and 14 + 3 * i <= last
+    expect period.quarters().has(quarter) == is_covered
+    if not is_covered { continue }
     expect judge(shown, quarter, bar) == verdict_from(12 + 3 * i, place, everyone, bar)
   }
 }
@@ -89,7 +100,7 @@ test "the rules agree with the model in a small, odd region, whatever the report
   var rng = random.new(seed), entries = List<Entry>(), records = List<Record>()
   for id in 0..rng.between(1, 9) {
     district = if id % 3 == 2 { Woreda.hula.district() } else { Woreda.dale.district() }
-    facility = Facility { id, name: "", district }
+    facility = Facility { id, name: "F{id}", district }
     (volume, trouble) = ([1, 8, 300, 300, 1000][rng.below(5)], [0.0, 0.1, 0.6][rng.below(3)])
     first_month = if rng.chance(0.2) { 12 * rng.between(1, 2) } else { 0 }
     var sent = List<Int?>(), months_phoned = List<Int>()
@@ -107,4 +118,67 @@ test "the rules agree with the model in a small, odd region, whatever the report
   rng.shuffle(edit entries)
   expect_agreement(entries, everyone, none, bar)
   expect_agreement(entries, everyone, Woreda.dale.district(), 50)
+}
+
+fn row_for(facility: Facility, month: Int, report: Report?) -> Text {
+  figure = report?.visits.with_commas() else ""
+  status = report?.arrival.name.replace("_", " ") else ""
+  "{facility.district.label},{facility.name},{2025 + month / 12},{month % 12 + 1},\"{figure}\",{status}"
+}
+
+test "an odd file and its entries agree with the model, and so does its download" (
+  seed: u32,
+  bar: Bar,
+) {
+  var rng = random.new(seed), rows = List<Text>(), records = List<Record>()
+  start = 3 * rng.below(4)
+  (first, last) = (rng.between(0, start), rng.between(start + 14, 23))
+  districts = [District { name: "1", label: "Dale" }, District { name: "2", label: "Hula" }]
+  for id in 0..rng.between(1, 9) {
+    facility = Facility { id, name: "F{id}", district: districts[id % 3 / 2] }
+    (volume, trouble) = ([8, 300, 1000, 200_000][rng.below(4)], [0.0, 0.1, 0.6][rng.below(3)])
+    opens = if rng.chance(0.2) { 12 * rng.between(1, 2) } else { 0 }
+    var record = Record { facility, sent: List.filled(24, none), months_phoned: [], first, last }
+    for month in first..=last {
+      var report = if month < opens { none } else { odd_report(volume, trouble, edit rng) }
+
+      // Every file needs a figure above zero, and each facility's last row is always there.
+      if id == 0 and month == first { report = Report { visits: volume, arrival: :on_time } }
+      if report is not none or month == last or rng.chance(0.5) {
+        rows.push(row_for(facility, month, report))
+      }
+
+      record.sent[month] = report?.visits
+      if report?.arrival == :by_phone { record.months_phoned.push(month) }
+    }
+
+    records.push(record)
+  }
+
+  rng.shuffle(edit rows)
+  dataset =
+    Dataset.read("odd.csv", "district,facility,year,month,reported,status\n{rows.join("\n")}")
+  expect_agreement(dataset.entries, histories_of(records), none, bar)
+
+  var answers = Map<Call, Answer>()
+  for figure in assess(dataset.entries) {
+    if figure.is_usable() or rng.chance(0.7) { continue }
+    (facility, visits) = (figure.facility, [0, 5, 300, 1_000_000][rng.below(4)])
+    answers[Call { facility_id: facility.id, month: figure.month }] = Answer {
+      facility,
+      visits,
+      replaced: figure.reported(),
+    }
+
+    for edit record in records {
+      if record.facility.name != facility.name { continue }
+      record.sent[figure.month] = visits
+      record.months_phoned.push(figure.month)
+    }
+  }
+
+  entries = with_answers(dataset.entries, answers)
+  expect_agreement(entries, histories_of(records), districts[0], bar)
+  again = Dataset.read("again.csv", to_csv(assess(entries), dataset.period))
+  expect_agreement(again.entries, histories_of(records), none, bar)
 }

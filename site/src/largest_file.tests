@@ -76,3 +76,26 @@ test "on a phone the largest file fits, even with long names and the largest fig
   tab.click(css(".ranking li:first-child button"))
   expect not tab.overflows_horizontally(css("dialog"))
 }
+
+// Three tiny facilities phone in a million each, which makes their neighbors' estimates a
+// millionfold too.
+test "the wildest estimates that a file can cause are still added up" {
+  set_time_limit(120s)
+  var lines: List<Text> = ["district,facility,year,month,reported,status"]
+  for id in 0..1000 {
+    (district, before, after) = match id {
+      0..=2 => ("Wild", "1", "1000000")
+      3..=500 => ("Wild", "1000000", "")
+      else => ("Tame", "1000000", "1000000")
+    }
+
+    for month in 1..=3 {
+      lines.push("{district},F{id},2023,{month},{before},")
+      lines.push("{district},F{id},2024,{month},{after},by phone")
+    }
+  }
+
+  tab = tab_with(lines)
+  tab.type(css("#bar"), "50")
+  expect tab.has_text(css(".headline"), "up to ≈1,494,000,000,000,000 of")
+}

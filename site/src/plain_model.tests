@@ -7,17 +7,17 @@ import ./rules/silence { Silence }
 import ./rules/trends { Trends }
 import ./rules/verdict { Finding, Verdict }
 
-// One facility's 24 months.
-pub data Record { facility: Facility, sent: List<Int?>, months_phoned: List<Int> }
+// One facility's 24 months. Nothing was due or sent before `first` or after `last`.
+pub data Record { facility: Facility, sent: List<Int?>, months_phoned: List<Int>, first: Int = 0, last: Int = 23 }
 
-pub data History { facility: Facility, usual: Int, sent: List<Int?>, months_phoned: List<Int> }
+pub data History { facility: Facility, usual: Int, sent: List<Int?>, months_phoned: List<Int>, first: Int = 0, last: Int = 23 }
 
 pub fn histories_of(records: [Record]) -> List<History> {
   known = records.filter_map(record => own_usual(record.sent))
   records.map(record => {
-    Record { facility, sent, months_phoned } = record
+    Record { facility, sent, months_phoned, first, last } = record
     usual = own_usual(sent) else (if known.is_empty() { 1 } else { middle(known) })
-    History { facility, usual, sent, months_phoned }
+    History { facility, usual, sent, months_phoned, first, last }
   })
 }
 
@@ -81,7 +81,7 @@ pub fn History.believed(self, month: Int) -> Int? {
 }
 
 pub fn History.is_steady(self) -> Bool {
-  List.filled_by(24, month => @believed(month)).all(visits => visits is not none)
+  List.filled_by(24, month => @believed(month))[@first..=@last].all(visits => visits is not none)
 }
 
 pub fn History.guess(self, month: Int, everyone: [History]) -> Int {

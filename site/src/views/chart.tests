@@ -1,4 +1,6 @@
 import test_tabs { BrowserTab, css, open_tab }
+import ../file_steps { tab_with }
+import ../opened/small_file { small_file, with_line }
 import ../plain_model { History, best_guess, has_typo_in, histories, number_in, sent_in }
 
 import ../sidama
@@ -136,4 +138,16 @@ test "the arrow keys read out each month just as pointing does, in any place" {
     expect keyboard.texts(css(".readout")) == mouse.texts(css(".readout"))
     keyboard.press("left")
   }
+}
+
+test "a file's chart has just its months, each in its place, and the keys stop at its ends" {
+  tab = tab_with(with_line(small_file(), "South,A,2023,4,", "South,A,2023,4,1500"))
+  expect_line(tab, "reported", List.filled_by(18, i => some(if i == 1 { 2500 } else { 2000 })))
+  expect tab.attribute(css(".chart svg"), "viewBox") == "0 0 720 240"
+  expect tab.attribute(css("#month-19"), "tabindex") == "0"
+  (end, key) = each(("#month-2", "left"), ("#month-19", "right"))
+  tab.focus(css(end))
+  tab.press(key)
+  expect tab.attribute(css(end), "tabindex") == "0"
+  expect tab.texts(css(".readout b")) == [if key == "left" { "March 2023" } else { "August 2024" }]
 }
