@@ -8,9 +8,22 @@ import ./rules/trends { Trends }
 import ./rules/verdict { Finding, Verdict }
 
 // One facility's 24 months. Nothing was due or sent before `first` or after `last`.
-pub data Record { facility: Facility, sent: List<Int?>, months_phoned: List<Int>, first: Int = 0, last: Int = 23 }
+pub data Record {
+  facility: Facility,
+  sent: List<Int?>,
+  months_phoned: List<Int>,
+  first: Int = 0,
+  last: Int = 23,
+}
 
-pub data History { facility: Facility, usual: Int, sent: List<Int?>, months_phoned: List<Int>, first: Int = 0, last: Int = 23 }
+pub data History {
+  facility: Facility,
+  usual: Int,
+  sent: List<Int?>,
+  months_phoned: List<Int>,
+  first: Int = 0,
+  last: Int = 23,
+}
 
 pub fn histories_of(records: [Record]) -> List<History> {
   known = records.filter_map(record => own_usual(record.sent))

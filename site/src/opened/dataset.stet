@@ -52,6 +52,13 @@ pub fn Dataset.read(file_name: Str, text: Str) -> Dataset fails Refusal {
 }
 
 fn period_of(rows: [Row]) -> Period fails Refusal {
+  // It runs from the earliest row to the latest, and every row is in one of its two years.
+  spec months = rows.map(row => 12 * (row.year - result.first_year) + row.month - 1)
+  claim if succeeds { months.has(result.first) and months.has(result.last) }
+  claim if succeeds {
+    every month in months { result.first <= month <= result.last }
+  }
+
   years = Set.of(rows.map(row => row.year)).keys().sorted()
   if years.is_empty() { fail Refusal { reason: "It has no rows under its header." } }
   if years.size != 2 or years[1] - years[0] != 1 {
@@ -64,8 +71,8 @@ fn period_of(rows: [Row]) -> Period fails Refusal {
     fail Refusal { reason: "Its rows {found}, and have to be from exactly two consecutive years." }
   }
 
-  months = rows.map(row => month_of(row, years[0]))
-  (some(first), some(last)) = (months.min(), months.max()) else panic("there are rows")
+  covered = rows.map(row => month_of(row, years[0]))
+  (some(first), some(last)) = (covered.min(), covered.max()) else panic("there are rows")
   Period { first_year: years[0], first, last }
 }
 

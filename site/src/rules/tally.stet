@@ -7,6 +7,7 @@ import ./meaning {
   visits_in_gap, visits_sent,
 }
 import ./places { District, Facility }
+import ./sums { subtotals_add_up }
 import ./trends { Comparison, compare }
 
 part tally_lemmas

@@ -68,14 +68,13 @@ proof fn parts_add_up<P: Exact>(
 
   prove every column: Column { lines.sum(line => cell(line, column)) == cell(whole, column) } by {
     cell_is_sum(whole, figures, quarter, column)
-    sums_by_part(parts, owns, figures, figure => share(figure, quarter, column))
-    sums_match(
+    subtotals_add_up(
+      parts,
+      owns,
       lines,
       line => cell(line, column),
-      parts,
-      owner => figures
-        .filter(figure => owns(owner, figure))
-        .sum(figure => share(figure, quarter, column)),
+      figures,
+      figure => share(figure, quarter, column),
     )
   }
 }
@@ -110,51 +109,4 @@ proof fn cell_is_sum(line: Line, figures: [Figure], quarter: Quarter, column: Co
 
   due = quarter_from(figures, first_month(quarter, column))
   prove cell(line, column) == due.sum(figure => amount_for(figure, column))
-}
-
-proof fn sums_by_part<P: Exact>(
-  parts: [P],
-  owns: fn(P, Figure) -> Bool,
-  figures: [Figure],
-  amount: fn(Figure) -> Int,
-) {
-  require every figure in figures { parts.count(owner => owns(owner, figure)) == 1 }
-  claim parts.sum(owner => figures.filter(figure => owns(owner, figure)).sum(amount))
-    == figures.sum(amount)
-
-  if figures.is_empty() { return }
-  (first, rest) = (figures[0], figures[1..])
-  sums_by_part(parts, owns, rest, amount)
-  sum_grows(
-    parts,
-    owner => owns(owner, first),
-    amount(first),
-    owner => rest.filter(figure => owns(owner, figure)).sum(amount),
-    owner => figures.filter(figure => owns(owner, figure)).sum(amount),
-  )
-}
-
-proof fn sum_grows<P: Exact>(
-  parts: [P],
-  gains: fn(P) -> Bool,
-  gain: Int,
-  before: fn(P) -> Int,
-  after: fn(P) -> Int,
-) {
-  require every owner in parts {
-    after(owner) == before(owner) + (if gains(owner) { gain } else { 0 })
-  }
-
-  claim parts.sum(after) == parts.sum(before) + parts.count(gains) * gain
-}
-
-proof fn sums_match<P: Exact>(
-  lines: [Line],
-  shown: fn(Line) -> Int,
-  parts: [P],
-  subtotal: fn(P) -> Int,
-) {
-  require lines.size == parts.size
-    and every i, owner in parts { shown(lines[i]) == subtotal(owner) }
-  claim lines.sum(shown) == parts.sum(subtotal)
 }

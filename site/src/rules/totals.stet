@@ -1,7 +1,8 @@
 // Adds figures up. What was reported and what was estimated never share a field.
-import ./figures { Figure, in_district }
-import ./meaning { as_estimated, as_reported, visits_for_typo, visits_in_gap }
+import ./figures { Figure }
+import ./meaning { as_estimated, as_reported, visits_for_typo, visits_in_gap, visits_sent }
 import ./places { District }
+import ./sums { subtotals_add_up }
 
 pub data Total {
   // This is none if nobody reported, which isn't the same as reports that add up to zero.
@@ -62,43 +63,43 @@ pub spec fn each_is_in_one(figures: [Figure], districts: [District]) -> Bool {
   }
 }
 
-// This holds for any figures, and so for any month or quarter.
+// This holds for any figures, and so for any month or quarter. `total_of` claims `is_total`.
 pub proof fn districts_add_up(
   districts: [District],
+  subtotals: [Total],
+  region: Total,
   figures: [Figure],
-  subtotal: fn(District) -> Total,
 ) {
-  require each_is_in_one(figures, districts)
-  require every district in districts {
-    subtotal(district) == total_of(in_district(figures, district))
+  require each_is_in_one(figures, districts) and subtotals.size == districts.size
+  require is_total(region, figures) and every i, district in districts {
+    is_total(subtotals[i], figures.filter(figure => is_in(district, figure)))
   }
 
-  spec region = total_of(figures)
-  claim districts.sum(district => subtotal(district).reported else 0) == (region.reported else 0)
-  claim districts.sum(district => subtotal(district).gap_estimate) == region.gap_estimate
-  claim districts.sum(district => subtotal(district).typo_adjustment) == region.typo_adjustment
+  claim subtotals.sum(total => total.reported else 0) == (region.reported else 0)
+  claim subtotals.sum(total => total.gap_estimate) == region.gap_estimate
+  claim subtotals.sum(total => total.typo_adjustment) == region.typo_adjustment
 
-  sums_by_district(
-    districts,
-    figures,
-    reported_part,
-    district => subtotal(district).reported else 0,
-  )
-  sums_by_district(districts, figures, gap_part, district => subtotal(district).gap_estimate)
-  sums_by_district(districts, figures, typo_part, district => subtotal(district).typo_adjustment)
+  sums_by_district(districts, subtotals, figures, visits_sent, total => total.reported else 0)
+  sums_by_district(districts, subtotals, figures, visits_in_gap, total => total.gap_estimate)
+  sums_by_district(districts, subtotals, figures, visits_for_typo, total => total.typo_adjustment)
 }
 
 // Every figure is in exactly one district, so none is lost or counted twice.
 proof fn sums_by_district(
   districts: [District],
+  subtotals: [Total],
   figures: [Figure],
   part: fn(Figure) -> Int,
-  subtotal: fn(District) -> Int,
+  amount: fn(Total) -> Int,
 ) {
-  require each_is_in_one(figures, districts)
-  require every district in districts {
-    subtotal(district) == in_district(figures, district).sum(part)
+  require each_is_in_one(figures, districts) and subtotals.size == districts.size
+  require every i, district in districts {
+    amount(subtotals[i]) == figures.filter(figure => is_in(district, figure)).sum(part)
   }
 
-  claim districts.sum(subtotal) == figures.sum(part)
+  claim subtotals.sum(amount) == figures.sum(part)
+
+  subtotals_add_up(districts, is_in, subtotals, amount, figures, part)
 }
+
+spec fn is_in(district: District, figure: Figure) -> Bool { figure.facility.district == district }

@@ -47,7 +47,10 @@ view MonthTotals(due: List<Figure>) {
 
   <dl class="month-totals">
     <div>
-      <dt>"Reports in"</dt><dd>"{due.count(figure => not figure.is_missing()).with_commas()} of {due.size.with_commas()}"</dd>
+      <dt>"Reports in"</dt>
+      <dd>
+        "{due.count(figure => not figure.is_missing()).with_commas()} of {due.size.with_commas()}"
+      </dd>
     </div>
     <div><dt>"Reported visits"</dt><dd>{reported_count(@total.reported)}</dd></div>
     if due.any(figure => figure.is_missing()) {

@@ -1,0 +1,77 @@
+// Lemmas about adding figures up a part at a time. A part is a district or a facility.
+import ./figures { Figure }
+
+pub proof fn subtotals_add_up<P: Exact, L: Exact>(
+  parts: [P],
+  owns: fn(P, Figure) -> Bool,
+  lines: [L],
+  shown: fn(L) -> Int,
+  figures: [Figure],
+  amount: fn(Figure) -> Int,
+) {
+  require every figure in figures { parts.count(owner => owns(owner, figure)) == 1 }
+  require lines.size == parts.size and every i, owner in parts {
+    shown(lines[i]) == figures.filter(figure => owns(owner, figure)).sum(amount)
+  }
+
+  claim lines.sum(shown) == figures.sum(amount)
+
+  sums_by_part(parts, owns, figures, amount)
+  sums_match(
+    lines,
+    shown,
+    parts,
+    owner => figures.filter(figure => owns(owner, figure)).sum(amount),
+  )
+}
+
+proof fn sums_by_part<P: Exact>(
+  parts: [P],
+  owns: fn(P, Figure) -> Bool,
+  figures: [Figure],
+  amount: fn(Figure) -> Int,
+) {
+  require every figure in figures { parts.count(owner => owns(owner, figure)) == 1 }
+  claim parts.sum(owner => figures.filter(figure => owns(owner, figure)).sum(amount))
+    == figures.sum(amount)
+
+  if figures.is_empty() {
+    sum_bounds(parts, owner => figures.filter(figure => owns(owner, figure)).sum(amount), 0, 0)
+    return
+  }
+
+  (first, rest) = (figures[0], figures[1..])
+  sums_by_part(parts, owns, rest, amount)
+  sum_grows(
+    parts,
+    owner => owns(owner, first),
+    amount(first),
+    owner => rest.filter(figure => owns(owner, figure)).sum(amount),
+    owner => figures.filter(figure => owns(owner, figure)).sum(amount),
+  )
+}
+
+proof fn sum_grows<P: Exact>(
+  parts: [P],
+  gains: fn(P) -> Bool,
+  gain: Int,
+  before: fn(P) -> Int,
+  after: fn(P) -> Int,
+) {
+  require every owner in parts {
+    after(owner) == before(owner) + (if gains(owner) { gain } else { 0 })
+  }
+
+  claim parts.sum(after) == parts.sum(before) + parts.count(gains) * gain
+}
+
+proof fn sums_match<P: Exact, L: Exact>(
+  lines: [L],
+  shown: fn(L) -> Int,
+  parts: [P],
+  subtotal: fn(P) -> Int,
+) {
+  require lines.size == parts.size
+    and every i, owner in parts { shown(lines[i]) == subtotal(owner) }
+  claim lines.sum(shown) == parts.sum(subtotal)
+}
