@@ -10,7 +10,7 @@ import ./plain_model {
 import ./rules/assess { Call, Entry, Report, assess }
 import ./rules/calendar { Period, Quarter }
 import ./rules/coverage { Bar }
-import ./rules/figures { in_place }
+import ./rules/figures { by_district }
 import ./rules/places { District, Facility }
 import ./rules/spreadsheet { to_csv }
 import ./rules/timeline { Point, timeline_of }
@@ -37,7 +37,8 @@ fn expect_agreement(entries: [Entry], everyone: [History], district: District?, 
     }
   }
 
-  (shown, place) = (in_place(all_figures, district), within(district, everyone))
+  shown = if district is some(chosen) { by_district(all_figures)[chosen] } else { all_figures }
+  place = within(district, everyone)
   steady = place.filter(history => history.is_steady())
   expect timeline_of(shown, period, bar)
     == List.filled_by(24, month => Point {

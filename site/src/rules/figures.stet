@@ -40,12 +40,6 @@ pub fn in_district(figures: [Figure], district: District) -> List<Figure> {
   figures.filter(figure => figure.facility.district == district)
 }
 
-pub fn in_place(figures: [Figure], place: District?) -> List<Figure> {
-  claim result == figures.filter(figure => place is none or place == figure.facility.district)
-
-  if place is some(district) { in_district(figures, district) } else { figures }
-}
-
 pub fn at_facility(figures: [Figure], id: Int) -> List<Figure> {
   figures.filter(figure => figure.facility.id == id)
 }
