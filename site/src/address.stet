@@ -10,6 +10,7 @@ pub const longest_wait = 10
 
 pub type Scenario = Int where 1 <= it <= scenario_count
 pub type Weeks = Int where 0 <= it <= longest_wait
+pub type Opening = Int where it >= 1
 
 pub data Address {
   scenario: Scenario = 1,
@@ -52,13 +53,13 @@ pub fn Address.href(self) -> Href {
 
 // A file's address holds nothing from the file. `opening` counts the files that were opened since
 // the page was loaded, and a district goes by its number.
-pub data FileAddress { opening: Int, district: Int? = none, bar: Bar = default_bar }
+pub data FileAddress { opening: Opening, district: Int? = none, bar: Bar = default_bar }
 
 // Returns none for a scenario's address.
 pub fn FileAddress.parse(url: Str) -> FileAddress? {
   parts = web.query_pairs(url)
   FileAddress {
-    opening: try part(parts, "file").to_int(),
+    opening: try Opening.of(try part(parts, "file").to_int()),
     district: part(parts, "district").to_int(),
     bar: bar_from(part(parts, "require")) else default_bar,
   }

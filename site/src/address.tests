@@ -25,3 +25,5 @@ test "a file's address reads back, and a scenario's is never taken for one" (
   expect FileAddress.parse(settable.href()) == settable
   expect FileAddress.parse(scenario.href()) is none
 }
+
+expect FileAddress.parse("/?scenario=5&file={each("", "0", "-1", "x.csv")}") is none

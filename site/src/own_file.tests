@@ -230,3 +230,25 @@ test "an earlier file's address never shows a later file" {
   tab.click("Return to your file")
   expect tab.title() == "next · Trends With Missing Reports"
 }
+
+test "Back closes a file's gap list, with whatever was being typed in it" {
+  tab = tab_with(with_a_gap())
+  tab.click("May 2024: 85%")
+  tab.click("Enter figure for C, North")
+  tab.back()
+  expect tab.count(css("dialog")) == 0 and tab.is_visible("Scenario 1")
+}
+
+test "a district that the file doesn't have is ignored" {
+  tab = open_tab("/?file=1&district=3")
+  choose_file(tab, "small.csv", small_file())
+  tab.back()
+  expect tab.title() == "small · Trends With Missing Reports"
+}
+
+test "random clicking and typing doesn't break the page while a file is open" {
+  set_time_limit(120s)
+  tab = tab_with_an_entry()
+  if each(true, false) { tab.click("May 2024: 100%") }
+  tab.run_random_steps(40)
+}

@@ -164,7 +164,7 @@ pub fn close_gap() { @gap = none }
 
 // Back and Forward still work while a gap is open, and it shouldn't outlast its grid.
 task close_gap_on_leaving {
-  restart on @scenario, @district, @is_invented, own_file.is_on_show
+  restart on @scenario, @district, @is_invented, own_file.is_on_show, own_file.openings
 
   close_gap()
 }
