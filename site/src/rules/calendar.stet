@@ -15,7 +15,11 @@ pub data Period { first_year: Int, first: Month, last: Month } where first <= la
 
 pub fn Period.month_count(self) -> Size { @last - @first + 1 }
 
-pub fn Period.months(self) -> List<Month> { List.filled_by(@month_count(), i => @first + i) }
+pub fn Period.months(self) -> List<Month> {
+  claim result.size == @last - @first + 1 and every i, month in result { month == @first + i }
+
+  List.filled_by(@month_count(), i => @first + i)
+}
 
 pub fn Period.year_of(self, month: Month) -> Int { @first_year + month / 12 }
 
