@@ -179,6 +179,9 @@ test "the page asks before entries are lost, and keeps them unless it's told to 
   try_to_leave(tab, way)
   expect tab.has_text(css("dialog"), "You’ll lose 1 entry.")
   tab.click("Cancel")
+
+  // The pointer is left over the chart, where it would show a readout.
+  tab.hover(css("h1"))
   expect tab.texts(css("main")) == before
 
   try_to_leave(tab, way)

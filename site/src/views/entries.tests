@@ -76,5 +76,8 @@ test "facilities of the same name have their own entries, and starting over take
   enter(tab, "A, South", 14, "0")
   tab.click("Start over")
   tab.click("Take back all")
+
+  // The pointer is left over the chart, where it would show a readout.
+  tab.hover(css("h1"))
   expect tab.texts(css("main")) == before and tab.is_disabled("Start over")
 }
