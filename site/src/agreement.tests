@@ -9,11 +9,14 @@ import ./plain_model {
 }
 import ./rules/assess { Call, Entry, Report, assess }
 import ./rules/calendar { Period, Quarter }
+import ./rules/changes
 import ./rules/coverage { Bar }
 import ./rules/figures { by_district }
 import ./rules/places { District, Facility }
 import ./rules/spreadsheet { to_csv }
+import ./rules/tally { tally_of }
 import ./rules/timeline { Point, timeline_of }
+import ./rules/trends { Trends }
 import ./rules/verdict { judge }
 
 import ./sidama { Woreda }
@@ -55,6 +58,23 @@ fn expect_agreement(entries: [Entry], everyone: [History], district: District?, 
     expect period.quarters().has(quarter) == is_covered
     if not is_covered { continue }
     expect judge(shown, quarter, bar) == verdict_from(12 + 3 * i, place, everyone, bar)
+
+    tally = tally_of("here", district, shown, quarter)
+    for line in tally.lines + [tally.whole] {
+      own = place.filter(history => {
+        [history.facility.name, history.facility.district.label, "All of here"].has(line.name)
+      })
+
+      row = changes.row_for(line, bar)
+      expected: Trends? = if verdict_from(12 + 3 * i, own, everyone, bar) is :called(_, found, _) {
+        found
+      } else {
+        none
+      }
+
+      expect row.reported_change == expected?.reported
+        and row.estimated_change == expected?.estimated
+    }
   }
 }
 

@@ -29,7 +29,7 @@ test "sixty districts are all on show, in order of name, and add up" {
   names = List.filled_by(60, i => "Woreda {i + 1}")
   expect tab.texts(css(".tile b")) == names and tab.texts(css("[role=grid] .link")) == names
   expect tab.texts(css(".ledger td:first-child"))[..60] == names
-  totals = tab.texts(css(".ledger td:nth-child(3)")).filter_map(text => number_in(text))
+  totals = tab.texts(css(".ledger td:nth-child(5)")).filter_map(text => number_in(text))
   expect totals[..60].sum() == totals[60] and downloaded(tab).size == 24_001
 }
 

@@ -15,7 +15,8 @@ test "a scenario's download opens on the same figures, whatever its estimates sa
   expect tab.title() == "mine · Trends With Missing Reports" and tab.value("Quarter") == "fourth"
   expect cards(tab) == ["−14.5%", "+0.6%", "−1.9%"]
   expect warns_of(tab, "24 silent facilities", "≈44,728")
-  expect tab.texts(css(".ledger .whole td"))[..3] == ["All of mine", "338,835", "289,744"]
+  expect tab.texts(css(".ledger .whole td"))[..5]
+    == ["All of mine", "−14.5%", "−1.9%", "338,835", "289,744"]
 }
 
 test "the small file shows just its own months and years" {
@@ -23,7 +24,7 @@ test "the small file shows just its own months and years" {
   expect tab.texts(css("[aria-label=Quarter] option")) == ["Apr–Jun 2024"]
   expect tab.has_text(css(".question"), "against Apr–Jun 2023")
   expect cards(tab) == ["0.0%", "0.0%", "0.0%"]
-  expect tab.texts(css(".ledger .whole td"))[1..3] == ["6,000", "6,000"]
+  expect tab.texts(css(".ledger .whole td"))[3..5] == ["6,000", "6,000"]
   expect tab.is_visible("5 of 5 facilities have a clean record")
   expect tab.count(css(".square")) == 3 * 18 and tab.count(css(".square.shade-complete")) == 3 * 18
   expect tab.count(css(".month")) == 18 and tab.count(css(".month.thin")) == 0

@@ -208,8 +208,16 @@ fn expect_table(tab: BrowserTab, sight: Sight) {
 fn row(name: Str, place: [History], sight: Sight) -> List<Text> {
   before = sums_from(sight.start - 12, place, sight.everyone)
   sums = sums_from(sight.start, place, sight.everyone)
+  (reported, estimated) = match verdict_from(sight.start, place, sight.everyone, sight.bar) {
+    :called(_, changes, _) => ("{signed(changes.reported)}%", "{signed(changes.estimated)}%")
+    _ if before.sent == 0 => ("No baseline", "No baseline")
+    else => ("Not called", "Not called")
+  }
+
   [
     name,
+    reported,
+    estimated,
     exactly(before.sent),
     exactly(sums.sent),
     "{before.missing}",

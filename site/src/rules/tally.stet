@@ -1,14 +1,16 @@
 // The table in which a place's parts add up to the place.
 import fields
 import ./calendar { Quarter }
+import ./coverage { Bar, is_enough }
 import ./figures { Figure, by_facility, districts_in, facilities_in, in_district, in_months }
 import ./meaning {
-  as_estimated, as_reported, has_gap, has_typo, quarter_from, start_of, visits_for_typo,
+  as_estimated, as_reported, has_gap, has_typo, month_of, quarter_from, start_of, visits_for_typo,
   visits_in_gap, visits_sent,
 }
 import ./places { District, Facility }
 import ./sums { subtotals_add_up }
 import ./trends { Comparison, compare }
+import ./verdict { thinnest_month }
 
 part tally_lemmas
 
@@ -21,7 +23,10 @@ pub data Line {
   had_doubts_before: Bool,
   gap_estimate: Int?,
   typo_adjustment: Int?,
+  with_estimates_before: Int,
   with_estimates: Int,
+  // The percentage of the usual volume with a usable report, in the thinnest compared month.
+  least_coverage: Int,
 }
 
 pub Line is fields.Fields
@@ -89,7 +94,15 @@ pub spec fn describes(line: Line, figures: [Figure], quarter: Quarter) -> Bool {
     and line.gap_estimate == (if has_gap(after) { some(after.sum(visits_in_gap)) } else { none })
     and line.typo_adjustment
       == (if has_typo(after) { some(after.sum(visits_for_typo)) } else { none })
+    and line.with_estimates_before == as_estimated(before)
     and line.with_estimates == as_estimated(after)
+    and every bar: Bar {
+      (line.least_coverage >= bar) == is_covered(figures, quarter, bar)
+    }
+}
+
+pub spec fn is_covered(figures: [Figure], quarter: Quarter, bar: Bar) -> Bool {
+  every month in quarter.compared_months() { is_enough(month_of(figures, month), bar) }
 }
 
 pub spec fn is_by_district(
@@ -152,7 +165,9 @@ fn line_for(name: Str, figures: [Figure], quarter: Quarter) -> Line {
     had_doubts_before: due_before.any(figure => figure.is_doubted()),
     gap_estimate: if reports_missing > 0 { after.gap_estimate } else { none },
     typo_adjustment: if has_doubts { after.typo_adjustment } else { none },
+    with_estimates_before: before.with_estimates(),
     with_estimates: after.with_estimates(),
+    least_coverage: thinnest_month(figures, quarter).1,
   }
 }
 

@@ -70,9 +70,9 @@ test "facilities of the same name have their own entries, and starting over take
   enter(tab, "A, South", 14, "900")
   enter(tab, "A, North", 14, "90")
   expect tab.texts(css(".entries b")) == ["A, South", "A, North"]
-  expect tab.texts(css(".ledger td:nth-child(3)")) == ["2,990", "2,900", "5,890"]
+  expect tab.texts(css(".ledger td:nth-child(5)")) == ["2,990", "2,900", "5,890"]
   tab.click("Take back A, South, May 2024")
-  expect tab.texts(css(".ledger td:nth-child(3)")) == ["2,990", "2,000", "4,990"]
+  expect tab.texts(css(".ledger td:nth-child(5)")) == ["2,990", "2,000", "4,990"]
   enter(tab, "A, South", 14, "0")
   tab.click("Start over")
   tab.click("Take back all")

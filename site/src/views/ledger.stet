@@ -2,8 +2,10 @@
 import browser
 import icons { Icon }
 import extra/data_table { Query, column }
+import ../rules/changes { Row, row_for }
 import ../rules/spreadsheet { to_csv }
-import ../rules/tally { Line, tally_of }
+import ../rules/tally { tally_of }
+import ../rules/trends { Change }
 import ../state
 import ./pager { Pager, rows_a_page, rows_in_sight }
 import ./words { estimated_count, reported_count }
@@ -15,21 +17,27 @@ pub view Ledger() {
 
   // A heading breaks only where it says to, since a browser would break it after a quarter's dash.
   live columns = [
-    column("name", if state.district is none { "District" } else { "Facility" }),
-    column("reported_before", "Reported,\n{words.last_year(state.quarter, state.period)}"),
-    column("reported", "Reported,\n{words.this_year(state.quarter, state.period)}"),
+    column("line.name", if state.district is none { "District" } else { "Facility" }),
+    column("reported_change", "Change\nas reported"),
+    column("estimated_change", "Change,\ngaps estimated", cell_class: "estimated-column"),
+    column("line.reported_before", "Reported,\n{words.last_year(state.quarter, state.period)}"),
+    column("line.reported", "Reported,\n{words.this_year(state.quarter, state.period)}"),
     column(
-      "reports_missing_before",
+      "line.reports_missing_before",
       "Reports missing,\n{words.last_year(state.quarter, state.period)}",
     ),
-    column("reports_missing", "Reports missing,\n{words.this_year(state.quarter, state.period)}"),
-    column("gap_estimate", "Estimated\nin gaps", cell_class: "estimated-column"),
-    column("typo_adjustment", "Typo\nadjustment", cell_class: "estimated-column"),
-    column("with_estimates", "With\nestimates", cell_class: "estimated-column"),
+    column(
+      "line.reports_missing",
+      "Reports missing,\n{words.this_year(state.quarter, state.period)}",
+    ),
+    column("line.gap_estimate", "Estimated\nin gaps", cell_class: "estimated-column"),
+    column("line.typo_adjustment", "Typo\nadjustment", cell_class: "estimated-column"),
+    column("line.with_estimates", "With\nestimates", cell_class: "estimated-column"),
   ]
   live totals = tally_of(state.place_name, state.district, state.place_figures, state.quarter)
+  live rows = @totals.lines.map(line => row_for(line, state.bar))
   live table =
-    data_table.table(@totals.lines, line => line.name, @columns, @query, on.query: @query = value)
+    data_table.table(@rows, row => row.line.name, @columns, @query, on.query: @query = value)
 
   task start_at_first_page {
     restart on state.district
@@ -42,7 +50,7 @@ pub view Ledger() {
       <hgroup>
         <h2>"How it adds up"</h2>
         <p class="hint">
-          "Each column adds up exactly to its last row"
+          "Each column of visits or reports adds up exactly to its last row"
           if @table.page_count > 1 { ", over all the pages" }
           ". The tinted columns hold the estimates for {words.this_year(state.quarter, state.period)}."
         </p>
@@ -67,31 +75,52 @@ pub view Ledger() {
         }
         <tr class="whole">
           for shown in @columns key shown.field {
-            <td><Amount line={@totals.whole} field={shown.field}/></td>
+            <td><Amount row={row_for(@totals.whole, state.bar)} field={shown.field}/></td>
           }
         </tr>
       }
     </data_table.Table>
+    <p class="hint">
+      "A change comes from its own row’s figures. It isn’t called unless each compared month has usable "
+      "reports for {state.bar}% of that row’s usual volume. Estimates assume that silent facilities stayed open."
+    </p>
     <ul class="legend"><li><span class="diamond"></span>{doubt_warning}</li></ul>
   </section>
 }
 
-view Amount(line: Line, field: Text) {
+view Amount(row: Row, field: Text) {
+  line = row.line
+
   match field {
-    "reported_before" => <Reported
+    "reported_change" => <Percentage row={row} change={row.reported_change}/>
+    "estimated_change" => <Percentage row={row} change={row.estimated_change} class="estimate"/>
+    "line.reported_before" => <Reported
       visits={line.reported_before}
       has_doubts={line.had_doubts_before}
     />
-    "reported" => <Reported visits={line.reported} has_doubts={line.typo_adjustment is not none}/>
-    "reports_missing_before" => "{line.reports_missing_before}"
-    "reports_missing" => "{line.reports_missing}"
-    "gap_estimate" => <Estimate visits={line.gap_estimate}/>
-    "typo_adjustment" => <Estimate visits={line.typo_adjustment}/>
-    "with_estimates"
+    "line.reported" => <Reported
+      visits={line.reported}
+      has_doubts={line.typo_adjustment is not none}
+    />
+    "line.reports_missing_before" => "{line.reports_missing_before}"
+    "line.reports_missing" => "{line.reports_missing}"
+    "line.gap_estimate" => <Estimate visits={line.gap_estimate}/>
+    "line.typo_adjustment" => <Estimate visits={line.typo_adjustment}/>
+    "line.with_estimates"
       if line.gap_estimate is none
         and line.typo_adjustment is none => "{reported_count(line.reported)}"
-    "with_estimates" => <Estimate visits={line.with_estimates}/>
+    "line.with_estimates" => <Estimate visits={line.with_estimates}/>
     else => <span class="line-name">"{line.name}"</span>
+  }
+}
+
+view Percentage(row: Row, change: Change?, ...span) {
+  if change is some(amount) {
+    <span ...>{words.percent(amount)}</span>
+  } else {
+    <span class="muted">
+      {if row.has_no_baseline() { "No baseline" } else { "Not called" }}
+    </span>
   }
 }
 

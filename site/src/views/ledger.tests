@@ -12,7 +12,7 @@ fn numbers_in(tab: BrowserTab, position: Int) -> List<Int?> {
 }
 
 fn expect_columns_add_up(tab: BrowserTab) {
-  for position in 2..=8 {
+  for position in 4..=10 {
     var numbers = numbers_in(tab, position)
     total = numbers.pop() else panic("the ledger has rows")
     expect numbers.size >= 10 and numbers.sum(number => number else 0) == (total else 0)
@@ -28,8 +28,8 @@ test "each district's reported totals are what it sent, and they add up to the r
   tab = open_tab("/")
   var places = sidama.districts.map(district => histories(district))
   places.push(histories())
-  expect numbers_in(tab, 2) == places.map(place => sent_from(9, place))
-  expect numbers_in(tab, 3) == places.map(place => sent_from(21, place))
+  expect numbers_in(tab, 4) == places.map(place => sent_from(9, place))
+  expect numbers_in(tab, 5) == places.map(place => sent_from(21, place))
   expect_columns_add_up(tab)
 }
 
@@ -38,8 +38,8 @@ test "the rows and their total both follow the quarter that's chosen" {
   tab = open_tab("/?district={district?.name else ""}")
   for i, quarter in ["Jan–Mar 2026", "Apr–Jun 2026", "Jul–Sep 2026", "Oct–Dec 2026"] {
     tab.type("Quarter", quarter)
-    expect numbers_in(tab, 2).last() == some(sent_from(3 * i, histories(district)))
-    expect numbers_in(tab, 3).last() == some(sent_from(12 + 3 * i, histories(district)))
+    expect numbers_in(tab, 4).last() == some(sent_from(3 * i, histories(district)))
+    expect numbers_in(tab, 5).last() == some(sent_from(12 + 3 * i, histories(district)))
     expect_columns_add_up(tab)
   }
 }
@@ -66,8 +66,8 @@ test "the region's estimates are in columns of their own" {
 test "a district's facilities add up to it, and a silent one has no total" {
   tab = open_tab("/?district=boricha")
   place = histories(Woreda.boricha.district())
-  expect numbers_in(tab, 3)[..place.size] == place.map(history => sent_from(21, [history]))
-  reported = tab.texts(css(".ledger td:nth-child(3)"))
+  expect numbers_in(tab, 5)[..place.size] == place.map(history => sent_from(21, [history]))
+  reported = tab.texts(css(".ledger td:nth-child(5)"))
   expect reported.has("No reports") and reported.has("0")
   expect_columns_add_up(tab)
 }
@@ -75,15 +75,15 @@ test "a district's facilities add up to it, and a silent one has no total" {
 // Wenancho Clinic sent nothing for October 2025, so its 756 visits are those of two months.
 test "a report that's missing from the earlier quarter is counted, under its own heading" {
   tab = open_tab("/?district=boricha")
-  expect tab.texts(css(".ledger tbody tr:nth-child(8) td"))[..5]
-    == ["Wenancho Clinic", "756", "1,213", "1", "0"]
-  expect tab.texts(css(".ledger th"))[3..5]
+  expect tab.texts(css(".ledger tbody tr:nth-child(8) td"))[..7]
+    == ["Wenancho Clinic", "Not called", "Not called", "756", "1,213", "1", "0"]
+  expect tab.texts(css(".ledger th"))[5..7]
     == ["Reports missing, Oct–Dec 2025", "Reports missing, Oct–Dec 2026"]
 }
 
 test "a total that includes a likely typing error is marked" {
   tab = open_tab("/")
-  marked = tab.texts(css(".ledger tr:has(td:nth-child(2) .diamond) td:first-child"))
+  marked = tab.texts(css(".ledger tr:has(td:nth-child(4) .diamond) td:first-child"))
   expect marked == ["Aleta Wendo", "All of Sidama"]
 }
 
@@ -96,7 +96,7 @@ test "sorting leaves the total at the bottom" {
 test "sorting keeps silent facilities apart from those that reported zero" {
   tab = open_tab("/?district=boricha")
   tab.click("Reported, Oct–Dec 2026")
-  reported = tab.texts(css(".ledger tr:not(.whole) td:nth-child(3)"))
+  reported = tab.texts(css(".ledger tr:not(.whole) td:nth-child(5)"))
   expect reported[0] == "0" and reported[reported.size - 2..] == ["No reports", "No reports"]
 }
 

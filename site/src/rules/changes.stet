@@ -1,0 +1,72 @@
+// How far each line of the table rose or fell.
+import fields
+import ./calendar { Quarter }
+import ./coverage { Bar }
+import ./figures { Figure }
+import ./meaning { as_estimated, as_reported, is_change, quarter_from, start_of, visits_sent }
+import ./tally { Line, describes, is_covered }
+import ./trends { Change, change_between }
+import ./verdict { judge }
+
+// A row has both changes, or neither.
+pub data Row { line: Line, reported_change: Change?, estimated_change: Change? }
+
+pub Row is fields.Fields
+
+// This is apart from the tally, so that moving the bar doesn't add a large file up again.
+pub fn row_for(line: Line, bar: Bar) -> Row {
+  claim result.line == line
+
+  changes = changes_of(line, bar)
+  Row { line, reported_change: changes?.0, estimated_change: changes?.1 }
+}
+
+fn changes_of(line: Line, bar: Bar) -> (Change, Change)? {
+  if line.least_coverage < bar { return none }
+  (
+    try change_between(try line.reported_before, try line.reported),
+    try change_between(line.with_estimates_before, line.with_estimates),
+  )
+}
+
+// Silence isn't a reported zero, so a row that sent nothing a year ago is only short of reports.
+pub fn Row.has_no_baseline(self) -> Bool { @line.reported_before == 0 }
+
+// `tally_of` claims that each of its lines describes its own figures.
+pub proof fn a_row_has_its_own_changes(line: Line, figures: [Figure], quarter: Quarter, bar: Bar) {
+  require describes(line, figures, quarter)
+
+  spec row = row_for(line, bar)
+  spec before = quarter_from(figures, start_of(quarter) - 12)
+  spec after = quarter_from(figures, start_of(quarter))
+  claim if row.reported_change is some(change) {
+    is_change(change, before.sum(visits_sent), after.sum(visits_sent))
+  }
+
+  claim if row.estimated_change is some(change) {
+    is_change(change, as_estimated(before), as_estimated(after))
+  }
+
+  claim row.has_no_baseline() == (as_reported(before) == 0)
+  claim if row.has_no_baseline() or not is_covered(figures, quarter, bar) {
+    row.reported_change is none and row.estimated_change is none
+  }
+}
+
+// The table never gives a change that the place's own cards would withhold, or a different one, and
+// withholds none that they'd give.
+pub proof fn a_row_agrees_with_its_verdict(
+  line: Line,
+  figures: [Figure],
+  quarter: Quarter,
+  bar: Bar,
+) {
+  require describes(line, figures, quarter)
+
+  spec row = row_for(line, bar)
+  claim match judge(figures, quarter, bar) {
+    :called(_, trends, _) =>
+      row.reported_change == trends.reported and row.estimated_change == trends.estimated
+    :too_little(_, _) | :no_baseline => row.reported_change is none and row.estimated_change is none
+  }
+}
