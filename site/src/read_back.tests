@@ -1,7 +1,8 @@
 // Reads every panel of the page, and compares it with the plain model.
 import test_tabs { BrowserTab, css, open_tab }
 import ./plain_model {
-  History, Inbox, best_guess, covered_in, sent_in, steady_share_in, sums_from, verdict_from, within,
+  History, Inbox, best_guess, covered_in, number_in, sent_in, steady_share_in, sums_from,
+  verdict_from, within,
 }
 import ./rules/places { District }
 import ./rules/trends { Trends }
@@ -18,6 +19,7 @@ pub data Sight {
   district: District? = none,
   start: Int = 21,
   bar: Int = 70,
+  is_fall_first: Bool = false,
 }
 
 pub fn Sight.place(self) -> List<History> { within(@district, @everyone) }
@@ -193,16 +195,20 @@ fn expect_coverage(tab: BrowserTab, sight: Sight) {
 }
 
 fn expect_table(tab: BrowserTab, sight: Sight) {
-  rows = if sight.district is none {
-    sidama.districts.flat_map(
-      district => row(district.label, within(district, sight.everyone), sight)
-    )
+  var rows = if sight.district is none {
+    sidama.districts.map(district => row(district.label, within(district, sight.everyone), sight))
   } else {
-    sight.place().flat_map(history => row(history.facility.name, [history], sight))
+    sight.place().map(history => row(history.facility.name, [history], sight))
+  }
+
+  if sight.is_fall_first {
+    rows.sort_by(
+      cells => number_in(cells[2].replace(".", "").replace("%", "")) else Int.max_value()
+    )
   }
 
   whole = row("All of {sight.district?.label else "Sidama"}", sight.place(), sight)
-  expect tab.texts(css(".ledger tbody td")) == rows + whole
+  expect tab.texts(css(".ledger tbody td")) == rows.flat_map(cells => cells) + whole
 }
 
 fn row(name: Str, place: [History], sight: Sight) -> List<Text> {

@@ -1,10 +1,12 @@
-// Each row's change in "How it adds up".
+// Each row's change in "How it adds up", and the switch that orders the rows by it.
 import test_tabs { BrowserTab, css, open_tab }
-import ./file_steps { cards, tab_with }
+import ./file_steps { cards, downloaded, enter, tab_with }
 import ./opened/small_file { small_file, with_line }
 import ./sidama
 
 with test_tabs
+
+const switch = "Biggest fall first"
 
 fn column(tab: BrowserTab, position: Int) -> List<Text> {
   tab.texts(css(".ledger tbody td:nth-child({position})"))
@@ -64,11 +66,13 @@ test "each district's two changes come straight after its name" {
 }
 
 test "the total's change is its own, and a row that reported zero has no baseline" {
-  expect changes(north_of(with_quarter(mixed_fortunes(), "North,A", 2023, "0"))) == [
-    "A: No baseline, No baseline",
+  tab = north_of(with_quarter(mixed_fortunes(), "North,A", 2023, "0"))
+  tab.click(switch)
+  expect changes(tab) == [
     "B: −100.0%, −100.0%",
     "C: −10.0%, −10.0%",
     "D: −10.0%, −10.0%",
+    "A: No baseline, No baseline",
     "All of North: −13.3%, −13.3%",
   ]
 }
@@ -97,4 +101,96 @@ test "a change's heading sorts by its number, with the rows that have none last"
   expect column(tab, 1) == ["B", "D", "A", "C", "All of North"]
   tab.click(heading)
   expect column(tab, 1) == ["A", "D", "B", "C", "All of North"]
+}
+
+test "the switch changes the table's order, and nothing else" {
+  tab = third_quarter()
+  rows = tab.texts(css(".ledger tbody tr"))
+  (address, download, panels) =
+    (tab.address(), downloaded(tab), tab.texts(css(".evidence, .context")))
+  expect not tab.is_checked(switch)
+
+  tab.click(switch)
+  expect column(tab, 1) == [
+    "Aleta Wendo", "Hula", "Dale", "Aroresa", "Shebedino", "Arbegona", "Hawassa Zuria",
+    "Loka Abaya", "Wondo Genet", "Gorche", "Bensa", "Boricha", "All of Sidama",
+  ]
+  expect column(tab, 3)[..2] == ["+1.9%", "+1.9%"]
+  expect tab.texts(css(".ledger tbody tr")).sorted() == rows.sorted()
+  expect tab.address() == address and downloaded(tab) == download
+  expect tab.texts(css(".evidence, .context")) == panels
+
+  tab.click(switch)
+  expect tab.texts(css(".ledger tbody tr")) == rows
+}
+
+test "the switch stays on in another district and quarter, until a reload" {
+  tab = third_quarter()
+  tab.click(switch)
+  tab.type("Choose a district", "Boricha")
+  tab.type("Quarter", "Oct–Dec 2026")
+  expect tab.is_checked(switch)
+  expect changes(tab)[..3] == [
+    "Furuma Health Center: −1.1%, −1.1%",
+    "Harela Health Center: 0.0%, 0.0%",
+    "Burancho Clinic: +0.5%, +0.5%",
+  ]
+  expect changes(tab)[10..] == ["Morancho Clinic: +7.6%, +7.6%", "All of Boricha: +2.9%, +2.9%"]
+  tab.reload()
+  expect not tab.is_checked(switch)
+}
+
+test "a fall to zero comes first, ties keep their order, and Back leaves the switch on" {
+  tab = north_of(mixed_fortunes())
+  tab.click(switch)
+  expect changes(tab) == [
+    "B: −100.0%, −100.0%",
+    "C: −10.0%, −10.0%",
+    "D: −10.0%, −10.0%",
+    "A: +50.0%, +50.0%",
+    "All of North: −22.0%, −22.0%",
+  ]
+  tab.back()
+  tab.back()
+  expect column(tab, 1).last() == "All of Sidama" and tab.is_checked(switch)
+}
+
+test "the order goes by the change with gaps estimated, and follows an entry" {
+  tab = tab_with(
+    with_quarter(with_line(small_file(), "North,A,2024,5,", ""), "South,A", 2024, "980")
+  )
+  tab.click(switch)
+  expect changes(tab) == ["South: −2.0%, −2.0%", "North: −3.3%, 0.0%", "All of small: −2.7%, −1.0%"]
+  enter(tab, "A, North", 14, "0")
+  expect changes(tab)
+    == ["North: −3.3%, −3.3%", "South: −2.0%, −2.0%", "All of small: −2.7%, −2.7%"]
+}
+
+test "the order runs over all the pages, and starts at the first" {
+  var lines: List<Text> = ["district,facility,year,month,reported"]
+  for id in 1..=61 {
+    for month in 0..15 {
+      visits = if id == 61 and month >= 12 { 50 } else { 100 }
+      lines.push("East,F{id},{2023 + month / 12},{month % 12 + 1},{visits}")
+    }
+  }
+
+  tab = tab_with(lines)
+  tab.type("Choose a district", "East")
+  second_page = css("[aria-label='Pages of the table'] button", text: "2")
+  if each(false, true) { tab.click(second_page) }
+  tab.click(switch)
+  expect changes(tab)[..2] == ["F61: −50.0%, −50.0%", "F1: 0.0%, 0.0%"]
+  expect column(tab, 1)[1..] == List.filled_by(59, i => "F{i + 1}") + ["All of East"]
+  tab.click(second_page)
+  expect changes(tab) == ["F60: 0.0%, 0.0%", "All of East: −0.8%, −0.8%"]
+}
+
+test "the switch and a heading's sort each end the other" {
+  tab = north_of(mixed_fortunes())
+  tab.click("Reported, Apr–Jun 2024")
+  tab.click(switch)
+  expect column(tab, 1)[..4] == ["B", "C", "D", "A"] and tab.is_checked(switch)
+  tab.click("Reported, Apr–Jun 2024")
+  expect column(tab, 1)[..4] == ["B", "A", "C", "D"] and not tab.is_checked(switch)
 }

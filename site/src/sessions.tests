@@ -18,6 +18,7 @@ type Step =
   | move_bar(Notch)
   | wait(weeks: Notch)
   | phone_first_in(Month)
+  | flip_switch
   | start_over
   | invent_another
 
@@ -44,6 +45,10 @@ fn expect_session(first_scenario: Int, steps: [Step]) {
         inbox.weeks_waited = weeks
       }
       :phone_first_in(month) => phone_first_in(tab, month, sight, edit inbox)
+      :flip_switch => {
+        tab.click("Biggest fall first")
+        sight.is_fall_first = not sight.is_fall_first
+      }
       :start_over => {
         if tab.is_enabled("Start over") { tab.click("Start over") }
         inbox = Inbox(scenario)
@@ -63,6 +68,9 @@ fn expect_session(first_scenario: Int, steps: [Step]) {
   expect_download(tab, sight)
 
   fresh = open_tab(tab.address(), browser: "fresh")
+
+  // The switch isn't in the address.
+  if sight.is_fall_first { fresh.click("Biggest fall first") }
   expect fresh.texts(css("main")) == tab.texts(css("main"))
   expect_download(fresh, sight)
 }
@@ -172,7 +180,7 @@ test "the page follows every kind of step, in a shuffled order and a random scen
   var steps: List<Step> = [
     :go_to(sidama.districts[rng.below(12)]), :go_to(none), :choose(Quarter.all[rng.below(4)]),
     :move_bar(rng.below(11)), :wait(rng.below(11)), :phone_first_in(rng.below(24)),
-    :phone_first_in(rng.between(21, 23)), :start_over, :invent_another,
+    :phone_first_in(rng.between(21, 23)), :flip_switch, :start_over, :invent_another,
   ]
   rng.shuffle(edit steps)
   expect_session(rng.between(1, 10_000), steps)

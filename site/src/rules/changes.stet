@@ -70,3 +70,22 @@ pub proof fn a_row_agrees_with_its_verdict(
     :too_little(_, _) | :no_baseline => row.reported_change is none and row.estimated_change is none
   }
 }
+
+pub fn biggest_fall_first(rows: [Row]) -> List<Row> {
+  // No row is lost, repeated or altered.
+  claim is_permutation(result, rows)
+  claim every later in 0..result.size {
+    every earlier in 0..later { not fell_further(result[later], result[earlier]) }
+  }
+
+  claim keeps_ties(result, rows, fell_further)
+
+  rows.sorted_by(row => (row.estimated_change is none, row.estimated_change else 0))
+}
+
+// Any row with a percentage goes before one with none.
+pub spec fn fell_further(row: Row, other: Row) -> Bool {
+  change = row.estimated_change else return false
+  other_change = other.estimated_change else return true
+  change < other_change
+}

@@ -1,4 +1,5 @@
-import ./samples { history, sent }
+import ./figures { Reading }
+import ./samples { dale, history, sent }
 import ./tally { tally_of }
 
 fn whole_row(figures: [Figure], bar: Bar = 70) -> Row {
@@ -35,4 +36,16 @@ test "earlier zeros are no baseline, even with an estimate beside them, and sile
   }
 
   expect changes_in(silent) == (none, none) and not whole_row(silent).has_no_baseline()
+}
+
+test "the biggest fall is first, by its rounded change, and rows with none keep their order last" {
+  decembers: List<Reading> = [
+    :missing(1), sent(10_600), sent(9_999), :doubted(1, 1), sent(9_990), sent(0),
+  ]
+  var figures = List<Figure>()
+  for id, reading in decembers { figures += history(id, 10_000, exceptions: [(23, reading)]) }
+  rows = tally_of("Dale", dale, figures, :fourth).lines.map(line => row_for(line, 70))
+  expect biggest_fall_first(rows).map(row => row.line.name)
+    == [5, 2, 4, 1, 0, 3].map(id => "Clinic {id}")
+  expect biggest_fall_first([]).is_empty()
 }

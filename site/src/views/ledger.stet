@@ -2,7 +2,7 @@
 import browser
 import icons { Icon }
 import extra/data_table { Query, column }
-import ../rules/changes { Row, row_for }
+import ../rules/changes { Row, biggest_fall_first, row_for }
 import ../rules/spreadsheet { to_csv }
 import ../rules/tally { tally_of }
 import ../rules/trends { Change }
@@ -11,6 +11,9 @@ import ./pager { Pager, rows_a_page, rows_in_sight }
 import ./words { estimated_count, reported_count }
 
 const doubt_warning = "Includes a likely typing error"
+
+// This is outside the view, so that it lasts when Back leaves a file.
+var is_fall_first = false
 
 pub view Ledger() {
   var query = Query { page_size: rows_a_page }
@@ -36,8 +39,20 @@ pub view Ledger() {
   ]
   live totals = tally_of(state.place_name, state.district, state.place_figures, state.quarter)
   live rows = @totals.lines.map(line => row_for(line, state.bar))
+  live ordered = if @is_fall_first { biggest_fall_first(@rows) } else { @rows }
   live table =
-    data_table.table(@rows, row => row.line.name, @columns, @query, on.query: @query = value)
+    data_table.table(@ordered, row => row.line.name, @columns, @query, on.query: follow(value))
+
+  // The table has one order at a time, which is the switch's or a heading's.
+  fn follow(latest: Query) {
+    @query = latest
+    if latest.sort != "" { @is_fall_first = false }
+  }
+
+  fn set_fall_first(is_on: Bool) {
+    @is_fall_first = is_on
+    @table.show(@query.with_sort("").with_page(1))
+  }
 
   task start_at_first_page {
     restart on state.district
@@ -57,6 +72,15 @@ pub view Ledger() {
       </hgroup>
       <button on.click={download()}><Icon name={icons.download}/>"Download CSV"</button>
     </header>
+    <label>
+      <input
+        type="checkbox"
+        role="switch"
+        checked={@is_fall_first}
+        on.change={set_fall_first(checked)}
+      />
+      "Biggest fall first"
+    </label>
     <Pager
       page={edit @query.page}
       count={@totals.lines.size}
