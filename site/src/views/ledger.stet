@@ -22,7 +22,7 @@ pub view Ledger() {
   live columns = [
     column("line.name", if state.district is none { "District" } else { "Facility" }),
     column("reported_change", "Change\nas reported"),
-    column("estimated_change", "Change,\ngaps estimated", cell_class: "estimated-column"),
+    column("estimated_change", "Change, gaps\nestimated", cell_class: "estimated-column"),
     column("line.reported_before", "Reported,\n{words.last_year(state.quarter, state.period)}"),
     column("line.reported", "Reported,\n{words.this_year(state.quarter, state.period)}"),
     column(

@@ -115,3 +115,23 @@ test "no heading is squeezed onto a third line, which would break its quarter" {
   tab.resize(each(1000, 760, 360), 800)
   expect tab.bounding_box(css(".ledger thead")).height == roomy
 }
+
+test "the whole table fits a window that's 1,280 pixels wide, even beside a scroll bar" {
+  set_time_limit(120s)
+  tab = open_tab(each("/", "/?scenario=5&quarter=third"))
+  tab.resize(1280 - 17, 800)
+  expect not tab.overflows_horizontally(css(".ledger .pin-first"))
+  for district in sidama.districts {
+    tab.type("Choose a district", district.label)
+    expect not tab.overflows_horizontally(css(".ledger .pin-first"))
+  }
+}
+
+test "a phone shows a name and both its changes with no scrolling" {
+  tab = open_tab("/?district=boricha")
+  tab.resize(360, 740)
+  frame = tab.bounding_box(css(".ledger .pin-first"))
+  third = tab.bounding_box(css(".ledger .whole td:nth-child(3)"))
+  expect tab.overflows_horizontally(css(".ledger .pin-first"))
+  expect third.x + third.width <= frame.x + frame.width
+}
