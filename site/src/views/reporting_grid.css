@@ -54,4 +54,8 @@ thead b { display: block; color: var(--foreground) }
 
 @media (max-width: 640px) {
   .scroller { --names-width: 7rem }
+
+  /* A name wraps, since only its end may tell it from the next. */
+  tbody th, .link { line-height: 1.1; text-align: start; white-space: normal; overflow-wrap: anywhere }
+  tbody th { padding-block: 0.15rem }
 }

@@ -1,4 +1,6 @@
 import test_tabs { css, open_tab }
+import ../file_steps { tab_with }
+import ../opened/small_file { small_file }
 import ../plain_model { History, covered_in, has_typo_in, histories }
 
 import ../sidama { Woreda }
@@ -50,4 +52,20 @@ test "a wide screen names each year once, and a narrow one at each quarter" {
   expect tab.texts(css("[role=grid] thead b")) == ["2025", "2026"]
   tab.resize(390, 800)
   expect tab.count(css("[role=grid] thead b")) == 8
+}
+
+test "a phone cuts no name short, whether it's a district's or a facility's" {
+  tab = tab_with(small_file().map(line => {
+    line
+      .replace("North,A", "North,Boset Health Center 9")
+      .replace("North,B,", "North,Boset Health Center 69,")
+      .replace("South", "Southern Highlands Woreda 2")
+  }))
+
+  tab.resize(360, 740)
+  expect not tab.overflows_horizontally(css("[role=grid] tbody tr:last-child th"))
+  tab.type("Choose a district", "North")
+  for name in ["Boset Health Center 9", "Boset Health Center 69"] {
+    expect not tab.overflows_horizontally(css("[role=grid] th", text: name))
+  }
 }
