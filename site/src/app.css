@@ -16,6 +16,9 @@ main { display: grid; grid-template-columns: minmax(0, 1fr) 21.5rem; gap: 1.1rem
 .evidence { grid-template-rows: auto auto auto 1fr }
 .evidence:focus { outline: none }
 
+/* A file can make one column far longer than the other, so its panels keep their own heights. */
+.of-file, .of-file .context { align-items: start }
+
 .question { scroll-margin-top: 5rem; display: flex; flex-wrap: wrap; align-items: center; justify-content: space-between; gap: 0.5rem 1rem }
 .question > * { display: flex; flex-wrap: wrap; align-items: center; gap: 0.4rem; min-width: 0; overflow-wrap: anywhere }
 .question select { width: auto; max-width: min(16rem, 100%) }
@@ -24,6 +27,12 @@ main { display: grid; grid-template-columns: minmax(0, 1fr) 21.5rem; gap: 1.1rem
 @media (max-width: 1200px) {
   main { grid-template-columns: minmax(0, 1fr) }
   .context { grid-template-columns: repeat(2, minmax(0, 1fr)) }
+}
+
+/* The other three panels stack beside a long list of districts. */
+@media (640px < width <= 1200px) {
+  .long .context { grid-template-rows: auto auto 1fr }
+  .long .context > :global(:first-child) { grid-row: span 3 }
 }
 
 @media (max-width: 640px) {

@@ -12,6 +12,7 @@ import ./views/follow_up { FollowUp }
 import ./views/gap_sheet { GapSheet }
 import ./views/ledger { Ledger }
 import ./views/method { Method }
+import ./views/pager { rows_in_sight }
 import ./views/reporting_grid { ReportingGrid }
 import ./views/sources { FileWanted, RefusalNotice, Sources }
 import ./views/summary { Headline, TrendCards }
@@ -48,7 +49,7 @@ view Page() {
 }
 
 view Dashboard() {
-  <main>
+  <main class.of-file={not state.is_invented} class.long={state.districts.size > rows_in_sight}>
     // This takes the focus when a link to a district disappears.
     <div class="evidence" tabindex="-1">
       <Question/>

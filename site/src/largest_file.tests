@@ -33,6 +33,23 @@ test "sixty districts are all on show, in order of name, and add up" {
   expect totals[..60].sum() == totals[60] and downloaded(tab).size == 24_001
 }
 
+test "beside sixty districts, no panel stretches into blank space" {
+  set_time_limit(120s)
+  tab = tab_with(largest_file(60))
+  for district in ["All districts", "Woreda 9"] {
+    tab.type("Choose a district", district)
+    for width in [1280, 1000] {
+      tab.resize(width, 800)
+      panels = tab.bounding_boxes(css("main > div > .panel"))
+      endings = tab.bounding_boxes(css("main > div > .panel > :last-child"))
+      expect panels.size == 6 and endings.size == 6
+      for i, panel in panels {
+        expect panel.y + panel.height - (endings[i].y + endings[i].height) < 30.0
+      }
+    }
+  }
+}
+
 test "a thousand facilities in one district come a page at a time" {
   set_time_limit(120s)
   tab = tab_with(largest_file(1))
