@@ -3,7 +3,9 @@ import fields
 import ./calendar { Quarter }
 import ./coverage { Bar }
 import ./figures { Figure }
-import ./meaning { as_estimated, as_reported, is_change, quarter_from, start_of, visits_sent }
+import ./meaning {
+  as_estimated, as_reported, is_change, is_silent, quarter_from, start_of, visits_sent,
+}
 import ./tally { Line, describes, is_covered }
 import ./trends { Change, change_between }
 import ./verdict { judge }
@@ -47,10 +49,11 @@ pub proof fn a_row_has_its_own_changes(line: Line, figures: [Figure], quarter: Q
     is_change(change, as_estimated(before), as_estimated(after))
   }
 
+  spec can_measure =
+    before.sum(visits_sent) > 0 and as_estimated(before) > 0 and not is_silent(after)
+  claim (row.reported_change is not none) == (is_covered(figures, quarter, bar) and can_measure)
+  claim (row.estimated_change is none) == (row.reported_change is none)
   claim row.has_no_baseline() == (as_reported(before) == 0)
-  claim if row.has_no_baseline() or not is_covered(figures, quarter, bar) {
-    row.reported_change is none and row.estimated_change is none
-  }
 }
 
 // The table never gives a change that the place's own cards would withhold, or a different one, and
@@ -69,6 +72,31 @@ pub proof fn a_row_agrees_with_its_verdict(
       row.reported_change == trends.reported and row.estimated_change == trends.estimated
     :too_little(_, _) | :no_baseline => row.reported_change is none and row.estimated_change is none
   }
+
+  a_row_has_its_own_changes(line, figures, quarter, bar)
+  prove (judge(figures, quarter, bar) is :too_little(_, _)) == not is_covered(figures, quarter, bar)
+  prove (judge(figures, quarter, bar) is :called(_, _, _)) == (row.reported_change is not none)
+  if judge(figures, quarter, bar) is :called(_, trends, _) {
+    before = quarter_from(figures, start_of(quarter) - 12)
+    after = quarter_from(figures, start_of(quarter))
+    rounds_one_way(
+      row.reported_change else 0,
+      trends.reported,
+      before.sum(visits_sent),
+      after.sum(visits_sent),
+    )
+    rounds_one_way(
+      row.estimated_change else 0,
+      trends.estimated,
+      as_estimated(before),
+      as_estimated(after),
+    )
+  }
+}
+
+proof fn rounds_one_way(change: Int, other: Int, before: Int, after: Int) {
+  require is_change(change, before, after) and is_change(other, before, after)
+  claim change == other
 }
 
 pub fn biggest_fall_first(rows: [Row]) -> List<Row> {
