@@ -1,6 +1,6 @@
 // The page with as many facilities as a file may have.
 import random
-import test_tabs { css, open_tab }
+import test_tabs { BrowserTab, css, open_tab }
 import ./file_steps { choose_file, downloaded, tab_with }
 import ./plain_model { number_in }
 
@@ -21,6 +21,19 @@ pub fn largest_file(districts: Int) -> List<Text> {
   }
 
   lines
+}
+
+fn rows_on_all_pages(tab: BrowserTab) -> List<List<Text>> {
+  var rows = List<List<Text>>()
+  for page in 1..=17 {
+    if page > 1 {
+      tab.click(css("[aria-label='Pages of the table'] button", text: "{page}"))
+    }
+
+    for cells in tab.texts(css(".ledger tr:not(.whole) td")).chunks(10) { rows.push(cells) }
+  }
+
+  rows
 }
 
 test "sixty districts are all on show, in order of name, and add up" {
@@ -76,6 +89,18 @@ test "a thousand facilities in one district come a page at a time" {
   tab.click(css("[aria-label='Pages of the list'] button", text: "2"))
   silent = largest_file(1).count(line => line.ends_with("2017,12,"))
   expect first_page.size == 150 and Set.of(first_page + tab.texts(css(".ranking b"))).size == silent
+}
+
+test "with the biggest fall first, a thousand facilities each come once, with their own figures" {
+  set_time_limit(120s)
+  tab = tab_with(largest_file(1))
+  tab.type("Choose a district", "Woreda 1")
+  usual = rows_on_all_pages(tab)
+  tab.click("Biggest fall first")
+  expect usual.size == 1000
+    and rows_on_all_pages(tab) == usual.sorted_by(cells => {
+      number_in(cells[2].replace(".", "").replace("%", "")) else Int.max_value()
+    })
 }
 
 test "on a phone the largest file fits, even with long names and the largest figures" {
