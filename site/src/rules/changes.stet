@@ -74,7 +74,6 @@ pub proof fn a_row_agrees_with_its_verdict(
   }
 
   a_row_has_its_own_changes(line, figures, quarter, bar)
-  prove (judge(figures, quarter, bar) is :too_little(_, _)) == not is_covered(figures, quarter, bar)
   prove (judge(figures, quarter, bar) is :called(_, _, _)) == (row.reported_change is not none)
   if judge(figures, quarter, bar) is :called(_, trends, _) {
     before = quarter_from(figures, start_of(quarter) - 12)
