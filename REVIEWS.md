@@ -70,3 +70,66 @@ README.md names these three gaps, and each can happen:
 9. **A reload can lose another scenario's calls.** In scenario 5, choose Aleta Wendo, phone a facility,
    and wait 2 weeks. Invent another, reload, and jump two steps Back at once. The call and the wait are
    gone, and Forward doesn't bring them back.
+
+## 2027-01-08, a second look, at ef28e7a
+
+No new bug. The one above is still there, and seven more cases are for the owner.
+
+### What was tried
+
+It was on the built page, in headless Chromium, apart from the sweep of scenarios. No real phone,
+printer or other browser was tried.
+
+- 40 random files, most covering less than two years, with 111 entries, against a new model. The
+  chart's readouts and lines, the grid's marks, and the gap list's order and stakes all agreed.
+- Scenarios 1 to 300, in every place and quarter, after 0, 3 and 10 weeks, against what really happened.
+  Of 45,427 called verdicts, 1,650 were out by five points or more, and each of those had the warning.
+  An address accepts a call about any of their missing or doubted figures.
+- Double clicks on "Take back", "Phone" and "Discard and close", a held Enter, and a slider dragged to
+  and fro for nine seconds. Each press acted once, and the address caught up.
+- 660 random steps among files and scenarios, with Back and Forward while dialogs were open. No entry
+  was lost, and nothing was mixed. Leaving the site and coming back left no control out of step.
+- 900 names made of quotes, line breaks and formula signs, downloaded and reopened unchanged.
+- 200 extra columns, which open in 6 seconds; a million blank rows, in 2; a stray quote in each of
+  24,000 rows, refused at once; and 40,000 facilities, refused in 11.
+- The Tab order, touch at 390 by 800 and 740 by 300, a width of 900, dark mode and forced colors.
+
+### For the owner to decide
+
+These follow the written rules too, and their numbers go on from those above. The worst is first.
+Unless a case says otherwise, its file is *North*, as above, comparing Oct–Dec with 70% required.
+
+10. **A row that says "missing" can count as a reported zero.** Add a status column, and give C the
+    figure 0 and the status `missing` for Oct–Dec 2024, as when a spreadsheet's blanks have been filled
+    with zeros. The page says "The fall is real", of 30.0%, with 100% covered and no warning. With those
+    figures blank, it blames missing reports and estimates 0.0%. README.md says that this status is
+    ignored, but the page's own download uses it, and SPEC.md says that a missing report is never a
+    zero. Should a row with that status and a figure be refused?
+11. **A "Total" row counts as a facility, and turns a gap into a real fall.** Leave out D's Oct–Dec
+    2024. The verdict is "Too little", at 60%. Now add rows for a facility named Total, with each
+    month's sum of the reports. Every total doubles, 80% is covered, and the headline begins "The fall
+    is real", with 20.0% estimated, though no real facility's figure fell. The only warning is that D may
+    have closed. Should such a row be refused, or get a warning of its own?
+12. **An estimate ignores the facility's own latest months.** C reports 100 a month in Jan–Sep 2024,
+    and stays open at that level, but is silent in Oct–Dec. Visits fell 20.0%. The page estimates 300 a
+    month and 0.0%, and blames missing reports "if silent facilities stayed open", which C did. It errs
+    the other way too. Move 200 visits a month from D to C for 2024, with C silent in Oct–Dec. Visits
+    are unchanged, and the headline begins "The fall is real", with 20.0% estimated. Should recent months
+    count, or the warning say that it assumes last year's level?
+13. **A closed hospital's zeros can get a trend called.** Leave out Oct–Dec 2024 for B, C and D. The
+    verdict is "Too little", at 10%. Add a hospital that reports 3,000 in January and February 2023,
+    and 0 from then on. Now 77% is covered, and the page blames missing reports and calls 0.0%, on A's
+    reports alone. The zeros that README.md advises before an opening do the same for the earlier
+    quarter. Unlike in 1, this facility has working months. Should it count while it's closed?
+14. **A slip in "Enter figure" is believed without a question.** Leave out B's November 2023, and enter
+    2000 for it in place of 200. "There's no clear fall" becomes "The fall is real", of 37.5%, and
+    nothing marks the figure, which would be doubted in a file. Should the form ask first?
+15. **One early report takes away the check by steady facilities.** End the file in September 2024, and
+    compare Jul–Sep. C reports 200 a month in 2024, and misses August. The verdict is "The evidence
+    points both ways". Add one row, A's October 2024. The others now have a gap after the quarter, so
+    their share is lost, and the headline begins "The fall is real". A file that holds only the two
+    compared quarters never has that check. Should months outside the comparison count?
+16. **Each download and reopening lengthens the name.** That's the way to keep entries, and after two
+    rounds clinics.csv is shown as "visits-visits-clinics". On the 34th round the name was too long,
+    and headless Chromium saved nothing, with no word from the page. A browser with a window may ask
+    for another name. Should the prefix be added only once?
