@@ -20,6 +20,16 @@ pub fn downloaded(tab: BrowserTab) -> List<Text> {
 
 pub fn cards(tab: BrowserTab) -> List<Text> { tab.texts(css(".trend-card strong")) }
 
+pub fn column(tab: BrowserTab, position: Int) -> List<Text> {
+  tab.texts(css(".ledger tbody td:nth-child({position})"))
+}
+
+// Returns each table row's name and its two changes.
+pub fn changes(tab: BrowserTab) -> List<Text> {
+  (names, reported, estimated) = (column(tab, 1), column(tab, 2), column(tab, 3))
+  List.filled_by(names.size, i => "{names[i]}: {reported[i]}, {estimated[i]}")
+}
+
 pub fn warns_of(tab: BrowserTab, silent: Str, visits: Str) -> Bool {
   warnings = tab.texts(css(".headline .silence"))
   warnings.any(text => text.contains("that {silent} stayed") and text.contains("up to {visits} of"))

@@ -1,22 +1,12 @@
 // Each row's change in "How it adds up", and the switch that orders the rows by it.
 import test_tabs { BrowserTab, css, open_tab }
-import ./file_steps { cards, downloaded, enter, tab_with }
+import ./file_steps { cards, changes, column, downloaded, enter, tab_with }
 import ./opened/small_file { small_file, with_line }
 import ./sidama
 
 with test_tabs
 
 const switch = "Biggest fall first"
-
-fn column(tab: BrowserTab, position: Int) -> List<Text> {
-  tab.texts(css(".ledger tbody td:nth-child({position})"))
-}
-
-// Returns each row's name and its two changes.
-fn changes(tab: BrowserTab) -> List<Text> {
-  (names, reported, estimated) = (column(tab, 1), column(tab, 2), column(tab, 3))
-  List.filled_by(names.size, i => "{names[i]}: {reported[i]}, {estimated[i]}")
-}
 
 // Sets a facility's figure for April, May and June.
 fn with_quarter(lines: [Text], facility: Str, year: Int, figure: Str) -> List<Text> {

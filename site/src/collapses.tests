@@ -1,0 +1,61 @@
+// Figures that stay far from the usual volume for months on end.
+import test_tabs { BrowserTab, css }
+import ./file_steps { cards, changes, choose_file, downloaded, enter, tab_with }
+import ./opened/plain_file { facility, last_quarter, plain_file, with_figure, without }
+
+with test_tabs
+
+fn collapse() -> List<Text> { with_figure(plain_file(), "C", last_quarter, "60") }
+
+fn doubted(tab: BrowserTab) -> List<Text> {
+  lines = downloaded(tab).filter(line => line.contains("likely typing error"))
+  lines.map(line => line.split(',').list()[1..4].join(" "))
+}
+
+test "a collapse that lasts three months is a real fall" {
+  tab = tab_with(collapse())
+  expect tab.texts(css("h1")) == ["The fall is real"]
+  expect cards(tab) == ["−24.0%", "−24.0%", "−24.0%"] and doubted(tab).is_empty()
+  tab.type("Choose a district", "North")
+  tab.click("Biggest fall first")
+  expect changes(tab)[0] == "C: −80.0%, −80.0%"
+}
+
+test "a zero counts toward a collapse" {
+  tab = tab_with(with_figure(collapse(), "C", [21], "0"))
+  expect cards(tab) == ["−26.0%", "−26.0%", "−26.0%"]
+}
+
+test "a collapse of two months is still doubted" {
+  tab = tab_with(with_figure(collapse(), "C", [21], "300"))
+  expect cards(tab) == ["−16.0%", "0.0%", "0.0%"] and doubted(tab) == ["C 2024 11", "C 2024 12"]
+}
+
+test "a gap ends a collapse, until a low figure is entered for it" {
+  tab = tab_with(without(collapse(), ["C"], [22]))
+  expect cards(tab) == ["−26.0%", "0.0%", "0.0%"] and doubted(tab) == ["C 2024 10", "C 2024 12"]
+
+  enter(tab, "C, North", 22, "60")
+  expect cards(tab) == ["−24.0%", "−24.0%", "−24.0%"] and doubted(tab).is_empty()
+  download = downloaded(tab)
+
+  tab.click("Take back C, North, November 2024")
+  expect cards(tab) == ["−26.0%", "0.0%", "0.0%"] and doubted(tab) == ["C 2024 10", "C 2024 12"]
+
+  choose_file(tab, "again.csv", download)
+  expect cards(tab) == ["−24.0%", "−24.0%", "−24.0%"] and doubted(tab).is_empty()
+}
+
+test "figures that are too low and too high by turns are all doubted" {
+  tab = tab_with(with_figure(collapse(), "C", [22], "3000"))
+  expect cards(tab) == ["+74.0%", "0.0%", "0.0%"]
+  expect doubted(tab) == ["C 2024 10", "C 2024 11", "C 2024 12"]
+}
+
+test "a new facility that outgrows its first part-month is believed" {
+  shrunk = with_figure(plain_file(), "D", List.filled_by(12, i => 12 + i), "200")
+  opened = facility("E", month => if month < 11 { 0 } else if month == 11 { 20 } else { 200 })
+  tab = tab_with(shrunk + opened)
+  expect tab.texts(css("h1")) == ["There’s no clear fall"]
+  expect cards(tab) == ["−0.7%", "−0.7%", "−0.7%"] and doubted(tab).is_empty()
+}
