@@ -112,6 +112,24 @@ fn odd_report(volume: Int, trouble: F64, edit rng: Rng) -> Report? {
   }
 }
 
+// Returns a facility's 24 reports. Half of the facilities have a spell of up to five months, near
+// or past the edge of doubt.
+fn odd_reports(volume: Int, edit rng: Rng) -> List<Report?> {
+  trouble = [0.0, 0.1, 0.6][rng.below(3)]
+  var reports = List<Report?>()
+  for _ in 0..24 { reports.push(odd_report(volume, trouble, edit rng)) }
+
+  if rng.chance(0.5) {
+    (start, level) =
+      (rng.below(24), [volume / 10, volume / 4, volume * 4, volume * 6][rng.below(4)])
+    for month in start..min(start + rng.between(1, 5), 24) {
+      reports[month] = odd_report(level, trouble / 2.0, edit rng)
+    }
+  }
+
+  reports.map(report => report.map(sent => Report { ..sent, visits: min(sent.visits, 1_000_000) }))
+}
+
 // No scenario has a tiny facility, one with no history, or a region in which hardly anyone
 // reported.
 test "the rules agree with the model in a small, odd region, whatever the reports' order" (
@@ -122,11 +140,11 @@ test "the rules agree with the model in a small, odd region, whatever the report
   for id in 0..rng.between(1, 9) {
     district = if id % 3 == 2 { Woreda.hula.district() } else { Woreda.dale.district() }
     facility = Facility { id, name: "F{id}", district }
-    (volume, trouble) = ([1, 8, 300, 300, 1000][rng.below(5)], [0.0, 0.1, 0.6][rng.below(3)])
+    reports = odd_reports([1, 8, 300, 300, 1000][rng.below(5)], edit rng)
     first_month = if rng.chance(0.2) { 12 * rng.between(1, 2) } else { 0 }
     var sent = List<Int?>(), months_phoned = List<Int>()
     for month in 0..24 {
-      report = if month < first_month { none } else { odd_report(volume, trouble, edit rng) }
+      report = if month < first_month { none } else { reports[month] }
       entries.push(Entry { facility, month, report })
       sent.push(report?.visits)
       if report?.arrival == :by_phone { months_phoned.push(month) }
@@ -157,11 +175,12 @@ test "an odd file and its entries agree with the model, and so does its download
   districts = [District { name: "1", label: "Dale" }, District { name: "2", label: "Hula" }]
   for id in 0..rng.between(1, 9) {
     facility = Facility { id, name: "F{id}", district: districts[id % 3 / 2] }
-    (volume, trouble) = ([8, 300, 1000, 200_000][rng.below(4)], [0.0, 0.1, 0.6][rng.below(3)])
+    volume = [8, 300, 1000, 200_000][rng.below(4)]
+    reports = odd_reports(volume, edit rng)
     opens = if rng.chance(0.2) { 12 * rng.between(1, 2) } else { 0 }
     var record = Record { facility, sent: List.filled(24, none), months_phoned: [], first, last }
     for month in first..=last {
-      var report = if month < opens { none } else { odd_report(volume, trouble, edit rng) }
+      var report = if month < opens { none } else { reports[month] }
 
       // Every file needs a figure above zero, and each facility's last row is always there.
       if id == 0 and month == first { report = Report { visits: volume, arrival: :on_time } }

@@ -38,13 +38,15 @@ pub fn assess(entries: [Entry]) -> List<Figure> {
     }
   }
 
-  // A report is doubted just when it isn't believable.
+  // A report is doubted just when it's neither believable by itself nor part of a run.
   claim every i, entry in entries {
     if entry.report is some(sent) {
+      spec is_believed =
+        is_believable(sent, result[i].usual) or is_lasting(entry, result[i].usual, entries)
       match result[i].reading {
         :usable(visits, arrival) =>
-          visits == sent.visits and arrival == sent.arrival and is_believable(sent, result[i].usual)
-        :doubted(typed, _) => typed == sent.visits and not is_believable(sent, result[i].usual)
+          visits == sent.visits and arrival == sent.arrival and is_believed
+        :doubted(typed, _) => typed == sent.visits and not is_believed
         :missing(_) => false
       }
     }
@@ -78,6 +80,28 @@ pub fn assess(entries: [Entry]) -> List<Figure> {
 
 pub spec fn is_believable(report: Report, usual: Int) -> Bool {
   report.visits == 0 or report.arrival == :by_phone or usual < 4 * report.visits < 16 * usual
+}
+
+// The entry is in one of three months in a row that are all low, or all high, at its facility.
+pub spec fn is_lasting(entry: Entry, usual: Int, entries: [Entry]) -> Bool {
+  side = side_at(entry, usual) else return false
+  any start in entry.month - 2..=entry.month {
+    every month in start..start + 3 {
+      any other in entries {
+        other.facility.id == entry.facility.id
+          and other.month == month
+          and side_at(other, usual) == side
+      }
+    }
+  }
+}
+
+pub type Side = low | high
+
+// A zero is low, and a gap is on neither side.
+pub spec fn side_at(entry: Entry, usual: Int) -> Side? {
+  sent = try entry.report
+  if 4 * sent.visits <= usual { :low } else if sent.visits >= 4 * usual { :high } else { none }
 }
 
 // The months that a facility's usual volume is taken from.

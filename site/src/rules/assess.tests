@@ -94,3 +94,15 @@ test "a tiny facility's gap isn't rounded down to zero" {
 }
 
 test "a gap is the usual volume if nobody else reported" { expect gap_among([]) == :missing(1000) }
+
+test "a new level that lasts three months is never estimated away, however far it is from the old" (
+  before: u16,
+  after: u16,
+) {
+  start = each(0, 5, 10, 11, 21)
+  figures = assess(List.filled_by(24, month => {
+    entry(1, month, if start <= month < start + 3 { after } else { before })
+  }))
+
+  expect figures.all(figure => figure.is_usable())
+}
