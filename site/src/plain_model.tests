@@ -92,8 +92,14 @@ pub fn History.believed(self, month: Int) -> Int? {
   ratio = F64(visits) / F64(@usual)
   if visits == 0 or 0.25 < ratio < 4.0 or @months_phoned.has(month) { return visits }
 
-  is_like_it = @sent.map(other => other is some(count)
-    and if ratio < 1.0 { F64(count) / F64(@usual) <= 0.25 } else { F64(count) / F64(@usual) >= 4.0 })
+  is_like_it = @sent.map(
+    other => other is some(count)
+      and if ratio < 1.0 {
+        F64(count) / F64(@usual) <= 0.25
+      } else {
+        F64(count) / F64(@usual) >= 4.0
+      }
+  )
   var start = month, end = month + 1
   while start > 0 and is_like_it[start - 1] { start -= 1 }
   while end < 24 and is_like_it[end] { end += 1 }

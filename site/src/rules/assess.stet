@@ -18,6 +18,9 @@ pub data Entry { facility: Facility, month: Month, report: Report? }
 // A phone call to a facility about one month.
 pub data Call { facility_id: Int, month: Month }
 
+// Which way a figure is out, when it's far from its facility's usual volume.
+pub type Side = low | high
+
 pub fn assess(entries: [Entry]) -> List<Figure> {
   // Every report is passed on just as it was sent, and none is made up for a gap.
   claim result.size == entries.size
@@ -65,15 +68,17 @@ pub fn assess(entries: [Entry]) -> List<Figure> {
   }
 
   usuals = Usuals(entries)
-  paces = Paces(entries, usuals)
-  entries.map(entry => {
+  doubts = doubts_in(entries, usuals)
+  paces = Paces(entries, usuals, doubts)
+  List.filled_by(entries.size, i => {
+    entry = entries[i]
     usual = usuals.at(entry.facility)
     estimate = estimate_for(usual, paces.percent(entry.facility.district, entry.month))
     Figure {
       facility: entry.facility,
       month: entry.month,
       usual,
-      reading: reading_of(entry.report, usual, estimate),
+      reading: reading_of(entry.report, doubts[i], estimate),
     }
   })
 }
@@ -86,17 +91,15 @@ pub spec fn is_believable(report: Report, usual: Int) -> Bool {
 pub spec fn is_lasting(entry: Entry, usual: Int, entries: [Entry]) -> Bool {
   side = side_at(entry, usual) else return false
   any start in entry.month - 2..=entry.month {
-    every month in start..start + 3 {
-      any other in entries {
-        other.facility.id == entry.facility.id
-          and other.month == month
-          and side_at(other, usual) == side
-      }
-    }
+    every month in start..start + 3 { is_on_side(entries, entry.facility.id, month, usual, side) }
   }
 }
 
-pub type Side = low | high
+pub spec fn is_on_side(entries: [Entry], id: Int, month: Int, usual: Int, side: Side) -> Bool {
+  any entry in entries {
+    entry.facility.id == id and entry.month == month and side_at(entry, usual) == side
+  }
+}
 
 // A zero is low, and a gap is on neither side.
 pub spec fn side_at(entry: Entry, usual: Int) -> Side? {
@@ -128,23 +131,72 @@ pub spec fn is_median(middle: Int, numbers: [Int]) -> Bool {
 // The facility is taken to have stayed open, so even a tiny one isn't rounded down to zero.
 fn estimate_for(usual: Volume, percent: Int) -> Visits { max(1, (usual * percent + 50) / 100) }
 
-fn reading_of(report: Report?, usual: Volume, estimate: Visits) -> Reading {
+fn reading_of(report: Report?, is_doubted: Bool, estimate: Visits) -> Reading {
   claim (result is :missing(_)) == (report is none)
-  claim if report is some(sent) and sent.visits == 0 { result == :usable(0, sent.arrival) }
 
   sent = report else return :missing(estimate)
-  if looks_mistyped(sent, usual) {
-    :doubted(sent.visits, estimate)
-  } else {
-    :usable(sent.visits, sent.arrival)
+  if is_doubted { :doubted(sent.visits, estimate) } else { :usable(sent.visits, sent.arrival) }
+}
+
+// Says of each entry whether it looks mistyped. A zero is believed, since it's what a closed
+// facility sends. So is a figure that was read out on the phone, and a run, which is seldom a slip.
+fn doubts_in(entries: [Entry], usuals: Usuals) -> List<Bool> {
+  claim result.size == entries.size and every i, entry in entries {
+    spec usual = usuals.at(entry.facility)
+    result[i]
+      == (entry.report is some(sent)
+        and not is_believable(sent, usual)
+        and not is_lasting(entry, usual, entries))
+  }
+
+  outliers = Outliers(entries, usuals)
+  entries.map(entry => {
+    report = entry.report else return false
+    if report.visits == 0 or report.arrival == :by_phone { return false }
+    side = side_of(report.visits, usuals.at(entry.facility)) else return false
+    not outliers.has_run(entry.facility.id, entry.month, side)
+  })
+}
+
+// Returns none for a figure that's near enough to the usual volume.
+fn side_of(visits: Visits, usual: Volume) -> Side? {
+  if visits * doubt_factor <= usual { return :low }
+  if visits >= usual * doubt_factor { :high } else { none }
+}
+
+// The reports that are far from their usual volumes, each as a facility's id, a month and a side.
+type Outliers { found: Set<(Int, Int, Side)> }
+
+fn Outliers.new(entries: [Entry], usuals: Usuals) -> Outliers {
+  claim are_outliers(result.found, entries, usuals)
+
+  var found = Set<(Int, Int, Side)>()
+  for at, entry in entries {
+    invariant are_outliers(found, entries[..at], usuals)
+
+    report = entry.report else continue
+    side = side_of(report.visits, usuals.at(entry.facility)) else continue
+    found.add((entry.facility.id, entry.month, side))
+  }
+
+  Outliers { found }
+}
+
+spec fn are_outliers(found: Set<(Int, Int, Side)>, entries: [Entry], usuals: Usuals) -> Bool {
+  every id: Int, month: Int, side: Side {
+    spec usual = usuals.own.get(id) else usuals.typical
+    found.has((id, month, side)) == is_on_side(entries, id, month, usual, side)
   }
 }
 
-// A zero is believed, since it's what a closed facility sends. So is a figure that was read out on
-// the phone.
-fn looks_mistyped(report: Report, usual: Volume) -> Bool {
-  if report.visits == 0 or report.arrival == :by_phone { return false }
-  report.visits >= usual * doubt_factor or report.visits * doubt_factor <= usual
+fn Outliers.has_run(self, id: Int, month: Month, side: Side) -> Bool {
+  claim result == any start in month - 2..=month {
+    every other in start..start + 3 { @found.has((id, other, side)) }
+  }
+
+  [month - 2, month - 1, month].any(start => {
+    [start, start + 1, start + 2].all(other => @found.has((id, other, side)))
+  })
 }
 
 // `typical` is for a facility that has no working month, which is never taken to be empty.
@@ -200,12 +252,12 @@ fn median_months(entries: [Entry], year: Int) -> Map<Int, Int> {
 // One that sent a zero was closed, which says nothing about how busy an open one would be.
 type Paces { by_district: Map<(District, Month), Int>, by_month: Map<Month, Int> }
 
-fn Paces.new(entries: [Entry], usuals: Usuals) -> Paces {
+fn Paces.new(entries: [Entry], usuals: Usuals, doubts: [Bool]) -> Paces {
   var by_district = Map<(District, Month), List<Int>>(), by_month = Map<Month, List<Int>>()
-  for entry in entries {
+  for i, entry in entries {
     report = entry.report else continue
     usual = usuals.at(entry.facility)
-    if report.visits == 0 or looks_mistyped(report, usual) { continue }
+    if report.visits == 0 or doubts[i] { continue }
     percent = (report.visits * 100 + usual / 2) / usual
     by_district.get_or_insert((entry.facility.district, entry.month), []).push(percent)
     by_month.get_or_insert(entry.month, []).push(percent)

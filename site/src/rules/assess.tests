@@ -106,3 +106,12 @@ test "a new level that lasts three months is never estimated away, however far i
 
   expect figures.all(figure => figure.is_usable())
 }
+
+test "a run's figures show how busy their district was, as any usable figure does" {
+  var others = List<Entry>()
+  for id in 2..5 {
+    others += [entry(id, 0, 100), entry(id, 12, 20), entry(id, 13, 20), entry(id, 14, 20)]
+  }
+
+  expect gap_among(others) == :missing(200)
+}

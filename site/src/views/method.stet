@@ -24,7 +24,8 @@ pub view Method() {
       </Point>
       <Point title="Likely typing errors">
         "A figure other than zero is doubted if it’s {doubt_factor} or more times too large or too small. "
-        "It stays in the reported total, but isn’t usable, so the estimated trend replaces it."
+        "It stays in the reported total, but isn’t usable, so the estimated trend replaces it. "
+        "Three or more months in a row that are all that low, or all that high, are believed."
       </Point>
       <Point title="Calling a trend">
         "Each compared month needs usable reports for {state.bar}% of the usual volume. A fall is "
