@@ -112,8 +112,8 @@ fn odd_report(volume: Int, trouble: F64, edit rng: Rng) -> Report? {
   }
 }
 
-// Returns a facility's 24 reports. Half of the facilities have a spell of up to five months, near
-// or past the edge of doubt.
+// Returns a facility's 24 reports. Some have a spell of up to five months near or past the edge of
+// doubt, and some are closed for all or nearly all of a quarter's six months.
 fn odd_reports(volume: Int, edit rng: Rng) -> List<Report?> {
   trouble = [0.0, 0.1, 0.6][rng.below(3)]
   var reports = List<Report?>()
@@ -124,6 +124,12 @@ fn odd_reports(volume: Int, edit rng: Rng) -> List<Report?> {
       (rng.below(24), [volume / 10, volume / 4, volume * 4, volume * 6][rng.below(4)])
     for month in start..min(start + rng.between(1, 5), 24) {
       reports[month] = odd_report(level, trouble / 2.0, edit rng)
+    }
+  }
+
+  if rng.chance(0.3) {
+    for month in Quarter.all[rng.below(4)].compared_months() {
+      if rng.chance(0.95) { reports[month] = Report { visits: 0, arrival: :on_time } }
     }
   }
 
@@ -157,6 +163,43 @@ test "the rules agree with the model in a small, odd region, whatever the report
   rng.shuffle(edit entries)
   expect_agreement(entries, everyone, none, bar)
   expect_agreement(entries, everyone, Woreda.dale.district(), 50)
+}
+
+test "facilities that reported only zeros in both quarters change no verdict and no share" (
+  seed: u32,
+  quarter: Quarter,
+  bar: Bar,
+) {
+  var rng = random.new(seed), open = List<Entry>(), closed = List<Entry>()
+  for id in 0..rng.between(2, 9) {
+    facility = Facility { id, name: "F{id}", district: Woreda.dale.district() }
+    volume = [8, 300, 3000][rng.below(3)]
+    for month, report in odd_reports(volume, edit rng) {
+      if id % 2 == 1 {
+        zero = Report { visits: 0, arrival: :on_time }
+        closed.push(Entry {
+          facility,
+          month,
+          report: if quarter.compares(month) { zero } else { report },
+        })
+      } else {
+        // One working month keeps it open, and gives it a usual volume of its own.
+        working = Report { visits: volume, arrival: :on_time }
+        open.push(Entry {
+          facility,
+          month,
+          report: if month == quarter.start { working } else { report },
+        })
+      }
+    }
+  }
+
+  (alone, together) = (assess(open), assess(open + closed))
+  expect judge(together, quarter, bar) == judge(alone, quarter, bar)
+  (points, points_alone) =
+    (timeline_of(together, sidama.period, bar), timeline_of(alone, sidama.period, bar))
+  expect quarter.compared_months()
+    .all(month => points[month].coverage == points_alone[month].coverage)
 }
 
 fn row_for(facility: Facility, month: Int, report: Report?) -> Text {

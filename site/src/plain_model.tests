@@ -130,14 +130,25 @@ pub fn has_typo_in(place: [History], month: Int) -> Bool {
   place.any(history => history.sent[month] != history.believed(month))
 }
 
-pub fn covered_in(place: [History], month: Int) -> Int {
-  reporters = place.filter(history => history.believed(month) is not none)
-  reporters.sum(history => history.usual) * 100 / place.sum(history => history.usual)
+// Leaves out the facilities that reported zero in all six months of this month's quarter.
+fn counted_in(place: [History], month: Int) -> List<History> {
+  start = month % 12 - month % 3
+  place.filter(history => [0, 1, 2, 12, 13, 14].any(offset => history.sent[start + offset] != 0))
 }
 
-pub fn steady_share_in(place: [History]) -> Int {
-  clean = place.filter(history => history.is_steady())
-  clean.sum(history => history.usual) * 100 / place.sum(history => history.usual)
+pub fn covered_in(place: [History], month: Int) -> Int {
+  counted = counted_in(place, month)
+  share(counted.filter(history => history.believed(month) is not none), counted)
+}
+
+pub fn steady_share_in(place: [History], start: Int) -> Int {
+  counted = counted_in(place, start)
+  share(counted.filter(history => history.is_steady()), counted)
+}
+
+fn share(part: [History], whole: [History]) -> Int {
+  if whole.is_empty() { return 100 }
+  part.sum(history => history.usual) * 100 / whole.sum(history => history.usual)
 }
 
 pub fn best_guess(place: [History], month: Int, everyone: [History], bar: Int = 70) -> Int? {
@@ -185,7 +196,7 @@ pub fn verdict_from(start: Int, place: [History], everyone: [History], bar: Int)
   estimated = change(before.in_all(), after.in_all()) else return :no_baseline
   gaps_filled = change(before.in_all() - before.for_typos, after.in_all() - after.for_typos)
     else panic("visits were reported")
-  steady_share = steady_share_in(place)
+  steady_share = steady_share_in(place, start)
   clean = place.filter(history => history.is_steady() and steady_share >= 25)
   steady = change(sums_from(start - 12, clean, []).sent, sums_from(start, clean, []).sent)
   changes = Trends {

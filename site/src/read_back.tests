@@ -141,7 +141,7 @@ fn expect_changes(tab: BrowserTab, sight: Sight) {
 fn expect_steady_card(tab: BrowserTab, sight: Sight) {
   steady = sight.place().filter(history => history.is_steady())
   var lines: List<Text> = [
-    "{steady_share_in(sight.place())}% of the usual volume",
+    "{steady_share_in(sight.place(), sight.start)}% of the usual volume",
     "{steady.size} of {sight.place().size} facilities have a clean record",
   ]
   if not steady.is_empty() {
