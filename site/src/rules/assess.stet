@@ -1,6 +1,6 @@
 // Turns the reports that came in into figures, by flagging likely typing errors and estimating
 // gaps.
-import ./calendar { Month }
+import ./calendar { Month, quarter_of }
 import ./figures { Arrival, Figure, Reading, Visits }
 import ./places { District, Facility, Volume }
 
@@ -55,6 +55,8 @@ pub fn assess(entries: [Entry]) -> List<Figure> {
     }
   }
 
+  claim every i, entry in entries { result[i].is_dormant == is_among_six_zeros(entry, entries) }
+
   // A gap never counts toward a facility's usual volume, and a second-year figure does only if the
   // first year has none. A facility with no working month takes the median of those that have one.
   spec own = own_volumes(entries)
@@ -69,6 +71,7 @@ pub fn assess(entries: [Entry]) -> List<Figure> {
 
   usuals = Usuals(entries)
   doubts = doubts_in(entries, usuals)
+  dormant = dormant_in(entries)
   paces = Paces(entries, usuals, doubts)
   List.filled_by(entries.size, i => {
     entry = entries[i]
@@ -79,6 +82,7 @@ pub fn assess(entries: [Entry]) -> List<Figure> {
       month: entry.month,
       usual,
       reading: reading_of(entry.report, doubts[i], estimate),
+      is_dormant: dormant[i],
     }
   })
 }
@@ -105,6 +109,19 @@ pub spec fn is_on_side(entries: [Entry], id: Int, month: Int, usual: Int, side: 
 pub spec fn side_at(entry: Entry, usual: Int) -> Side? {
   sent = try entry.report
   if 4 * sent.visits <= usual { :low } else if sent.visits >= 4 * usual { :high } else { none }
+}
+
+// The entry is a reported zero, and its facility has one for each month of that quarter in both years.
+pub spec fn is_among_six_zeros(entry: Entry, entries: [Entry]) -> Bool {
+  entry.report?.visits == 0 and every month: Month {
+    month % 12 / 3 != entry.month % 12 / 3 or has_zero(entries, entry.facility.id, month)
+  }
+}
+
+pub spec fn has_zero(entries: [Entry], id: Int, month: Int) -> Bool {
+  any entry in entries {
+    entry.facility.id == id and entry.month == month and entry.report?.visits == 0
+  }
 }
 
 // The months that a facility's usual volume is taken from.
@@ -197,6 +214,22 @@ fn Outliers.has_run(self, id: Int, month: Month, side: Side) -> Bool {
   [month - 2, month - 1, month].any(start => {
     [start, start + 1, start + 2].all(other => @found.has((id, other, side)))
   })
+}
+
+// Says of each entry whether its facility is dormant in that quarter.
+fn dormant_in(entries: [Entry]) -> List<Bool> {
+  claim result.size == entries.size
+  claim every i, entry in entries { result[i] == is_among_six_zeros(entry, entries) }
+
+  var zeros = Set<(Int, Int)>()
+  for at, entry in entries {
+    invariant every id: Int, month: Int { zeros.has((id, month)) == has_zero(entries[..at], id, month) }
+
+    if entry.report?.visits == 0 { zeros.add((entry.facility.id, entry.month)) }
+  }
+
+  entries.map(entry => entry.report?.visits == 0
+    and quarter_of(entry.month).compared_months().all(month => zeros.has((entry.facility.id, month))))
 }
 
 // `typical` is for a facility that has no working month, which is never taken to be empty.

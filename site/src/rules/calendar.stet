@@ -47,6 +47,9 @@ pub table Quarter | start: Month | label: Str {
   fourth          | 21           | "Oct–Dec"
 }
 
+// A month of the first year gets the quarter that it's compared in.
+pub fn quarter_of(month: Month) -> Quarter { Quarter.all[month % 12 / 3] }
+
 pub fn Quarter.months(self) -> List<Month> { [@start, @start + 1, @start + 2] }
 
 pub fn Quarter.months_a_year_before(self) -> List<Month> { [@start - 12, @start - 11, @start - 10] }

@@ -1,6 +1,7 @@
 // How much of the usual volume has a usable report. A hospital counts for more than a clinic.
-import ./figures { Figure, reported_throughout }
-import ./meaning { steady_ones, usual_volume }
+import ./calendar { Quarter }
+import ./figures { Figure, in_months, reported_throughout }
+import ./meaning { compared_in, covered_volume, steady_ones, usual_volume }
 
 // The least coverage at which a trend may be called. Nobody can set it below half.
 pub type Bar = Int where 50 <= it <= 100
@@ -8,34 +9,34 @@ pub type Bar = Int where 50 <= it <= 100
 pub const default_bar: Bar = 70
 pub const bar_step = 5
 
-pub fn usual_part(figure: Figure) -> Int { figure.usual }
+// A dormant facility's zeros say nothing about a trend, so it counts on neither side of a share.
+fn usual_part(figure: Figure) -> Int { if figure.is_dormant { 0 } else { figure.usual } }
 
-pub fn covered_part(figure: Figure) -> Int {
-  claim result == if figure.reading is :usable(_, _) { figure.usual } else { 0 }
-
-  if figure.is_usable() { figure.usual } else { 0 }
-}
+fn covered_part(figure: Figure) -> Int { if figure.is_usable() { usual_part(figure) } else { 0 } }
 
 pub spec fn is_enough(figures: [Figure], bar: Bar) -> Bool {
-  usual = figures.sum(figure => figure.usual)
-  usual > 0 and figures.sum(covered_part) * 100 >= usual * bar
+  not figures.is_empty() and covered_volume(figures) * 100 >= usual_volume(figures) * bar
 }
 
 // Returns a percentage. It's rounded down, so that 69.9% is never shown as reaching a bar of 70%.
 pub fn coverage_of(figures: [Figure]) -> Int {
   claim every bar: Bar { (result >= bar) == is_enough(figures, bar) }
 
-  usual = figures.sum(usual_part)
-  if usual <= 0 { 0 } else { figures.sum(covered_part) * 100 / usual }
+  if figures.is_empty() { return 0 }
+  share(figures.sum(covered_part), figures.sum(usual_part))
 }
 
-// Returns the percentage of the usual volume that's at facilities that reported throughout, rounded
-// down.
-pub fn steady_share_of(figures: [Figure]) -> Int {
-  spec whole = usual_volume(figures)
-  spec part = usual_volume(steady_ones(figures))
-  claim if whole > 0 { result * whole <= 100 * part < (result + 1) * whole } else { result == 0 }
+// Returns the percentage of the quarter's usual volume that's at facilities that reported throughout,
+// rounded down.
+pub fn steady_share_of(figures: [Figure], quarter: Quarter) -> Int {
+  spec whole = usual_volume(compared_in(figures, quarter))
+  spec part = usual_volume(compared_in(steady_ones(figures), quarter))
+  claim if whole > 0 { result * whole <= 100 * part < (result + 1) * whole } else { result == 100 }
 
-  usual = figures.sum(usual_part)
-  if usual <= 0 { 0 } else { reported_throughout(figures).sum(usual_part) * 100 / usual }
+  months = quarter.compared_months()
+  steady = in_months(reported_throughout(figures), months)
+  share(steady.sum(usual_part), in_months(figures, months).sum(usual_part))
 }
+
+// If every facility is dormant, nothing is lacking.
+fn share(part: Int, whole: Int) -> Int { if whole == 0 { 100 } else { part * 100 / whole } }

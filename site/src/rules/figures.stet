@@ -13,7 +13,14 @@ pub type Reading =
   | doubted(typed: Visits, estimate: Visits)
   | missing(estimate: Visits)
 
-pub data Figure { facility: Facility, month: Month, usual: Volume, reading: Reading }
+pub data Figure {
+  facility: Facility,
+  month: Month,
+  usual: Volume,
+  reading: Reading,
+  // The facility reported zero in all six months of this month's quarter, three in each year.
+  is_dormant: Bool,
+} where not is_dormant or reading is :usable(0, _)
 
 // Returns what the facility sent, even if that looks mistyped.
 pub fn Figure.reported(self) -> Visits? {

@@ -22,11 +22,23 @@ pub spec fn is_steady(id: Int, figures: [Figure]) -> Bool {
   every figure in figures { figure.facility.id != id or figure.reading is :usable(_, _) }
 }
 
-pub spec fn usual_volume(figures: [Figure]) -> Int { figures.sum(figure => figure.usual) }
+// Both years' figures for a quarter.
+pub spec fn compared_in(figures: [Figure], quarter: Quarter) -> [Figure] {
+  figures.filter(figure => figure.month % 12 / 3 == Int(quarter))
+}
 
-// The facilities that reported throughout hold a quarter or more of the usual volume.
-pub spec fn has_enough_steady(figures: [Figure]) -> Bool {
-  4 * usual_volume(steady_ones(figures)) >= usual_volume(figures)
+// A dormant facility counts on neither side of a share.
+pub spec fn usual_volume(figures: [Figure]) -> Int {
+  figures.sum(figure => if figure.is_dormant { 0 } else { figure.usual })
+}
+
+pub spec fn covered_volume(figures: [Figure]) -> Int {
+  figures.sum(figure => if figure.reading is :usable(_, _) and not figure.is_dormant { figure.usual } else { 0 })
+}
+
+// The facilities that reported throughout hold 25% or more of the quarter's usual volume.
+pub spec fn has_enough_steady(figures: [Figure], quarter: Quarter) -> Bool {
+  4 * usual_volume(compared_in(steady_ones(figures), quarter)) >= usual_volume(compared_in(figures, quarter))
 }
 
 pub spec fn is_silent(figures: [Figure]) -> Bool {

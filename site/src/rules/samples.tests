@@ -19,7 +19,7 @@ pub fn sample(
   usual: Volume = 100,
   district: District = dale,
 ) -> Figure {
-  Figure { facility: clinic(id, district), month, usual, reading }
+  Figure { facility: clinic(id, district), month, usual, reading, is_dormant: false }
 }
 
 // A facility that reports its usual volume, except in the months that are given.

@@ -44,13 +44,13 @@ pub spec fn measures(trends: Trends, figures: [Figure], quarter: Quarter) -> Boo
   is_change(trends.reported, before.sum(visits_sent), after.sum(visits_sent))
     and is_change(trends.estimated, as_estimated(before), as_estimated(after))
     and is_steady_change(trends.steady, figures, quarter)
-    and (trends.steady_share >= 25) == has_enough_steady(figures)
+    and (trends.steady_share >= 25) == has_enough_steady(figures, quarter)
 }
 
 pub spec fn is_steady_change(change: Change?, figures: [Figure], quarter: Quarter) -> Bool {
   before = quarter_from(steady_ones(figures), start_of(quarter) - 12).sum(visits_sent)
   after = quarter_from(steady_ones(figures), start_of(quarter))
-  if not has_enough_steady(figures) or before == 0 or is_silent(after) { return change is none }
+  if not has_enough_steady(figures, quarter) or before == 0 or is_silent(after) { return change is none }
   change is some(amount) and is_change(amount, before, after.sum(visits_sent))
 }
 
@@ -76,7 +76,7 @@ pub fn trends_of(figures: [Figure], quarter: Quarter) -> Trends? {
   gaps_filled =
     try change_between(sent_before + before.gap_estimate, sent_after + after.gap_estimate)
   estimated = try change_between(before.with_estimates(), after.with_estimates())
-  steady_share = steady_share_of(figures)
+  steady_share = steady_share_of(figures, quarter)
   Trends {
     reported,
     steady: if steady_share >= least_steady_share { steady_change(figures, quarter) } else { none },
@@ -94,7 +94,7 @@ proof fn estimates_need_faults(figures: [Figure]) {
 }
 
 fn steady_change(figures: [Figure], quarter: Quarter) -> Change? {
-  claim if has_enough_steady(figures) { is_steady_change(result, figures, quarter) }
+  claim if has_enough_steady(figures, quarter) { is_steady_change(result, figures, quarter) }
 
   steady = compare(reported_throughout(figures), quarter)
   change_between(try steady.before.reported, try steady.after.reported)

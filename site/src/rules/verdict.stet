@@ -43,6 +43,15 @@ pub fn judge(figures: [Figure], quarter: Quarter, bar: Bar) -> Verdict {
     }
   }
 
+  // Nor does one rest on dormant facilities' zeros, in a month that has any other facility.
+  claim if result is :called(_, _, _) {
+    every month in quarter.compared_months() {
+      spec due = month_of(figures, month)
+      (every figure in due { figure.is_dormant })
+        or any figure in due { not figure.is_dormant and figure.reading is :usable(_, _) }
+    }
+  }
+
   // The month that's blamed is a compared one that fell short.
   claim if result is :too_little(month, share) {
     quarter.compared_months().has(month)
@@ -63,7 +72,7 @@ pub fn judge(figures: [Figure], quarter: Quarter, bar: Bar) -> Verdict {
 
   // Wherever the bar is set, a small part of the place neither has its change shown nor sways the
   // verdict.
-  claim if result is :called(finding, changes, _) and not has_enough_steady(figures) {
+  claim if result is :called(finding, changes, _) and not has_enough_steady(figures, quarter) {
     changes.steady is none and finding != :unclear
   }
 

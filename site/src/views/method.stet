@@ -16,7 +16,8 @@ pub view Method() {
       <Point title="Usual volume">
         "A facility’s usual volume is its median working month in {state.period.first_year}, or else in {state.period.first_year + 1}. "
         "With none, it takes the median of the other facilities’. "
-        "A silent hospital is thus a bigger gap than a silent clinic."
+        "A silent hospital is thus a bigger gap than a silent clinic. "
+        "One that reported zero for all of a quarter, in both years, is left out of that quarter’s shares."
       </Point>
       <Point title="Estimates">
         "A gap gets its usual volume, scaled by how busy the district’s median open facility was that month. "

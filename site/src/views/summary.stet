@@ -55,7 +55,7 @@ pub view TrendCards() {
     </TrendCard>
     <TrendCard line={:steady} change={@changes?.steady}>
       if not @steady.is_empty() { <p>{reported_span(compare(@steady, state.quarter))}</p> }
-      <p>"{steady_share_of(state.place_figures)}% of the usual volume"</p>
+      <p>"{steady_share_of(state.place_figures, state.quarter)}% of the usual volume"</p>
       <p>
         "{facilities_in(@steady).size.with_commas()} of {facilities_in(state.place_figures).size.with_commas()} facilities have a clean record"
       </p>
