@@ -1,5 +1,6 @@
 import test_tabs { BrowserTab, css, open_tab, role }
 import ./file_steps { cards, choose_file, downloaded, listed, tab_with, warns_of }
+import ./opened/plain_file { last_quarter, plain_file, with_figure }
 import ./opened/small_file { small_file, with_four_bad_rows, with_line }
 
 with test_tabs
@@ -89,6 +90,33 @@ test "a refused file gets its reasons, and what was on show stays" {
 
   choose_file(tab, "good.csv", small_file())
   expect tab.count(css(".refusal")) == 0
+}
+
+// The plain file with a status column, which is empty but for C's last quarter.
+fn with_status(figure: Str, status: Str) -> List<Text> {
+  var lines = plain_file().map(line => "{line},")
+  lines[0].add("status")
+  with_figure(lines, "C", last_quarter, "{figure},{status}")
+}
+
+test "a zero that's said to be missing is refused, and what was on show stays" {
+  tab = tab_with(small_file())
+  before = (tab.texts(css("main")), tab.address())
+  choose_file(tab, "filled.csv", with_status("0", " Missing"))
+  expect tab.texts(css(".refusal li")) == [71, 72, 73].map(line => {
+    "Line {line}: The figure is 0, but the status is “missing”. Empty the figure if the report is missing, or the status if the zero is real."
+  })
+
+  expect (tab.texts(css("main")), tab.address()) == before
+}
+
+test "a row that says missing is taken with no figure or a late one, and so is a plain zero" {
+  (figure, status, changes) = each(
+    ("", " Missing", "−30.0% 0.0% 0.0%"),
+    ("270", " Missing", "−3.0% −3.0% −3.0%"),
+    ("0", "", "−30.0% −30.0% −30.0%"),
+  )
+  expect cards(tab_with(with_status(figure, status))).join(" ") == changes
 }
 
 test "a refusal gives the first ten bad rows, and how many more there are" {
