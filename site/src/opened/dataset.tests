@@ -92,6 +92,17 @@ test "a scenario's download opens as the same figures" {
   expect to_csv(reopened(figures, sidama.period), sidama.period) == to_csv(figures, sidama.period)
 }
 
+test "a download whose blanks were filled with zeros is refused, for just its missing reports" {
+  figures = assess(invent(each(1..=5)).entries(0, []))
+  filled = to_csv(figures, sidama.period).replace(",,", ",0,")
+  var blamed = List<Figure>()
+  _ = Dataset.read("filled.csv", filled) catch refusal {
+    blamed = refusal.bad_rows.map(bad => figures[bad.line - 2])
+  }
+
+  expect not blamed.is_empty() and blamed == figures.filter(figure => figure.is_missing())
+}
+
 // A spreadsheet would run some of these, so the download marks them.
 const odd_names = [
   "A", "=1+1", "'=2", "''=3", "-x", "+y", "@z", "'Afar", "'007", "a, =b", "a,'=c", "say \"hi\"",

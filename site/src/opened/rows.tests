@@ -1,3 +1,4 @@
+import random { Rng }
 import ./small_file { small_file, with_four_bad_rows }
 
 const header = "district,facility,year,month,reported\n"
@@ -37,6 +38,39 @@ test "columns come in any order, and capitals, spaces and other columns don't ma
     (6, none),
     (7, some(Report { visits: 7, arrival: :on_time })),
   ]
+}
+
+// Writes a cell with any capitals, spaces and quotes.
+fn respelled(cell: Str, edit rng: Rng) -> Text {
+  var text = ""
+  for letter in cell.chars {
+    text.add(if rng.chance(0.3) { "{letter}".upper_ascii() } else { "{letter}" })
+  }
+
+  (before, after) = (["", " ", "\u{a0}"][rng.below(3)], ["", " ", "\t"][rng.below(3)])
+  if rng.chance(0.3) { "\"{before}{text}{after}\"" } else { "{before}{text}{after}" }
+}
+
+test "however it's spelled, a row that says missing never gives a zero, and no other is refused" (
+  seed: u32,
+) {
+  var rng = random.new(seed)
+  var text = "status,{header}"
+  var expected = List<Int?>()
+  var bad_lines = List<Int>()
+  for month in 1..=rng.between(1, 4) {
+    figure = ["", "0", "000", "1", "010"][rng.below(5)]
+    status = ["missing", "missing", "", "on time", "late", "by phone", "not missing"][rng.below(7)]
+    text.add("{respelled(status, edit rng)},N,A,2023,{month},{respelled(figure, edit rng)}\n")
+    expected.push(figure.to_int())
+    if status == "missing" and figure.to_int() == 0 { bad_lines.push(month + 1) }
+  }
+
+  if bad_lines.is_empty() {
+    expect rows_in(text).map(row => row.report.map(sent => Int(sent.visits))) == expected
+  } else {
+    expect refusal_of(text).bad_rows.map(bad => bad.line) == bad_lines
+  }
 }
 
 test "each bad row gets its line and its reason" {
