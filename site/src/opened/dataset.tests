@@ -111,7 +111,9 @@ const odd_names = [
 
 fn odd_row(district: Str, facility: Str, month: Int, edit rng: Rng) -> List<Text> {
   figure = ["", "0", "1", "90", "100", "110", "400", "1,000,000"][rng.below(8)]
-  status = ["", "Late", "by phone", "missing"][rng.below(4)]
+
+  // A zero that says it's missing would be refused.
+  status = ["", "Late", "by phone", "missing"][rng.below(if figure == "0" { 3 } else { 4 })]
   [district, facility, "{2016 + month / 12}", "{month % 12 + 1}", figure, status]
 }
 

@@ -154,10 +154,17 @@ fn month_from(text: Str) -> MonthOfYear? { MonthOfYear.of(try text.bytes.parse_d
 fn Columns.report(self, record: Record) -> Report? fails Fault {
   figure = record.cells[@reported]
   if figure == "" { return none }
-  Report {
-    visits: count_from(figure) else fail misfit("figure", figure, count_rule),
-    arrival: @status.map(at => arrival_from(record.cells[at])) else :on_time,
+  visits = count_from(figure) else fail misfit("figure", figure, count_rule)
+  status = @status.map(at => record.cells[at]) else ""
+
+  // A spreadsheet may have filled a blank with this zero. Any other figure was typed in late.
+  if visits == 0 and status.lower_ascii() == "missing" {
+    fail Fault {
+      reason: "The figure is 0, but the status is “missing”. Empty the figure if the report is missing, or the status if the zero is real.",
+    }
   }
+
+  Report { visits, arrival: arrival_from(status) }
 }
 
 fn misfit(what: Str, text: Str, rule: Str) -> Fault {

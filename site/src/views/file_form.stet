@@ -38,6 +38,7 @@ pub view FileForm() {
     <ul>
       <li>
         "The header names those five columns, in any order. An optional status column keeps “late” and “by phone”. "
+        "A figure of 0 with the status “missing” is refused. "
         "Other statuses and columns are ignored, and so are capitals and surrounding spaces."
       </li>
       <li>"A month is 1 to 12. A figure is {count_rule}, with or without thousands commas."</li>
