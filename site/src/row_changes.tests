@@ -1,6 +1,7 @@
 // Each row's change in "How it adds up", and the switch that orders the rows by it.
 import test_tabs { BrowserTab, css, open_tab }
 import ./file_steps { cards, changes, column, downloaded, enter, tab_with }
+import ./opened/plain_file { plain_file, with_figure, without }
 import ./opened/small_file { small_file, with_line }
 import ./sidama
 
@@ -70,6 +71,28 @@ test "the total's change is its own, and a row that reported zero has no baselin
 test "a facility that was silent in either quarter isn't taken to have reported zero" {
   tab = north_of(with_quarter(small_file(), "North,A", each(2023, 2024), ""))
   expect changes(tab)[..2] == ["A: Not called, Not called", "B: 0.0%, 0.0%"]
+}
+
+fn with_zeros_and_gaps_a_year_ago() -> List<Text> {
+  with_figure(without(plain_file(), ["B", "C", "D"], [9, 10, 11]), "A", [9, 10, 11], "0")
+}
+
+test "a row that's short of reports isn't called, even if those that came are all zero" {
+  tab = tab_with(with_zeros_and_gaps_a_year_ago())
+  expect changes(tab) == ["North: Not called, Not called", "All of small: Not called, Not called"]
+  tab.click("North: Too little data")
+  expect changes(tab)[0] == "A: No baseline, No baseline"
+  expect changes(tab).last() == "All of North: Not called, Not called"
+}
+
+test "a facility with one zero and two gaps a year ago isn't called" {
+  tab = north_of(with_zeros_and_gaps_a_year_ago() + ["North,B,2023,10,0"])
+  expect changes(tab)[1] == "B: Not called, Not called"
+}
+
+test "a facility with three zeros a year ago isn't called either, if it has a gap now" {
+  tab = north_of(without(with_zeros_and_gaps_a_year_ago(), ["A"], [22]))
+  expect changes(tab)[0] == "A: Not called, Not called"
 }
 
 test "a district's row is called just when its cards are, wherever the share is set" {
