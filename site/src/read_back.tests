@@ -216,8 +216,8 @@ fn row(name: Str, place: [History], sight: Sight) -> List<Text> {
   sums = sums_from(sight.start, place, sight.everyone)
   (reported, estimated) = match verdict_from(sight.start, place, sight.everyone, sight.bar) {
     :called(_, changes, _) => ("{signed(changes.reported)}%", "{signed(changes.estimated)}%")
-    _ if before.sent == 0 => ("No baseline", "No baseline")
-    else => ("Not called", "Not called")
+    :no_baseline => ("No baseline", "No baseline")
+    :too_little(_, _) => ("Not called", "Not called")
   }
 
   [

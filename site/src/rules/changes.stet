@@ -53,7 +53,7 @@ pub proof fn a_row_has_its_own_changes(line: Line, figures: [Figure], quarter: Q
     before.sum(visits_sent) > 0 and as_estimated(before) > 0 and not is_silent(after)
   claim (row.reported_change is not none) == (is_covered(figures, quarter, bar) and can_measure)
   claim (row.estimated_change is none) == (row.reported_change is none)
-  claim row.has_no_baseline() == (as_reported(before) == 0)
+  claim row.has_no_baseline() == (is_covered(figures, quarter, bar) and as_reported(before) == 0)
 }
 
 // The table never gives a change that the place's own cards would withhold, or a different one, and
@@ -72,6 +72,9 @@ pub proof fn a_row_agrees_with_its_verdict(
       row.reported_change == trends.reported and row.estimated_change == trends.estimated
     :too_little(_, _) | :no_baseline => row.reported_change is none and row.estimated_change is none
   }
+
+  // Nor does it say that there were no visits, where they'd say that reports are lacking.
+  claim if row.has_no_baseline() { judge(figures, quarter, bar) is :no_baseline }
 
   a_row_has_its_own_changes(line, figures, quarter, bar)
   prove (judge(figures, quarter, bar) is :called(_, _, _)) == (row.reported_change is not none)
