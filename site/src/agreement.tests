@@ -68,7 +68,7 @@ fn expect_agreement(entries: [Entry], everyone: [History], district: District?, 
       row = changes.row_for(line, bar)
       judged = verdict_from(12 + 3 * i, own, everyone, bar)
       expected: Trends? = if judged is :called(_, found, _) { found } else { none }
-      expect row.has_no_baseline() == (judged is :no_baseline)
+      expect row.has_no_baseline == (judged is :no_baseline)
       expect row.reported_change == expected?.reported
         and row.estimated_change == expected?.estimated
     }

@@ -11,7 +11,12 @@ import ./trends { Change, change_between }
 import ./verdict { judge }
 
 // A row has both changes, or neither.
-pub data Row { line: Line, reported_change: Change?, estimated_change: Change? }
+pub data Row {
+  line: Line,
+  reported_change: Change?,
+  estimated_change: Change?,
+  has_no_baseline: Bool,
+}
 
 pub Row is fields.Fields
 
@@ -20,7 +25,13 @@ pub fn row_for(line: Line, bar: Bar) -> Row {
   claim result.line == line
 
   changes = changes_of(line, bar)
-  Row { line, reported_change: changes?.0, estimated_change: changes?.1 }
+  Row {
+    line,
+    reported_change: changes?.0,
+    estimated_change: changes?.1,
+    // Silence isn't a reported zero, so too few reports can't show that there were no visits.
+    has_no_baseline: line.least_coverage >= bar and line.reported_before == 0,
+  }
 }
 
 fn changes_of(line: Line, bar: Bar) -> (Change, Change)? {
@@ -30,9 +41,6 @@ fn changes_of(line: Line, bar: Bar) -> (Change, Change)? {
     try change_between(line.with_estimates_before, line.with_estimates),
   )
 }
-
-// Silence isn't a reported zero, so a row that sent nothing a year ago is only short of reports.
-pub fn Row.has_no_baseline(self) -> Bool { @line.reported_before == 0 }
 
 // `tally_of` claims that each of its lines describes its own figures.
 pub proof fn a_row_has_its_own_changes(line: Line, figures: [Figure], quarter: Quarter, bar: Bar) {
@@ -53,7 +61,7 @@ pub proof fn a_row_has_its_own_changes(line: Line, figures: [Figure], quarter: Q
     before.sum(visits_sent) > 0 and as_estimated(before) > 0 and not is_silent(after)
   claim (row.reported_change is not none) == (is_covered(figures, quarter, bar) and can_measure)
   claim (row.estimated_change is none) == (row.reported_change is none)
-  claim row.has_no_baseline() == (is_covered(figures, quarter, bar) and as_reported(before) == 0)
+  claim row.has_no_baseline == (is_covered(figures, quarter, bar) and as_reported(before) == 0)
 }
 
 // The table never gives a change that the place's own cards would withhold, or a different one, and
@@ -74,7 +82,7 @@ pub proof fn a_row_agrees_with_its_verdict(
   }
 
   // Nor does it say that there were no visits, where they'd say that reports are lacking.
-  claim if row.has_no_baseline() { judge(figures, quarter, bar) is :no_baseline }
+  claim if row.has_no_baseline { judge(figures, quarter, bar) is :no_baseline }
 
   a_row_has_its_own_changes(line, figures, quarter, bar)
   prove (judge(figures, quarter, bar) is :called(_, _, _)) == (row.reported_change is not none)

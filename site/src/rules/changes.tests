@@ -32,10 +32,12 @@ test "earlier zeros are no baseline, even with an estimate beside them, and sile
   silent =
     history(2, 100, exceptions: [(9, :missing(100)), (10, :missing(100)), (11, :missing(100))])
   for figures in [zeros, zeros + silent] {
-    expect changes_in(figures) == (none, none) and whole_row(figures).has_no_baseline()
+    expect changes_in(figures) == (none, none) and whole_row(figures).has_no_baseline
   }
 
-  expect changes_in(silent) == (none, none) and not whole_row(silent).has_no_baseline()
+  expect changes_in(silent) == (none, none) and not whole_row(silent).has_no_baseline
+  expect whole_row(zeros + silent, bar: 90).has_no_baseline
+  expect not whole_row(zeros + silent, bar: 91).has_no_baseline
 }
 
 test "the biggest fall is first, by its rounded change, and rows with none keep their order last" {

@@ -143,7 +143,7 @@ view Percentage(row: Row, change: Change?, ...span) {
     <span ...>{words.percent(amount)}</span>
   } else {
     <span class="muted">
-      {if row.has_no_baseline() { "No baseline" } else { "Not called" }}
+      {if row.has_no_baseline { "No baseline" } else { "Not called" }}
     </span>
   }
 }
