@@ -1,7 +1,10 @@
 // Going back to a scenario, after a reload with a file on show.
+import random { Rng }
 import test_tabs { BrowserTab, css, open_tab }
+import ./address { Address }
 import ./file_steps { cards, choose_file }
 import ./opened/plain_file { plain_file }
+import ./rules/calendar { Quarter }
 
 with test_tabs
 
@@ -64,4 +67,46 @@ test "a setting that's chosen on such a visit is kept, as any other is" {
   tab.back()
   tab.back()
   expect tab.address() == "/?scenario=5&quarter=third&require=60"
+}
+
+// None of these changes anything about a scenario.
+type Detour = set_share | set_quarter | drill | reload | reopen | leave
+
+fn make_detour(tab: BrowserTab, detour: Detour, edit rng: Rng) {
+  is_file_on_show = tab.is_visible("Close file")
+  if detour is :leave {
+    if is_file_on_show { return tab.click("Close file") }
+    if tab.address().contains("file=") { tab.click("See the invented scenarios") }
+    return
+  }
+
+  if not is_file_on_show or detour is :reopen { open_file(tab) }
+  match detour {
+    :set_share => tab.type(css("#bar"), "{50 + 5 * rng.below(11)}")
+    :set_quarter => tab.type("Quarter", "{Quarter.all[rng.below(4)].label} 2024")
+    :drill => tab.type("Choose a district", "North")
+    :reload => tab.reload()
+    :reopen | :leave => {}
+  }
+}
+
+test "whatever is done with files and reloads, Back finds a scenario just as it was left" {
+  set_time_limit(120s)
+  var rng = random.new(each(1..=16)), detours: List<Detour> = Detour.all + [Detour.reload, :leave]
+  url = Address {
+    scenario: [1, 5][rng.below(2)],
+    district: :hula,
+    quarter: Quarter.all[rng.below(4)],
+    bar: [50, 70, 85][rng.below(3)],
+    weeks_waited: rng.below(3),
+  }.href()
+
+  tab = open_tab(url)
+  before = tab.texts(css("main"))
+
+  rng.shuffle(edit detours)
+  for detour in detours[..rng.between(3, detours.size)] { make_detour(tab, detour, edit rng) }
+
+  while not tab.address().contains("hula") { tab.back() }
+  expect tab.address() == url and tab.texts(css("main")) == before
 }
