@@ -28,6 +28,9 @@ pub var bar: Bar = default_bar
 
 live in_address = FileAddress.parse(router.url)
 
+// The file's address that the page was loaded at, if any. Opening the file again takes its share.
+pub var loaded_at: FileAddress? = @in_address
+
 // The address may be of a file that's gone, as after a reload.
 pub live is_addressed = @in_address is not none
 pub live is_on_show = @opened is not none and @in_address?.opening == @openings

@@ -53,6 +53,19 @@ test "a visit to the first scenario on the way takes nothing from the one that w
   tab.reload()
   tab.click("See the invented scenarios")
   expect tab.address() == "/?scenario=1"
+  match each("at once", "after a district", "after another reload") {
+    "after a district" => {
+      tab.type("Choose a district", "Hula")
+      tab.back()
+    }
+    "after another reload" => {
+      open_file(tab)
+      tab.reload()
+      tab.back()
+    }
+    else => {}
+  }
+
   tab.back()
   tab.back()
   expect tab.address() == url
@@ -69,7 +82,7 @@ test "a setting that's chosen on such a visit is kept, as any other is" {
   expect tab.address() == "/?scenario=5&quarter=third&require=60"
 }
 
-// None of these changes anything about a scenario.
+// None of these changes anything about a scenario. A reload is always with a file on show.
 type Detour = set_share | set_quarter | drill | reload | reopen | leave
 
 fn make_detour(tab: BrowserTab, detour: Detour, edit rng: Rng) {

@@ -21,13 +21,21 @@ pub data Progress { calls: List<Call> = [], weeks_waited: Weeks = 0, shows_truth
 
 live in_address = Address.parse(router.url)
 
-// These start from the address, and after that it follows them, so that Back doesn't undo them.
-var scenario_quarter = @in_address.quarter
-var scenario_bar: Bar = @in_address.bar
+// These start from the first scenario's address that's on show, and never from a file's. After that
+// the address follows them, so that Back doesn't undo them.
+var kept_quarter: Quarter? = none
+var kept_bar: Bar? = none
 var progress_by_scenario = Map<Int, Progress>()
 
+live scenario_quarter = @kept_quarter else @in_address.quarter
+live scenario_bar: Bar = @kept_bar else @in_address.bar
+
 // The scenario that was last on show, which closing a file returns to.
-var last_shown = Address {}
+var last_shown: Address? = none
+
+// A reload with a file on show forgets that scenario, and scenario 1 stands in for it. That can be
+// left in the history, so it's known by its address.
+var has_stand_in = false
 
 pub var gap: Gap? = none
 
@@ -45,7 +53,15 @@ pub live region_name: Text = @shown_file?.region_name else sidama.region_name
 pub live period = @shown_file?.period else sidama.period
 pub live districts = @shown_file?.districts else sidama.districts
 pub live quarter = if own_file.is_on_show { own_file.quarter } else { @scenario_quarter }
-pub live bar: Bar = if own_file.is_on_show { own_file.bar } else { @scenario_bar }
+
+pub live bar: Bar = if own_file.is_on_show {
+  own_file.bar
+} else if @is_invented {
+  @scenario_bar
+} else {
+  own_file.loaded_at?.bar else @scenario_bar
+}
+
 pub live shows_truth = @is_invented and @progress.shows_truth
 
 pub live region_figures = if @shown_file is some(file) {
@@ -104,9 +120,22 @@ task keep_address {
   run while @is_invented
   restart on @in_address, @on_show
 
+  if @last_shown is none {
+    @has_stand_in = own_file.loaded_at is not none and @on_show == Address {}
+  }
+
   @last_shown = @on_show
-  if not @progress_by_scenario.has(@scenario) { record(@progress) }
+  remember()
   if @in_address != @on_show { router.replace(@on_show.href()) }
+}
+
+// Nobody chose a stand-in's defaults, so they mustn't replace what an earlier address holds.
+fn remember() {
+  usual = Address {}
+  if not @has_stand_in or @scenario_quarter != usual.quarter { @kept_quarter = @scenario_quarter }
+  if not @has_stand_in or @scenario_bar != usual.bar { @kept_bar = @scenario_bar }
+  if @progress_by_scenario.has(@scenario) { return }
+  if not @has_stand_in or @progress != Progress {} { record(@progress) }
 }
 
 pub fn next_scenario() {
@@ -115,7 +144,7 @@ pub fn next_scenario() {
   )
 }
 
-pub fn show_invented() { router.step(@last_shown.href()) }
+pub fn show_invented() { router.step((@last_shown else Address {}).href()) }
 
 pub action close_file() {
   skip if running
@@ -136,11 +165,11 @@ pub fn drill_to(place: District?) {
 }
 
 pub fn set_quarter(chosen: Quarter) {
-  if @is_invented { @scenario_quarter = chosen } else { own_file.set_quarter(chosen) }
+  if @is_invented { @kept_quarter = chosen } else { own_file.set_quarter(chosen) }
 }
 
 pub fn set_bar(chosen: Bar) {
-  if @is_invented { @scenario_bar = chosen } else { own_file.set_bar(chosen) }
+  if @is_invented { @kept_bar = chosen } else { own_file.set_bar(chosen) }
 }
 
 // One call settles all of the facility's missing and doubted months.
