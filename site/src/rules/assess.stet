@@ -55,6 +55,7 @@ pub fn assess(entries: [Entry]) -> List<Figure> {
     }
   }
 
+  // Only six reported zeros take a facility out of a quarter's shares, and they always do.
   claim every i, entry in entries { result[i].is_dormant == is_among_six_zeros(entry, entries) }
 
   // A gap never counts toward a facility's usual volume, and a second-year figure does only if the
@@ -111,7 +112,7 @@ pub spec fn side_at(entry: Entry, usual: Int) -> Side? {
   if 4 * sent.visits <= usual { :low } else if sent.visits >= 4 * usual { :high } else { none }
 }
 
-// The entry is a reported zero, and its facility has one for each month of that quarter in both years.
+// The entry is a zero, and so is each of its facility's months of that quarter, in both years.
 pub spec fn is_among_six_zeros(entry: Entry, entries: [Entry]) -> Bool {
   entry.report?.visits == 0 and every month: Month {
     month % 12 / 3 != entry.month % 12 / 3 or has_zero(entries, entry.facility.id, month)
@@ -223,13 +224,19 @@ fn dormant_in(entries: [Entry]) -> List<Bool> {
 
   var zeros = Set<(Int, Int)>()
   for at, entry in entries {
-    invariant every id: Int, month: Int { zeros.has((id, month)) == has_zero(entries[..at], id, month) }
+    invariant every id: Int, month: Int {
+      zeros.has((id, month)) == has_zero(entries[..at], id, month)
+    }
 
     if entry.report?.visits == 0 { zeros.add((entry.facility.id, entry.month)) }
   }
 
-  entries.map(entry => entry.report?.visits == 0
-    and quarter_of(entry.month).compared_months().all(month => zeros.has((entry.facility.id, month))))
+  entries.map(
+    entry => entry.report?.visits == 0
+      and quarter_of(entry.month)
+        .compared_months()
+        .all(month => zeros.has((entry.facility.id, month)))
+  )
 }
 
 // `typical` is for a facility that has no working month, which is never taken to be empty.

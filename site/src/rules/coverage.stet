@@ -10,9 +10,13 @@ pub const default_bar: Bar = 70
 pub const bar_step = 5
 
 // A dormant facility's zeros say nothing about a trend, so it counts on neither side of a share.
-fn usual_part(figure: Figure) -> Int { if figure.is_dormant { 0 } else { figure.usual } }
+fn usual_part(figure: Figure) -> Int {
+  if figure.is_dormant { 0 } else { figure.usual }
+}
 
-fn covered_part(figure: Figure) -> Int { if figure.is_usable() { usual_part(figure) } else { 0 } }
+fn covered_part(figure: Figure) -> Int {
+  if figure.is_usable() { usual_part(figure) } else { 0 }
+}
 
 pub spec fn is_enough(figures: [Figure], bar: Bar) -> Bool {
   not figures.is_empty() and covered_volume(figures) * 100 >= usual_volume(figures) * bar
@@ -26,8 +30,8 @@ pub fn coverage_of(figures: [Figure]) -> Int {
   share(figures.sum(covered_part), figures.sum(usual_part))
 }
 
-// Returns the percentage of the quarter's usual volume that's at facilities that reported throughout,
-// rounded down.
+// Returns the percentage of the quarter's usual volume that's at facilities that reported
+// throughout, rounded down.
 pub fn steady_share_of(figures: [Figure], quarter: Quarter) -> Int {
   spec whole = usual_volume(compared_in(figures, quarter))
   spec part = usual_volume(compared_in(steady_ones(figures), quarter))
@@ -39,4 +43,6 @@ pub fn steady_share_of(figures: [Figure], quarter: Quarter) -> Int {
 }
 
 // If every facility is dormant, nothing is lacking.
-fn share(part: Int, whole: Int) -> Int { if whole == 0 { 100 } else { part * 100 / whole } }
+fn share(part: Int, whole: Int) -> Int {
+  if whole == 0 { 100 } else { part * 100 / whole }
+}

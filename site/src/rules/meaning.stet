@@ -33,12 +33,17 @@ pub spec fn usual_volume(figures: [Figure]) -> Int {
 }
 
 pub spec fn covered_volume(figures: [Figure]) -> Int {
-  figures.sum(figure => if figure.reading is :usable(_, _) and not figure.is_dormant { figure.usual } else { 0 })
+  figures.sum(figure => if figure.reading is :usable(_, _) and not figure.is_dormant {
+    figure.usual
+  } else {
+    0
+  })
 }
 
 // The facilities that reported throughout hold 25% or more of the quarter's usual volume.
 pub spec fn has_enough_steady(figures: [Figure], quarter: Quarter) -> Bool {
-  4 * usual_volume(compared_in(steady_ones(figures), quarter)) >= usual_volume(compared_in(figures, quarter))
+  4 * usual_volume(compared_in(steady_ones(figures), quarter))
+    >= usual_volume(compared_in(figures, quarter))
 }
 
 pub spec fn is_silent(figures: [Figure]) -> Bool {

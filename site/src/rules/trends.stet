@@ -31,10 +31,11 @@ pub fn compare(figures: [Figure], quarter: Quarter) -> Comparison {
   claim is_total(result.before, quarter_from(figures, start_of(quarter) - 12))
   claim is_total(result.after, quarter_from(figures, start_of(quarter)))
 
-  Comparison {
-    before: total_of(in_months(figures, quarter.months_a_year_before())),
-    after: total_of(in_months(figures, quarter.months())),
-  }
+  before = in_months(figures, quarter.months_a_year_before())
+  after = in_months(figures, quarter.months())
+  prove before == quarter_from(figures, start_of(quarter) - 12)
+  prove after == quarter_from(figures, start_of(quarter))
+  Comparison { before: total_of(before), after: total_of(after) }
 }
 
 // Each of the three changes is worked out from its own figures, in the right months.
@@ -50,7 +51,10 @@ pub spec fn measures(trends: Trends, figures: [Figure], quarter: Quarter) -> Boo
 pub spec fn is_steady_change(change: Change?, figures: [Figure], quarter: Quarter) -> Bool {
   before = quarter_from(steady_ones(figures), start_of(quarter) - 12).sum(visits_sent)
   after = quarter_from(steady_ones(figures), start_of(quarter))
-  if not has_enough_steady(figures, quarter) or before == 0 or is_silent(after) { return change is none }
+  if not has_enough_steady(figures, quarter) or before == 0 or is_silent(after) {
+    return change is none
+  }
+
   change is some(amount) and is_change(amount, before, after.sum(visits_sent))
 }
 
