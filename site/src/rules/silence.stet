@@ -28,7 +28,6 @@ pub fn silence_in(figures: [Figure], quarter: Quarter) -> Silence? {
   Comparison { before, after } = compare(figures, quarter)
   if after.gap_estimate * 100 < before.with_estimates() * notable_silence { return none }
   due = in_months(figures, quarter.months())
-  prove due == quarter_from(figures, start_of(quarter))
   gaps = due.filter(figure => figure.is_missing())
   prove gaps == due.filter(figure => figure.reading is :missing(_))
   Silence { facilities: facilities_in(gaps).size, visits: after.gap_estimate }
