@@ -1,5 +1,8 @@
 # Reviews
 
+Each review describes the page as it was then. Since these two, the bug and cases 1, 2, 3, 5, 10 and 13
+have been mended, and README.md has the new rules. The owner has left the other cases as they are.
+
 ## 2027-01-08, at c99a949
 
 One small bug. No wrong sum, lost entry, panic or slow case was found.
