@@ -1,4 +1,5 @@
 import test_tabs { css, open_tab, wait }
+import ./page_readers { cards }
 import ./plain_model { histories }
 import ./read_back { Sight }
 
@@ -8,7 +9,7 @@ test "the page opens on the region's verdict and its three trends" {
   tab = open_tab("/")
   expect tab.texts(css("h1"))
     == ["The fall seems to come mainly from missing reports, if silent facilities stayed open"]
-  expect tab.texts(css(".trend-card strong")) == ["−19.4%", "−1.0%", "−0.2%"]
+  expect cards(tab) == ["−19.4%", "−1.0%", "−0.2%"]
   warning = Sight { everyone: histories() }.warnings()[0]
   expect tab.texts(css(".headline p")) == [
     "Reported visits are down 19.4%. With gaps and likely typing errors estimated, they’re down 0.2%, and at facilities that reported throughout they’re down 1.0%. {warning}",
@@ -19,11 +20,11 @@ test "a district on the map has its own verdict and address, and Back returns to
   tab = open_tab("/")
   tab.double_click("Shebedino: Real fall")
   expect tab.texts(css("h1")) == ["The fall is real"]
-  expect tab.texts(css(".trend-card strong")) == ["−27.1%", "−24.2%", "−24.4%"]
+  expect cards(tab) == ["−27.1%", "−24.2%", "−24.4%"]
   tab.reload()
   expect tab.value("Choose a district") == "shebedino"
   tab.back()
-  expect tab.texts(css(".trend-card strong")) == ["−19.4%", "−1.0%", "−0.2%"]
+  expect cards(tab) == ["−19.4%", "−1.0%", "−0.2%"]
 }
 
 test "no change is given for a district that reported too little" {
@@ -32,7 +33,7 @@ test "no change is given for a district that reported too little" {
   expect tab.is_visible(
     "In December 2026, usable reports cover 63% of the usual volume. Every compared month needs 70%."
   )
-  expect tab.texts(css(".trend-card strong")) == ["Not called", "Not called", "Not called"]
+  expect cards(tab) == ["Not called", "Not called", "Not called"]
   expect tab.count(css(".trend-card .estimate")) == 0
   tab.click("Sidama Region")
   expect tab.count(css(".trend-card .estimate")) == 1

@@ -1,7 +1,8 @@
 // Facilities that reported zero in all six of a quarter's months.
 import test_tabs { BrowserTab, css }
-import ./file_steps { cards, changes, enter, tab_with }
+import ./file_steps { enter_figure, tab_with }
 import ./opened/plain_file { facility, last_quarter, plain_file, without }
+import ./page_readers { cards, changes, month_shares, steady_share }
 
 with test_tabs
 
@@ -11,16 +12,10 @@ fn with_hospital(closing_month: Int) -> List<Text> {
     + facility("H", month => if month < closing_month { 3000 } else { 0 })
 }
 
-fn shares(tab: BrowserTab) -> List<Text> { tab.texts(css(".months b")) }
-
-fn steady_share(tab: BrowserTab) -> Text {
-  tab.texts(css(".trend-card.series-steady p:nth-last-child(2)"))[0]
-}
-
 test "a long-closed hospital doesn't get a trend called, and keeps its rows" {
   tab = tab_with(with_hospital(2))
   expect tab.texts(css("h1")) == ["Too little has been reported to call a trend"]
-  expect shares(tab) == ["100%", "100%", "100%", "10%", "10%", "10%"]
+  expect month_shares(tab) == ["100%", "100%", "100%", "10%", "10%", "10%"]
   expect cards(tab) == ["Not called", "Not called", "Not called"]
   expect steady_share(tab) == "10% of the usual volume"
 
@@ -43,15 +38,15 @@ test "the chart, the grid and the gap list leave it out too, whichever quarter i
 
 test "a hospital that has only just closed counts in full" {
   tab = tab_with(with_hospital(21))
-  expect shares(tab)[3..] == ["77%", "77%", "77%"]
+  expect month_shares(tab)[3..] == ["77%", "77%", "77%"]
   expect cards(tab) == ["−97.5%", "−96.8%", "−75.0%"]
 }
 
 test "a closed hospital with a gap counts in full, until a zero is entered for it" {
   tab = tab_with(without(with_hospital(2), ["H"], [9]))
-  expect shares(tab) == ["25%", "100%", "100%", "77%", "77%", "77%"]
-  enter(tab, "H, North", 9, "0")
-  expect shares(tab) == ["100%", "100%", "100%", "10%", "10%", "10%"]
+  expect month_shares(tab) == ["25%", "100%", "100%", "77%", "77%", "77%"]
+  enter_figure(tab, "H, North", 9, "0")
+  expect month_shares(tab) == ["100%", "100%", "100%", "10%", "10%", "10%"]
 }
 
 test "facilities that only report zero don't get the steady facilities' change called" {
@@ -66,5 +61,6 @@ test "where every facility is closed, the shares are 100%, and there's no baseli
   closed = facility("H", _ => 0).map(line => line.replace("North", "South"))
   tab = tab_with(plain_file() + closed)
   tab.click("South: No baseline")
-  expect shares(tab) == List.filled(6, "100%") and steady_share(tab) == "100% of the usual volume"
+  expect month_shares(tab) == List.filled(6, "100%")
+    and steady_share(tab) == "100% of the usual volume"
 }

@@ -1,16 +1,12 @@
 // Figures that stay far from the usual volume for months on end.
 import test_tabs { BrowserTab, css }
-import ./file_steps { cards, changes, choose_file, downloaded, enter, tab_with }
+import ./file_steps { choose_file, enter_figure, tab_with }
 import ./opened/plain_file { facility, last_quarter, plain_file, with_figure, without }
+import ./page_readers { cards, changes, doubted, downloaded }
 
 with test_tabs
 
 fn collapse() -> List<Text> { with_figure(plain_file(), "C", last_quarter, "60") }
-
-fn doubted(tab: BrowserTab) -> List<Text> {
-  lines = downloaded(tab).filter(line => line.contains("likely typing error"))
-  lines.map(line => line.split(',').list()[1..4].join(" "))
-}
 
 test "a collapse that lasts three months is a real fall" {
   tab = tab_with(collapse())
@@ -35,7 +31,7 @@ test "a gap ends a collapse, until a low figure is entered for it" {
   tab = tab_with(without(collapse(), ["C"], [22]))
   expect cards(tab) == ["−26.0%", "0.0%", "0.0%"] and doubted(tab) == ["C 2024 10", "C 2024 12"]
 
-  enter(tab, "C, North", 22, "60")
+  enter_figure(tab, "C, North", 22, "60")
   expect cards(tab) == ["−24.0%", "−24.0%", "−24.0%"] and doubted(tab).is_empty()
   download = downloaded(tab)
 

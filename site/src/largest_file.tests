@@ -1,7 +1,8 @@
 // The page with as many facilities as a file may have.
 import random
 import test_tabs { BrowserTab, css, open_tab }
-import ./file_steps { choose_file, downloaded, tab_with }
+import ./file_steps { choose_file, tab_with }
+import ./page_readers { downloaded, table_column }
 import ./plain_model { number_in }
 
 with test_tabs
@@ -41,8 +42,8 @@ test "sixty districts are all on show, in order of name, and add up" {
   tab = tab_with(largest_file(60))
   names = List.filled_by(60, i => "Woreda {i + 1}")
   expect tab.texts(css(".tile b")) == names and tab.texts(css("[role=grid] .link")) == names
-  expect tab.texts(css(".ledger td:first-child"))[..60] == names
-  totals = tab.texts(css(".ledger td:nth-child(5)")).filter_map(text => number_in(text))
+  expect table_column(tab, 1)[..60] == names
+  totals = table_column(tab, 5).filter_map(text => number_in(text))
   expect totals[..60].sum() == totals[60] and downloaded(tab).size == 24_001
 }
 
@@ -70,7 +71,7 @@ test "a thousand facilities in one district come a page at a time" {
   expect tab.count(css("[role=grid] tbody tr")) == 61 and tab.count(css(".ledger tbody tr")) == 61
   whole = tab.texts(css(".ledger .whole td"))
   tab.click(css("[aria-label='Pages of the table'] button", text: "17"))
-  expect tab.texts(css(".ledger td:first-child"))[39..] == ["Health Center 1000", "All of Woreda 1"]
+  expect table_column(tab, 1)[39..] == ["Health Center 1000", "All of Woreda 1"]
   expect tab.texts(css(".ledger .whole td")) == whole
 
   tab.click(css("[aria-label='Pages of the grid'] button", text: "17"))

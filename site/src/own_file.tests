@@ -1,7 +1,8 @@
 import test_tabs { BrowserTab, css, open_tab, role }
-import ./file_steps { cards, choose_file, downloaded, listed, tab_with, warns_of }
+import ./file_steps { choose_file, enter_figure, tab_with }
 import ./opened/plain_file { last_quarter, plain_file, with_figure }
 import ./opened/small_file { small_file, with_four_bad_rows, with_line }
+import ./page_readers { cards, downloaded, listed_entries, warns_of }
 
 with test_tabs
 
@@ -188,7 +189,7 @@ fn with_a_gap() -> List<Text> { with_line(small_file(), "North,C,2024,5,", "") }
 fn tab_with_an_entry() -> BrowserTab {
   tab = tab_with(with_a_gap())
   tab.click("North: Missing reports")
-  file_steps.enter(tab, "C", 14, "777")
+  enter_figure(tab, "C", 14, "777")
   expect tab.address() == "/?file=1&district=1"
   tab
 }
@@ -215,7 +216,7 @@ test "the page asks before entries are lost, and keeps them unless it's told to 
 
   try_to_leave(tab, way)
   tab.click(accept)
-  expect listed(tab).is_empty() and not downloaded(tab).any(line => line.contains("phone"))
+  expect listed_entries(tab).is_empty() and not downloaded(tab).any(line => line.contains("phone"))
   tab.reload()
   expect tab.browser_messages().is_empty()
 }
@@ -223,16 +224,16 @@ test "the page asks before entries are lost, and keeps them unless it's told to 
 test "a file that's refused asks nothing, and loses no entry" {
   tab = tab_with_an_entry()
   choose_file(tab, "bad.csv", with_four_bad_rows())
-  expect tab.count(css("dialog")) == 0 and listed(tab).size == 1
+  expect tab.count(css("dialog")) == 0 and listed_entries(tab).size == 1
 }
 
 test "Back and Forward ask nothing, and lose no entry" {
   tab = tab_with_an_entry()
   before = tab.texts(css("main"))
   tab.back()
-  expect tab.value("Choose a district") == "" and listed(tab).size == 1
+  expect tab.value("Choose a district") == "" and listed_entries(tab).size == 1
   tab.back()
-  expect cards(tab) == ["−19.4%", "−1.0%", "−0.2%"] and listed(tab).is_empty()
+  expect cards(tab) == ["−19.4%", "−1.0%", "−0.2%"] and listed_entries(tab).is_empty()
   tab.forward()
   tab.forward()
   expect tab.texts(css("main")) == before and tab.browser_messages().is_empty()
@@ -248,7 +249,7 @@ test "entries that Back has put out of sight can be returned to, and are still a
   choose_file(tab, "next.csv", small_file())
   tab.click("Cancel")
   tab.click("Return to your file")
-  expect listed(tab) == ["May 2024: 777 in place of a missing report"]
+  expect listed_entries(tab) == ["May 2024: 777 in place of a missing report"]
   tab.back()
   tab.reload()
   expect tab.browser_messages() == ["Leave site?"]

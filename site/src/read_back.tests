@@ -1,5 +1,6 @@
 // Reads every panel of the page, and compares it with the plain model.
 import test_tabs { BrowserTab, css, open_tab }
+import ./page_readers { cards, month_shares }
 import ./plain_model {
   History, Inbox, best_guess, covered_in, number_in, sent_in, steady_share_in, sums_from,
   verdict_from, within,
@@ -124,15 +125,14 @@ fn expect_changes(tab: BrowserTab, sight: Sight) {
   expect tab.texts(css(".trend-card p"))[0] == "{exactly(before.sent)} → {exactly(after.sent)}"
 
   :called(_, changes, _) = sight.verdict_on(sight.district) else {
-    expect tab.texts(css(".trend-card strong")) == ["Not called", "Not called", "Not called"]
+    expect cards(tab) == ["Not called", "Not called", "Not called"]
     expect tab.count(css(".causes, .trend-card .estimate")) == 0
     return
   }
 
   Trends { reported, steady, estimated, from_gaps, from_typos, .. } = changes
   steady_card = steady.map(change => "{signed(change)}%") else "Not called"
-  expect tab.texts(css(".trend-card strong"))
-    == ["{signed(reported)}%", steady_card, "{signed(estimated)}%"]
+  expect cards(tab) == ["{signed(reported)}%", steady_card, "{signed(estimated)}%"]
   expect tab.texts(css(".trend-card .estimate"))
     == ["{roughly(before.in_all())} → {roughly(after.in_all())}"]
   expect tab.texts(css(".causes .estimate")) == [from_gaps, from_typos, estimated].map(signed)
@@ -172,7 +172,7 @@ fn expect_readouts(tab: BrowserTab, sight: Sight) {
 fn expect_coverage(tab: BrowserTab, sight: Sight) {
   place = sight.place()
   shares = [-12, -11, -10, 0, 1, 2].map(offset => covered_in(place, sight.start + offset))
-  expect tab.texts(css(".months b")) == shares.map(share => "{share}%")
+  expect month_shares(tab) == shares.map(share => "{share}%")
   expect tab.texts(css(".months .short b"))
     == shares.filter(share => share < sight.bar).map(share => "{share}%")
 

@@ -2,8 +2,9 @@
 import random { Rng }
 import test_tabs { BrowserTab, css, open_tab }
 import ./address { Address }
-import ./file_steps { cards, choose_file }
+import ./file_steps { choose_file }
 import ./opened/plain_file { plain_file }
+import ./page_readers { cards }
 import ./rules/calendar { Quarter }
 
 with test_tabs

@@ -1,8 +1,9 @@
 // Each row's change in "How it adds up", and the switch that orders the rows by it.
 import test_tabs { BrowserTab, css, open_tab }
-import ./file_steps { cards, changes, column, downloaded, enter, tab_with }
+import ./file_steps { enter_figure, tab_with }
 import ./opened/plain_file { plain_file, with_figure, without }
 import ./opened/small_file { small_file, with_line }
+import ./page_readers { cards, changes, downloaded, table_column }
 import ./sidama
 
 with test_tabs
@@ -51,7 +52,7 @@ test "each district's two changes come straight after its name" {
     "Hawassa Zuria: +44.3%, +3.3%",
     "All of Sidama: +5.8%, +3.0%",
   ]
-  expect column(tab, 1)[..12] == sidama.districts.map(district => "{district.label}")
+  expect table_column(tab, 1)[..12] == sidama.districts.map(district => "{district.label}")
   expect tab.texts(css(".ledger tbody tr:nth-child(8) td"))[3..]
     == ["22,140", "31,942", "1", "0", "–", "≈−8,708", "≈23,234"]
 }
@@ -111,9 +112,9 @@ test "a change's heading sorts by its number, with the rows that have none last"
   tab = north_of(with_quarter(mixed_fortunes(), "North,C", 2023, "0"))
   heading = each("Change as reported", "Change, gaps estimated")
   tab.click(heading)
-  expect column(tab, 1) == ["B", "D", "A", "C", "All of North"]
+  expect table_column(tab, 1) == ["B", "D", "A", "C", "All of North"]
   tab.click(heading)
-  expect column(tab, 1) == ["A", "D", "B", "C", "All of North"]
+  expect table_column(tab, 1) == ["A", "D", "B", "C", "All of North"]
 }
 
 test "the switch changes the table's order, and nothing else" {
@@ -124,11 +125,11 @@ test "the switch changes the table's order, and nothing else" {
   expect not tab.is_checked(switch)
 
   tab.click(switch)
-  expect column(tab, 1) == [
+  expect table_column(tab, 1) == [
     "Aleta Wendo", "Hula", "Dale", "Aroresa", "Shebedino", "Arbegona", "Hawassa Zuria",
     "Loka Abaya", "Wondo Genet", "Gorche", "Bensa", "Boricha", "All of Sidama",
   ]
-  expect column(tab, 3)[..2] == ["+1.9%", "+1.9%"]
+  expect table_column(tab, 3)[..2] == ["+1.9%", "+1.9%"]
   expect tab.texts(css(".ledger tbody tr")).sorted() == rows.sorted()
   expect tab.address() == address and downloaded(tab) == download
   expect tab.texts(css(".evidence, .context")) == panels
@@ -165,7 +166,7 @@ test "a fall to zero comes first, ties keep their order, and Back leaves the swi
   ]
   tab.back()
   tab.back()
-  expect column(tab, 1).last() == "All of Sidama" and tab.is_checked(switch)
+  expect table_column(tab, 1).last() == "All of Sidama" and tab.is_checked(switch)
 }
 
 test "the order goes by the change with gaps estimated, and follows an entry" {
@@ -174,7 +175,7 @@ test "the order goes by the change with gaps estimated, and follows an entry" {
   )
   tab.click(switch)
   expect changes(tab) == ["South: −2.0%, −2.0%", "North: −3.3%, 0.0%", "All of small: −2.7%, −1.0%"]
-  enter(tab, "A, North", 14, "0")
+  enter_figure(tab, "A, North", 14, "0")
   expect changes(tab)
     == ["North: −3.3%, −3.3%", "South: −2.0%, −2.0%", "All of small: −2.7%, −2.7%"]
 }
@@ -194,7 +195,7 @@ test "the order runs over all the pages, and starts at the first" {
   if each(false, true) { tab.click(second_page) }
   tab.click(switch)
   expect changes(tab)[..2] == ["F61: −50.0%, −50.0%", "F1: 0.0%, 0.0%"]
-  expect column(tab, 1)[1..] == List.filled_by(59, i => "F{i + 1}") + ["All of East"]
+  expect table_column(tab, 1)[1..] == List.filled_by(59, i => "F{i + 1}") + ["All of East"]
   tab.click(second_page)
   expect changes(tab) == ["F60: 0.0%, 0.0%", "All of East: −0.8%, −0.8%"]
 }
@@ -203,7 +204,7 @@ test "the switch and a heading's sort each end the other" {
   tab = north_of(mixed_fortunes())
   tab.click("Reported, Apr–Jun 2024")
   tab.click(switch)
-  expect column(tab, 1)[..4] == ["B", "C", "D", "A"] and tab.is_checked(switch)
+  expect table_column(tab, 1)[..4] == ["B", "C", "D", "A"] and tab.is_checked(switch)
   tab.click("Reported, Apr–Jun 2024")
-  expect column(tab, 1)[..4] == ["B", "A", "C", "D"] and not tab.is_checked(switch)
+  expect table_column(tab, 1)[..4] == ["B", "A", "C", "D"] and not tab.is_checked(switch)
 }

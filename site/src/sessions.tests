@@ -1,6 +1,7 @@
 // An analyst's steps, taken on the page and in the plain model.
 import random
 import test_tabs { BrowserTab, css, open_tab }
+import ./page_readers { downloaded }
 import ./plain_model { History, Inbox, covered_in, sent_in }
 import ./read_back { Sight, exactly, expect_page, roughly }
 import ./rules/calendar { Month, Quarter }
@@ -140,8 +141,7 @@ fn expect_download(tab: BrowserTab, sight: Sight) {
     }
   }
 
-  tab.click("Download CSV")
-  rows = tab.downloads()[0].text().lines()[1..].map(line => line.split(',').list()[5..].join(","))
+  rows = downloaded(tab)[1..].map(line => line.split(',').list()[5..].join(","))
   expect rows == expected
 }
 

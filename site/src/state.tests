@@ -1,4 +1,5 @@
 import test_tabs { BrowserTab, css, open_tab }
+import ./page_readers { cards, downloaded }
 
 with test_tabs
 
@@ -46,16 +47,11 @@ test "Back keeps the calls, and a fresh browser opens on them and the settings" 
   fresh = open_tab(tab.address(), browser: "fresh")
   expect fresh.value("Choose a district") == "aleta_wendo" and fresh.value("Quarter") == "third"
   expect fresh.value(css("#bar")) == "80" and fresh.is_visible("2 facilities phoned")
-  expect fresh.texts(css(".trend-card strong")) == ["+2.1%", "+2.1%", "+2.1%"]
-}
-
-fn csv_of(tab: BrowserTab) -> Text {
-  tab.click("Download CSV")
-  tab.downloads()[0].text()
+  expect cards(fresh) == ["+2.1%", "+2.1%", "+2.1%"]
 }
 
 // Waits, phones a facility that's three months behind, and then changes the wait.
-fn shared_csv(weeks_before: Int, weeks_after: Int) -> Text {
+fn shared_csv(weeks_before: Int, weeks_after: Int) -> List<Text> {
   name = "{weeks_before} then {weeks_after}"
   tab = open_tab("/?district=aroresa", browser: name)
   tab.type(css("#wait"), "{weeks_before}")
@@ -63,8 +59,8 @@ fn shared_csv(weeks_before: Int, weeks_after: Int) -> Text {
   tab.click("Phone Saduma Health Center")
   tab.click("Close")
   tab.type(css("#wait"), "{weeks_after}")
-  (fresh, file) = (open_tab(tab.address(), browser: "fresh, {name}"), csv_of(tab))
-  expect fresh.texts(css("main")) == tab.texts(css("main")) and csv_of(fresh) == file
+  (fresh, file) = (open_tab(tab.address(), browser: "fresh, {name}"), downloaded(tab))
+  expect fresh.texts(css("main")) == tab.texts(css("main")) and downloaded(fresh) == file
   file
 }
 

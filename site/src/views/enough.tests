@@ -1,4 +1,5 @@
 import test_tabs { css, open_tab }
+import ../page_readers { month_shares }
 import ../plain_model { covered_in, histories, sent_in }
 
 import ../sidama { Woreda }
@@ -7,7 +8,7 @@ with test_tabs
 
 test "raising the bar past the thinnest month withdraws the verdict, and points to that month" {
   tab = open_tab("/")
-  expect tab.texts(css(".months b")) == ["98%", "98%", "99%", "85%", "82%", "81%"]
+  expect month_shares(tab) == ["98%", "98%", "99%", "85%", "82%", "81%"]
   tab.type(css("#bar"), "80")
   expect tab.count(css(".withheld")) == 0 and tab.count(css(".month.thin")) == 0
   tab.type(css("#bar"), "85")
@@ -26,8 +27,7 @@ test "another quarter is compared with its own months a year before" {
   tab = open_tab("/?district=aroresa")
   tab.type("Quarter", "Jan–Mar 2026")
   place = histories(Woreda.aroresa.district())
-  expect tab.texts(css(".months b"))
-    == [0, 1, 2, 12, 13, 14].map(month => "{covered_in(place, month)}%")
+  expect month_shares(tab) == [0, 1, 2, 12, 13, 14].map(month => "{covered_in(place, month)}%")
 
   before = [0, 1, 2].filter_map(month => sent_in(place, month)).sum()
   after = [12, 13, 14].filter_map(month => sent_in(place, month)).sum()

@@ -1,6 +1,7 @@
 import test_tabs { BrowserTab, css, open_tab, role }
-import ../file_steps { cards, choose_file, downloaded, enter, listed, tab_with, warns_of }
+import ../file_steps { choose_file, enter_figure, tab_with }
 import ../opened/small_file { small_file, with_line }
+import ../page_readers { cards, downloaded, listed_entries, table_column, warns_of }
 
 with test_tabs
 
@@ -20,11 +21,11 @@ test "zeros record a closure for their months alone, and the download keeps them
   choose_file(tab, "mine.csv", downloaded(tab))
   tab.type("Choose a district", "Aleta Wendo")
   for name in ["Wename Health Center", "Wenela Health Center"] {
-    for month in 21..24 { enter(tab, name, month, "0") }
+    for month in 21..24 { enter_figure(tab, name, month, "0") }
   }
 
-  expect listed(tab).size == 6 and tab.is_visible("6 entries")
-  expect listed(tab)[0] == "October 2026: 0 in place of a missing report"
+  expect listed_entries(tab).size == 6 and tab.is_visible("6 entries")
+  expect listed_entries(tab)[0] == "October 2026: 0 in place of a missing report"
   expect_closures(tab)
   expect_closures(tab_with(downloaded(tab)))
 }
@@ -52,28 +53,28 @@ test "what isn't a figure is refused, and changes nothing" {
 test "the same number confirms a doubted figure, and an entry can be taken back" {
   tab = north_with_a_doubt()
   before = tab.texts(css("main"))
-  enter(tab, "D", 13, each("1600", " 1,600 "))
+  enter_figure(tab, "D", 13, each("1600", " 1,600 "))
   expect cards(tab) == ["+40.0%", "+40.0%", "+40.0%"]
-  expect listed(tab) == ["April 2024: 1,600 in place of 1,600"]
+  expect listed_entries(tab) == ["April 2024: 1,600 in place of 1,600"]
   tab.click("Take back D, North, April 2024")
   expect tab.texts(css("main")) == before
 
-  enter(tab, "D", 13, "160")
+  enter_figure(tab, "D", 13, "160")
   expect tab.is_visible("North: Real fall") and cards(tab) == ["−8.0%", "−8.0%", "−8.0%"]
-  expect listed(tab) == ["April 2024: 160 in place of 1,600"]
+  expect listed_entries(tab) == ["April 2024: 160 in place of 1,600"]
   expect downloaded(tab).has("North,D,2024,4,by phone,160,,400")
 }
 
 test "facilities of the same name have their own entries, and starting over takes back all" {
   tab = tab_with(with_line(with_line(small_file(), "North,A,2024,5,", ""), "South,A,2024,5,", ""))
   before = tab.texts(css("main"))
-  enter(tab, "A, South", 14, "900")
-  enter(tab, "A, North", 14, "90")
+  enter_figure(tab, "A, South", 14, "900")
+  enter_figure(tab, "A, North", 14, "90")
   expect tab.texts(css(".entries b")) == ["A, South", "A, North"]
-  expect tab.texts(css(".ledger td:nth-child(5)")) == ["2,990", "2,900", "5,890"]
+  expect table_column(tab, 5) == ["2,990", "2,900", "5,890"]
   tab.click("Take back A, South, May 2024")
-  expect tab.texts(css(".ledger td:nth-child(5)")) == ["2,990", "2,000", "4,990"]
-  enter(tab, "A, South", 14, "0")
+  expect table_column(tab, 5) == ["2,990", "2,000", "4,990"]
+  enter_figure(tab, "A, South", 14, "0")
   tab.click("Start over")
   tab.click("Take back all")
 

@@ -1,4 +1,5 @@
 import test_tabs { BrowserTab, css, open_tab }
+import ../page_readers { downloaded, table_column }
 import ../plain_model { History, histories, number_in, sent_in }
 import ../rules/places { District }
 
@@ -6,14 +7,9 @@ import ../sidama { Woreda }
 
 with test_tabs
 
-// Returns the numbers down a column, where the names are column 1.
-fn numbers_in(tab: BrowserTab, position: Int) -> List<Int?> {
-  tab.texts(css(".ledger tbody td:nth-child({position})")).map(text => number_in(text))
-}
-
 fn expect_columns_add_up(tab: BrowserTab) {
   for position in 4..=10 {
-    var numbers = numbers_in(tab, position)
+    var numbers = table_column(tab, position).map(number_in)
     total = numbers.pop() else panic("the ledger has rows")
     expect numbers.size >= 10 and numbers.sum(number => number else 0) == (total else 0)
   }
@@ -28,8 +24,8 @@ test "each district's reported totals are what it sent, and they add up to the r
   tab = open_tab("/")
   var places = sidama.districts.map(district => histories(district))
   places.push(histories())
-  expect numbers_in(tab, 4) == places.map(place => sent_from(9, place))
-  expect numbers_in(tab, 5) == places.map(place => sent_from(21, place))
+  expect table_column(tab, 4).map(number_in) == places.map(place => sent_from(9, place))
+  expect table_column(tab, 5).map(number_in) == places.map(place => sent_from(21, place))
   expect_columns_add_up(tab)
 }
 
@@ -38,8 +34,9 @@ test "the rows and their total both follow the quarter that's chosen" {
   tab = open_tab("/?district={district?.name else ""}")
   for i, quarter in ["Jan–Mar 2026", "Apr–Jun 2026", "Jul–Sep 2026", "Oct–Dec 2026"] {
     tab.type("Quarter", quarter)
-    expect numbers_in(tab, 4).last() == some(sent_from(3 * i, histories(district)))
-    expect numbers_in(tab, 5).last() == some(sent_from(12 + 3 * i, histories(district)))
+    expect table_column(tab, 4).map(number_in).last() == some(sent_from(3 * i, histories(district)))
+    expect table_column(tab, 5).map(number_in).last()
+      == some(sent_from(12 + 3 * i, histories(district)))
     expect_columns_add_up(tab)
   }
 }
@@ -66,8 +63,9 @@ test "the region's estimates are in columns of their own" {
 test "a district's facilities add up to it, and a silent one has no total" {
   tab = open_tab("/?district=boricha")
   place = histories(Woreda.boricha.district())
-  expect numbers_in(tab, 5)[..place.size] == place.map(history => sent_from(21, [history]))
-  reported = tab.texts(css(".ledger td:nth-child(5)"))
+  expect table_column(tab, 5).map(number_in)[..place.size]
+    == place.map(history => sent_from(21, [history]))
+  reported = table_column(tab, 5)
   expect reported.has("No reports") and reported.has("0")
   expect_columns_add_up(tab)
 }
@@ -90,7 +88,7 @@ test "a total that includes a likely typing error is marked" {
 test "sorting leaves the total at the bottom" {
   tab = open_tab("/")
   tab.click("Reports missing, Oct–Dec 2026")
-  expect tab.texts(css(".ledger td:first-child"))[11..] == ["Aroresa", "All of Sidama"]
+  expect table_column(tab, 1)[11..] == ["Aroresa", "All of Sidama"]
 }
 
 test "sorting keeps silent facilities apart from those that reported zero" {
@@ -102,11 +100,10 @@ test "sorting keeps silent facilities apart from those that reported zero" {
 
 test "the download has a row for every month of every facility in the place" {
   tab = open_tab("/?district=hula")
-  tab.click("Download CSV")
-  file = tab.downloads()[0]
-  expect file.name == "invented-visits-hula.csv"
-  expect file.text().lines().size == 1 + histories(Woreda.hula.district()).size * 24
-  expect file.text().lines()[1..].all(line => line.starts_with("Hula,"))
+  lines = downloaded(tab)
+  expect tab.downloads()[0].name == "invented-visits-hula.csv"
+  expect lines.size == 1 + histories(Woreda.hula.district()).size * 24
+  expect lines[1..].all(line => line.starts_with("Hula,"))
 }
 
 test "no heading is squeezed onto a third line, which would break its quarter" {

@@ -1,4 +1,5 @@
 import test_tabs { css, open_tab }
+import ../page_readers { cards, doubted }
 import ../rules/figures { Reading }
 import ../rules/samples { sample, sent }
 
@@ -16,7 +17,7 @@ test "a card tells a quarter with no reports from one with no visits" {
 
 test "steady facilities with a fifth of the volume can't make a verdict unclear" with test_tabs {
   tab = open_tab("/?scenario=25&district=aleta_wendo")
-  expect tab.texts(css(".trend-card strong")) == ["−37.8%", "Not called", "−5.1%"]
+  expect cards(tab) == ["−37.8%", "Not called", "−5.1%"]
   expect tab.is_visible("19% of the usual volume")
   expect tab.has_text(css(".headline"), "too few facilities reported throughout to check against")
   expect tab.is_visible("Aleta Wendo: Partly real")
@@ -41,7 +42,7 @@ test "a verdict that rests on silence ends with a warning, and keeps its figures
   expect tab.texts(css(".headline p"))[0].ends_with(
     "up 0.6%. This assumes that 24 silent facilities stayed open. If they closed, up to ≈44,728 of the estimated visits never happened. Phone them to find out."
   )
-  expect tab.texts(css(".trend-card strong")) == ["−14.5%", "+0.6%", "−1.9%"]
+  expect cards(tab) == ["−14.5%", "+0.6%", "−1.9%"]
   expect tab.is_visible("62% of the usual volume")
   tab.type("Choose a district", each("Dale", "Bensa"))
   expect not tab.has_text(css(".headline"), "silent")
@@ -68,5 +69,5 @@ test "phoning the silent facilities takes the condition and the warning away" wi
   tab.click("Phone Wenela Health Center")
   expect tab.texts(css("h1, .so-far b")) == ["The fall is real", "The fall is real"]
   expect tab.count(css(".silence")) == 0
-  expect tab.texts(css(".trend-card strong")) == ["−22.8%", "−18.8%", "−22.8%"]
+  expect cards(tab) == ["−22.8%", "−18.8%", "−22.8%"]
 }

@@ -1,11 +1,12 @@
 import test_tabs { css, open_tab }
+import ../page_readers { cards }
 
 with test_tabs
 
 test "the truth changes no verdict, and is what phoning every facility would find" {
   tab = open_tab("/?district=boricha")
   tab.click("Reveal what really happened")
-  expect tab.texts(css(".trend-card strong")) == ["−22.8%", "−6.8%", "−4.7%"]
+  expect cards(tab) == ["−22.8%", "−6.8%", "−4.7%"]
   expect tab.texts(css(".truth li")) == ["Boricha: {Story.closures.telling}"]
   truth = tab.texts(css(".truth strong"))
 
@@ -15,7 +16,7 @@ test "the truth changes no verdict, and is what phoning every facility would fin
     tab.click("Close")
   }
 
-  found = tab.texts(css(".trend-card strong"))[0].replace("−", "down ")
+  found = cards(tab)[0].replace("−", "down ")
   expect truth == ["Visits were really {found}."]
   expect tab.attribute(css("path.series-truth"), "d")
     == tab.attribute(css("path.series-reported"), "d")
