@@ -3,6 +3,7 @@ import random { Rng }
 import ./invented/world { invent }
 import ./opened/dataset { Dataset }
 import ./opened/entering { Answer, with_answers }
+import ./opened/sample_files { header, row_for }
 import ./plain_model {
   History, Inbox, Record, best_guess, covered_in, has_typo_in, histories_of, sent_in, verdict_from,
   within,
@@ -199,10 +200,15 @@ test "facilities that reported only zeros in both quarters change no verdict and
     .all(month => points[month].coverage == points_alone[month].coverage)
 }
 
-fn row_for(facility: Facility, month: Int, report: Report?) -> Text {
+fn odd_row(facility: Facility, month: Int, report: Report?) -> Text {
   figure = report?.visits.with_commas() else ""
   status = report?.arrival.name.replace("_", " ") else ""
-  "{facility.district.label},{facility.name},{2025 + month / 12},{month % 12 + 1},\"{figure}\",{status}"
+  row_for(
+    "{facility.district.label},{facility.name}",
+    month,
+    "\"{figure}\",{status}",
+    first_year: 2025,
+  )
 }
 
 test "an odd file and its entries agree with the model, and so does its download" (
@@ -225,7 +231,7 @@ test "an odd file and its entries agree with the model, and so does its download
       // Every file needs a figure above zero, and each facility's last row is always there.
       if id == 0 and month == first { report = Report { visits: volume, arrival: :on_time } }
       if report is not none or month == last or rng.chance(0.5) {
-        rows.push(row_for(facility, month, report))
+        rows.push(odd_row(facility, month, report))
       }
 
       record.sent[month] = report?.visits
@@ -236,8 +242,7 @@ test "an odd file and its entries agree with the model, and so does its download
   }
 
   rng.shuffle(edit rows)
-  dataset =
-    Dataset.read("odd.csv", "district,facility,year,month,reported,status\n{rows.join("\n")}")
+  dataset = Dataset.read("odd.csv", "{header},status\n{rows.join("\n")}")
   expect_agreement(dataset.entries, histories_of(records), none, bar)
 
   var answers = Map<Call, Answer>()

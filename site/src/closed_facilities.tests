@@ -1,15 +1,15 @@
 // Facilities that reported zero in all six of a quarter's months.
 import test_tabs { BrowserTab, css }
 import ./file_steps { enter_figure, tab_with }
-import ./opened/plain_file { facility, last_quarter, plain_file, without }
+import ./opened/sample_files { oct_dec_2024, plain_file, rows_for, without }
 import ./page_readers { cards, changes, month_shares, steady_share }
 
 with test_tabs
 
 // Only A reports in the last quarter, beside a hospital whose zeros start in `closing_month`.
 fn with_hospital(closing_month: Int) -> List<Text> {
-  without(plain_file(), ["B", "C", "D"], last_quarter)
-    + facility("H", month => if month < closing_month { 3000 } else { 0 })
+  without(plain_file(), ["North,B", "North,C", "North,D"], oct_dec_2024)
+    + rows_for("North,H", month => if month < closing_month { 3000 } else { 0 })
 }
 
 test "a long-closed hospital doesn't get a trend called, and keeps its rows" {
@@ -43,23 +43,22 @@ test "a hospital that has only just closed counts in full" {
 }
 
 test "a closed hospital with a gap counts in full, until a zero is entered for it" {
-  tab = tab_with(without(with_hospital(2), ["H"], [9]))
+  tab = tab_with(without(with_hospital(2), ["North,H"], [9]))
   expect month_shares(tab) == ["25%", "100%", "100%", "77%", "77%", "77%"]
-  enter_figure(tab, "H, North", 9, "0")
+  enter_figure(tab, "H, North", "October 2023", "0")
   expect month_shares(tab) == ["100%", "100%", "100%", "10%", "10%", "10%"]
 }
 
 test "facilities that only report zero don't get the steady facilities' change called" {
-  zeros = ["P", "Q", "R"].flat_map(name => facility(name, _ => 0))
-  tab = tab_with(without(plain_file(), ["B", "C", "D"], [12]) + zeros)
+  zeros = ["P", "Q", "R"].flat_map(name => rows_for("North,{name}", _ => 0))
+  tab = tab_with(without(plain_file(), ["North,B", "North,C", "North,D"], [12]) + zeros)
   expect tab.texts(css("h1")) == ["There’s no clear fall"]
   expect cards(tab) == ["0.0%", "Not called", "0.0%"]
   expect steady_share(tab) == "10% of the usual volume"
 }
 
 test "where every facility is closed, the shares are 100%, and there's no baseline" {
-  closed = facility("H", _ => 0).map(line => line.replace("North", "South"))
-  tab = tab_with(plain_file() + closed)
+  tab = tab_with(plain_file() + rows_for("South,H", _ => 0))
   tab.click("South: No baseline")
   expect month_shares(tab) == List.filled(6, "100%")
     and steady_share(tab) == "100% of the usual volume"

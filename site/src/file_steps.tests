@@ -12,9 +12,9 @@ pub fn tab_with(lines: [Text]) -> BrowserTab {
   tab
 }
 
-// Enters a figure in the gap list for a column of the grid, which counts from 0.
-pub fn enter_figure(tab: BrowserTab, facility: Str, column: Int, figure: Str) {
-  tab.click(css("#square-0-{column}"))
+// Enters a figure in the gap list. The month is as the page names it, such as "May 2024".
+pub fn enter_figure(tab: BrowserTab, facility: Str, month: Str, figure: Str) {
+  tab.click(css(".whole .square[aria-label*='{month}:']"))
   tab.click("Enter figure for {facility}")
   tab.type(css(".entry-form input"), figure)
   tab.click("Save")

@@ -2,6 +2,7 @@
 import random
 import test_tabs { BrowserTab, css, open_tab }
 import ./file_steps { choose_file, tab_with }
+import ./opened/sample_files { header, row_for }
 import ./page_readers { downloaded, table_column }
 import ./plain_model { number_in }
 
@@ -10,14 +11,13 @@ with test_tabs
 // Over a quarter of the facilities are silent in the last quarter, and other reports are missing
 // now and then.
 pub fn largest_file(districts: Int) -> List<Text> {
-  var rng = random.new(1), lines: List<Text> = ["district,facility,year,month,reported"]
+  var rng = random.new(1), lines: List<Text> = [header]
   for id in 0..1000 {
+    facility = "Woreda {id % districts + 1},Health Center {id + 1}"
     for month in 0..24 {
       is_missing = (id % 7 < 2 and month >= 21) or rng.chance(0.01)
       figure = if is_missing { "" } else { "{rng.between(1800, 2200)}" }
-      lines.push(
-        "Woreda {id % districts + 1},Health Center {id + 1},{2016 + month / 12},{month % 12 + 1},{figure}"
-      )
+      lines.push(row_for(facility, month, figure, first_year: 2016))
     }
   }
 
@@ -124,7 +124,7 @@ test "on a phone the largest file fits, even with long names and the largest fig
 // millionfold too.
 test "the wildest estimates that a file can cause are still added up" {
   set_time_limit(120s)
-  var lines: List<Text> = ["district,facility,year,month,reported,status"]
+  var lines: List<Text> = ["{header},status"]
   for id in 0..1000 {
     (district, before, after) = match id {
       0..=2 => ("Wild", "1", "1000000")
@@ -132,9 +132,9 @@ test "the wildest estimates that a file can cause are still added up" {
       else => ("Tame", "1000000", "1000000")
     }
 
-    for month in 1..=3 {
-      lines.push("{district},F{id},2023,{month},{before},")
-      lines.push("{district},F{id},2024,{month},{after},by phone")
+    for month in 0..3 {
+      lines.push(row_for("{district},F{id}", month, "{before},"))
+      lines.push(row_for("{district},F{id}", month + 12, "{after},by phone"))
     }
   }
 

@@ -1,7 +1,8 @@
 import test_tabs { BrowserTab, css, open_tab, role }
 import ./file_steps { choose_file, enter_figure, tab_with }
-import ./opened/plain_file { last_quarter, plain_file, with_figure }
-import ./opened/small_file { small_file, with_four_bad_rows, with_line }
+import ./opened/sample_files {
+  may_2024, oct_dec_2024, plain_file, small_file, with_figure, with_four_bad_rows, without,
+}
 import ./page_readers { cards, downloaded, listed_entries, warns_of }
 
 with test_tabs
@@ -36,17 +37,11 @@ test "the small file shows just its own months and years" {
 }
 
 test "an absent row and an empty figure are missing reports, and zeros are a real fall" {
-  gaps =
-    with_line(with_line(small_file(), "North,C,2024,5,", ""), "North,C,2024,6,", "North,C,2024,6,")
-  tab = tab_with(gaps)
+  tab = tab_with(with_figure(with_a_gap(), "North,C", [17], ""))
   tab.click("North: Missing reports")
   expect cards(tab) == ["−20.0%", "0.0%", "0.0%"] and warns_of(tab, "1 silent facility", "≈600")
 
-  choose_file(
-    tab,
-    "zeros.csv",
-    with_line(gaps, "North,C,2024,6,", "North,C,2024,6,0") + ["North,C,2024,5,0"],
-  )
+  choose_file(tab, "zeros.csv", with_figure(small_file(), "North,C", [may_2024, 17], "0"))
   tab.click("North: Real fall")
   expect cards(tab) == ["−20.0%", "−20.0%", "−20.0%"] and tab.count(css(".silence")) == 0
 }
@@ -97,7 +92,7 @@ test "a refused file gets its reasons, and what was on show stays" {
 fn with_status(figure: Str, status: Str) -> List<Text> {
   var lines = plain_file().map(line => "{line},")
   lines[0].add("status")
-  with_figure(lines, "C", last_quarter, "{figure},{status}")
+  with_figure(lines, "North,C", oct_dec_2024, "{figure},{status}")
 }
 
 test "a zero that's said to be missing is refused, and what was on show stays" {
@@ -155,7 +150,7 @@ test "a file shows nothing invented, and leaves the scenario as it was" {
   tab = open_tab("/?scenario=1&district=hula&quarter=third&require=80&wait=2")
   tab.click("Reveal what really happened")
   before = (tab.texts(css("main")), tab.address())
-  choose_file(tab, "small.csv", with_line(small_file(), "North,A,2024,5,", ""))
+  choose_file(tab, "small.csv", without(small_file(), ["North,A"], [may_2024]))
   expect tab.value(css("#bar")) == "80" and tab.count(css(".series-truth, #wait")) == 0
   tab.type(css("#bar"), "55")
   expect tab.address() == "/?file=1&require=55"
@@ -184,12 +179,12 @@ test "a file, a district and a facility may share a name" {
   expect tab.texts(css("[role=grid] tbody th")) == ["A", "A", "B", "C", "D"]
 }
 
-fn with_a_gap() -> List<Text> { with_line(small_file(), "North,C,2024,5,", "") }
+fn with_a_gap() -> List<Text> { without(small_file(), ["North,C"], [may_2024]) }
 
 fn tab_with_an_entry() -> BrowserTab {
   tab = tab_with(with_a_gap())
   tab.click("North: Missing reports")
-  enter_figure(tab, "C", 14, "777")
+  enter_figure(tab, "C", "May 2024", "777")
   expect tab.address() == "/?file=1&district=1"
   tab
 }

@@ -3,7 +3,7 @@ import random { Rng }
 import test_tabs { BrowserTab, css, open_tab }
 import ./address { Address }
 import ./file_steps { choose_file }
-import ./opened/plain_file { plain_file }
+import ./opened/sample_files { plain_file }
 import ./page_readers { cards }
 import ./rules/calendar { Quarter }
 

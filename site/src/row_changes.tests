@@ -1,8 +1,10 @@
 // Each row's change in "How it adds up", and the switch that orders the rows by it.
 import test_tabs { BrowserTab, css, open_tab }
 import ./file_steps { enter_figure, tab_with }
-import ./opened/plain_file { plain_file, with_figure, without }
-import ./opened/small_file { small_file, with_line }
+import ./opened/sample_files {
+  apr_jun_2023, apr_jun_2024, header, may_2024, oct_dec_2023, plain_file, rows_for, small_file,
+  with_figure, without,
+}
 import ./page_readers { cards, changes, downloaded, table_column }
 import ./sidama
 
@@ -10,21 +12,10 @@ with test_tabs
 
 const switch = "Biggest fall first"
 
-// Sets a facility's figure for April, May and June.
-fn with_quarter(lines: [Text], facility: Str, year: Int, figure: Str) -> List<Text> {
-  var changed: List<Text> = lines
-  for month in 4..=6 {
-    start = "{facility},{year},{month},"
-    changed = with_line(changed, start, "{start}{figure}")
-  }
-
-  changed
-}
-
 fn mixed_fortunes() -> List<Text> {
   var lines = small_file()
   for (name, figure) in [("A", "150"), ("B", "0"), ("C", "270"), ("D", "360")] {
-    lines = with_quarter(lines, "North,{name}", 2024, figure)
+    lines = with_figure(lines, "North,{name}", apr_jun_2024, figure)
   }
 
   lines
@@ -58,7 +49,7 @@ test "each district's two changes come straight after its name" {
 }
 
 test "the total's change is its own, and a row that reported zero has no baseline" {
-  tab = north_of(with_quarter(mixed_fortunes(), "North,A", 2023, "0"))
+  tab = north_of(with_figure(mixed_fortunes(), "North,A", apr_jun_2023, "0"))
   tab.click(switch)
   expect changes(tab) == [
     "B: −100.0%, −100.0%",
@@ -70,12 +61,17 @@ test "the total's change is its own, and a row that reported zero has no baselin
 }
 
 test "a facility that was silent in either quarter isn't taken to have reported zero" {
-  tab = north_of(with_quarter(small_file(), "North,A", each(2023, 2024), ""))
+  tab = north_of(with_figure(small_file(), "North,A", each(apr_jun_2023, apr_jun_2024), ""))
   expect changes(tab)[..2] == ["A: Not called, Not called", "B: 0.0%, 0.0%"]
 }
 
 fn with_zeros_and_gaps_a_year_ago() -> List<Text> {
-  with_figure(without(plain_file(), ["B", "C", "D"], [9, 10, 11]), "A", [9, 10, 11], "0")
+  with_figure(
+    without(plain_file(), ["North,B", "North,C", "North,D"], oct_dec_2023),
+    "North,A",
+    oct_dec_2023,
+    "0",
+  )
 }
 
 test "a row that's short of reports isn't called, even if those that came are all zero" {
@@ -92,7 +88,7 @@ test "a facility with one zero and two gaps a year ago isn't called" {
 }
 
 test "a facility with three zeros a year ago isn't called either, if it has a gap now" {
-  tab = north_of(without(with_zeros_and_gaps_a_year_ago(), ["A"], [22]))
+  tab = north_of(without(with_zeros_and_gaps_a_year_ago(), ["North,A"], [22]))
   expect changes(tab)[0] == "A: Not called, Not called"
 }
 
@@ -109,7 +105,7 @@ test "a district's row is called just when its cards are, wherever the share is 
 }
 
 test "a change's heading sorts by its number, with the rows that have none last" {
-  tab = north_of(with_quarter(mixed_fortunes(), "North,C", 2023, "0"))
+  tab = north_of(with_figure(mixed_fortunes(), "North,C", apr_jun_2023, "0"))
   heading = each("Change as reported", "Change, gaps estimated")
   tab.click(heading)
   expect table_column(tab, 1) == ["B", "D", "A", "C", "All of North"]
@@ -171,22 +167,19 @@ test "a fall to zero comes first, ties keep their order, and Back leaves the swi
 
 test "the order goes by the change with gaps estimated, and follows an entry" {
   tab = tab_with(
-    with_quarter(with_line(small_file(), "North,A,2024,5,", ""), "South,A", 2024, "980")
+    with_figure(without(small_file(), ["North,A"], [may_2024]), "South,A", apr_jun_2024, "980")
   )
   tab.click(switch)
   expect changes(tab) == ["South: −2.0%, −2.0%", "North: −3.3%, 0.0%", "All of small: −2.7%, −1.0%"]
-  enter_figure(tab, "A, North", 14, "0")
+  enter_figure(tab, "A, North", "May 2024", "0")
   expect changes(tab)
     == ["North: −3.3%, −3.3%", "South: −2.0%, −2.0%", "All of small: −2.7%, −2.7%"]
 }
 
 test "the order runs over all the pages, and starts at the first" {
-  var lines: List<Text> = ["district,facility,year,month,reported"]
+  var lines: List<Text> = [header]
   for id in 1..=61 {
-    for month in 0..15 {
-      visits = if id == 61 and month >= 12 { 50 } else { 100 }
-      lines.push("East,F{id},{2023 + month / 12},{month % 12 + 1},{visits}")
-    }
+    lines += rows_for("East,F{id}", month => if id == 61 and month >= 12 { 50 } else { 100 })[..15]
   }
 
   tab = tab_with(lines)

@@ -5,7 +5,7 @@ import ../rules/assess { assess }
 import ../rules/figures { Figure, facilities_in }
 import ../rules/spreadsheet { to_csv }
 import ../sidama
-import ./small_file { small_file, with_line }
+import ./sample_files { header, may_2024, row_for, small_file, with_figure, without }
 
 fn opened(lines: [Text]) -> Dataset { Dataset.read("small.csv", lines.join("\n")) }
 
@@ -22,9 +22,9 @@ test "the small file covers its own months, and opens on its one quarter" {
 }
 
 test "an absent row and an empty figure are missing reports, and a zero isn't" {
-  var lines = with_line(small_file(), "North,C,2024,5,", "")
-  lines = with_line(lines, "North,C,2024,6,", "North,C,2024,6,")
-  lines = with_line(lines, "North,C,2024,7,", "North,C,2024,7,0")
+  var lines = without(small_file(), ["North,C"], [may_2024])
+  lines = with_figure(lines, "North,C", [17], "")
+  lines = with_figure(lines, "North,C", [18], "0")
   gaps = opened(lines).entries.filter(entry => entry.report is none)
   expect gaps.map(gap => "{gap.facility.name} {gap.month}") == ["C 16", "C 17"]
 }
@@ -54,7 +54,7 @@ test "names show as first spelled, and districts go in order of name" {
 }
 
 test "a file is refused without two consecutive years, a quarter or a figure above zero" {
-  (header, lines) = (small_file()[0], small_file())
+  lines = small_file()
   expect reason_for([header]) == "It has no rows under its header."
   expect reason_for(lines.filter(line => not line.contains("2024")))
     == "Its rows are all from 2023, and have to be from exactly two consecutive years."
@@ -71,8 +71,8 @@ test "a file may have 60 districts and 1,000 facilities, and no more" {
     (61, 61, "It has 61 districts, and may have 60 at most."),
     (1, 1001, "It has 1,001 facilities, and may have 1,000 at most."),
   )
-  rows = List.filled_by(facilities, i => "D{i % districts},F{i},{2023 + i % 2},{1 + i % 2 * 2},5")
-  expect reason_for([small_file()[0]] + rows) == reason
+  rows = List.filled_by(facilities, i => row_for("D{i % districts},F{i}", i % 2 * 14, "5"))
+  expect reason_for([header] + rows) == reason
 }
 
 test "the region is named after the file" {

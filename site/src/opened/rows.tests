@@ -1,7 +1,5 @@
 import random { Rng }
-import ./small_file { small_file, with_four_bad_rows }
-
-const header = "district,facility,year,month,reported\n"
+import ./sample_files { header, small_file, with_four_bad_rows }
 
 fn refusal_of(text: Str) -> Refusal {
   _ = rows_in(text) catch refusal { return refusal }
@@ -55,7 +53,7 @@ test "however it's spelled, a row that says missing never gives a zero, and no o
   seed: u32,
 ) {
   var rng = random.new(seed)
-  var text = "status,{header}"
+  var text = "status,{header}\n"
   var expected = List<Int?>()
   var bad_lines = List<Int>()
   for month in 1..=rng.between(1, 4) {
@@ -83,7 +81,7 @@ test "each bad row gets its line and its reason" {
 }
 
 test "a row needs its names, its year and just the header's cells" {
-  expect reasons("{header} ,A,2023,3,1\nN,,2023,3,1\nN,A,,3,1\nN,A,2023,3,1,600\nN,A,2023,3") == [
+  expect reasons("{header}\n ,A,2023,3,1\nN,,2023,3,1\nN,A,,3,1\nN,A,2023,3,1,600\nN,A,2023,3") == [
     "2: The district has no name.",
     "3: The facility has no name.",
     "4: The year “” isn’t a whole number.",
@@ -93,13 +91,13 @@ test "a row needs its names, its year and just the header's cells" {
 }
 
 test "a month is given twice whatever its capitals, and even if a figure is empty or bad" {
-  text = "{header}Évora,A,2023,3,x\n éVORA , a ,2023,03,\nSouth,A,2023,3,1"
+  text = "{header}\nÉvora,A,2023,3,x\n éVORA , a ,2023,03,\nSouth,A,2023,3,1"
   expect refusal_of(text).bad_rows.map(bad => bad.line) == [2, 3]
 }
 
 test "lines are counted through a cell's line break, and past a misplaced quote" {
   text =
-    "{header}N,\"A\nB\",2023,3,1\nN,A\"x,2023,3,1\nN,\"C,2023,3,1\nN,D,2023,0,1\nN,E,2023,1,1\n"
+    "{header}\nN,\"A\nB\",2023,3,1\nN,A\"x,2023,3,1\nN,\"C,2023,3,1\nN,D,2023,0,1\nN,E,2023,1,1\n"
   expect refusal_of(text).bad_rows.map(bad => bad.line) == [4, 5, 6]
 }
 

@@ -1,6 +1,6 @@
 import test_tabs { BrowserTab, css, open_tab }
 import ../file_steps { tab_with }
-import ../opened/small_file { small_file, with_line }
+import ../opened/sample_files { small_file, with_figure }
 import ../plain_model { History, best_guess, has_typo_in, histories, number_in, sent_in }
 
 import ../sidama
@@ -141,7 +141,7 @@ test "the arrow keys read out each month just as pointing does, in any place" {
 }
 
 test "a file's chart has just its months, each in its place, and the keys stop at its ends" {
-  tab = tab_with(with_line(small_file(), "South,A,2023,4,", "South,A,2023,4,1500"))
+  tab = tab_with(with_figure(small_file(), "South,A", [3], "1500"))
   expect_line(tab, "reported", List.filled_by(18, i => some(if i == 1 { 2500 } else { 2000 })))
   expect tab.attribute(css(".chart svg"), "viewBox") == "0 0 720 240"
   expect tab.attribute(css("#month-19"), "tabindex") == "0"

@@ -1,6 +1,6 @@
 import test_tabs { BrowserTab, css, open_tab, role }
 import ../file_steps { choose_file, enter_figure, tab_with }
-import ../opened/small_file { small_file, with_line }
+import ../opened/sample_files { may_2024, small_file, with_figure, without }
 import ../page_readers { cards, downloaded, listed_entries, table_column, warns_of }
 
 with test_tabs
@@ -21,7 +21,9 @@ test "zeros record a closure for their months alone, and the download keeps them
   choose_file(tab, "mine.csv", downloaded(tab))
   tab.type("Choose a district", "Aleta Wendo")
   for name in ["Wename Health Center", "Wenela Health Center"] {
-    for month in 21..24 { enter_figure(tab, name, month, "0") }
+    for month in ["October", "November", "December"] {
+      enter_figure(tab, name, "{month} 2026", "0")
+    }
   }
 
   expect listed_entries(tab).size == 6 and tab.is_visible("6 entries")
@@ -31,7 +33,7 @@ test "zeros record a closure for their months alone, and the download keeps them
 }
 
 fn north_with_a_doubt() -> BrowserTab {
-  tab = tab_with(with_line(small_file(), "North,D,2024,4,", `North,D,2024,4,"1,600"`))
+  tab = tab_with(with_figure(small_file(), "North,D", [15], `"1,600"`))
   tab.click("North: Too little data")
   tab
 }
@@ -53,28 +55,28 @@ test "what isn't a figure is refused, and changes nothing" {
 test "the same number confirms a doubted figure, and an entry can be taken back" {
   tab = north_with_a_doubt()
   before = tab.texts(css("main"))
-  enter_figure(tab, "D", 13, each("1600", " 1,600 "))
+  enter_figure(tab, "D", "April 2024", each("1600", " 1,600 "))
   expect cards(tab) == ["+40.0%", "+40.0%", "+40.0%"]
   expect listed_entries(tab) == ["April 2024: 1,600 in place of 1,600"]
   tab.click("Take back D, North, April 2024")
   expect tab.texts(css("main")) == before
 
-  enter_figure(tab, "D", 13, "160")
+  enter_figure(tab, "D", "April 2024", "160")
   expect tab.is_visible("North: Real fall") and cards(tab) == ["−8.0%", "−8.0%", "−8.0%"]
   expect listed_entries(tab) == ["April 2024: 160 in place of 1,600"]
   expect downloaded(tab).has("North,D,2024,4,by phone,160,,400")
 }
 
 test "facilities of the same name have their own entries, and starting over takes back all" {
-  tab = tab_with(with_line(with_line(small_file(), "North,A,2024,5,", ""), "South,A,2024,5,", ""))
+  tab = tab_with(without(small_file(), ["North,A", "South,A"], [may_2024]))
   before = tab.texts(css("main"))
-  enter_figure(tab, "A, South", 14, "900")
-  enter_figure(tab, "A, North", 14, "90")
+  enter_figure(tab, "A, South", "May 2024", "900")
+  enter_figure(tab, "A, North", "May 2024", "90")
   expect tab.texts(css(".entries b")) == ["A, South", "A, North"]
   expect table_column(tab, 5) == ["2,990", "2,900", "5,890"]
   tab.click("Take back A, South, May 2024")
   expect table_column(tab, 5) == ["2,990", "2,000", "4,990"]
-  enter_figure(tab, "A, South", 14, "0")
+  enter_figure(tab, "A, South", "May 2024", "0")
   tab.click("Start over")
   tab.click("Take back all")
 

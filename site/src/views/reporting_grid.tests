@@ -1,6 +1,6 @@
 import test_tabs { css, open_tab }
 import ../file_steps { tab_with }
-import ../opened/small_file { small_file }
+import ../opened/sample_files { small_file }
 import ../plain_model { History, covered_in, has_typo_in, histories }
 
 import ../sidama { Woreda }
