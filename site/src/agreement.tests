@@ -5,8 +5,7 @@ import ./opened/dataset { Dataset }
 import ./opened/entering { Answer, with_answers }
 import ./opened/sample_files { header, row_for }
 import ./plain_model {
-  History, Inbox, Record, best_guess, covered_in, has_typo_in, histories_of, sent_in, verdict_from,
-  within,
+  History, Inbox, best_guess, covered_in, has_typo_in, sent_in, verdict_from, with_usuals, within,
 }
 import ./rules/assess { Call, Entry, Report, assess }
 import ./rules/calendar { Period, Quarter }
@@ -140,7 +139,7 @@ test "the rules agree with the model in a small, odd region, whatever the report
   seed: u32,
   bar: Bar,
 ) {
-  var rng = random.new(seed), entries = List<Entry>(), records = List<Record>()
+  var rng = random.new(seed), entries = List<Entry>(), histories = List<History>()
   for id in 0..rng.between(1, 9) {
     district = if id % 3 == 2 { Woreda.hula.district() } else { Woreda.dale.district() }
     facility = Facility { id, name: "F{id}", district }
@@ -154,10 +153,10 @@ test "the rules agree with the model in a small, odd region, whatever the report
       if report?.arrival == :by_phone { months_phoned.push(month) }
     }
 
-    records.push(Record { facility, sent, months_phoned })
+    histories.push(History { facility, sent, months_phoned })
   }
 
-  everyone = histories_of(records)
+  everyone = with_usuals(histories)
   rng.shuffle(edit entries)
   expect_agreement(entries, everyone, none, bar)
   expect_agreement(entries, everyone, Woreda.dale.district(), 50)
@@ -215,7 +214,7 @@ test "an odd file and its entries agree with the model, and so does its download
   seed: u32,
   bar: Bar,
 ) {
-  var rng = random.new(seed), rows = List<Text>(), records = List<Record>()
+  var rng = random.new(seed), rows = List<Text>(), histories = List<History>()
   start = 3 * rng.below(4)
   (first, last) = (rng.between(0, start), rng.between(start + 14, 23))
   districts = [District { name: "1", label: "Dale" }, District { name: "2", label: "Hula" }]
@@ -224,7 +223,7 @@ test "an odd file and its entries agree with the model, and so does its download
     volume = [8, 300, 1000, 200_000][rng.below(4)]
     reports = odd_reports(volume, edit rng)
     opens = if rng.chance(0.2) { 12 * rng.between(1, 2) } else { 0 }
-    var record = Record { facility, sent: List.filled(24, none), months_phoned: [], first, last }
+    var history = History { facility, sent: List.filled(24, none), months_phoned: [], first, last }
     for month in first..=last {
       var report = if month < opens { none } else { reports[month] }
 
@@ -234,16 +233,16 @@ test "an odd file and its entries agree with the model, and so does its download
         rows.push(odd_row(facility, month, report))
       }
 
-      record.sent[month] = report?.visits
-      if report?.arrival == :by_phone { record.months_phoned.push(month) }
+      history.sent[month] = report?.visits
+      if report?.arrival == :by_phone { history.months_phoned.push(month) }
     }
 
-    records.push(record)
+    histories.push(history)
   }
 
   rng.shuffle(edit rows)
   dataset = Dataset.read("odd.csv", "{header},status\n{rows.join("\n")}")
-  expect_agreement(dataset.entries, histories_of(records), none, bar)
+  expect_agreement(dataset.entries, with_usuals(histories), none, bar)
 
   var answers = Map<Call, Answer>()
   for figure in assess(dataset.entries) {
@@ -255,15 +254,15 @@ test "an odd file and its entries agree with the model, and so does its download
       replaced: figure.reported(),
     }
 
-    for edit record in records {
-      if record.facility.name != facility.name { continue }
-      record.sent[figure.month] = visits
-      record.months_phoned.push(figure.month)
+    for edit history in histories {
+      if history.facility.name != facility.name { continue }
+      history.sent[figure.month] = visits
+      history.months_phoned.push(figure.month)
     }
   }
 
   entries = with_answers(dataset.entries, answers)
-  expect_agreement(entries, histories_of(records), districts[0], bar)
+  expect_agreement(entries, with_usuals(histories), districts[0], bar)
   again = Dataset.read("again.csv", to_csv(assess(entries), dataset.period))
-  expect_agreement(again.entries, histories_of(records), none, bar)
+  expect_agreement(again.entries, with_usuals(histories), none, bar)
 }

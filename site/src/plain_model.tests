@@ -8,30 +8,20 @@ import ./rules/trends { Trends }
 import ./rules/verdict { Finding, Verdict }
 
 // One facility's 24 months. Nothing was due or sent before `first` or after `last`.
-pub data Record {
-  facility: Facility,
-  sent: List<Int?>,
-  months_phoned: List<Int>,
-  first: Int = 0,
-  last: Int = 23,
-}
-
 pub data History {
   facility: Facility,
-  usual: Int,
   sent: List<Int?>,
   months_phoned: List<Int>,
   first: Int = 0,
   last: Int = 23,
+  // It can depend on the other facilities, so `with_usuals` fills it in once they're all known.
+  usual: Int = 0,
 }
 
-pub fn histories_of(records: [Record]) -> List<History> {
-  known = records.filter_map(record => own_usual(record.sent))
-  records.map(record => {
-    Record { facility, sent, months_phoned, first, last } = record
-    usual = own_usual(sent) else (if known.is_empty() { 1 } else { middle(known) })
-    History { facility, usual, sent, months_phoned, first, last }
-  })
+pub fn with_usuals(everyone: [History]) -> List<History> {
+  known = everyone.filter_map(history => own_usual(history.sent))
+  typical = if known.is_empty() { 1 } else { middle(known) }
+  everyone.map(history => History { ..history, usual: own_usual(history.sent) else typical })
 }
 
 fn own_usual(sent: [Int?]) -> Int? {
@@ -49,17 +39,17 @@ pub data Inbox { facts: List<Fact>, weeks_waited: Int = 0, calls: List<Call> = [
 pub fn Inbox.new(scenario: Int) -> Inbox { Inbox { facts: invent(scenario).facts } }
 
 pub fn Inbox.histories(self) -> List<History> {
-  histories_of(List.filled_by(@facts.size / 24, id => @record_of(id)))
+  with_usuals(List.filled_by(@facts.size / 24, id => @history_of(id)))
 }
 
 pub fn Inbox.phone(edit self, facility_id: Int) {
-  history = histories_of([@record_of(facility_id)])[0]
+  history = with_usuals([@history_of(facility_id)])[0]
   for month in 0..24 {
     if history.believed(month) is none { @calls.push(Call { facility_id, month }) }
   }
 }
 
-fn Inbox.record_of(self, id: Int) -> Record {
+fn Inbox.history_of(self, id: Int) -> History {
   facts = @facts[id * 24..id * 24 + 24]
   months_phoned = @calls.filter(call => call.facility_id == id).map(call => Int(call.month))
   var sent: List<Int?> = List.filled(24, none)
@@ -69,7 +59,7 @@ fn Inbox.record_of(self, id: Int) -> Record {
     if months_phoned.has(month) { sent[month] = fact.visits }
   }
 
-  Record { facility: facts[0].facility, sent, months_phoned }
+  History { facility: facts[0].facility, sent, months_phoned }
 }
 
 // The page as it opens: scenario 1, with no wait and no calls.
