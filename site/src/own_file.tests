@@ -1,7 +1,8 @@
 import test_tabs { BrowserTab, css, open_tab, role }
-import ./file_steps { choose_file, enter_figure, tab_with }
+import ./file_steps { choose_file, tab_with, tab_with_an_entry }
 import ./opened/sample_files {
-  may_2024, oct_dec_2024, plain_file, small_file, with_figure, with_four_bad_rows, without,
+  may_2024, oct_dec_2024, plain_file, small_file, with_a_gap, with_figure, with_four_bad_rows,
+  without,
 }
 import ./page_readers { cards, downloaded, listed_entries, warns_of }
 
@@ -127,25 +128,6 @@ test "a refusal gives the first ten bad rows, and how many more there are" {
   expect tab.count(css(".refusal")) == 0
 }
 
-test "a file's address asks for the file, and closing it returns to the scenario" {
-  tab = open_tab("/?scenario=5")
-  tab.type(css("#wait"), "2")
-  choose_file(tab, "north.csv", small_file())
-  tab.type("Choose a district", "North")
-  expect tab.address() == "/?file=1&district=1"
-
-  fresh = open_tab(tab.address(), browser: "fresh")
-  expect fresh.texts(css("h1")) == ["Open the file to see its figures"]
-  expect fresh.count(css(".headline, .trend-card, .tile")) == 0 and fresh.is_visible("Open a file")
-  fresh.click("See the invented scenarios")
-  expect fresh.is_visible("Scenario 1")
-
-  tab.click("Close file")
-  expect tab.address() == "/?scenario=5&wait=2" and cards(tab) == ["−14.0%", "+0.6%", "−1.9%"]
-  tab.back()
-  expect tab.texts(css("h1")) == ["Open the file to see its figures"]
-}
-
 test "a file shows nothing invented, and leaves the scenario as it was" {
   tab = open_tab("/?scenario=1&district=hula&quarter=third&require=80&wait=2")
   tab.click("Reveal what really happened")
@@ -162,31 +144,12 @@ test "a file shows nothing invented, and leaves the scenario as it was" {
   expect (tab.texts(css("main")), tab.address()) == before
 }
 
-test "after a reload, the file can be opened again with the same required share" {
-  tab = tab_with(small_file())
-  tab.type(css("#bar"), "85")
-  tab.reload()
-  expect tab.title() == "Trends With Missing Reports" and tab.count(css(".headline")) == 0
-  choose_file(tab, "small.csv", small_file())
-  expect tab.value(css("#bar")) == "85" and cards(tab) == ["0.0%", "0.0%", "0.0%"]
-}
-
 test "a file, a district and a facility may share a name" {
   tab = open_tab("/")
   choose_file(tab, "A.csv", small_file().map(line => line.replace("North", "A")))
   expect tab.texts(css("[role=grid] tbody th")) == ["A", "A", "South"]
   tab.click("A: No clear fall")
   expect tab.texts(css("[role=grid] tbody th")) == ["A", "A", "B", "C", "D"]
-}
-
-fn with_a_gap() -> List<Text> { without(small_file(), ["North,C"], [may_2024]) }
-
-fn tab_with_an_entry() -> BrowserTab {
-  tab = tab_with(with_a_gap())
-  tab.click("North: Missing reports")
-  enter_figure(tab, "C", "May 2024", "777")
-  expect tab.address() == "/?file=1&district=1"
-  tab
 }
 
 fn try_to_leave(tab: BrowserTab, way: Str) {
@@ -220,51 +183,6 @@ test "a file that's refused asks nothing, and loses no entry" {
   tab = tab_with_an_entry()
   choose_file(tab, "bad.csv", with_four_bad_rows())
   expect tab.count(css("dialog")) == 0 and listed_entries(tab).size == 1
-}
-
-test "Back and Forward ask nothing, and lose no entry" {
-  tab = tab_with_an_entry()
-  before = tab.texts(css("main"))
-  tab.back()
-  expect tab.value("Choose a district") == "" and listed_entries(tab).size == 1
-  tab.back()
-  expect cards(tab) == ["−19.4%", "−1.0%", "−0.2%"] and listed_entries(tab).is_empty()
-  tab.forward()
-  tab.forward()
-  expect tab.texts(css("main")) == before and tab.browser_messages().is_empty()
-  tab.reload()
-  expect tab.browser_messages() == ["Leave site?"]
-}
-
-test "entries that Back has put out of sight can be returned to, and are still asked about" {
-  tab = tab_with_an_entry()
-  tab.back()
-  tab.back()
-  tab.click("Invent another")
-  choose_file(tab, "next.csv", small_file())
-  tab.click("Cancel")
-  tab.click("Return to your file")
-  expect listed_entries(tab) == ["May 2024: 777 in place of a missing report"]
-  tab.back()
-  tab.reload()
-  expect tab.browser_messages() == ["Leave site?"]
-}
-
-test "an earlier file's address never shows a later file" {
-  tab = tab_with(with_a_gap())
-  choose_file(tab, "next.csv", small_file())
-  tab.back()
-  expect tab.texts(css("h1")) == ["Open the file to see its figures"]
-  tab.click("Return to your file")
-  expect tab.title() == "next · Trends With Missing Reports"
-}
-
-test "Back closes a file's gap list, with whatever was being typed in it" {
-  tab = tab_with(with_a_gap())
-  tab.click("May 2024: 85%")
-  tab.click("Enter figure for C, North")
-  tab.back()
-  expect tab.count(css("dialog")) == 0 and tab.is_visible("Scenario 1")
 }
 
 test "a district that the file doesn't have is ignored" {

@@ -29,6 +29,9 @@ pub fn small_file() -> List<Text> {
   lines
 }
 
+// The small file, less one report.
+pub fn with_a_gap() -> List<Text> { without(small_file(), ["North,C"], [may_2024]) }
+
 // The small file, with faults on the lines that the page calls 3, 4, 5 and 92.
 pub fn with_four_bad_rows() -> List<Text> {
   var lines = small_file()

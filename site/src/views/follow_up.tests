@@ -23,19 +23,6 @@ test "starting over undoes the calls and the wait" {
   expect tab.texts(css("main")) == at_first
 }
 
-test "another scenario starts afresh at the region, and Back finds the first as it was left" {
-  tab = open_tab("/?district=dale")
-  tab.type(css("#wait"), "3")
-  tab.click("Invent another")
-  expect tab.texts(css("h1")) == ["The fall is real"]
-  expect tab.value(css("#wait")) == "0" and tab.value("Choose a district") == ""
-  tab.type("Choose a district", "Hula")
-  expect tab.address() == "/?scenario=2&district=hula"
-  tab.back()
-  tab.back()
-  expect tab.value(css("#wait")) == "3" and tab.value("Choose a district") == "dale"
-}
-
 test "an address with no such scenario shows the first" {
   number = each("0", "-3", "two", "9223372036854775807")
   expect open_tab("/?scenario={number}").is_visible("Scenario 1")
