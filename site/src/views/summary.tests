@@ -1,4 +1,6 @@
 import test_tabs { css, open_tab }
+import ../file_steps { tab_with }
+import ../opened/sample_files { header, oct_dec_2024, rows_for, with_figure }
 import ../page_readers { cards, doubted }
 import ../rules/figures { Reading }
 import ../rules/samples { sample, sent }
@@ -7,12 +9,20 @@ fn span_of(before: Reading, after: Reading) -> Text {
   reported_span(compare([sample(1, before, month: 9), sample(1, after, month: 21)], :fourth))
 }
 
-// No scenario has a district that's silent for a whole quarter, so a page test can't see this.
 test "a card tells a quarter with no reports from one with no visits" {
   expect span_of(sent(1200), :missing(90)) == "1,200 → No reports"
   expect span_of(sent(1200), sent(0)) == "1,200 → 0"
   expect span_of(:missing(90), sent(1200)) == "No reports → 1,200"
   expect span_of(sent(0), :doubted(1200, 90)) == "0 → 1,200"
+}
+
+test "the page tells them apart too, where a whole file is silent or closed for a quarter"
+    with test_tabs {
+  (figure, span) = each(("", "300 → No reports"), ("0", "300 → 0"))
+  tab = tab_with(
+    with_figure([header] + rows_for("North,A", _ => 100), "North,A", oct_dec_2024, figure)
+  )
+  expect tab.texts(css(".trend-card p"))[0] == span
 }
 
 test "steady facilities with a fifth of the volume can't make a verdict unclear" with test_tabs {

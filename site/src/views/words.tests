@@ -1,9 +1,11 @@
+import test_tabs { css }
+import ../file_steps { tab_with }
+import ../opened/sample_files { header, rows_for }
 import ../rules/assess { Entry, Report, assess }
 import ../rules/samples { clinic, history, sent }
 import ../rules/verdict { judge }
 import ../sidama
 
-// No scenario has a quarter of zeros in the first year, so a page test can't see this.
 test "with no earlier visits, the verdict says that there's nothing to compare with" {
   entries = List.filled_by(24, month => {
     visits = if month is 9..=11 { 0 } else { 100 }
@@ -19,6 +21,14 @@ test "with no earlier visits, the verdict says that there's nothing to compare w
 
   expect explanation(judged, sidama.period, 70)
     == "The reports for a year earlier add up to zero, so there’s no change to measure."
+}
+
+test "the page says so too, of a file whose earlier quarter is all zeros" with test_tabs {
+  tab = tab_with([header] + rows_for("North,A", month => if month is 9..=11 { 0 } else { 100 }))
+  expect tab.texts(css(".headline h1, .headline p")) == [
+    "There are no earlier visits to compare with",
+    "The reports for a year earlier add up to zero, so there’s no change to measure.",
+  ]
 }
 
 test "steady facilities that are many, but had no earlier visits, aren't said to be too few" {
