@@ -93,6 +93,43 @@ test "another scenario starts afresh at the region, and Back finds the first as 
 
 // With a file.
 
+fn open_file(tab: BrowserTab) { choose_file(tab, "plain.csv", plain_file()) }
+
+fn settings(tab: BrowserTab) -> (Text, Text) { (tab.value("Quarter"), tab.value(css("#bar"))) }
+
+test "a scenario and a file each keep their own quarter and share, whichever is on show" {
+  tab = open_tab("/?scenario=5&quarter=third&require=80")
+  open_file(tab)
+  expect settings(tab) == ("fourth", "80") and tab.has_text(css(".question"), "Oct–Dec 2023")
+  tab.type("Quarter", "Jan–Mar 2024")
+  tab.type(css("#bar"), "60")
+  tab.back()
+  expect settings(tab) == ("third", "80") and tab.has_text(css(".question"), "Jul–Sep 2025")
+  expect cards(tab) == ["+5.8%", "+3.1%", "+3.0%"]
+  tab.click("Invent another")
+  tab.click("Return to your file")
+  expect settings(tab) == ("first", "60") and tab.address() == "/?file=1&require=60"
+  tab.click("Close file")
+  expect tab.address() == "/?scenario=6&quarter=third&require=80"
+}
+
+test "a file that's asked for starts with the scenario's share, unless the page loaded at a file" {
+  tab = open_tab("/?require=80")
+  open_file(tab)
+  tab.type(css("#bar"), "60")
+  is_reloaded = each(false, true)
+  if is_reloaded {
+    tab.reload()
+    open_file(tab)
+  }
+
+  tab.type(css("#bar"), "55")
+  tab.click("Close file")
+  tab.back()
+  open_file(tab)
+  expect tab.value(css("#bar")) == if is_reloaded { "60" } else { "80" }
+}
+
 test "a file's address asks for the file, and closing it returns to the scenario" {
   tab = open_tab("/?scenario=5")
   tab.type(css("#wait"), "2")
@@ -167,8 +204,6 @@ test "Back closes a file's gap list, with whatever was being typed in it" {
 }
 
 // Back to a scenario, after a reload with a file on show.
-
-fn open_file(tab: BrowserTab) { choose_file(tab, "plain.csv", plain_file()) }
 
 test "Back finds the scenario's own quarter" {
   tab = open_tab("/?scenario=5&quarter=third")

@@ -36,6 +36,14 @@ test "the chart, the grid and the gap list leave it out too, whichever quarter i
   expect tab.texts(css(".month-totals dd"))[0] == "2 of 5"
 }
 
+test "the steady facilities' share counts it again in a quarter in which it once had visits" {
+  tab = tab_with(with_hospital(2))
+  expect steady_share(tab) == "10% of the usual volume"
+  tab.type("Quarter", "Jan–Mar 2024")
+  expect steady_share(tab) == "77% of the usual volume"
+  expect cards(tab) == ["−66.7%", "−95.2%", "−66.7%"]
+}
+
 test "a hospital that has only just closed counts in full" {
   tab = tab_with(with_hospital(21))
   expect month_shares(tab)[3..] == ["77%", "77%", "77%"]

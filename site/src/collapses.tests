@@ -48,6 +48,16 @@ test "figures that are too low and too high by turns are all doubted" {
   expect doubted(tab) == ["C 2024 10", "C 2024 11", "C 2024 12"]
 }
 
+test "a run goes on into a new year, if each figure is at least four times the usual volume" {
+  surge = with_figure(plain_file(), "North,A", [10, 11, 12], "400")
+  tab = tab_with(surge)
+  expect tab.texts(css("h1")) == ["The fall is real"]
+  expect cards(tab) == ["−16.7%", "−16.7%", "−16.7%"] and doubted(tab).is_empty()
+
+  choose_file(tab, "just_under.csv", with_figure(surge, "North,A", [12], "399"))
+  expect cards(tab) == ["−16.7%", "0.0%", "0.0%"] and doubted(tab) == ["A 2023 11", "A 2023 12"]
+}
+
 test "a new facility that outgrows its first part-month is believed" {
   shrunk = with_figure(plain_file(), "North,D", List.filled_by(12, i => 12 + i), "200")
   opened = rows_for("North,E", month => if month < 11 { 0 } else if month == 11 { 20 } else { 200 })

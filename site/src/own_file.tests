@@ -1,10 +1,10 @@
 import test_tabs { BrowserTab, css, open_tab, role }
 import ./file_steps { choose_file, tab_with, tab_with_an_entry }
 import ./opened/sample_files {
-  may_2024, oct_dec_2024, plain_file, small_file, with_a_gap, with_figure, with_four_bad_rows,
-  without,
+  may_2024, oct_dec_2024, plain_file, row_for, rows_for, small_file, with_a_gap, with_figure,
+  with_four_bad_rows, without,
 }
-import ./page_readers { cards, downloaded, listed_entries, warns_of }
+import ./page_readers { cards, downloaded, listed_entries, month_shares, warns_of }
 
 with test_tabs
 
@@ -56,6 +56,36 @@ test "facilities with no first year take their usual volumes from the second, or
   expect tab.texts(css(".ranking b")) == ["F", "E"] and tab.texts(css(".stake")) == ["≈250", "≈50"]
   expect tab.texts(css(".ranking small"))
     == ["15 months silent · usually 250", "1 month silent · usually 50"]
+}
+
+test "a facility with no figures takes the median usual volume, which a dormant one is part of" {
+  blank = plain_file() + List.filled_by(24, month => row_for("North,N", month, ""))
+  tab = tab_with(blank)
+  expect month_shares(tab) == List.filled(6, "80%") and warns_of(tab, "1 silent facility", "≈750")
+
+  choose_file(
+    tab,
+    "closed.csv",
+    blank + rows_for("North,H", month => if month < 2 { 3000 } else { 0 }),
+  )
+  expect month_shares(tab) == List.filled(6, "76%") and warns_of(tab, "1 silent facility", "≈900")
+}
+
+test "an estimate starts from the usual volume, and not from the facility's latest months" {
+  shrunk = with_figure(plain_file(), "North,C", List.filled_by(9, i => 12 + i), "100")
+  tab = tab_with(without(shrunk, ["North,C"], oct_dec_2024))
+  expect cards(tab) == ["−30.0%", "0.0%", "0.0%"] and warns_of(tab, "1 silent facility", "≈900")
+}
+
+test "spaces inside a name make another facility, but capitals and spaces around it don't" {
+  (in_2024, share, clean) =
+    each(("Hill  Clinic", "71%", "3 of 5"), (" hill clinic ", "100%", "4 of 4"))
+  tab = tab_with(plain_file().map(line => {
+    line.replace("D,2023", "Hill Clinic,2023").replace("D,2024", "{in_2024},2024")
+  }))
+
+  expect month_shares(tab) == List.filled(6, "{share}")
+  expect tab.is_visible("{clean} facilities have a clean record")
 }
 
 test "a refused file gets its reasons, and what was on show stays" {

@@ -1,7 +1,7 @@
 import test_tabs { BrowserTab, css, open_tab, role }
 import ../file_steps { choose_file, enter_figure, tab_with }
-import ../opened/sample_files { may_2024, small_file, with_figure, without }
-import ../page_readers { cards, downloaded, listed_entries, table_column, warns_of }
+import ../opened/sample_files { may_2024, plain_file, small_file, with_figure, without }
+import ../page_readers { cards, doubted, downloaded, listed_entries, table_column, warns_of }
 
 with test_tabs
 
@@ -65,6 +65,15 @@ test "the same number confirms a doubted figure, and an entry can be taken back"
   expect tab.is_visible("North: Real fall") and cards(tab) == ["−8.0%", "−8.0%", "−8.0%"]
   expect listed_entries(tab) == ["April 2024: 160 in place of 1,600"]
   expect downloaded(tab).has("North,D,2024,4,by phone,160,,400")
+}
+
+test "an entry is never doubted, though the same figure in the file is" {
+  tab = tab_with(without(plain_file(), ["North,B"], [10]))
+  enter_figure(tab, "B, North", "November 2023", "2000")
+  expect cards(tab) == ["−37.5%", "−37.5%", "−37.5%"] and doubted(tab).is_empty()
+
+  typed = tab_with(with_figure(plain_file(), "North,B", [10], "2000"))
+  expect cards(typed) == ["−37.5%", "0.0%", "0.0%"] and doubted(typed) == ["B 2023 11"]
 }
 
 test "facilities of the same name have their own entries, and starting over takes back all" {

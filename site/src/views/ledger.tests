@@ -1,6 +1,6 @@
 // The table, "How it adds up".
 import test_tabs { BrowserTab, css, open_tab }
-import ../file_steps { enter_figure, tab_with }
+import ../file_steps { choose_file, enter_figure, tab_with }
 import ../opened/sample_files {
   apr_jun_2023, apr_jun_2024, header, may_2024, oct_dec_2023, plain_file, rows_for, small_file,
   with_figure, without,
@@ -111,6 +111,17 @@ test "the download has a row for every month of every facility in the place" {
   expect tab.downloads()[0].name == "invented-visits-hula.csv"
   expect lines.size == 1 + histories(Woreda.hula.district()).size * 24
   expect lines[1..].all(line => line.starts_with("Hula,"))
+}
+
+test "a download is named for its place, though a file's address has only the district's number" {
+  tab = open_tab("/")
+  tab.click("Download CSV")
+  choose_file(tab, "plain.csv", plain_file())
+  tab.type("Choose a district", "North")
+  tab.click("Download CSV")
+  expect tab.downloads().map(file => file.name)
+    == ["invented-visits-sidama.csv", "visits-North.csv"]
+  expect tab.address() == "/?file=1&district=1"
 }
 
 // Each row's two changes, and the switch that orders the rows by them.
