@@ -2,12 +2,12 @@
 import random { Rng }
 import ./invented/world { invent }
 import ./opened/dataset { Dataset }
-import ./opened/entering { Answer, with_answers }
+import ./opened/entering { Entry, with_entries }
 import ./opened/sample_files { header, row_for }
 import ./plain_model {
   History, Inbox, best_guess, covered_in, has_typo_in, sent_in, verdict_from, with_usuals, within,
 }
-import ./rules/assess { Call, Entry, Report, assess }
+import ./rules/assess { Call, DueReport, Report, assess }
 import ./rules/calendar { Period, Quarter }
 import ./rules/changes
 import ./rules/coverage { Bar }
@@ -24,11 +24,11 @@ import ./sidama { Woreda }
 type Scenario = Int where 1 <= it <= 10_000
 type Weeks = Int where 0 <= it <= 10
 
-fn expect_agreement(entries: [Entry], everyone: [History], district: District?, bar: Bar) {
+fn expect_agreement(due_reports: [DueReport], everyone: [History], district: District?, bar: Bar) {
   (first, last) = (everyone[0].first, everyone[0].last)
   period = Period { first_year: 2025, first, last }
   by_name = Map.of(everyone, history => (history.facility.name, history))
-  all_figures = assess(entries)
+  all_figures = assess(due_reports)
   expect all_figures.size == everyone.size * (last - first + 1)
   for figure in all_figures {
     history = by_name[figure.facility.name]
@@ -87,7 +87,7 @@ test "the rules agree with the model in any scenario, after any wait and calls" 
   for number in phoned { inbox.phone(number % 137) }
   inbox.weeks_waited = weeks
   expect_agreement(
-    invent(scenario).entries(weeks, inbox.calls),
+    invent(scenario).due_reports(weeks, inbox.calls),
     inbox.histories(),
     woreda?.district(),
     bar,
@@ -139,7 +139,7 @@ test "the rules agree with the model in a small, odd region, whatever the report
   seed: u32,
   bar: Bar,
 ) {
-  var rng = random.new(seed), entries = List<Entry>(), histories = List<History>()
+  var rng = random.new(seed), due_reports = List<DueReport>(), histories = List<History>()
   for id in 0..rng.between(1, 9) {
     district = if id % 3 == 2 { Woreda.hula.district() } else { Woreda.dale.district() }
     facility = Facility { id, name: "F{id}", district }
@@ -148,7 +148,7 @@ test "the rules agree with the model in a small, odd region, whatever the report
     var sent = List<Int?>(), months_phoned = List<Int>()
     for month in 0..24 {
       report = if month < first_month { none } else { reports[month] }
-      entries.push(Entry { facility, month, report })
+      due_reports.push(DueReport { facility, month, report })
       sent.push(report?.visits)
       if report?.arrival == :by_phone { months_phoned.push(month) }
     }
@@ -157,9 +157,9 @@ test "the rules agree with the model in a small, odd region, whatever the report
   }
 
   everyone = with_usuals(histories)
-  rng.shuffle(edit entries)
-  expect_agreement(entries, everyone, none, bar)
-  expect_agreement(entries, everyone, Woreda.dale.district(), 50)
+  rng.shuffle(edit due_reports)
+  expect_agreement(due_reports, everyone, none, bar)
+  expect_agreement(due_reports, everyone, Woreda.dale.district(), 50)
 }
 
 test "facilities that reported only zeros in both quarters change no verdict and no share" (
@@ -167,14 +167,14 @@ test "facilities that reported only zeros in both quarters change no verdict and
   quarter: Quarter,
   bar: Bar,
 ) {
-  var rng = random.new(seed), open = List<Entry>(), closed = List<Entry>()
+  var rng = random.new(seed), open = List<DueReport>(), closed = List<DueReport>()
   for id in 0..rng.between(2, 9) {
     facility = Facility { id, name: "F{id}", district: Woreda.dale.district() }
     volume = [8, 300, 3000][rng.below(3)]
     for month, report in odd_reports(volume, edit rng) {
       if id % 2 == 1 {
         zero = Report { visits: 0, arrival: :on_time }
-        closed.push(Entry {
+        closed.push(DueReport {
           facility,
           month,
           report: if quarter.compares(month) { zero } else { report },
@@ -182,7 +182,7 @@ test "facilities that reported only zeros in both quarters change no verdict and
       } else {
         // One working month keeps it open, and gives it a usual volume of its own.
         working = Report { visits: volume, arrival: :on_time }
-        open.push(Entry {
+        open.push(DueReport {
           facility,
           month,
           report: if month == quarter.start { working } else { report },
@@ -242,13 +242,13 @@ test "an odd file and its entries agree with the model, and so does its download
 
   rng.shuffle(edit rows)
   dataset = Dataset.read("odd.csv", "{header},status\n{rows.join("\n")}")
-  expect_agreement(dataset.entries, with_usuals(histories), none, bar)
+  expect_agreement(dataset.due_reports, with_usuals(histories), none, bar)
 
-  var answers = Map<Call, Answer>()
-  for figure in assess(dataset.entries) {
+  var entries = Map<Call, Entry>()
+  for figure in assess(dataset.due_reports) {
     if figure.is_usable() or rng.chance(0.7) { continue }
     (facility, visits) = (figure.facility, [0, 5, 300, 1_000_000][rng.below(4)])
-    answers[Call { facility_id: facility.id, month: figure.month }] = Answer {
+    entries[Call { facility_id: facility.id, month: figure.month }] = Entry {
       facility,
       visits,
       replaced: figure.reported(),
@@ -261,8 +261,8 @@ test "an odd file and its entries agree with the model, and so does its download
     }
   }
 
-  entries = with_answers(dataset.entries, answers)
-  expect_agreement(entries, with_usuals(histories), districts[0], bar)
-  again = Dataset.read("again.csv", to_csv(assess(entries), dataset.period))
-  expect_agreement(again.entries, with_usuals(histories), none, bar)
+  due_reports = with_entries(dataset.due_reports, entries)
+  expect_agreement(due_reports, with_usuals(histories), districts[0], bar)
+  again = Dataset.read("again.csv", to_csv(assess(due_reports), dataset.period))
+  expect_agreement(again.due_reports, with_usuals(histories), none, bar)
 }

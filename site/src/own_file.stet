@@ -5,7 +5,7 @@ import widgets/dialog
 import ./address { FileAddress }
 import ./opened/cells { Count }
 import ./opened/dataset { Dataset }
-import ./opened/entering { Answer }
+import ./opened/entering { Entry }
 import ./opened/rows { Refusal }
 import ./rules/assess { Call }
 import ./rules/calendar { Quarter }
@@ -19,8 +19,8 @@ pub var opened: Dataset? = none
 pub var refused: Refused? = none
 pub var openings = 0
 
-// These are the page's "entries", in the order that they were made.
-pub var answers = Map<Call, Answer>()
+// These are in the order that they were made.
+pub var entries = Map<Call, Entry>()
 
 // A file has its own settings, so that a scenario's stay as they were left.
 pub var quarter = Quarter.fourth
@@ -54,10 +54,10 @@ pub action open(file: File, required: Bar) {
     return
   }
 
-  if not await may_lose_answers("Open {Files.name(file)}?", "Discard and open") { return }
+  if not await may_lose_entries("Open {Files.name(file)}?", "Discard and open") { return }
   (@quarter, @bar) = (found.latest_quarter, required)
   @opened = found
-  @answers.clear()
+  @entries.clear()
   @openings += 1
   go_to(none)
 }
@@ -70,18 +70,18 @@ fn read(file: File) -> Dataset fails Refusal {
 
 // Returns false if the analyst would rather keep their entries.
 pub fn close() -> Bool {
-  if not await may_lose_answers("Close the file?", "Discard and close") { return false }
+  if not await may_lose_entries("Close the file?", "Discard and close") { return false }
   (@opened, @refused) = (none, none)
-  @answers.clear()
+  @entries.clear()
   true
 }
 
-fn may_lose_answers(question: Str, accept: Str) -> Bool {
-  if @answers.is_empty() { return true }
-  entries = @answers.size.with_noun("entry", "entries")
+fn may_lose_entries(question: Str, accept: Str) -> Bool {
+  if @entries.is_empty() { return true }
+  lost = @entries.size.with_noun("entry", "entries")
   await dialog.confirm(
     question,
-    detail: "You’ll lose {entries}. To keep what you’ve entered, first download your file’s region as CSV.",
+    detail: "You’ll lose {lost}. To keep what you’ve entered, first download your file’s region as CSV.",
     accept: accept,
     is_destructive: true,
   )
@@ -89,7 +89,7 @@ fn may_lose_answers(question: Str, accept: Str) -> Bool {
 
 // The router's own question would come at Back and Forward too, which lose nothing.
 task ask_before_reload {
-  run while not @answers.is_empty()
+  run while not @entries.is_empty()
 
   window.on_beforeunload(event => event.prevent_default())
   await until false
@@ -97,15 +97,15 @@ task ask_before_reload {
 
 pub fn enter(figure: Figure, visits: Count) {
   call = Call { facility_id: figure.facility.id, month: figure.month }
-  @answers[call] = Answer { facility: figure.facility, visits, replaced: figure.reported() }
+  @entries[call] = Entry { facility: figure.facility, visits, replaced: figure.reported() }
 }
 
-pub fn take_back(call: Call) { @answers.retain((other, _) => other != call) }
+pub fn take_back(call: Call) { @entries.retain((other, _) => other != call) }
 
 pub action start_over() {
   skip if running
 
-  if await may_lose_answers("Start over?", "Take back all") { @answers.clear() }
+  if await may_lose_entries("Start over?", "Take back all") { @entries.clear() }
 }
 
 pub fn dismiss_refusal() { @refused = none }

@@ -3,7 +3,7 @@ import router
 import ./address { Address, Scenario, Weeks, scenario_count }
 import ./invented/world { invent }
 import ./opened/dataset { Dataset }
-import ./opened/entering { with_answers }
+import ./opened/entering { with_entries }
 import ./own_file
 import ./rules/assess { Call, assess }
 import ./rules/calendar { Month, Quarter }
@@ -65,9 +65,9 @@ pub live bar: Bar = if own_file.is_on_show {
 pub live shows_truth = @is_invented and @progress.shows_truth
 
 pub live region_figures = if @shown_file is some(file) {
-  assess(with_answers(file.entries, own_file.answers))
+  assess(with_entries(file.due_reports, own_file.entries))
 } else {
-  assess(@invented.entries(@progress.weeks_waited, @progress.calls))
+  assess(@invented.due_reports(@progress.weeks_waited, @progress.calls))
 }
 
 live district_figures = by_district(@region_figures)

@@ -1,7 +1,7 @@
 // Invents what really happened at each facility, and how it was reported. The rules only ever see
-// what `entries` gives them.
+// what `due_reports` gives them.
 import random { Rng }
-import ../rules/assess { Call, Entry, Report }
+import ../rules/assess { Call, DueReport, Report }
 import ../rules/calendar { Month, month_count }
 import ../rules/figures { Visits }
 import ../rules/places { Facility }
@@ -40,7 +40,7 @@ pub fn invent(scenario: Int) -> World {
 }
 
 // Returns what the ministry has, `weeks_waited` after the last month's reports were due.
-pub fn World.entries(self, weeks_waited: Int, calls: [Call]) -> List<Entry> {
+pub fn World.due_reports(self, weeks_waited: Int, calls: [Call]) -> List<DueReport> {
   @facts.map(fact => {
     was_called = calls.has(Call { facility_id: fact.facility.id, month: fact.month })
     report = if was_called {
@@ -49,7 +49,7 @@ pub fn World.entries(self, weeks_waited: Int, calls: [Call]) -> List<Entry> {
       fact.report_after(weeks_waited)
     }
 
-    Entry { facility: fact.facility, month: fact.month, report }
+    DueReport { facility: fact.facility, month: fact.month, report }
   })
 }
 

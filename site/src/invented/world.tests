@@ -2,7 +2,7 @@ import ../rules/verdict { Verdict, judge }
 import ./answer_key { true_change }
 
 fn verdict_on(scenario: Int) -> Verdict {
-  judge(assess.assess(invent(scenario).entries(0, [])), :fourth, 70)
+  judge(assess.assess(invent(scenario).due_reports(0, [])), :fourth, 70)
 }
 
 test "the first scenarios show each kind of answer" {
@@ -12,10 +12,10 @@ test "the first scenarios show each kind of answer" {
   expect verdict_on(4) is :called(:overstated_fall, _, _)
 }
 
-test "every facility has one entry for every month" {
-  entries = invent(1).entries(0, [])
-  expect entries.size == roster().size * 24
-  expect Set.of(entries.map(entry => (entry.facility.id, entry.month))).size == entries.size
+test "every facility has one report due for every month" {
+  due_reports = invent(1).due_reports(0, [])
+  expect due_reports.size == roster().size * 24
+  expect Set.of(due_reports.map(due => (due.facility.id, due.month))).size == due_reports.size
 }
 
 test "there are late reports, lost reports, zeros and typing errors" {
@@ -28,7 +28,7 @@ test "there are late reports, lost reports, zeros and typing errors" {
 
 test "the figures that are doubted are just the ones that were mistyped" {
   world = invent(each(1..=5))
-  for i, figure in assess.assess(world.entries(0, [])) {
+  for i, figure in assess.assess(world.due_reports(0, [])) {
     if figure.is_missing() { continue }
     expect figure.is_doubted() == (world.facts[i].typed != world.facts[i].visits)
   }
@@ -37,9 +37,9 @@ test "the figures that are doubted are just the ones that were mistyped" {
 test "a late report comes in its week as it was typed, and a call gets the true figure" {
   fact = Fact { facility: roster()[0].facility, month: 22, visits: 50, typed: 500, weeks_late: 6 }
   world = World { stories: [], facts: [fact] }
-  expect world.entries(1, [Call { facility_id: 0, month: 23 }])[0].report is none
-  expect world.entries(2, [])[0].report == Report { visits: 500, arrival: :late }
-  expect world.entries(0, [Call { facility_id: 0, month: 22 }])[0].report
+  expect world.due_reports(1, [Call { facility_id: 0, month: 23 }])[0].report is none
+  expect world.due_reports(2, [])[0].report == Report { visits: 500, arrival: :late }
+  expect world.due_reports(0, [Call { facility_id: 0, month: 22 }])[0].report
     == Report { visits: 50, arrival: :by_phone }
 }
 
@@ -47,7 +47,7 @@ test "unless facilities close in silence, a called trend is within two points of
   set_time_limit(120s)
   world = invent(each(1..=30))
   if world.stories.has(:closures) { return }
-  :called(_, changes, _) = judge(assess.assess(world.entries(0, [])), :fourth, 70) else return
+  :called(_, changes, _) = judge(assess.assess(world.due_reports(0, [])), :fourth, 70) else return
   truth = true_change(world, none, :fourth) else panic("there were visits")
   expect (changes.estimated - truth).abs() <= 20
 }
@@ -55,7 +55,7 @@ test "unless facilities close in silence, a called trend is within two points of
 test "the calls that are possible are just those about a figure that some wait leaves unsettled" {
   (world, weeks) = (invent(each(1..=10)), each(0, 4, 10))
   possible = world.possible_calls()
-  for figure in assess.assess(world.entries(weeks, [])) {
+  for figure in assess.assess(world.due_reports(weeks, [])) {
     is_possible = possible.has(Call { facility_id: figure.facility.id, month: figure.month })
     expect if figure.is_usable() { weeks > 0 or not is_possible } else { is_possible }
   }

@@ -1,7 +1,7 @@
 // The analyst's own figures, taken from a whole file.
 import unicode
 import extra/text_order
-import ../rules/assess { Entry, Report }
+import ../rules/assess { DueReport, Report }
 import ../rules/calendar { Month, Period, Quarter }
 import ../rules/places { District, Facility }
 import ./rows { Refusal, Row, rows_in }
@@ -9,14 +9,14 @@ import ./rows { Refusal, Row, rows_in }
 pub const most_districts = 60
 pub const most_facilities = 1000
 
-// The districts are in order of name. `entries` has every covered month of every facility, a
+// The districts are in order of name. `due_reports` has every covered month of every facility, a
 // district at a time.
 pub data Dataset {
   region_name: Text,
   period: Period,
   latest_quarter: Quarter,
   districts: List<District>,
-  entries: List<Entry>,
+  due_reports: List<DueReport>,
 }
 
 pub fn Dataset.read(file_name: Str, text: Str) -> Dataset fails Refusal {
@@ -47,8 +47,14 @@ pub fn Dataset.read(file_name: Str, text: Str) -> Dataset fails Refusal {
 
   keep_within(most_districts, districts.size, "districts")
   keep_within(most_facilities, facilities.size, "facilities")
-  entries = entries_for(facilities, period, reports)
-  Dataset { region_name: without_extension(file_name), period, latest_quarter, districts, entries }
+  due_reports = due_reports_for(facilities, period, reports)
+  Dataset {
+    region_name: without_extension(file_name),
+    period,
+    latest_quarter,
+    districts,
+    due_reports,
+  }
 }
 
 fn period_of(rows: [Row]) -> Period fails Refusal {
@@ -92,26 +98,26 @@ fn keep_within(most: Int, count: Int, things: Str) fails Refusal {
   }
 }
 
-fn entries_for(
+fn due_reports_for(
   facilities: [Facility],
   period: Period,
   reports: Map<(Int, Month), Report>,
-) -> List<Entry> {
+) -> List<DueReport> {
   // No report is changed or made up, and a month that isn't covered is never a gap.
-  claim every entry in result {
-    entry.report == reports.get((entry.facility.id, entry.month))
-      and period.first <= entry.month <= period.last
+  claim every due in result {
+    due.report == reports.get((due.facility.id, due.month))
+      and period.first <= due.month <= period.last
   }
 
   // Every covered month is there, so an absent row is a missing report.
   claim every facility in facilities {
     every month in period.months() {
-      result.has(Entry { facility, month, report: reports.get((facility.id, month)) })
+      result.has(DueReport { facility, month, report: reports.get((facility.id, month)) })
     }
   }
 
   months = period.months()
-  facilities.flat_map(facility => months.map(month => Entry {
+  facilities.flat_map(facility => months.map(month => DueReport {
     facility,
     month,
     report: reports.get((facility.id, month)),

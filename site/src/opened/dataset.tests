@@ -18,21 +18,21 @@ test "the small file covers its own months, and opens on its one quarter" {
   dataset = opened(small_file())
   expect dataset.period == Period { first_year: 2023, first: 2, last: 19 }
   expect dataset.latest_quarter == :second and dataset.region_name == "small"
-  expect dataset.entries.size == 90 and dataset.entries.all(entry => entry.report is not none)
+  expect dataset.due_reports.size == 90 and dataset.due_reports.all(due => due.report is not none)
 }
 
 test "an absent row and an empty figure are missing reports, and a zero isn't" {
   var lines = without(small_file(), ["North,C"], [may_2024])
   lines = with_figure(lines, "North,C", [17], "")
   lines = with_figure(lines, "North,C", [18], "0")
-  gaps = opened(lines).entries.filter(entry => entry.report is none)
+  gaps = opened(lines).due_reports.filter(due => due.report is none)
   expect gaps.map(gap => "{gap.facility.name} {gap.month}") == ["C 16", "C 17"]
 }
 
 test "a row with no figure still makes the file cover its month" {
   dataset = opened(small_file() + ["North,A,2024,9,"])
   expect dataset.latest_quarter == :third
-    and dataset.entries.count(entry => entry.report is none) == 5
+    and dataset.due_reports.count(due => due.report is none) == 5
 }
 
 test "names show as first spelled, and districts go in order of name" {
@@ -48,7 +48,7 @@ test "names show as first spelled, and districts go in order of name" {
   expect dataset.districts.map(district => district.label)
     == ["east", "North", "South", "Zone 9", "zone 10"]
   facilities =
-    facilities_in(assess(dataset.entries)).filter(facility => facility.district.name == "3")
+    facilities_in(assess(dataset.due_reports)).filter(facility => facility.district.name == "3")
   expect facilities.map(facility => "{facility.district.label} {facility.name}")
     == ["South A", "South E"]
 }
@@ -83,17 +83,17 @@ test "the region is named after the file" {
 fn reopened(figures: [Figure], period: Period) -> List<Figure> {
   dataset = Dataset.read("again.csv", to_csv(figures, period))
   expect dataset.period == period
-  assess(dataset.entries)
+  assess(dataset.due_reports)
 }
 
 test "a scenario's download opens as the same figures" {
   (world, weeks) = (invent(each(1..=5)), each(0, 6))
-  figures = assess(world.entries(weeks, world.possible_calls().keys()[..20]))
+  figures = assess(world.due_reports(weeks, world.possible_calls().keys()[..20]))
   expect to_csv(reopened(figures, sidama.period), sidama.period) == to_csv(figures, sidama.period)
 }
 
 test "a download whose blanks were filled with zeros is refused, for just its missing reports" {
-  figures = assess(invent(each(1..=5)).entries(0, []))
+  figures = assess(invent(each(1..=5)).due_reports(0, []))
   filled = to_csv(figures, sidama.period).replace(",,", ",0,")
   var blamed = List<Figure>()
   _ = Dataset.read("filled.csv", filled) catch refusal {
@@ -131,6 +131,6 @@ test "any file's download opens as the same figures, whatever its names" (seed: 
   }
 
   dataset = Dataset.read("odd.csv", sheet.take_text())
-  figures = assess(dataset.entries)
+  figures = assess(dataset.due_reports)
   expect reopened(figures, dataset.period) == figures
 }

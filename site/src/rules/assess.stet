@@ -12,8 +12,8 @@ pub const least_neighbors = 3
 
 pub data Report { visits: Visits, arrival: Arrival }
 
-// A report that was due. There's one entry for every facility in every month.
-pub data Entry { facility: Facility, month: Month, report: Report? }
+// There's one for every facility in every month, whether or not its report came.
+pub data DueReport { facility: Facility, month: Month, report: Report? }
 
 // A phone call to a facility about one month.
 pub data Call { facility_id: Int, month: Month }
@@ -21,31 +21,31 @@ pub data Call { facility_id: Int, month: Month }
 // Which way a figure is out, when it's far from its facility's usual volume.
 pub type Side = low | high
 
-pub fn assess(entries: [Entry]) -> List<Figure> {
+pub fn assess(due_reports: [DueReport]) -> List<Figure> {
   // Every report is passed on just as it was sent, and none is made up for a gap.
-  claim result.size == entries.size
-  claim every i, entry in entries {
-    result[i].facility == entry.facility
-      and result[i].month == entry.month
-      and result[i].reported() == entry.report?.visits
+  claim result.size == due_reports.size
+  claim every i, due in due_reports {
+    result[i].facility == due.facility
+      and result[i].month == due.month
+      and result[i].reported() == due.report?.visits
   }
 
   // Nor does a gap come back as a zero by way of its estimate.
   claim every figure in result { figure.estimate() != 0 }
 
   // A gap is missing, and a zero is usable.
-  claim every i, entry in entries { (result[i].reading is :missing(_)) == (entry.report is none) }
-  claim every i, entry in entries {
-    if entry.report is some(sent) and sent.visits == 0 {
+  claim every i, due in due_reports { (result[i].reading is :missing(_)) == (due.report is none) }
+  claim every i, due in due_reports {
+    if due.report is some(sent) and sent.visits == 0 {
       result[i].reading == :usable(0, sent.arrival)
     }
   }
 
   // A report is doubted just when it's neither believable by itself nor part of a run.
-  claim every i, entry in entries {
-    if entry.report is some(sent) {
+  claim every i, due in due_reports {
+    if due.report is some(sent) {
       spec is_believed =
-        is_believable(sent, result[i].usual) or is_lasting(entry, result[i].usual, entries)
+        is_believable(sent, result[i].usual) or is_lasting(due, result[i].usual, due_reports)
       match result[i].reading {
         :usable(visits, arrival) =>
           visits == sent.visits and arrival == sent.arrival and is_believed
@@ -56,13 +56,13 @@ pub fn assess(entries: [Entry]) -> List<Figure> {
   }
 
   // Only six reported zeros take a facility out of a quarter's shares, and they always do.
-  claim every i, entry in entries { result[i].is_dormant == is_among_six_zeros(entry, entries) }
+  claim every i, due in due_reports { result[i].is_dormant == is_among_six_zeros(due, due_reports) }
 
   // A gap never counts toward a facility's usual volume, and a second-year figure does only if the
   // first year has none. A facility with no working month takes the median of those that have one.
-  spec own = own_volumes(entries)
+  spec own = own_volumes(due_reports)
   claim every figure in result {
-    spec months = telling_months(entries, figure.facility.id)
+    spec months = telling_months(due_reports, figure.facility.id)
     if months.is_empty() {
       own.is_empty() or is_median(figure.usual, own.values())
     } else {
@@ -70,19 +70,19 @@ pub fn assess(entries: [Entry]) -> List<Figure> {
     }
   }
 
-  usuals = Usuals(entries)
-  doubts = doubts_in(entries, usuals)
-  dormant = dormant_in(entries)
-  paces = Paces(entries, usuals, doubts)
-  List.filled_by(entries.size, i => {
-    entry = entries[i]
-    usual = usuals.at(entry.facility)
-    estimate = estimate_for(usual, paces.percent(entry.facility.district, entry.month))
+  usuals = Usuals(due_reports)
+  doubts = doubts_in(due_reports, usuals)
+  dormant = dormant_in(due_reports)
+  paces = Paces(due_reports, usuals, doubts)
+  List.filled_by(due_reports.size, i => {
+    due = due_reports[i]
+    usual = usuals.at(due.facility)
+    estimate = estimate_for(usual, paces.percent(due.facility.district, due.month))
     Figure {
-      facility: entry.facility,
-      month: entry.month,
+      facility: due.facility,
+      month: due.month,
       usual,
-      reading: reading_of(entry.report, doubts[i], estimate),
+      reading: reading_of(due.report, doubts[i], estimate),
       is_dormant: dormant[i],
     }
   })
@@ -92,53 +92,59 @@ pub spec fn is_believable(report: Report, usual: Int) -> Bool {
   report.visits == 0 or report.arrival == :by_phone or usual < 4 * report.visits < 16 * usual
 }
 
-// The entry is in one of three months in a row that are all low, or all high, at its facility.
-pub spec fn is_lasting(entry: Entry, usual: Int, entries: [Entry]) -> Bool {
-  side = side_at(entry, usual) else return false
-  any start in entry.month - 2..=entry.month {
-    every month in start..start + 3 { is_on_side(entries, entry.facility.id, month, usual, side) }
+// The report is in one of three months in a row that are all low, or all high, at its facility.
+pub spec fn is_lasting(due: DueReport, usual: Int, due_reports: [DueReport]) -> Bool {
+  side = side_at(due, usual) else return false
+  any start in due.month - 2..=due.month {
+    every month in start..start + 3 { is_on_side(due_reports, due.facility.id, month, usual, side) }
   }
 }
 
-pub spec fn is_on_side(entries: [Entry], id: Int, month: Int, usual: Int, side: Side) -> Bool {
-  any entry in entries {
-    entry.facility.id == id and entry.month == month and side_at(entry, usual) == side
+pub spec fn is_on_side(
+  due_reports: [DueReport],
+  id: Int,
+  month: Int,
+  usual: Int,
+  side: Side,
+) -> Bool {
+  any due in due_reports {
+    due.facility.id == id and due.month == month and side_at(due, usual) == side
   }
 }
 
 // A zero is low, and a gap is on neither side.
-pub spec fn side_at(entry: Entry, usual: Int) -> Side? {
-  sent = try entry.report
+pub spec fn side_at(due: DueReport, usual: Int) -> Side? {
+  sent = try due.report
   if 4 * sent.visits <= usual { :low } else if sent.visits >= 4 * usual { :high } else { none }
 }
 
-// The entry is a zero, and so is each of its facility's months of that quarter, in both years.
-pub spec fn is_among_six_zeros(entry: Entry, entries: [Entry]) -> Bool {
-  entry.report?.visits == 0 and every month: Month {
-    month % 12 / 3 != entry.month % 12 / 3 or has_zero(entries, entry.facility.id, month)
+// The report is a zero, and so is each of its facility's months of that quarter, in both years.
+pub spec fn is_among_six_zeros(due: DueReport, due_reports: [DueReport]) -> Bool {
+  due.report?.visits == 0 and every month: Month {
+    month % 12 / 3 != due.month % 12 / 3 or has_zero(due_reports, due.facility.id, month)
   }
 }
 
-pub spec fn has_zero(entries: [Entry], id: Int, month: Int) -> Bool {
-  any entry in entries {
-    entry.facility.id == id and entry.month == month and entry.report?.visits == 0
+pub spec fn has_zero(due_reports: [DueReport], id: Int, month: Int) -> Bool {
+  any due in due_reports {
+    due.facility.id == id and due.month == month and due.report?.visits == 0
   }
 }
 
 // The months that a facility's usual volume is taken from.
-pub spec fn telling_months(entries: [Entry], id: Int) -> [Int] {
-  first = working_months(entries, id, 0)
-  if first.is_empty() { working_months(entries, id, 1) } else { first }
+pub spec fn telling_months(due_reports: [DueReport], id: Int) -> [Int] {
+  first = working_months(due_reports, id, 0)
+  if first.is_empty() { working_months(due_reports, id, 1) } else { first }
 }
 
 // The visits that a facility reported in one year, leaving out its zeros.
-pub spec fn working_months(entries: [Entry], id: Int, year: Int) -> [Int] {
-  entries
-    .filter(entry => entry.facility.id == id and entry.month / 12 == year and visits_in(entry) > 0)
+pub spec fn working_months(due_reports: [DueReport], id: Int, year: Int) -> [Int] {
+  due_reports
+    .filter(due => due.facility.id == id and due.month / 12 == year and visits_in(due) > 0)
     .map(visits_in)
 }
 
-pub spec fn visits_in(entry: Entry) -> Int { entry.report?.visits else 0 }
+pub spec fn visits_in(due: DueReport) -> Int { due.report?.visits else 0 }
 
 // At least half of the numbers are no larger, and at least half are no smaller.
 pub spec fn is_median(middle: Int, numbers: [Int]) -> Bool {
@@ -156,23 +162,23 @@ fn reading_of(report: Report?, is_doubted: Bool, estimate: Visits) -> Reading {
   if is_doubted { :doubted(sent.visits, estimate) } else { :usable(sent.visits, sent.arrival) }
 }
 
-// Says of each entry whether it looks mistyped. A zero is believed, since it's what a closed
+// Says of each due report whether it looks mistyped. A zero is believed, since it's what a closed
 // facility sends. So is a figure that was read out on the phone, and a run, which is seldom a slip.
-fn doubts_in(entries: [Entry], usuals: Usuals) -> List<Bool> {
-  claim result.size == entries.size and every i, entry in entries {
-    spec usual = usuals.at(entry.facility)
+fn doubts_in(due_reports: [DueReport], usuals: Usuals) -> List<Bool> {
+  claim result.size == due_reports.size and every i, due in due_reports {
+    spec usual = usuals.at(due.facility)
     result[i]
-      == (entry.report is some(sent)
+      == (due.report is some(sent)
         and not is_believable(sent, usual)
-        and not is_lasting(entry, usual, entries))
+        and not is_lasting(due, usual, due_reports))
   }
 
-  outliers = Outliers(entries, usuals)
-  entries.map(entry => {
-    report = entry.report else return false
+  outliers = Outliers(due_reports, usuals)
+  due_reports.map(due => {
+    report = due.report else return false
     if report.visits == 0 or report.arrival == :by_phone { return false }
-    side = side_of(report.visits, usuals.at(entry.facility)) else return false
-    not outliers.has_run(entry.facility.id, entry.month, side)
+    side = side_of(report.visits, usuals.at(due.facility)) else return false
+    not outliers.has_run(due.facility.id, due.month, side)
   })
 }
 
@@ -185,25 +191,29 @@ fn side_of(visits: Visits, usual: Volume) -> Side? {
 // The reports that are far from their usual volumes, each as a facility's id, a month and a side.
 type Outliers { found: Set<(Int, Int, Side)> }
 
-fn Outliers.new(entries: [Entry], usuals: Usuals) -> Outliers {
-  claim are_outliers(result.found, entries, usuals)
+fn Outliers.new(due_reports: [DueReport], usuals: Usuals) -> Outliers {
+  claim are_outliers(result.found, due_reports, usuals)
 
   var found = Set<(Int, Int, Side)>()
-  for at, entry in entries {
-    invariant are_outliers(found, entries[..at], usuals)
+  for at, due in due_reports {
+    invariant are_outliers(found, due_reports[..at], usuals)
 
-    report = entry.report else continue
-    side = side_of(report.visits, usuals.at(entry.facility)) else continue
-    found.add((entry.facility.id, entry.month, side))
+    report = due.report else continue
+    side = side_of(report.visits, usuals.at(due.facility)) else continue
+    found.add((due.facility.id, due.month, side))
   }
 
   Outliers { found }
 }
 
-spec fn are_outliers(found: Set<(Int, Int, Side)>, entries: [Entry], usuals: Usuals) -> Bool {
+spec fn are_outliers(
+  found: Set<(Int, Int, Side)>,
+  due_reports: [DueReport],
+  usuals: Usuals,
+) -> Bool {
   every id: Int, month: Int, side: Side {
     spec usual = usuals.own.get(id) else usuals.typical
-    found.has((id, month, side)) == is_on_side(entries, id, month, usual, side)
+    found.has((id, month, side)) == is_on_side(due_reports, id, month, usual, side)
   }
 }
 
@@ -217,33 +227,31 @@ fn Outliers.has_run(self, id: Int, month: Month, side: Side) -> Bool {
   })
 }
 
-// Says of each entry whether its facility is dormant in that quarter.
-fn dormant_in(entries: [Entry]) -> List<Bool> {
-  claim result.size == entries.size
-  claim every i, entry in entries { result[i] == is_among_six_zeros(entry, entries) }
+// Says of each due report whether its facility is dormant in that quarter.
+fn dormant_in(due_reports: [DueReport]) -> List<Bool> {
+  claim result.size == due_reports.size
+  claim every i, due in due_reports { result[i] == is_among_six_zeros(due, due_reports) }
 
   var zeros = Set<(Int, Int)>()
-  for at, entry in entries {
+  for at, due in due_reports {
     invariant every id: Int, month: Int {
-      zeros.has((id, month)) == has_zero(entries[..at], id, month)
+      zeros.has((id, month)) == has_zero(due_reports[..at], id, month)
     }
 
-    if entry.report?.visits == 0 { zeros.add((entry.facility.id, entry.month)) }
+    if due.report?.visits == 0 { zeros.add((due.facility.id, due.month)) }
   }
 
-  entries.map(
-    entry => entry.report?.visits == 0
-      and quarter_of(entry.month)
-        .compared_months()
-        .all(month => zeros.has((entry.facility.id, month)))
+  due_reports.map(
+    due => due.report?.visits == 0
+      and quarter_of(due.month).compared_months().all(month => zeros.has((due.facility.id, month)))
   )
 }
 
 // `typical` is for a facility that has no working month, which is never taken to be empty.
 type Usuals { own: Map<Int, Int>, typical: Volume }
 
-fn Usuals.new(entries: [Entry]) -> Usuals {
-  own = own_volumes(entries)
+fn Usuals.new(due_reports: [DueReport]) -> Usuals {
+  own = own_volumes(due_reports)
 
   // If nobody had a visit, the facilities all weigh the same.
   Usuals { own, typical: if own.is_empty() { 1 } else { median(own.values()) } }
@@ -253,11 +261,13 @@ fn Usuals.at(self, facility: Facility) -> Volume { @own.get(facility.id) else @t
 
 // The first year counts wherever it can, so that a fall in the second can't lower the bar that it's
 // measured against.
-fn own_volumes(entries: [Entry]) -> Map<Int, Int> {
-  claim every id: Int { is_volume_from(result.get(id), telling_months(entries, id)) }
+fn own_volumes(due_reports: [DueReport]) -> Map<Int, Int> {
+  claim every id: Int {
+    is_volume_from(result.get(id), telling_months(due_reports, id))
+  }
 
-  var volumes = median_months(entries, 1)
-  for id, volume in median_months(entries, 0) { volumes[id] = volume }
+  var volumes = median_months(due_reports, 1)
+  for id, volume in median_months(due_reports, 0) { volumes[id] = volume }
 
   volumes
 }
@@ -268,20 +278,20 @@ spec fn is_volume_from(volume: Int?, months: [Int]) -> Bool {
 }
 
 // Returns each facility's median working month in year 0 or year 1.
-fn median_months(entries: [Entry], year: Int) -> Map<Int, Int> {
+fn median_months(due_reports: [DueReport], year: Int) -> Map<Int, Int> {
   claim every id: Int {
-    is_volume_from(result.get(id), working_months(entries, id, year))
+    is_volume_from(result.get(id), working_months(due_reports, id, year))
   }
 
   var open_months = Map<Int, List<Int>>()
-  for at, entry in entries {
+  for at, due in due_reports {
     invariant every id: Int {
-      (open_months.get(id) else []) == working_months(entries[..at], id, year)
+      (open_months.get(id) else []) == working_months(due_reports[..at], id, year)
     }
 
-    report = entry.report else continue
-    if entry.month / 12 == year and report.visits > 0 {
-      open_months.get_or_insert(entry.facility.id, []).push(report.visits)
+    report = due.report else continue
+    if due.month / 12 == year and report.visits > 0 {
+      open_months.get_or_insert(due.facility.id, []).push(report.visits)
     }
   }
 
@@ -292,15 +302,15 @@ fn median_months(entries: [Entry], year: Int) -> Map<Int, Int> {
 // One that sent a zero was closed, which says nothing about how busy an open one would be.
 type Paces { by_district: Map<(District, Month), Int>, by_month: Map<Month, Int> }
 
-fn Paces.new(entries: [Entry], usuals: Usuals, doubts: [Bool]) -> Paces {
+fn Paces.new(due_reports: [DueReport], usuals: Usuals, doubts: [Bool]) -> Paces {
   var by_district = Map<(District, Month), List<Int>>(), by_month = Map<Month, List<Int>>()
-  for i, entry in entries {
-    report = entry.report else continue
-    usual = usuals.at(entry.facility)
+  for i, due in due_reports {
+    report = due.report else continue
+    usual = usuals.at(due.facility)
     if report.visits == 0 or doubts[i] { continue }
     percent = (report.visits * 100 + usual / 2) / usual
-    by_district.get_or_insert((entry.facility.district, entry.month), []).push(percent)
-    by_month.get_or_insert(entry.month, []).push(percent)
+    by_district.get_or_insert((due.facility.district, due.month), []).push(percent)
+    by_month.get_or_insert(due.month, []).push(percent)
   }
 
   Paces { by_district: medians(by_district), by_month: medians(by_month) }

@@ -1,7 +1,7 @@
 import ./samples { clinic, dale, hula, sent }
 
-fn entry(id: Int, month: Month, visits: Visits?, district: District = dale) -> Entry {
-  Entry {
+fn due(id: Int, month: Month, visits: Visits?, district: District = dale) -> DueReport {
+  DueReport {
     facility: clinic(id, district),
     month,
     report: visits.map(count => Report { visits: count, arrival: :on_time }),
@@ -10,51 +10,50 @@ fn entry(id: Int, month: Month, visits: Visits?, district: District = dale) -> E
 
 // Returns what's made of a report from a facility that usually has 200 visits.
 fn reading_for(report: Report) -> Reading {
-  assess([entry(1, 0, 200), Entry { facility: clinic(1), month: 12, report }])[1].reading
+  assess([due(1, 0, 200), DueReport { facility: clinic(1), month: 12, report }])[1].reading
 }
 
 // Three facilities that usually have 100 visits, and then have these.
-fn neighbors(first_id: Int, district: District, visits: [Visits]) -> List<Entry> {
-  var entries = List<Entry>()
+fn neighbors(first_id: Int, district: District, visits: [Visits]) -> List<DueReport> {
+  var due_reports = List<DueReport>()
   for i, count in visits {
-    entries.push(entry(first_id + i, 0, 100, district))
-    entries.push(entry(first_id + i, 12, count, district))
+    due_reports.push(due(first_id + i, 0, 100, district))
+    due_reports.push(due(first_id + i, 12, count, district))
   }
 
-  entries
+  due_reports
 }
 
 // Returns what's made of a gap at a facility in Dale that usually has 1,000 visits.
-fn gap_among(others: [Entry]) -> Reading {
-  var entries: List<Entry> = [entry(1, 12, none), entry(1, 0, 1000)]
-  entries.extend(others)
-  assess(entries)[0].reading
+fn gap_among(others: [DueReport]) -> Reading {
+  var due_reports: List<DueReport> = [due(1, 12, none), due(1, 0, 1000)]
+  due_reports.extend(others)
+  assess(due_reports)[0].reading
 }
 
 test "the usual volume ignores gaps, closures, a wild figure and the second year" {
   figures = assess([
-    entry(1, 0, 190), entry(1, 1, 2100), entry(1, 2, 200), entry(1, 3, none), entry(1, 4, none),
-    entry(1, 5, 0), entry(1, 12, 90), entry(1, 13, 90),
+    due(1, 0, 190), due(1, 1, 2100), due(1, 2, 200), due(1, 3, none), due(1, 4, none),
+    due(1, 5, 0), due(1, 12, 90), due(1, 13, 90),
   ])
   expect figures[0].usual == 200
 }
 
 test "with no working month in the first year, the usual volume comes from the second" {
-  figures =
-    assess([entry(1, 0, 0), entry(1, 1, none), entry(1, 12, 50), entry(1, 13, 0), entry(1, 14, 70)])
+  figures = assess([due(1, 0, 0), due(1, 1, none), due(1, 12, 50), due(1, 13, 0), due(1, 14, 70)])
   expect figures[1].usual == 60 and figures[1].reading == :missing(60)
 }
 
 test "a facility with no working month takes the median of the facilities that have one" {
   figure = assess([
-    entry(1, 0, none), entry(1, 12, 0), entry(2, 0, 0), entry(3, 1, 100), entry(3, 2, 100),
-    entry(3, 3, 100), entry(4, 12, 300), entry(5, 1, 9000, hula),
+    due(1, 0, none), due(1, 12, 0), due(2, 0, 0), due(3, 1, 100), due(3, 2, 100),
+    due(3, 3, 100), due(4, 12, 300), due(5, 1, 9000, hula),
   ])[0]
   expect figure.usual == 300 and figure.reading == :missing(300)
 }
 
 test "a gap has some weight even if nobody ever had a visit" {
-  expect assess([entry(1, 0, none), entry(2, 0, 0)])[0].reading == :missing(1)
+  expect assess([due(1, 0, none), due(2, 0, 0)])[0].reading == :missing(1)
 }
 
 test "a figure is doubted from four times the usual volume, and from a quarter of it" {
@@ -88,9 +87,9 @@ test "neighbors that closed don't drag a gap down to zero, or toward it" {
 }
 
 test "a tiny facility's gap isn't rounded down to zero" {
-  var entries: List<Entry> = [entry(1, 12, none), entry(1, 0, 1)]
-  entries.extend(neighbors(2, dale, [30, 30, 30]))
-  expect assess(entries)[0].reading == :missing(1)
+  var due_reports: List<DueReport> = [due(1, 12, none), due(1, 0, 1)]
+  due_reports.extend(neighbors(2, dale, [30, 30, 30]))
+  expect assess(due_reports)[0].reading == :missing(1)
 }
 
 test "a gap is the usual volume if nobody else reported" { expect gap_among([]) == :missing(1000) }
@@ -101,16 +100,16 @@ test "a new level that lasts three months is never estimated away, however far i
 ) {
   start = each(0, 5, 10, 11, 21)
   figures = assess(List.filled_by(24, month => {
-    entry(1, month, if start <= month < start + 3 { after } else { before })
+    due(1, month, if start <= month < start + 3 { after } else { before })
   }))
 
   expect figures.all(figure => figure.is_usable())
 }
 
 test "a run's figures show how busy their district was, as any usable figure does" {
-  var others = List<Entry>()
+  var others = List<DueReport>()
   for id in 2..5 {
-    others += [entry(id, 0, 100), entry(id, 12, 20), entry(id, 13, 20), entry(id, 14, 20)]
+    others += [due(id, 0, 100), due(id, 12, 20), due(id, 13, 20), due(id, 14, 20)]
   }
 
   expect gap_among(others) == :missing(200)

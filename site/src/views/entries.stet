@@ -1,7 +1,7 @@
 // Typing in what a facility said, and the list of what's been typed.
 import icons { Icon }
 import ../opened/cells { count_from, count_rule }
-import ../opened/entering { Answer }
+import ../opened/entering { Entry }
 import ../own_file
 import ../rules/assess { Call }
 import ../rules/figures { Figure }
@@ -51,18 +51,18 @@ pub view Entries() {
         "Phone a facility, and enter its figure from any gap. To keep your entries, download the region’s CSV."
       </p>
     </hgroup>
-    if not own_file.answers.is_empty() {
+    if not own_file.entries.is_empty() {
       <ul class="entries">
-        for call, answer in own_file.answers key "{call.facility_id}.{call.month}" {
-          <Entered call={call} answer={answer}/>
+        for call, entry in own_file.entries key "{call.facility_id}.{call.month}" {
+          <Entered call={call} entry={entry}/>
         }
       </ul>
     }
     <div class="row">
-      <span class="hint">{own_file.answers.size.with_noun("entry", "entries")}</span>
+      <span class="hint">{own_file.entries.size.with_noun("entry", "entries")}</span>
       <button
         class="small end"
-        disabled={own_file.answers.is_empty()}
+        disabled={own_file.entries.is_empty()}
         on.click={own_file.start_over()}
       >
         <Icon name={icons.rotate_ccw}/>"Start over"
@@ -71,14 +71,14 @@ pub view Entries() {
   </section>
 }
 
-view Entered(call: Call, answer: Answer) {
-  whose = "{answer.facility.name}, {answer.facility.district.label}"
+view Entered(call: Call, entry: Entry) {
+  whose = "{entry.facility.name}, {entry.facility.district.label}"
   month = state.period.full_name(call.month)
-  replaced = answer.replaced?.with_commas() else "a missing report"
+  replaced = entry.replaced?.with_commas() else "a missing report"
 
   <li>
     <b>{whose}</b>
-    <small>"{month}: {answer.visits.with_commas()} in place of {replaced}"</small>
+    <small>"{month}: {entry.visits.with_commas()} in place of {replaced}"</small>
     <button
       class="small"
       aria-label="Take back {whose}, {month}"

@@ -1,18 +1,18 @@
 import test_tabs { css }
 import ../file_steps { tab_with }
 import ../opened/sample_files { header, rows_for }
-import ../rules/assess { Entry, Report, assess }
+import ../rules/assess { DueReport, Report, assess }
 import ../rules/samples { clinic, history, sent }
 import ../rules/verdict { judge }
 import ../sidama
 
 test "with no earlier visits, the verdict says that there's nothing to compare with" {
-  entries = List.filled_by(24, month => {
+  due_reports = List.filled_by(24, month => {
     visits = if month is 9..=11 { 0 } else { 100 }
-    Entry { facility: clinic(1), month, report: Report { visits, arrival: :on_time } }
+    DueReport { facility: clinic(1), month, report: Report { visits, arrival: :on_time } }
   })
 
-  judged = judge(assess(entries), :fourth, 70)
+  judged = judge(assess(due_reports), :fourth, 70)
   expect wording(judged) == Wording {
     tone: :unknown,
     label: "No baseline",
