@@ -62,7 +62,7 @@ fn expect_agreement(due_reports: [DueReport], everyone: [History], district: Dis
     tally = tally_of("here", district, shown, quarter)
     for line in tally.lines + [tally.whole] {
       own = place.filter(history => {
-        [history.facility.name, history.facility.district.label, "All of here"].has(line.name)
+        [history.facility.name, history.facility.district.name, "All of here"].has(line.name)
       })
 
       row = changes.row_for(line, bar)
@@ -203,7 +203,7 @@ fn odd_row(facility: Facility, month: Int, report: Report?) -> Text {
   figure = report?.visits.with_commas() else ""
   status = report?.arrival.name.replace("_", " ") else ""
   row_for(
-    "{facility.district.label},{facility.name}",
+    "{facility.district.name},{facility.name}",
     month,
     "\"{figure}\",{status}",
     first_year: 2025,
@@ -217,7 +217,7 @@ test "an odd file and its entries agree with the model, and so does its download
   var rng = random.new(seed), rows = List<Text>(), histories = List<History>()
   start = 3 * rng.below(4)
   (first, last) = (rng.between(0, start), rng.between(start + 14, 23))
-  districts = [District { name: "1", label: "Dale" }, District { name: "2", label: "Hula" }]
+  districts = [District { id: "1", name: "Dale" }, District { id: "2", name: "Hula" }]
   for id in 0..rng.between(1, 9) {
     facility = Facility { id, name: "F{id}", district: districts[id % 3 / 2] }
     volume = [8, 300, 1000, 200_000][rng.below(4)]

@@ -87,11 +87,11 @@ view Question() {
       <Icon name={icons.chevron_right}/>
       <select
         aria-label="Choose a district"
-        value={state.district?.name else ""}
-        on.change={state.go_to(state.districts.first_where(district => district.name == value))}
+        value={state.district?.id else ""}
+        on.change={state.go_to(state.districts.first_where(district => district.id == value))}
       >
         <option value="">"All districts"</option>
-        for district in state.districts { <option value={district.name}>{district.label}</option> }
+        for district in state.districts { <option value={district.id}>{district.name}</option> }
       </select>
     </nav>
     <p>

@@ -34,7 +34,7 @@ pub var loaded_at: FileAddress? = @in_address
 // The address may be of a file that's gone, as after a reload.
 pub live is_addressed = @in_address is not none
 pub live is_on_show = @opened is not none and @in_address?.opening == @openings
-pub live district_name: Text? = @in_address?.district.map(number => "{number}")
+pub live district_id: Text? = @in_address?.district.map(number => "{number}")
 
 task keep_address {
   run while @is_on_show
@@ -111,7 +111,7 @@ pub action start_over() {
 pub fn dismiss_refusal() { @refused = none }
 
 pub fn go_to(place: District?) {
-  router.step(FileAddress { opening: @openings, district: place?.name.to_int(), bar: @bar }.href())
+  router.step(FileAddress { opening: @openings, district: place?.id.to_int(), bar: @bar }.href())
 }
 
 pub fn set_quarter(chosen: Quarter) { @quarter = chosen }

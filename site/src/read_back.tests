@@ -87,11 +87,11 @@ fn expect_verdicts(tab: BrowserTab, sight: Sight) {
   labels: List<Text> = verdicts.map(verdict => "{words_for(verdict).0}")
   expect tab.texts(css(".tile span")) == labels
   marked = sidama.districts.filter(district => sight.verdict_on(district) is :called(_, _, some(_)))
-  expect tab.texts(css(".tile:has(.silence-mark) b")) == marked.map(district => "{district.label}")
+  expect tab.texts(css(".tile:has(.silence-mark) b")) == marked.map(district => "{district.name}")
 
   may_bury = sight.district is none and not is_fall(sight.verdict_on(none))
   buried = sidama.districts.filter(district => may_bury and is_fall(sight.verdict_on(district)))
-  expect tab.texts(css(".local-falls button")) == buried.map(district => "{district.label}")
+  expect tab.texts(css(".local-falls button")) == buried.map(district => "{district.name}")
 }
 
 fn is_fall(verdict: Verdict) -> Bool {
@@ -196,7 +196,7 @@ fn expect_coverage(tab: BrowserTab, sight: Sight) {
 
 fn expect_table(tab: BrowserTab, sight: Sight) {
   var rows = if sight.district is none {
-    sidama.districts.map(district => row(district.label, within(district, sight.everyone), sight))
+    sidama.districts.map(district => row(district.name, within(district, sight.everyone), sight))
   } else {
     sight.place().map(history => row(history.facility.name, [history], sight))
   }
@@ -207,7 +207,7 @@ fn expect_table(tab: BrowserTab, sight: Sight) {
     )
   }
 
-  whole = row("All of {sight.district?.label else "Sidama"}", sight.place(), sight)
+  whole = row("All of {sight.district?.name else "Sidama"}", sight.place(), sight)
   expect tab.texts(css(".ledger tbody td")) == rows.flat_map(cells => cells) + whole
 }
 

@@ -30,7 +30,7 @@ fn expect_session(first_scenario: Int, steps: [Step]) {
   for step in steps {
     match step {
       :go_to(district) => {
-        tab.type("Choose a district", district?.label else "All districts")
+        tab.type("Choose a district", district?.name else "All districts")
         sight.district = district
       }
       :choose(quarter) => {

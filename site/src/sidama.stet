@@ -20,6 +20,6 @@ pub table Woreda | label: Str {
   wondo_genet    | "Wondo Genet"
 }
 
-pub fn Woreda.district(self) -> District { District { name: @name, label: @label } }
+pub fn Woreda.district(self) -> District { District { id: @name, name: @label } }
 
 pub const districts: List<District> = Woreda.all.map(woreda => woreda.district())

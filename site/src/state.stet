@@ -73,18 +73,18 @@ pub live region_figures = if @shown_file is some(file) {
 live district_figures = by_district(@region_figures)
 live facility_figures = by_facility(@region_figures)
 
-live district_name: Text? = if @is_invented {
+live district_id: Text? = if @is_invented {
   @in_address.district?.name
 } else {
-  own_file.district_name
+  own_file.district_id
 }
 
-pub live district = @districts.first_where(other => other.name == @district_name)
+pub live district = @districts.first_where(other => other.id == @district_id)
 pub live place_name = name_of(@district)
 pub live place_figures = figures_in(@district)
 pub live place_verdict = verdict_on(@district)
 
-pub fn name_of(place: District?) -> Text { place?.label else @region_name }
+pub fn name_of(place: District?) -> Text { place?.name else @region_name }
 
 pub fn figures_in(place: District?) -> List<Figure> {
   chosen = place else return @region_figures
@@ -155,7 +155,7 @@ pub action close_file() {
 pub fn go_to(place: District?) {
   if place == @district { return }
   if not @is_invented { return own_file.go_to(place) }
-  router.step(Address { ..@on_show, district: Woreda.from_name(place?.name else "") }.href())
+  router.step(Address { ..@on_show, district: Woreda.from_name(place?.id else "") }.href())
 }
 
 // For a control that may be far down the page, where the new verdict would be out of sight.

@@ -34,7 +34,7 @@ pub fn Dataset.read(file_name: Str, text: Str) -> Dataset fails Refusal {
   var reports = Map<(Int, Month), Report>()
   for district_rows in by_district(rows) {
     // A district goes by its number, so that the address never holds its name.
-    district = District { name: "{districts.size + 1}", label: district_rows[0].district }
+    district = District { id: "{districts.size + 1}", name: district_rows[0].district }
     districts.push(district)
     for _, own_rows in district_rows.group_by(row => unicode.name_key(row.facility)) {
       id = facilities.size

@@ -45,11 +45,11 @@ test "names show as first spelled, and districts go in order of name" {
       "east,A,2024,4,",
     ]
   )
-  expect dataset.districts.map(district => district.label)
+  expect dataset.districts.map(district => district.name)
     == ["east", "North", "South", "Zone 9", "zone 10"]
   facilities =
-    facilities_in(assess(dataset.due_reports)).filter(facility => facility.district.name == "3")
-  expect facilities.map(facility => "{facility.district.label} {facility.name}")
+    facilities_in(assess(dataset.due_reports)).filter(facility => facility.district.id == "3")
+  expect facilities.map(facility => "{facility.district.name} {facility.name}")
     == ["South A", "South E"]
 }
 

@@ -3,8 +3,8 @@ import ./calendar { Month }
 import ./figures { Figure, Reading, Visits }
 import ./places { District, Facility, Volume }
 
-pub const dale = District { name: "dale", label: "Dale" }
-pub const hula = District { name: "hula", label: "Hula" }
+pub const dale = District { id: "dale", name: "Dale" }
+pub const hula = District { id: "hula", name: "Hula" }
 
 pub fn clinic(id: Int, district: District = dale) -> Facility {
   Facility { id, name: "Clinic {id}", district }

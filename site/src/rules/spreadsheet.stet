@@ -11,7 +11,7 @@ pub fn to_csv(figures: [Figure], period: Period) -> Text {
   ])
   for figure in figures {
     sheet.write_row([
-      figure.facility.district.label,
+      figure.facility.district.name,
       figure.facility.name,
       "{period.year_of(figure.month)}",
       "{figure.month % 12 + 1}",

@@ -112,7 +112,7 @@ pub spec fn is_by_district(
   quarter: Quarter,
 ) -> Bool {
   lines.size == districts.size and every i, district in districts {
-    lines[i].name == district.label
+    lines[i].name == district.name
       and describes(
         lines[i],
         figures.filter(figure => figure.facility.district == district),
@@ -136,7 +136,7 @@ pub spec fn is_by_facility(
 fn district_lines(districts: [District], figures: [Figure], quarter: Quarter) -> List<Line> {
   claim is_by_district(result, districts, figures, quarter)
 
-  districts.map(district => line_for(district.label, in_district(figures, district), quarter))
+  districts.map(district => line_for(district.name, in_district(figures, district), quarter))
 }
 
 fn facility_lines(facilities: [Facility], figures: [Figure], quarter: Quarter) -> List<Line> {

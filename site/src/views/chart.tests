@@ -52,7 +52,7 @@ test "the region's three lines are drawn from the reports" {
 test "drilling into each district redraws all three lines" {
   tab = open_tab("/")
   for district in sidama.districts {
-    tab.type("Choose a district", district.label)
+    tab.type("Choose a district", district.name)
     expect_chart(tab, histories(district), histories(), 70)
   }
 }

@@ -66,14 +66,14 @@ view Tile(district: District, ...button) {
 
   <button
     class="plain tile tone-{@wording.tone.name}"
-    aria-label="{district.label}: {@wording.label}"
+    aria-label="{district.name}: {@wording.label}"
     aria-describedby={if @wording.warning is not none { "silence-legend" }}
     aria-pressed={@is_open}
     on.click={state.drill_to(district)}
     ...
   >
     if @wording.warning is not none { <SilenceMark/> }
-    <b>{district.label}</b>
+    <b>{district.name}</b>
     <span>{@wording.label}</span>
   </button>
 }

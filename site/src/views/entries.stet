@@ -72,7 +72,7 @@ pub view Entries() {
 }
 
 view Entered(call: Call, entry: Entry) {
-  whose = "{entry.facility.name}, {entry.facility.district.label}"
+  whose = "{entry.facility.name}, {entry.facility.district.name}"
   month = state.period.full_name(call.month)
   replaced = entry.replaced?.with_commas() else "a missing report"
 

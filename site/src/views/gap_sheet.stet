@@ -99,7 +99,7 @@ view Ranked(figure: Figure, gap: Gap, largest: Int) {
   facility = figure.facility
 
   // In a file, two districts may each have a facility of the same name.
-  district = if gap.place is none { ", {facility.district.label}" } else { "" }
+  district = if gap.place is none { ", {facility.district.name}" } else { "" }
 
   <li
     tabindex="-1"
@@ -108,7 +108,7 @@ view Ranked(figure: Figure, gap: Gap, largest: Int) {
   >
     <b>{facility.name}</b>
     <small>
-      if gap.place is none { "{facility.district.label} · " }{trouble(figure)}
+      if gap.place is none { "{facility.district.name} · " }{trouble(figure)}
     </small>
     if follows_a_zero(state.figures_at(figure.facility.id), figure) {
       <p class="after-zero">"Last report was zero, so it may have closed"</p>

@@ -35,7 +35,7 @@ pub fn rows_for(
   var rows: List<GridRow> = [place_row(name, place, figures, period, bar)]
   if place is none {
     for district, own in by_district(figures) {
-      rows.push(place_row(district.label, district, own, period, bar))
+      rows.push(place_row(district.name, district, own, period, bar))
     }
   } else {
     for facility in page_of(facilities_in(figures), page, rows_a_page) {

@@ -161,7 +161,7 @@ view Estimate(visits: Int?) {
 
 fn download() {
   name = if state.is_invented {
-    "invented-visits-{state.district?.name else "sidama"}.csv"
+    "invented-visits-{state.district?.id else "sidama"}.csv"
   } else {
     "visits-{state.place_name}.csv"
   }

@@ -38,7 +38,7 @@ test "each district's reported totals are what it sent, and they add up to the r
 
 test "the rows and their total both follow the quarter that's chosen" {
   district: District? = each(none, some(Woreda.boricha.district()))
-  tab = open_tab("/?district={district?.name else ""}")
+  tab = open_tab("/?district={district?.id else ""}")
   for i, quarter in ["Jan–Mar 2026", "Apr–Jun 2026", "Jul–Sep 2026", "Oct–Dec 2026"] {
     tab.type("Quarter", quarter)
     expect table_column(tab, 4).map(number_in).last() == some(sent_from(3 * i, histories(district)))
@@ -159,7 +159,7 @@ test "each district's two changes come straight after its name" {
     "Hawassa Zuria: +44.3%, +3.3%",
     "All of Sidama: +5.8%, +3.0%",
   ]
-  expect table_column(tab, 1)[..12] == sidama.districts.map(district => "{district.label}")
+  expect table_column(tab, 1)[..12] == sidama.districts.map(district => "{district.name}")
   expect tab.texts(css(".ledger tbody tr:nth-child(8) td"))[3..]
     == ["22,140", "31,942", "1", "0", "–", "≈−8,708", "≈23,234"]
 }
@@ -333,7 +333,7 @@ test "the whole table fits a window that's 1,280 pixels wide, even beside a scro
   tab.resize(1280 - 17, 800)
   expect not tab.overflows_horizontally(css(".ledger .pin-first"))
   for district in sidama.districts {
-    tab.type("Choose a district", district.label)
+    tab.type("Choose a district", district.name)
     expect not tab.overflows_horizontally(css(".ledger .pin-first"))
   }
 }

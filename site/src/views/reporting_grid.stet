@@ -16,7 +16,7 @@ pub view ReportingGrid() {
         <b>"Click a gap to see whose figures matter most."</b>
       </p>
     </hgroup>
-    <Pages key={state.district?.name else ""}/>
+    <Pages key={state.district?.id else ""}/>
     <Legend/>
   </section>
 }

@@ -33,11 +33,11 @@ view LocalFalls() {
   if @fallen.is_empty() { return }
   <div class="local-falls">
     "But visits did fall in "
-    for i, district in @fallen key district.name {
+    for i, district in @fallen key district.id {
       if i > 0 {
         if i == @fallen.size - 1 { " and " } else { ", " }
       }
-      <button class="link" on.click={state.drill_to(district)}>{district.label}</button>
+      <button class="link" on.click={state.drill_to(district)}>{district.name}</button>
     }
     "."
   </div>

@@ -29,7 +29,7 @@ view AnswerKey() {
   }
   <ul>
     for story in reverse Story.all {
-      names = districts_with(state.invented, story, state.district).map(district => district.label)
+      names = districts_with(state.invented, story, state.district).map(district => district.name)
       if not names.is_empty() { <li><b>"{names.join(", ")}: "</b>{story.telling}</li> }
     }
   </ul>
