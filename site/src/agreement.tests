@@ -60,12 +60,12 @@ fn expect_agreement(due_reports: [DueReport], everyone: [History], district: Dis
     expect judge(shown, quarter, bar) == verdict_from(12 + 3 * i, place, everyone, bar)
 
     tally = tally_of("here", district, shown, quarter)
-    for line in tally.lines + [tally.whole] {
+    for subtotal in tally.subtotals + [tally.whole] {
       own = place.filter(history => {
-        [history.facility.name, history.facility.district.name, "All of here"].has(line.name)
+        [history.facility.name, history.facility.district.name, "All of here"].has(subtotal.name)
       })
 
-      row = changes.row_for(line, bar)
+      row = changes.row_for(subtotal, bar)
       judged = verdict_from(12 + 3 * i, own, everyone, bar)
       expected: Trends? = if judged is :called(_, found, _) { found } else { none }
       expect row.has_no_baseline == (judged is :no_baseline)

@@ -140,16 +140,16 @@ fn expect_changes(tab: BrowserTab, sight: Sight) {
 
 fn expect_steady_card(tab: BrowserTab, sight: Sight) {
   steady = sight.place().filter(history => history.is_steady())
-  var lines: List<Text> = [
+  var expected: List<Text> = [
     "{steady_share_in(sight.place(), sight.start)}% of the usual volume",
     "{steady.size} of {sight.place().size} facilities have a clean record",
   ]
   if not steady.is_empty() {
     (before, after) = (sums_from(sight.start - 12, steady, []), sums_from(sight.start, steady, []))
-    lines.insert(0, "{exactly(before.sent)} → {exactly(after.sent)}")
+    expected.insert(0, "{exactly(before.sent)} → {exactly(after.sent)}")
   }
 
-  expect tab.texts(css(".trend-card.series-steady p")) == lines
+  expect tab.texts(css(".trend-card.series-steady p")) == expected
 }
 
 fn expect_readouts(tab: BrowserTab, sight: Sight) {

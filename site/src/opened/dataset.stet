@@ -4,7 +4,7 @@ import extra/text_order
 import ../rules/assess { DueReport, Report }
 import ../rules/calendar { Month, Period, Quarter }
 import ../rules/places { District, Facility }
-import ./rows { Refusal, Row, rows_in }
+import ./rows { FileRow, Refusal, rows_in }
 
 pub const most_districts = 60
 pub const most_facilities = 1000
@@ -57,7 +57,7 @@ pub fn Dataset.read(file_name: Str, text: Str) -> Dataset fails Refusal {
   }
 }
 
-fn period_of(rows: [Row]) -> Period fails Refusal {
+fn period_of(rows: [FileRow]) -> Period fails Refusal {
   // It runs from the earliest row to the latest, and every row is in one of its two years.
   spec months = rows.map(row => 12 * (row.year - result.first_year) + row.month - 1)
   claim if succeeds { months.has(result.first) and months.has(result.last) }
@@ -82,10 +82,10 @@ fn period_of(rows: [Row]) -> Period fails Refusal {
   Period { first_year: years[0], first, last }
 }
 
-fn month_of(row: Row, first_year: Int) -> Month { (row.year - first_year) * 12 + row.month - 1 }
+fn month_of(row: FileRow, first_year: Int) -> Month { (row.year - first_year) * 12 + row.month - 1 }
 
 // Each district's rows stay in the file's order, so the first has its first spelling.
-fn by_district(rows: [Row]) -> List<List<Row>> {
+fn by_district(rows: [FileRow]) -> List<List<FileRow>> {
   var groups = rows.group_by(row => unicode.name_key(row.district)).values()
   text_order.sort_by(edit groups, group => group[0].district)
   groups

@@ -5,7 +5,7 @@ import ../rules/assess { Report }
 import ./cells { arrival_from, count_from, count_rule, name_from }
 
 // `line` is where the row starts in the file. An empty figure has no report.
-pub data Row {
+pub data FileRow {
   line: Int,
   district: Text,
   facility: Text,
@@ -24,7 +24,7 @@ pub data Refusal { reason: Text, bad_rows: List<BadRow> = [] }
 type Fault { reason: Text }
 
 // Fails unless every row is good.
-pub fn rows_in(text: Str) -> List<Row> fails Refusal {
+pub fn rows_in(text: Str) -> List<FileRow> fails Refusal {
   var bad_rows = List<BadRow>()
   records = records_in(text, edit bad_rows)
   header = records.first() else fail Refusal { reason: "It has no header row.", bad_rows }
@@ -33,7 +33,7 @@ pub fn rows_in(text: Str) -> List<Row> fails Refusal {
   }
 
   columns = Columns(header.cells)
-  var rows = List<Row>(), first_lines = Map<(Text, Text, Int, Int), Int>()
+  var rows = List<FileRow>(), first_lines = Map<(Text, Text, Int, Int), Int>()
   for record in records[1..] {
     {
       var row = columns.row_without_report(record)
@@ -130,7 +130,7 @@ fn position(names: [Text], name: Str) -> Int? fails Refusal {
   names.find_where(other => other == name)
 }
 
-fn Columns.row_without_report(self, record: Record) -> Row fails Fault {
+fn Columns.row_without_report(self, record: Record) -> FileRow fails Fault {
   Record { line, cells: texts } = record
 
   // An extra cell is often the rest of a figure such as 1,600, which mustn't be read as 1.
@@ -146,7 +146,7 @@ fn Columns.row_without_report(self, record: Record) -> Row fails Fault {
   year =
     texts[@year].bytes.parse_digits(10) else fail misfit("year", texts[@year], "a whole number")
   month = month_from(texts[@month]) else fail misfit("month", texts[@month], "from 1 to 12")
-  Row { line, district, facility, year, month, report: none }
+  FileRow { line, district, facility, year, month, report: none }
 }
 
 fn month_from(text: Str) -> MonthOfYear? { MonthOfYear.of(try text.bytes.parse_digits(10)) }
@@ -172,7 +172,7 @@ fn misfit(what: Str, text: Str, rule: Str) -> Fault {
 }
 
 // Blames the rows that are outside the two consecutive years that have the most, if there are two.
-fn from_other_years(rows: [Row]) -> List<BadRow> {
+fn from_other_years(rows: [FileRow]) -> List<BadRow> {
   var counts = Map<Int, Int>()
   for row in rows { counts.get_or_insert(row.year, 0) += 1 }
 

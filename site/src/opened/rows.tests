@@ -22,7 +22,7 @@ test "columns come in any order, and capitals, spaces and other columns don't ma
     "x,7,6,,2023,A,missing,North",
   ]
   rows = rows_in(lines.join(ending))
-  expect rows[0] == Row {
+  expect rows[0] == FileRow {
     line: 2,
     district: "North",
     facility: "Hill, upper",

@@ -1,4 +1,4 @@
-// How far each line of the table rose or fell.
+// How far each row of the table rose or fell.
 import fields
 import ./calendar { Quarter }
 import ./coverage { Bar }
@@ -6,47 +6,52 @@ import ./figures { Figure }
 import ./meaning {
   as_estimated, as_reported, is_change, is_silent, quarter_from, start_of, visits_sent,
 }
-import ./tally { Line, describes, is_covered }
+import ./tally { Subtotal, describes, is_covered }
 import ./trends { Change, change_between }
 import ./verdict { judge }
 
 // A row has both changes, or neither.
-pub data Row {
-  line: Line,
+pub data LedgerRow {
+  subtotal: Subtotal,
   reported_change: Change?,
   estimated_change: Change?,
   has_no_baseline: Bool,
 }
 
-pub Row is fields.Fields
+pub LedgerRow is fields.Fields
 
 // This is apart from the tally, so that moving the bar doesn't add a large file up again.
-pub fn row_for(line: Line, bar: Bar) -> Row {
-  claim result.line == line
+pub fn row_for(subtotal: Subtotal, bar: Bar) -> LedgerRow {
+  claim result.subtotal == subtotal
 
-  changes = changes_of(line, bar)
-  Row {
-    line,
+  changes = changes_of(subtotal, bar)
+  LedgerRow {
+    subtotal,
     reported_change: changes?.0,
     estimated_change: changes?.1,
     // Silence isn't a reported zero, so too few reports can't show that there were no visits.
-    has_no_baseline: line.least_coverage >= bar and line.reported_before == 0,
+    has_no_baseline: subtotal.least_coverage >= bar and subtotal.reported_before == 0,
   }
 }
 
-fn changes_of(line: Line, bar: Bar) -> (Change, Change)? {
-  if line.least_coverage < bar { return none }
+fn changes_of(subtotal: Subtotal, bar: Bar) -> (Change, Change)? {
+  if subtotal.least_coverage < bar { return none }
   (
-    try change_between(try line.reported_before, try line.reported),
-    try change_between(line.with_estimates_before, line.with_estimates),
+    try change_between(try subtotal.reported_before, try subtotal.reported),
+    try change_between(subtotal.with_estimates_before, subtotal.with_estimates),
   )
 }
 
-// `tally_of` claims that each of its lines describes its own figures.
-pub proof fn a_row_has_its_own_changes(line: Line, figures: [Figure], quarter: Quarter, bar: Bar) {
-  require describes(line, figures, quarter)
+// `tally_of` claims that each of its subtotals describes its own figures.
+pub proof fn a_row_has_its_own_changes(
+  subtotal: Subtotal,
+  figures: [Figure],
+  quarter: Quarter,
+  bar: Bar,
+) {
+  require describes(subtotal, figures, quarter)
 
-  spec row = row_for(line, bar)
+  spec row = row_for(subtotal, bar)
   spec before = quarter_from(figures, start_of(quarter) - 12)
   spec after = quarter_from(figures, start_of(quarter))
   claim if row.reported_change is some(change) {
@@ -67,14 +72,14 @@ pub proof fn a_row_has_its_own_changes(line: Line, figures: [Figure], quarter: Q
 // The table never gives a change that the place's own cards would withhold, or a different one, and
 // withholds none that they'd give.
 pub proof fn a_row_agrees_with_its_verdict(
-  line: Line,
+  subtotal: Subtotal,
   figures: [Figure],
   quarter: Quarter,
   bar: Bar,
 ) {
-  require describes(line, figures, quarter)
+  require describes(subtotal, figures, quarter)
 
-  spec row = row_for(line, bar)
+  spec row = row_for(subtotal, bar)
   claim match judge(figures, quarter, bar) {
     :called(_, trends, _) =>
       row.reported_change == trends.reported and row.estimated_change == trends.estimated
@@ -84,7 +89,7 @@ pub proof fn a_row_agrees_with_its_verdict(
   // Nor does it say that there were no visits, where they'd say that reports are lacking.
   claim if row.has_no_baseline { judge(figures, quarter, bar) is :no_baseline }
 
-  a_row_has_its_own_changes(line, figures, quarter, bar)
+  a_row_has_its_own_changes(subtotal, figures, quarter, bar)
   prove (judge(figures, quarter, bar) is :called(_, _, _)) == (row.reported_change is not none)
   if judge(figures, quarter, bar) is :called(_, trends, _) {
     before = quarter_from(figures, start_of(quarter) - 12)
@@ -109,7 +114,7 @@ proof fn rounds_one_way(change: Int, other: Int, before: Int, after: Int) {
   claim change == other
 }
 
-pub fn biggest_fall_first(rows: [Row]) -> List<Row> {
+pub fn biggest_fall_first(rows: [LedgerRow]) -> List<LedgerRow> {
   // No row is lost, repeated or altered.
   claim is_permutation(result, rows)
   claim every later in 0..result.size {
@@ -122,7 +127,7 @@ pub fn biggest_fall_first(rows: [Row]) -> List<Row> {
 }
 
 // Any row with a percentage goes before one with none.
-pub spec fn fell_further(row: Row, other: Row) -> Bool {
+pub spec fn fell_further(row: LedgerRow, other: LedgerRow) -> Bool {
   change = row.estimated_change else return false
   other_change = other.estimated_change else return true
   change < other_change

@@ -2,7 +2,7 @@ import ./figures { Reading }
 import ./samples { dale, history, sent }
 import ./tally { tally_of }
 
-fn whole_row(figures: [Figure], bar: Bar = 70) -> Row {
+fn whole_row(figures: [Figure], bar: Bar = 70) -> LedgerRow {
   row_for(tally_of("Dale", none, figures, :fourth).whole, bar)
 }
 
@@ -46,8 +46,8 @@ test "the biggest fall is first, by its rounded change, and rows with none keep 
   ]
   var figures = List<Figure>()
   for id, reading in decembers { figures += history(id, 10_000, exceptions: [(23, reading)]) }
-  rows = tally_of("Dale", dale, figures, :fourth).lines.map(line => row_for(line, 70))
-  expect biggest_fall_first(rows).map(row => row.line.name)
+  rows = tally_of("Dale", dale, figures, :fourth).subtotals.map(subtotal => row_for(subtotal, 70))
+  expect biggest_fall_first(rows).map(row => row.subtotal.name)
     == [5, 2, 4, 1, 0, 3].map(id => "Clinic {id}")
   expect biggest_fall_first([]).is_empty()
 }

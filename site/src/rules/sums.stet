@@ -1,24 +1,24 @@
 // Lemmas about adding figures up a part at a time. A part is a district or a facility.
 import ./figures { Figure }
 
-pub proof fn subtotals_add_up<P: Exact, L: Exact>(
+pub proof fn subtotals_add_up<P: Exact, S: Exact>(
   parts: [P],
   owns: fn(P, Figure) -> Bool,
-  lines: [L],
-  shown: fn(L) -> Int,
+  subtotals: [S],
+  shown: fn(S) -> Int,
   figures: [Figure],
   amount: fn(Figure) -> Int,
 ) {
   require every figure in figures { parts.count(owner => owns(owner, figure)) == 1 }
-  require lines.size == parts.size and every i, owner in parts {
-    shown(lines[i]) == figures.filter(figure => owns(owner, figure)).sum(amount)
+  require subtotals.size == parts.size and every i, owner in parts {
+    shown(subtotals[i]) == figures.filter(figure => owns(owner, figure)).sum(amount)
   }
 
-  claim lines.sum(shown) == figures.sum(amount)
+  claim subtotals.sum(shown) == figures.sum(amount)
 
   sums_by_part(parts, owns, figures, amount)
   sums_match(
-    lines,
+    subtotals,
     shown,
     parts,
     owner => figures.filter(figure => owns(owner, figure)).sum(amount),
@@ -65,13 +65,13 @@ proof fn sum_grows<P: Exact>(
   claim parts.sum(after) == parts.sum(before) + parts.count(gains) * gain
 }
 
-proof fn sums_match<P: Exact, L: Exact>(
-  lines: [L],
-  shown: fn(L) -> Int,
+proof fn sums_match<P: Exact, S: Exact>(
+  subtotals: [S],
+  shown: fn(S) -> Int,
   parts: [P],
-  subtotal: fn(P) -> Int,
+  sum_of: fn(P) -> Int,
 ) {
-  require lines.size == parts.size
-    and every i, owner in parts { shown(lines[i]) == subtotal(owner) }
-  claim lines.sum(shown) == parts.sum(subtotal)
+  require subtotals.size == parts.size
+    and every i, owner in parts { shown(subtotals[i]) == sum_of(owner) }
+  claim subtotals.sum(shown) == parts.sum(sum_of)
 }

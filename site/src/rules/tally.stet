@@ -14,7 +14,8 @@ import ./verdict { thinnest_month }
 
 part tally_lemmas
 
-pub data Line {
+// What one district or facility, or the whole place, comes to in the two quarters.
+pub data Subtotal {
   name: Text,
   reports_missing_before: Int,
   reports_missing: Int,
@@ -29,10 +30,10 @@ pub data Line {
   least_coverage: Int,
 }
 
-pub Line is fields.Fields
+pub Subtotal is fields.Fields
 
-pub type Tally { pub readonly lines: List<Line>, pub readonly whole: Line }
-  claim adds_up(@lines, @whole)
+pub type Tally { pub readonly subtotals: List<Subtotal>, pub readonly whole: Subtotal }
+  claim adds_up(@subtotals, @whole)
 
 pub type Column =
   | reported_before
@@ -43,61 +44,64 @@ pub type Column =
   | typo_adjustment
   | with_estimates
 
-pub spec fn adds_up(lines: [Line], whole: Line) -> Bool {
-  every column: Column { lines.sum(line => cell(line, column)) == cell(whole, column) }
+pub spec fn adds_up(subtotals: [Subtotal], whole: Subtotal) -> Bool {
+  every column: Column {
+    subtotals.sum(subtotal => cell(subtotal, column)) == cell(whole, column)
+  }
 }
 
 // A cell that has no number adds nothing to its column.
-pub spec fn cell(line: Line, column: Column) -> Int {
+pub spec fn cell(subtotal: Subtotal, column: Column) -> Int {
   match column {
-    :reported_before => line.reported_before else 0
-    :reported => line.reported else 0
-    :reports_missing_before => line.reports_missing_before
-    :reports_missing => line.reports_missing
-    :gap_estimate => line.gap_estimate else 0
-    :typo_adjustment => line.typo_adjustment else 0
-    :with_estimates => line.with_estimates
+    :reported_before => subtotal.reported_before else 0
+    :reported => subtotal.reported else 0
+    :reports_missing_before => subtotal.reports_missing_before
+    :reports_missing => subtotal.reports_missing
+    :gap_estimate => subtotal.gap_estimate else 0
+    :typo_adjustment => subtotal.typo_adjustment else 0
+    :with_estimates => subtotal.with_estimates
   }
 }
 
-// The lines are the region's districts, or a district's facilities.
+// The subtotals are the region's districts, or a district's facilities.
 pub fn tally_of(name: Str, place: District?, figures: [Figure], quarter: Quarter) -> Tally {
   claim describes(result.whole, figures, quarter)
   claim if place is none {
-    is_by_district(result.lines, districts_in(figures), figures, quarter)
+    is_by_district(result.subtotals, districts_in(figures), figures, quarter)
   } else {
-    is_by_facility(result.lines, facilities_in(figures), figures, quarter)
+    is_by_facility(result.subtotals, facilities_in(figures), figures, quarter)
   }
 
-  whole = line_for("All of {name}", figures, quarter)
+  whole = subtotal_for("All of {name}", figures, quarter)
   if place is none {
     districts = districts_in(figures)
-    lines = district_lines(districts, figures, quarter)
-    proof district_lines_add_up(lines, whole, districts, figures, quarter)
-    Tally { lines, whole }
+    subtotals = district_subtotals(districts, figures, quarter)
+    proof district_subtotals_add_up(subtotals, whole, districts, figures, quarter)
+    Tally { subtotals, whole }
   } else {
     facilities = facilities_in(figures)
-    lines = facility_lines(facilities, figures, quarter)
-    proof facility_lines_add_up(lines, whole, facilities, figures, quarter)
-    Tally { lines, whole }
+    subtotals = facility_subtotals(facilities, figures, quarter)
+    proof facility_subtotals_add_up(subtotals, whole, facilities, figures, quarter)
+    Tally { subtotals, whole }
   }
 }
 
-pub spec fn describes(line: Line, figures: [Figure], quarter: Quarter) -> Bool {
+pub spec fn describes(subtotal: Subtotal, figures: [Figure], quarter: Quarter) -> Bool {
   before = quarter_from(figures, start_of(quarter) - 12)
   after = quarter_from(figures, start_of(quarter))
-  line.reported_before == as_reported(before)
-    and line.had_doubts_before == has_typo(before)
-    and line.reports_missing_before == before.count(figure => figure.reading is :missing(_))
-    and line.reported == as_reported(after)
-    and line.reports_missing == after.count(figure => figure.reading is :missing(_))
-    and line.gap_estimate == (if has_gap(after) { some(after.sum(visits_in_gap)) } else { none })
-    and line.typo_adjustment
+  subtotal.reported_before == as_reported(before)
+    and subtotal.had_doubts_before == has_typo(before)
+    and subtotal.reports_missing_before == before.count(figure => figure.reading is :missing(_))
+    and subtotal.reported == as_reported(after)
+    and subtotal.reports_missing == after.count(figure => figure.reading is :missing(_))
+    and subtotal.gap_estimate
+      == (if has_gap(after) { some(after.sum(visits_in_gap)) } else { none })
+    and subtotal.typo_adjustment
       == (if has_typo(after) { some(after.sum(visits_for_typo)) } else { none })
-    and line.with_estimates_before == as_estimated(before)
-    and line.with_estimates == as_estimated(after)
+    and subtotal.with_estimates_before == as_estimated(before)
+    and subtotal.with_estimates == as_estimated(after)
     and every bar: Bar {
-      (line.least_coverage >= bar) == is_covered(figures, quarter, bar)
+      (subtotal.least_coverage >= bar) == is_covered(figures, quarter, bar)
     }
 }
 
@@ -106,15 +110,15 @@ pub spec fn is_covered(figures: [Figure], quarter: Quarter, bar: Bar) -> Bool {
 }
 
 pub spec fn is_by_district(
-  lines: [Line],
+  subtotals: [Subtotal],
   districts: [District],
   figures: [Figure],
   quarter: Quarter,
 ) -> Bool {
-  lines.size == districts.size and every i, district in districts {
-    lines[i].name == district.name
+  subtotals.size == districts.size and every i, district in districts {
+    subtotals[i].name == district.name
       and describes(
-        lines[i],
+        subtotals[i],
         figures.filter(figure => figure.facility.district == district),
         quarter,
       )
@@ -122,31 +126,43 @@ pub spec fn is_by_district(
 }
 
 pub spec fn is_by_facility(
-  lines: [Line],
+  subtotals: [Subtotal],
   facilities: [Facility],
   figures: [Figure],
   quarter: Quarter,
 ) -> Bool {
-  lines.size == facilities.size and every i, facility in facilities {
-    lines[i].name == facility.name
-      and describes(lines[i], figures.filter(figure => figure.facility.id == facility.id), quarter)
+  subtotals.size == facilities.size and every i, facility in facilities {
+    subtotals[i].name == facility.name
+      and describes(
+        subtotals[i],
+        figures.filter(figure => figure.facility.id == facility.id),
+        quarter,
+      )
   }
 }
 
-fn district_lines(districts: [District], figures: [Figure], quarter: Quarter) -> List<Line> {
+fn district_subtotals(
+  districts: [District],
+  figures: [Figure],
+  quarter: Quarter,
+) -> List<Subtotal> {
   claim is_by_district(result, districts, figures, quarter)
 
-  districts.map(district => line_for(district.name, in_district(figures, district), quarter))
+  districts.map(district => subtotal_for(district.name, in_district(figures, district), quarter))
 }
 
-fn facility_lines(facilities: [Facility], figures: [Figure], quarter: Quarter) -> List<Line> {
+fn facility_subtotals(
+  facilities: [Facility],
+  figures: [Figure],
+  quarter: Quarter,
+) -> List<Subtotal> {
   claim is_by_facility(result, facilities, figures, quarter)
 
   groups = by_facility(figures)
-  facilities.map(facility => line_for(facility.name, groups.get(facility.id) else [], quarter))
+  facilities.map(facility => subtotal_for(facility.name, groups.get(facility.id) else [], quarter))
 }
 
-fn line_for(name: Str, figures: [Figure], quarter: Quarter) -> Line {
+fn subtotal_for(name: Str, figures: [Figure], quarter: Quarter) -> Subtotal {
   claim result.name == name and describes(result, figures, quarter)
 
   Comparison { before, after } = compare(figures, quarter)
@@ -156,7 +172,7 @@ fn line_for(name: Str, figures: [Figure], quarter: Quarter) -> Line {
   prove due_before == quarter_from(figures, start_of(quarter) - 12)
   reports_missing = due.count(figure => figure.is_missing())
   has_doubts = due.any(figure => figure.is_doubted())
-  Line {
+  Subtotal {
     name,
     reports_missing_before: due_before.count(figure => figure.is_missing()),
     reports_missing,
@@ -171,7 +187,7 @@ fn line_for(name: Str, figures: [Figure], quarter: Quarter) -> Line {
   }
 }
 
-// In either quarter, a line with a gap never reads as it would had the facility reported zero.
+// In either quarter, a subtotal with a gap never reads as it would had the facility reported zero.
 pub proof fn a_gap_never_reads_as_zero(
   name: Str,
   earlier: [Figure],
@@ -183,6 +199,6 @@ pub proof fn a_gap_never_reads_as_zero(
   require earlier.size + later.size < Size.max_items()
 
   spec zero = Figure { ..gap, reading: :usable(0, :on_time) }
-  claim line_for(name, earlier + [gap] + later, quarter)
-    != line_for(name, earlier + [zero] + later, quarter)
+  claim subtotal_for(name, earlier + [gap] + later, quarter)
+    != subtotal_for(name, earlier + [zero] + later, quarter)
 }

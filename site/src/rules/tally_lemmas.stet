@@ -1,9 +1,9 @@
-// Why the lines of a tally add up to its whole.
+// Why the subtotals of a tally add up to its whole.
 part of tally
 
-proof fn district_lines_add_up(
-  lines: [Line],
-  whole: Line,
+proof fn district_subtotals_add_up(
+  subtotals: [Subtotal],
+  whole: Subtotal,
   districts: [District],
   figures: [Figure],
   quarter: Quarter,
@@ -12,22 +12,23 @@ proof fn district_lines_add_up(
     districts.count(district => district == figure.facility.district) == 1
   }
 
-  require is_by_district(lines, districts, figures, quarter) and describes(whole, figures, quarter)
-  claim adds_up(lines, whole)
+  require is_by_district(subtotals, districts, figures, quarter)
+    and describes(whole, figures, quarter)
+  claim adds_up(subtotals, whole)
 
   parts_add_up(
     districts,
     (district, figure) => figure.facility.district == district,
-    lines,
+    subtotals,
     whole,
     figures,
     quarter,
   )
 }
 
-proof fn facility_lines_add_up(
-  lines: [Line],
-  whole: Line,
+proof fn facility_subtotals_add_up(
+  subtotals: [Subtotal],
+  whole: Subtotal,
   facilities: [Facility],
   figures: [Figure],
   quarter: Quarter,
@@ -36,13 +37,14 @@ proof fn facility_lines_add_up(
     facilities.count(facility => facility.id == figure.facility.id) == 1
   }
 
-  require is_by_facility(lines, facilities, figures, quarter) and describes(whole, figures, quarter)
-  claim adds_up(lines, whole)
+  require is_by_facility(subtotals, facilities, figures, quarter)
+    and describes(whole, figures, quarter)
+  claim adds_up(subtotals, whole)
 
   parts_add_up(
     facilities,
     (facility, figure) => figure.facility.id == facility.id,
-    lines,
+    subtotals,
     whole,
     figures,
     quarter,
@@ -53,26 +55,28 @@ proof fn facility_lines_add_up(
 proof fn parts_add_up<P: Exact>(
   parts: [P],
   owns: fn(P, Figure) -> Bool,
-  lines: [Line],
-  whole: Line,
+  subtotals: [Subtotal],
+  whole: Subtotal,
   figures: [Figure],
   quarter: Quarter,
 ) {
   require every figure in figures { parts.count(owner => owns(owner, figure)) == 1 }
-  require lines.size == parts.size and describes(whole, figures, quarter)
+  require subtotals.size == parts.size and describes(whole, figures, quarter)
   require every i, owner in parts {
-    describes(lines[i], figures.filter(figure => owns(owner, figure)), quarter)
+    describes(subtotals[i], figures.filter(figure => owns(owner, figure)), quarter)
   }
 
-  claim adds_up(lines, whole)
+  claim adds_up(subtotals, whole)
 
-  prove every column: Column { lines.sum(line => cell(line, column)) == cell(whole, column) } by {
+  prove every column: Column {
+    subtotals.sum(subtotal => cell(subtotal, column)) == cell(whole, column)
+  } by {
     cell_is_sum(whole, figures, quarter, column)
     subtotals_add_up(
       parts,
       owns,
-      lines,
-      line => cell(line, column),
+      subtotals,
+      subtotal => cell(subtotal, column),
       figures,
       figure => share(figure, quarter, column),
     )
@@ -103,10 +107,10 @@ spec fn amount_for(figure: Figure, column: Column) -> Int {
   }
 }
 
-proof fn cell_is_sum(line: Line, figures: [Figure], quarter: Quarter, column: Column) {
-  require describes(line, figures, quarter)
-  claim cell(line, column) == figures.sum(figure => share(figure, quarter, column))
+proof fn cell_is_sum(subtotal: Subtotal, figures: [Figure], quarter: Quarter, column: Column) {
+  require describes(subtotal, figures, quarter)
+  claim cell(subtotal, column) == figures.sum(figure => share(figure, quarter, column))
 
   due = quarter_from(figures, first_month(quarter, column))
-  prove cell(line, column) == due.sum(figure => amount_for(figure, column))
+  prove cell(subtotal, column) == due.sum(figure => amount_for(figure, column))
 }

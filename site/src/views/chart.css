@@ -22,9 +22,9 @@
 
 svg { position: absolute; inset: 0; z-index: 1; width: 100%; height: 100%; overflow: visible; pointer-events: none }
 .band { fill: var(--gap); opacity: 0.3 }
-.line { fill: none; stroke: var(--series); stroke-width: 2.25; stroke-linejoin: round; vector-effect: non-scaling-stroke }
-.line.series-estimated { stroke-dasharray: 5 4 }
-.line.series-truth { stroke-width: 9; stroke-linecap: round; opacity: 0.4 }
+.curve { fill: none; stroke: var(--series); stroke-width: 2.25; stroke-linejoin: round; vector-effect: non-scaling-stroke }
+.curve.series-estimated { stroke-dasharray: 5 4 }
+.curve.series-truth { stroke-width: 9; stroke-linecap: round; opacity: 0.4 }
 
 .month { position: relative; flex: 1 }
 .thin { background-image: var(--hatching) }

@@ -49,10 +49,10 @@ pub view Chart() {
     >
       <path class="band" d={@axis.band(values(:reported, @points), values(:estimated, @points))}/>
       if not @truth.is_empty() {
-        <path class="line series-truth" d={@axis.line(@truth.map(visits => some(visits)))}/>
+        <path class="curve series-truth" d={@axis.curve(@truth.map(visits => some(visits)))}/>
       }
-      for line in reverse Series.all {
-        <path class="line series-{line.name}" d={@axis.line(values(line, @points))}/>
+      for series in reverse Series.all {
+        <path class="curve series-{series.name}" d={@axis.curve(values(series, @points))}/>
       }
     </svg>
     for point in @points {
@@ -79,11 +79,11 @@ view MonthColumn(point: Point, axis: Axis, edit cursor: Int) {
     class.second-half={2 * point.month > state.period.first + state.period.last}
     class.starts-quarter={point.month % 3 == 0}
   >
-    for line in reverse Series.all {
-      visits = line.value_at(point) else continue
+    for series in reverse Series.all {
+      visits = series.value_at(point) else continue
       <span
-        class="dot series-{line.name}"
-        class.diamond={line == :reported and point.has_doubts}
+        class="dot series-{series.name}"
+        class.diamond={series == :reported and point.has_doubts}
         style.bottom="{axis.percent_up(visits)}%"
       ></span>
     }
@@ -100,22 +100,26 @@ view MonthColumn(point: Point, axis: Axis, edit cursor: Int) {
 view Readout(point: Point) {
   <div id="readout-{point.month}" class="readout">
     <b>{state.period.full_name(point.month)}</b>
-    for line in Series.all {
-      <p class="series-{line.name}">
-        <span class="swatch"></span>{line.label}<span class="amount">{amount(line, point)}</span>
+    for series in Series.all {
+      <p class="series-{series.name}">
+        <span class="swatch"></span>
+        {series.label}
+        <span class="amount">{amount(series, point)}</span>
       </p>
     }
     <p class="hint">"Covers {point.coverage}% of the usual volume"</p>
   </div>
 }
 
-fn amount(line: Series, point: Point) -> Text {
-  if line != :estimated { return words.reported_count(line.value_at(point)) }
+fn amount(series: Series, point: Point) -> Text {
+  if series != :estimated { return words.reported_count(series.value_at(point)) }
   point.with_estimates.map(words.estimated_count) else "Too little data"
 }
 
-fn values(line: Series, points: [Point]) -> List<Int?> { points.map(point => line.value_at(point)) }
+fn values(series: Series, points: [Point]) -> List<Int?> {
+  points.map(point => series.value_at(point))
+}
 
 fn highest(points: [Point]) -> Int {
-  Series.all.flat_map(line => points.filter_map(point => line.value_at(point))).max() else 0
+  Series.all.flat_map(series => points.filter_map(point => series.value_at(point))).max() else 0
 }

@@ -7,8 +7,8 @@ import ../sidama
 
 with test_tabs
 
-// Reads a line against the axis's top label, as a person would, and compares it with `expected`.
-fn expect_line(tab: BrowserTab, name: Str, expected: [Int?]) {
+// Reads a curve against the axis's top label, as a person would, and compares it with `expected`.
+fn expect_curve(tab: BrowserTab, name: Str, expected: [Int?]) {
   top = number_in(tab.texts(css(".tick")).last() else "") else panic("the axis has labels")
   path = tab.attribute(css("path.series-{name}"), "d") else ""
   var drawn: List<F64?> = List.filled(24, none)
@@ -25,9 +25,9 @@ fn expect_line(tab: BrowserTab, name: Str, expected: [Int?]) {
 
 pub fn expect_chart(tab: BrowserTab, place: [History], everyone: [History], bar: Int) {
   steady = place.filter(history => history.is_steady())
-  expect_line(tab, "reported", List.filled_by(24, month => sent_in(place, month)))
-  expect_line(tab, "steady", List.filled_by(24, month => sent_in(steady, month)))
-  expect_line(
+  expect_curve(tab, "reported", List.filled_by(24, month => sent_in(place, month)))
+  expect_curve(tab, "steady", List.filled_by(24, month => sent_in(steady, month)))
+  expect_curve(
     tab,
     "estimated",
     List.filled_by(24, month => best_guess(place, month, everyone, bar: bar)),
@@ -45,11 +45,11 @@ fn quarters(visits_in: fn(Int) -> Int?) -> List<Int> {
   [[9, 10, 11].filter_map(visits_in).sum(), [21, 22, 23].filter_map(visits_in).sum()]
 }
 
-test "the region's three lines are drawn from the reports" {
+test "the region's three curves are drawn from the reports" {
   expect_chart(open_tab("/"), histories(), histories(), 70)
 }
 
-test "drilling into each district redraws all three lines" {
+test "drilling into each district redraws all three curves" {
   tab = open_tab("/")
   for district in sidama.districts {
     tab.type("Choose a district", district.name)
@@ -142,7 +142,7 @@ test "the arrow keys read out each month just as pointing does, in any place" {
 
 test "a file's chart has just its months, each in its place, and the keys stop at its ends" {
   tab = tab_with(with_figure(small_file(), "South,A", [3], "1500"))
-  expect_line(tab, "reported", List.filled_by(18, i => some(if i == 1 { 2500 } else { 2000 })))
+  expect_curve(tab, "reported", List.filled_by(18, i => some(if i == 1 { 2500 } else { 2000 })))
   expect tab.attribute(css(".chart svg"), "viewBox") == "0 0 720 240"
   expect tab.attribute(css("#month-19"), "tabindex") == "0"
   (end, key) = each(("#month-2", "left"), ("#month-19", "right"))

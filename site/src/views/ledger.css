@@ -19,12 +19,12 @@ header { display: flex; flex-wrap: wrap; align-items: center; justify-content: s
 .whole td + td { text-align: end }
 
 /* The names are pinned, so a long one mustn't cover the figures. */
-.line-name { display: block; width: max-content; max-width: min(20rem, 42vw); white-space: normal; overflow-wrap: anywhere }
+.row-name { display: block; width: max-content; max-width: min(20rem, 42vw); white-space: normal; overflow-wrap: anywhere }
 
 .long :global(.pin-first) { max-height: 75vh }
 .long .whole td { position: sticky; bottom: 0; background: var(--card) }
 
 /* A phone has room for a name and its two changes. */
 @media (max-width: 640px) {
-  .line-name { max-width: 28vw }
+  .row-name { max-width: 28vw }
 }

@@ -2,7 +2,7 @@
 import browser
 import icons { Icon }
 import extra/data_table { Query, column }
-import ../rules/changes { Row, biggest_fall_first, row_for }
+import ../rules/changes { LedgerRow, biggest_fall_first, row_for }
 import ../rules/spreadsheet { to_csv }
 import ../rules/tally { tally_of }
 import ../rules/trends { Change }
@@ -20,28 +20,28 @@ pub view Ledger() {
 
   // A heading breaks only where it says to, since a browser would break it after a quarter's dash.
   live columns = [
-    column("line.name", if state.district is none { "District" } else { "Facility" }),
+    column("subtotal.name", if state.district is none { "District" } else { "Facility" }),
     column("reported_change", "Change\nas reported"),
     column("estimated_change", "Change, gaps\nestimated", cell_class: "estimated-column"),
-    column("line.reported_before", "Reported,\n{words.last_year(state.quarter, state.period)}"),
-    column("line.reported", "Reported,\n{words.this_year(state.quarter, state.period)}"),
+    column("subtotal.reported_before", "Reported,\n{words.last_year(state.quarter, state.period)}"),
+    column("subtotal.reported", "Reported,\n{words.this_year(state.quarter, state.period)}"),
     column(
-      "line.reports_missing_before",
+      "subtotal.reports_missing_before",
       "Reports missing,\n{words.last_year(state.quarter, state.period)}",
     ),
     column(
-      "line.reports_missing",
+      "subtotal.reports_missing",
       "Reports missing,\n{words.this_year(state.quarter, state.period)}",
     ),
-    column("line.gap_estimate", "Estimated\nin gaps", cell_class: "estimated-column"),
-    column("line.typo_adjustment", "Typo\nadjustment", cell_class: "estimated-column"),
-    column("line.with_estimates", "With\nestimates", cell_class: "estimated-column"),
+    column("subtotal.gap_estimate", "Estimated\nin gaps", cell_class: "estimated-column"),
+    column("subtotal.typo_adjustment", "Typo\nadjustment", cell_class: "estimated-column"),
+    column("subtotal.with_estimates", "With\nestimates", cell_class: "estimated-column"),
   ]
-  live totals = tally_of(state.place_name, state.district, state.place_figures, state.quarter)
-  live rows = @totals.lines.map(line => row_for(line, state.bar))
+  live tally = tally_of(state.place_name, state.district, state.place_figures, state.quarter)
+  live rows = @tally.subtotals.map(subtotal => row_for(subtotal, state.bar))
   live ordered = if @is_fall_first { biggest_fall_first(@rows) } else { @rows }
   live table =
-    data_table.table(@ordered, row => row.line.name, @columns, @query, on.query: follow(value))
+    data_table.table(@ordered, row => row.subtotal.name, @columns, @query, on.query: follow(value))
 
   // The table has one order at a time, which is the switch's or a heading's.
   fn follow(latest: Query) {
@@ -60,7 +60,7 @@ pub view Ledger() {
     @query.page = 1
   }
 
-  <section class="panel ledger" class.long={@totals.lines.size > rows_in_sight}>
+  <section class="panel ledger" class.long={@tally.subtotals.size > rows_in_sight}>
     <header>
       <hgroup>
         <h2>"How it adds up"</h2>
@@ -83,7 +83,7 @@ pub view Ledger() {
     </label>
     <Pager
       page={edit @query.page}
-      count={@totals.lines.size}
+      count={@tally.subtotals.size}
       page_size={rows_a_page}
       label="Pages of the table"
     />
@@ -99,7 +99,7 @@ pub view Ledger() {
         }
         <tr class="whole">
           for shown in @columns key shown.field {
-            <td><Amount row={row_for(@totals.whole, state.bar)} field={shown.field}/></td>
+            <td><Amount row={row_for(@tally.whole, state.bar)} field={shown.field}/></td>
           }
         </tr>
       }
@@ -112,33 +112,33 @@ pub view Ledger() {
   </section>
 }
 
-view Amount(row: Row, field: Text) {
-  line = row.line
+view Amount(row: LedgerRow, field: Text) {
+  subtotal = row.subtotal
 
   match field {
     "reported_change" => <Percentage row={row} change={row.reported_change}/>
     "estimated_change" => <Percentage row={row} change={row.estimated_change} class="estimate"/>
-    "line.reported_before" => <Reported
-      visits={line.reported_before}
-      has_doubts={line.had_doubts_before}
+    "subtotal.reported_before" => <Reported
+      visits={subtotal.reported_before}
+      has_doubts={subtotal.had_doubts_before}
     />
-    "line.reported" => <Reported
-      visits={line.reported}
-      has_doubts={line.typo_adjustment is not none}
+    "subtotal.reported" => <Reported
+      visits={subtotal.reported}
+      has_doubts={subtotal.typo_adjustment is not none}
     />
-    "line.reports_missing_before" => "{line.reports_missing_before}"
-    "line.reports_missing" => "{line.reports_missing}"
-    "line.gap_estimate" => <Estimate visits={line.gap_estimate}/>
-    "line.typo_adjustment" => <Estimate visits={line.typo_adjustment}/>
-    "line.with_estimates"
-      if line.gap_estimate is none
-        and line.typo_adjustment is none => "{reported_count(line.reported)}"
-    "line.with_estimates" => <Estimate visits={line.with_estimates}/>
-    else => <span class="line-name">"{line.name}"</span>
+    "subtotal.reports_missing_before" => "{subtotal.reports_missing_before}"
+    "subtotal.reports_missing" => "{subtotal.reports_missing}"
+    "subtotal.gap_estimate" => <Estimate visits={subtotal.gap_estimate}/>
+    "subtotal.typo_adjustment" => <Estimate visits={subtotal.typo_adjustment}/>
+    "subtotal.with_estimates"
+      if subtotal.gap_estimate is none
+        and subtotal.typo_adjustment is none => "{reported_count(subtotal.reported)}"
+    "subtotal.with_estimates" => <Estimate visits={subtotal.with_estimates}/>
+    else => <span class="row-name">"{subtotal.name}"</span>
   }
 }
 
-view Percentage(row: Row, change: Change?, ...span) {
+view Percentage(row: LedgerRow, change: Change?, ...span) {
   if change is some(amount) {
     <span ...>{words.percent(amount)}</span>
   } else {

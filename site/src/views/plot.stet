@@ -32,7 +32,7 @@ pub fn Axis.label(self, tick: Int) -> Text {
 pub fn Axis.percent_up(self, visits: Int) -> F64 { F64(visits) * 100.0 / F64(@top) }
 
 // Returns an SVG path through each month's value, with a break where there's none.
-pub fn Axis.line(self, values: [Int?]) -> Text {
+pub fn Axis.curve(self, values: [Int?]) -> Text {
   var path = ""
   for month, value in values {
     visits = value else continue
@@ -43,7 +43,7 @@ pub fn Axis.line(self, values: [Int?]) -> Text {
   path
 }
 
-// Returns an SVG path round the space between two lines, wherever both are drawn.
+// Returns an SVG path round the space between two curves, wherever both are drawn.
 pub fn Axis.band(self, lower: [Int?], upper: [Int?]) -> Text {
   var path = ""
   for month in 1..lower.size {
@@ -66,8 +66,8 @@ expect Axis.reaching(0).ticks() == [0, 1]
 expect Axis.reaching(7_999_999).label(2_000_000) == "2,000,000"
 expect Axis.reaching(8_000_000).label(2_000_000) == "2M"
 
-test "a line goes down to a zero, and breaks at a gap" {
+test "a curve goes down to a zero, and breaks at a gap" {
   axis = Axis { step: 50, top: 100 }
-  expect axis.line([100, 0, none, 50, 50]) == "M20,0.0L60,240.0M140,120.0L180,120.0"
+  expect axis.curve([100, 0, none, 50, 50]) == "M20,0.0L60,240.0M140,120.0L180,120.0"
   expect axis.band([50, 0, none], [50, 100, 100]) == "M20,120.0L60,240.0L60,0.0L20,120.0Z"
 }

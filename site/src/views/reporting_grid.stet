@@ -50,14 +50,14 @@ view Squares(page: Int) {
     <table role="grid" aria-label="Reports by month" on.keydown={move_cursor(event)}>
       <thead><MonthNames/></thead>
       <tbody>
-        for line, row in @rows key line {
-          <tr class.whole={line == 0}>
+        for i, row in @rows key i {
+          <tr class.whole={i == 0}>
             <th scope="row"><RowName row={row}/></th>
             for column, square in row.squares {
-              (here, month) = (Cell { line, column }, square.month)
+              (here, month) = (Cell { line: i, column }, square.month)
               <td class.compared={state.quarter.compares(month)}>
                 <button
-                  id="square-{line}-{column}"
+                  id="square-{i}-{column}"
                   class="plain square shade-{square.shade.name}"
                   tabindex={if here == @cursor { 0 } else { -1 }}
                   aria-label={square.description}

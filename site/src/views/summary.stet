@@ -49,18 +49,18 @@ pub view TrendCards() {
   live totals = compare(state.place_figures, state.quarter)
 
   <div class="trend-cards">
-    <TrendCard line={:reported} change={@changes?.reported}>
+    <TrendCard series={:reported} change={@changes?.reported}>
       <p>{reported_span(@totals)}</p>
       <p>"Whatever was sent, as it was typed"</p>
     </TrendCard>
-    <TrendCard line={:steady} change={@changes?.steady}>
+    <TrendCard series={:steady} change={@changes?.steady}>
       if not @steady.is_empty() { <p>{reported_span(compare(@steady, state.quarter))}</p> }
       <p>"{steady_share_of(state.place_figures, state.quarter)}% of the usual volume"</p>
       <p>
         "{facilities_in(@steady).size.with_commas()} of {facilities_in(state.place_figures).size.with_commas()} facilities have a clean record"
       </p>
     </TrendCard>
-    <TrendCard line={:estimated} change={@changes?.estimated}>
+    <TrendCard series={:estimated} change={@changes?.estimated}>
       if @changes is not none {
         <p class="estimate">
           "{estimated_count(@totals.before.with_estimates())} → {estimated_count(@totals.after.with_estimates())}"
@@ -71,9 +71,9 @@ pub view TrendCards() {
   </div>
 }
 
-view TrendCard(line: Series, change: Change?, children: view()) {
-  <div class="trend-card series-{line.name}">
-    <h3><span class="swatch"></span>{line.label}</h3>
+view TrendCard(series: Series, change: Change?, children: view()) {
+  <div class="trend-card series-{series.name}">
+    <h3><span class="swatch"></span>{series.label}</h3>
     if change is some(amount) {
       <strong>{words.percent(amount)}</strong>
     } else {
