@@ -16,7 +16,6 @@ import ./rules/places { District, Facility }
 import ./rules/spreadsheet { to_csv }
 import ./rules/tally { tally_of }
 import ./rules/timeline { Point, timeline_of }
-import ./rules/trends { Trends }
 import ./rules/verdict { judge }
 
 import ./sidama { Woreda }
@@ -65,12 +64,13 @@ fn expect_agreement(due_reports: [DueReport], everyone: [History], district: Dis
         [history.facility.name, history.facility.district.name, "All of here"].has(subtotal.name)
       })
 
-      row = changes.row_for(subtotal, bar)
-      judged = verdict_from(12 + 3 * i, own, everyone, bar)
-      expected: Trends? = if judged is :called(_, found, _) { found } else { none }
-      expect row.has_no_baseline == (judged is :no_baseline)
-      expect row.reported_change == expected?.reported
-        and row.estimated_change == expected?.estimated
+      expected: changes.Changes = match verdict_from(12 + 3 * i, own, everyone, bar) {
+        :called(_, found, _) => :called(found.reported, found.estimated)
+        :no_baseline => :no_baseline
+        :too_little(_, _) => :not_called
+      }
+
+      expect changes.row_for(subtotal, bar).changes == expected
     }
   }
 }

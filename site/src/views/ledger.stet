@@ -1,10 +1,11 @@
 // The totals of a place's parts, and of the place itself.
 import browser
+import fields
 import icons { Icon }
 import extra/data_table { Query, column }
-import ../rules/changes { LedgerRow, biggest_fall_first, row_for }
+import ../rules/changes { Changes, LedgerRow, biggest_fall_first, row_for }
 import ../rules/spreadsheet { to_csv }
-import ../rules/tally { tally_of }
+import ../rules/tally { Subtotal, tally_of }
 import ../rules/trends { Change }
 import ../state
 import ./pager { Pager, rows_a_page, rows_in_sight }
@@ -15,14 +16,35 @@ const doubt_warning = "Includes a likely typing error"
 // This is outside the view, so that it lasts when Back leaves a file.
 var is_fall_first = false
 
+// extra/data_table can't sort by what a variant holds, so each change is also given as a sort key.
+data SortableRow {
+  subtotal: Subtotal,
+  changes: Changes,
+  by_reported: Change?,
+  by_estimated: Change?,
+}
+
+SortableRow is fields.Fields
+
+fn sortable(row: LedgerRow) -> SortableRow {
+  LedgerRow { subtotal, changes } = row
+  keys: (Change, Change)? = if changes is :called(reported, estimated) {
+    (reported, estimated)
+  } else {
+    none
+  }
+
+  SortableRow { subtotal, changes, by_reported: keys?.0, by_estimated: keys?.1 }
+}
+
 pub view Ledger() {
   var query = Query { page_size: rows_a_page }
 
   // A heading breaks only where it says to, since a browser would break it after a quarter's dash.
   live columns = [
     column("subtotal.name", if state.district is none { "District" } else { "Facility" }),
-    column("reported_change", "Change\nas reported"),
-    column("estimated_change", "Change, gaps\nestimated", cell_class: "estimated-column"),
+    column("by_reported", "Change\nas reported"),
+    column("by_estimated", "Change, gaps\nestimated", cell_class: "estimated-column"),
     column("subtotal.reported_before", "Reported,\n{words.last_year(state.quarter, state.period)}"),
     column("subtotal.reported", "Reported,\n{words.this_year(state.quarter, state.period)}"),
     column(
@@ -39,7 +61,7 @@ pub view Ledger() {
   ]
   live tally = tally_of(state.place_name, state.district, state.place_figures, state.quarter)
   live rows = @tally.subtotals.map(subtotal => row_for(subtotal, state.bar))
-  live ordered = if @is_fall_first { biggest_fall_first(@rows) } else { @rows }
+  live ordered = (if @is_fall_first { biggest_fall_first(@rows) } else { @rows }).map(sortable)
   live table =
     data_table.table(@ordered, row => row.subtotal.name, @columns, @query, on.query: follow(value))
 
@@ -99,7 +121,7 @@ pub view Ledger() {
         }
         <tr class="whole">
           for shown in @columns key shown.field {
-            <td><Amount row={row_for(@tally.whole, state.bar)} field={shown.field}/></td>
+            <td><Amount row={sortable(row_for(@tally.whole, state.bar))} field={shown.field}/></td>
           }
         </tr>
       }
@@ -112,12 +134,12 @@ pub view Ledger() {
   </section>
 }
 
-view Amount(row: LedgerRow, field: Text) {
+view Amount(row: SortableRow, field: Text) {
   subtotal = row.subtotal
 
   match field {
-    "reported_change" => <Percentage row={row} change={row.reported_change}/>
-    "estimated_change" => <Percentage row={row} change={row.estimated_change} class="estimate"/>
+    "by_reported" => <Percentage changes={row.changes} is_estimate={false}/>
+    "by_estimated" => <Percentage changes={row.changes} is_estimate={true}/>
     "subtotal.reported_before" => <Reported
       visits={subtotal.reported_before}
       has_doubts={subtotal.had_doubts_before}
@@ -138,13 +160,12 @@ view Amount(row: LedgerRow, field: Text) {
   }
 }
 
-view Percentage(row: LedgerRow, change: Change?, ...span) {
-  if change is some(amount) {
-    <span ...>{words.percent(amount)}</span>
-  } else {
-    <span class="muted">
-      {if row.has_no_baseline { "No baseline" } else { "Not called" }}
-    </span>
+view Percentage(changes: Changes, is_estimate: Bool) {
+  match changes {
+    :called(_, estimated) if is_estimate => <span class="estimate">{words.percent(estimated)}</span>
+    :called(reported, _) => <span>{words.percent(reported)}</span>
+    :no_baseline => <span class="muted">"No baseline"</span>
+    :not_called => <span class="muted">"Not called"</span>
   }
 }
 
