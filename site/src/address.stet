@@ -1,6 +1,6 @@
 // What the page's address holds, so that a reload or a shared link gives the same answer.
 import web
-import ./rules/assess { Call }
+import ./calls { Call }
 import ./rules/calendar { Month, Quarter }
 import ./rules/coverage { Bar, bar_step, default_bar }
 import ./sidama { Woreda }

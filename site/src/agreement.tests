@@ -1,5 +1,6 @@
 // The rules against the plain model, with no page between them.
 import random { Rng }
+import ./calls { Call }
 import ./invented/world { invent }
 import ./opened/dataset { Dataset }
 import ./opened/entering { Entry, with_entries }
@@ -7,12 +8,13 @@ import ./opened/sample_files { header, row_for }
 import ./plain_model {
   History, Inbox, best_guess, covered_in, has_typo_in, sent_in, verdict_from, with_usuals, within,
 }
-import ./rules/assess { Call, DueReport, Report, assess }
+import ./rules/assess { assess }
 import ./rules/calendar { Period, Quarter }
 import ./rules/changes
 import ./rules/coverage { Bar }
 import ./rules/figures { by_district }
 import ./rules/places { District, Facility }
+import ./rules/reports { DueReport, Report }
 import ./rules/spreadsheet { to_csv }
 import ./rules/tally { tally_of }
 import ./rules/timeline { Point, timeline_of }

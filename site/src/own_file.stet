@@ -3,11 +3,11 @@ import browser
 import router
 import widgets/dialog
 import ./address { FileAddress }
+import ./calls { Call }
 import ./opened/cells { Count }
 import ./opened/dataset { Dataset }
 import ./opened/entering { Entry }
 import ./opened/rows { Refusal }
-import ./rules/assess { Call }
 import ./rules/calendar { Quarter }
 import ./rules/coverage { Bar, default_bar }
 import ./rules/figures { Figure }

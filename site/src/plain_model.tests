@@ -1,7 +1,7 @@
 // A slow, plain way to work out what the page should show, straight from the reports. It shares no
 // calculation with the rules.
+import ./calls { Call }
 import ./invented/world { Fact, invent }
-import ./rules/assess { Call }
 import ./rules/places { District, Facility }
 import ./rules/silence { Silence }
 import ./rules/trends { Trends }

@@ -1,11 +1,12 @@
 // What the analyst is looking at. Everything on the page is derived from this.
 import router
 import ./address { Address, Scenario, Weeks, scenario_count }
+import ./calls { Call }
 import ./invented/world { invent }
 import ./opened/dataset { Dataset }
 import ./opened/entering { with_entries }
 import ./own_file
-import ./rules/assess { Call, assess }
+import ./rules/assess { assess }
 import ./rules/calendar { Month, Quarter }
 import ./rules/coverage { Bar }
 import ./rules/figures { Figure, by_district, by_facility }

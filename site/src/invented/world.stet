@@ -1,10 +1,11 @@
 // Invents what really happened at each facility, and how it was reported. The rules only ever see
 // what `due_reports` gives them.
 import random { Rng }
-import ../rules/assess { Call, DueReport, Report }
+import ../calls { Call }
 import ../rules/calendar { Month, month_count }
 import ../rules/figures { Visits }
 import ../rules/places { Facility }
+import ../rules/reports { DueReport, Report }
 import ../sidama
 import ./roster { Kind, Site, roster }
 import ./stories { Story, deal_stories }

@@ -1,8 +1,9 @@
+import ../rules/assess { assess }
 import ../rules/verdict { Verdict, judge }
 import ./answer_key { true_change }
 
 fn verdict_on(scenario: Int) -> Verdict {
-  judge(assess.assess(invent(scenario).due_reports(0, [])), :fourth, 70)
+  judge(assess(invent(scenario).due_reports(0, [])), :fourth, 70)
 }
 
 test "the first scenarios show each kind of answer" {
@@ -28,7 +29,7 @@ test "there are late reports, lost reports, zeros and typing errors" {
 
 test "the figures that are doubted are just the ones that were mistyped" {
   world = invent(each(1..=5))
-  for i, figure in assess.assess(world.due_reports(0, [])) {
+  for i, figure in assess(world.due_reports(0, [])) {
     if figure.is_missing() { continue }
     expect figure.is_doubted() == (world.facts[i].typed != world.facts[i].visits)
   }
@@ -47,7 +48,7 @@ test "unless facilities close in silence, a called trend is within two points of
   set_time_limit(120s)
   world = invent(each(1..=30))
   if world.stories.has(:closures) { return }
-  :called(_, changes, _) = judge(assess.assess(world.due_reports(0, [])), :fourth, 70) else return
+  :called(_, changes, _) = judge(assess(world.due_reports(0, [])), :fourth, 70) else return
   truth = true_change(world, none, :fourth) else panic("there were visits")
   expect (changes.estimated - truth).abs() <= 20
 }
@@ -55,7 +56,7 @@ test "unless facilities close in silence, a called trend is within two points of
 test "the calls that are possible are just those about a figure that some wait leaves unsettled" {
   (world, weeks) = (invent(each(1..=10)), each(0, 4, 10))
   possible = world.possible_calls()
-  for figure in assess.assess(world.due_reports(weeks, [])) {
+  for figure in assess(world.due_reports(weeks, [])) {
     is_possible = possible.has(Call { facility_id: figure.facility.id, month: figure.month })
     expect if figure.is_usable() { weeks > 0 or not is_possible } else { is_possible }
   }

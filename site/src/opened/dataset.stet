@@ -1,9 +1,9 @@
 // The analyst's own figures, taken from a whole file.
 import unicode
 import extra/text_order
-import ../rules/assess { DueReport, Report }
 import ../rules/calendar { Month, Period, Quarter }
 import ../rules/places { District, Facility }
+import ../rules/reports { DueReport, Report }
 import ./rows { FileRow, Refusal, rows_in }
 
 pub const most_districts = 60

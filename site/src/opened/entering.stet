@@ -1,7 +1,8 @@
 // The figures that the analyst has typed in. They lie over the file's, which never change.
-import ../rules/assess { Call, DueReport, Report }
+import ../calls { Call }
 import ../rules/figures { Visits }
 import ../rules/places { Facility }
+import ../rules/reports { DueReport, Report }
 import ./cells { Count }
 
 // `replaced` is the file's own figure, or none for a missing report.

@@ -1,7 +1,7 @@
 // Reads the rows of the analyst's file, and finds the bad ones.
 import csv
 import unicode
-import ../rules/assess { Report }
+import ../rules/reports { Report }
 import ./cells { arrival_from, count_from, count_rule, name_from }
 
 // `line` is where the row starts in the file. An empty figure has no report.

@@ -1,25 +1,19 @@
 // Turns the reports that came in into figures, by flagging likely typing errors and estimating
 // gaps.
 import ./calendar { Month, quarter_of }
-import ./figures { Arrival, Figure, Reading, Visits }
+import ./figures { Figure, Reading, Visits }
+import ./meaning {
+  has_zero, is_among_six_zeros, is_believable, is_lasting, is_median, is_on_side, is_volume_from,
+  telling_months, working_months,
+}
 import ./places { District, Facility, Volume }
+import ./reports { DueReport, Report, Side }
 
 // A digit too many or too few changes a figure about tenfold, and no season comes near fourfold.
 pub const doubt_factor = 4
 
 // With fewer neighbors than this, one odd facility would decide the estimate.
 pub const least_neighbors = 3
-
-pub data Report { visits: Visits, arrival: Arrival }
-
-// There's one for every facility in every month, whether or not its report came.
-pub data DueReport { facility: Facility, month: Month, report: Report? }
-
-// A phone call to a facility about one month.
-pub data Call { facility_id: Int, month: Month }
-
-// Which way a figure is out, when it's far from its facility's usual volume.
-pub type Side = low | high
 
 pub fn assess(due_reports: [DueReport]) -> List<Figure> {
   // Every report is passed on just as it was sent, and none is made up for a gap.
@@ -86,70 +80,6 @@ pub fn assess(due_reports: [DueReport]) -> List<Figure> {
       is_dormant: dormant[i],
     }
   })
-}
-
-pub spec fn is_believable(report: Report, usual: Int) -> Bool {
-  report.visits == 0 or report.arrival == :by_phone or usual < 4 * report.visits < 16 * usual
-}
-
-// The report is in one of three months in a row that are all low, or all high, at its facility.
-pub spec fn is_lasting(due: DueReport, usual: Int, due_reports: [DueReport]) -> Bool {
-  side = side_at(due, usual) else return false
-  any start in due.month - 2..=due.month {
-    every month in start..start + 3 { is_on_side(due_reports, due.facility.id, month, usual, side) }
-  }
-}
-
-pub spec fn is_on_side(
-  due_reports: [DueReport],
-  id: Int,
-  month: Int,
-  usual: Int,
-  side: Side,
-) -> Bool {
-  any due in due_reports {
-    due.facility.id == id and due.month == month and side_at(due, usual) == side
-  }
-}
-
-// A zero is low, and a gap is on neither side.
-pub spec fn side_at(due: DueReport, usual: Int) -> Side? {
-  sent = try due.report
-  if 4 * sent.visits <= usual { :low } else if sent.visits >= 4 * usual { :high } else { none }
-}
-
-// The report is a zero, and so is each of its facility's months of that quarter, in both years.
-pub spec fn is_among_six_zeros(due: DueReport, due_reports: [DueReport]) -> Bool {
-  due.report?.visits == 0 and every month: Month {
-    month % 12 / 3 != due.month % 12 / 3 or has_zero(due_reports, due.facility.id, month)
-  }
-}
-
-pub spec fn has_zero(due_reports: [DueReport], id: Int, month: Int) -> Bool {
-  any due in due_reports {
-    due.facility.id == id and due.month == month and due.report?.visits == 0
-  }
-}
-
-// The months that a facility's usual volume is taken from.
-pub spec fn telling_months(due_reports: [DueReport], id: Int) -> [Int] {
-  first = working_months(due_reports, id, 0)
-  if first.is_empty() { working_months(due_reports, id, 1) } else { first }
-}
-
-// The visits that a facility reported in one year, leaving out its zeros.
-pub spec fn working_months(due_reports: [DueReport], id: Int, year: Int) -> [Int] {
-  due_reports
-    .filter(due => due.facility.id == id and due.month / 12 == year and visits_in(due) > 0)
-    .map(visits_in)
-}
-
-pub spec fn visits_in(due: DueReport) -> Int { due.report?.visits else 0 }
-
-// At least half of the numbers are no larger, and at least half are no smaller.
-pub spec fn is_median(middle: Int, numbers: [Int]) -> Bool {
-  2 * numbers.count(number => number <= middle) >= numbers.size
-    and 2 * numbers.count(number => number >= middle) >= numbers.size
 }
 
 // The facility is taken to have stayed open, so even a tiny one isn't rounded down to zero.
@@ -270,11 +200,6 @@ fn own_volumes(due_reports: [DueReport]) -> Map<Int, Int> {
   for id, volume in median_months(due_reports, 0) { volumes[id] = volume }
 
   volumes
-}
-
-spec fn is_volume_from(volume: Int?, months: [Int]) -> Bool {
-  middle = volume else return months.is_empty()
-  not months.is_empty() and is_median(middle, months)
 }
 
 // Returns each facility's median working month in year 0 or year 1.

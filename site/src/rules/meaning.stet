@@ -1,7 +1,83 @@
 // The terms that the claims are written in. Nothing here runs, or calls code that does, so a slip
-// in the code can't change what a claim means.
-import ./calendar { Quarter }
+// in the code can't change what a claim means. A term that's about one module's own answer, or that
+// needs the code, stays in that module.
+import ./calendar { Month, Quarter }
 import ./figures { Figure }
+import ./reports { DueReport, Report, Side }
+
+// Terms about the reports that were due.
+
+pub spec fn is_believable(report: Report, usual: Int) -> Bool {
+  report.visits == 0 or report.arrival == :by_phone or usual < 4 * report.visits < 16 * usual
+}
+
+// The report is in one of three months in a row that are all low, or all high, at its facility.
+pub spec fn is_lasting(due: DueReport, usual: Int, due_reports: [DueReport]) -> Bool {
+  side = side_at(due, usual) else return false
+  any start in due.month - 2..=due.month {
+    every month in start..start + 3 { is_on_side(due_reports, due.facility.id, month, usual, side) }
+  }
+}
+
+pub spec fn is_on_side(
+  due_reports: [DueReport],
+  id: Int,
+  month: Int,
+  usual: Int,
+  side: Side,
+) -> Bool {
+  any due in due_reports {
+    due.facility.id == id and due.month == month and side_at(due, usual) == side
+  }
+}
+
+// A zero is low, and a gap is on neither side.
+pub spec fn side_at(due: DueReport, usual: Int) -> Side? {
+  sent = try due.report
+  if 4 * sent.visits <= usual { :low } else if sent.visits >= 4 * usual { :high } else { none }
+}
+
+// The report is a zero, and so is each of its facility's months of that quarter, in both years.
+pub spec fn is_among_six_zeros(due: DueReport, due_reports: [DueReport]) -> Bool {
+  due.report?.visits == 0 and every month: Month {
+    month % 12 / 3 != due.month % 12 / 3 or has_zero(due_reports, due.facility.id, month)
+  }
+}
+
+pub spec fn has_zero(due_reports: [DueReport], id: Int, month: Int) -> Bool {
+  any due in due_reports {
+    due.facility.id == id and due.month == month and due.report?.visits == 0
+  }
+}
+
+// The months that a facility's usual volume is taken from.
+pub spec fn telling_months(due_reports: [DueReport], id: Int) -> [Int] {
+  first = working_months(due_reports, id, 0)
+  if first.is_empty() { working_months(due_reports, id, 1) } else { first }
+}
+
+// The visits that a facility reported in one year, leaving out its zeros.
+pub spec fn working_months(due_reports: [DueReport], id: Int, year: Int) -> [Int] {
+  due_reports
+    .filter(due => due.facility.id == id and due.month / 12 == year and visits_in(due) > 0)
+    .map(visits_in)
+}
+
+pub spec fn visits_in(due: DueReport) -> Int { due.report?.visits else 0 }
+
+// At least half of the numbers are no larger, and at least half are no smaller.
+pub spec fn is_median(middle: Int, numbers: [Int]) -> Bool {
+  2 * numbers.count(number => number <= middle) >= numbers.size
+    and 2 * numbers.count(number => number >= middle) >= numbers.size
+}
+
+// There's a volume just if there are months to take it from, and it's their median.
+pub spec fn is_volume_from(volume: Int?, months: [Int]) -> Bool {
+  middle = volume else return months.is_empty()
+  not months.is_empty() and is_median(middle, months)
+}
+
+// Terms about the figures that are made of them.
 
 // Months count from January of the first year.
 pub spec fn start_of(quarter: Quarter) -> Int { 12 + 3 * Int(quarter) }

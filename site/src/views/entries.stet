@@ -1,9 +1,9 @@
 // Typing in what a facility said, and the list of what's been typed.
 import icons { Icon }
+import ../calls { Call }
 import ../opened/cells { count_from, count_rule }
 import ../opened/entering { Entry }
 import ../own_file
-import ../rules/assess { Call }
 import ../rules/figures { Figure }
 import ../state
 

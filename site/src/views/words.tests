@@ -1,7 +1,8 @@
 import test_tabs { css }
 import ../file_steps { tab_with }
 import ../opened/sample_files { header, rows_for }
-import ../rules/assess { DueReport, Report, assess }
+import ../rules/assess { assess }
+import ../rules/reports { DueReport, Report }
 import ../rules/samples { clinic, history, sent }
 import ../rules/verdict { judge }
 import ../sidama
