@@ -1,3 +1,5 @@
+import ./calendar { Month }
+import ./places { District }
 import ./samples { clinic, dale, hula, sent }
 
 fn due(id: Int, month: Month, visits: Visits?, district: District = dale) -> DueReport {

@@ -1,5 +1,5 @@
 // The terms that the claims are written in. Nothing here runs, or calls code that does, so a slip
-// in the code can't change what a claim means. A term that's about one module's own answer, or that
+// in the code can't change what a claim means. A term that's about one module's own types, or that
 // needs the code, stays in that module.
 import ./calendar { Month, Quarter }
 import ./figures { Figure }
@@ -11,11 +11,16 @@ pub spec fn is_believable(report: Report, usual: Int) -> Bool {
   report.visits == 0 or report.arrival == :by_phone or usual < 4 * report.visits < 16 * usual
 }
 
+// The code has its own constant for this, so that a slip in that one fails a proof.
+const run_months = 3
+
 // The report is in one of three months in a row that are all low, or all high, at its facility.
 pub spec fn is_lasting(due: DueReport, usual: Int, due_reports: [DueReport]) -> Bool {
   side = side_at(due, usual) else return false
-  any start in due.month - 2..=due.month {
-    every month in start..start + 3 { is_on_side(due_reports, due.facility.id, month, usual, side) }
+  any start in due.month - run_months + 1..=due.month {
+    every month in start..start + run_months {
+      is_on_side(due_reports, due.facility.id, month, usual, side)
+    }
   }
 }
 

@@ -1,5 +1,6 @@
 // The method, in the words that an analyst would need to defend it.
-import ../rules/assess { doubt_factor, least_neighbors }
+import ../rules/doubts { doubt_factor }
+import ../rules/estimates { least_neighbors }
 import ../rules/silence { notable_silence }
 import ../rules/trends { least_steady_share }
 import ../rules/verdict { notable }
