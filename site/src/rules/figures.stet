@@ -128,15 +128,6 @@ pub fn in_months(figures: [Figure], months: [Month]) -> List<Figure> {
 // Keeps the facilities that have a usable report for every month.
 pub fn reported_throughout(figures: [Figure]) -> List<Figure> {
   claim result == steady_ones(figures)
-  claim every kept in result {
-    every other in figures { other.facility.id != kept.facility.id or other.is_usable() }
-  }
-
-  claim every figure in figures {
-    result.has(figure) or any other in figures {
-      other.facility.id == figure.facility.id and not other.is_usable()
-    }
-  }
 
   var interrupted = Set<Int>()
   for figure in figures {

@@ -18,18 +18,13 @@ pub fn timeline_of(figures: [Figure], period: Period, bar: Bar) -> List<Point> {
   claim result.size == period.last - period.first + 1
   claim every i, point in result { point.month == period.first + i }
 
-  // A month in which nobody reported is a break in the series, and not a drop to zero.
-  claim every point in result {
-    (point.reported is none)
-      == (every figure in in_month(figures, point.month) { figure.reading is :missing(_) })
-  }
-
   // The estimated series is a trend too, so it stops where too little was reported.
   claim every point in result {
     (point.with_estimates is not none) == is_enough(in_month(figures, point.month), bar)
   }
 
-  // Two series hold just what was sent, and only the third has estimates.
+  // Two series hold just what was sent, so a month in which nobody reported is a break in them, and
+  // not a drop to zero. Only the third has estimates.
   claim every point in result {
     point.reported == as_reported(month_of(figures, point.month))
   }

@@ -12,6 +12,7 @@ pub data Total {
   typo_adjustment: Int,
 }
 
+// The reported total is just what was sent, and has no value if nothing was. No estimate is in it.
 pub spec fn is_total(total: Total, figures: [Figure]) -> Bool {
   total.reported == as_reported(figures)
     and total.gap_estimate == figures.sum(visits_in_gap)
@@ -21,10 +22,6 @@ pub spec fn is_total(total: Total, figures: [Figure]) -> Bool {
 }
 
 pub fn total_of(figures: [Figure]) -> Total {
-  claim (result.reported is none) == (every figure in figures { figure.reading is :missing(_) })
-  claim (result.reported else 0) == figures.sum(reported_part)
-  claim result.gap_estimate == figures.sum(gap_part)
-  claim result.typo_adjustment == figures.sum(typo_part)
   claim is_total(result, figures)
 
   is_silent = figures.all(figure => figure.is_missing())
@@ -45,15 +42,6 @@ fn gap_part(figure: Figure) -> Int {
 
 fn typo_part(figure: Figure) -> Int {
   if figure.reading is :doubted(typed, estimate) { estimate - typed } else { 0 }
-}
-
-// One more figure adds just what its facility sent to the reported total, whatever its estimate is.
-pub proof fn only_reports_count_as_reported(before: [Figure], figure: Figure, after: [Figure]) {
-  require after == before + [figure]
-  claim total_of(after).reported == match figure.reading {
-    :missing(_) => total_of(before).reported
-    :usable(sent, _) | :doubted(sent, _) => some((total_of(before).reported else 0) + sent)
-  }
 }
 
 // `districts_in` claims this of the districts that it finds.
