@@ -1,12 +1,12 @@
 // How far each row of the table rose or fell.
 import fields
 import ./calendar { Quarter }
-import ./coverage { Bar }
+import ./coverage { Bar, is_covered }
 import ./figures { Figure }
 import ./meaning {
   as_estimated, as_reported, is_change, is_silent, quarter_from, start_of, visits_sent,
 }
-import ./tally { Subtotal, describes, is_covered }
+import ./tally { Subtotal, describes }
 import ./trends { Change, change_between }
 import ./verdict { judge }
 

@@ -1,7 +1,7 @@
 // How much of the usual volume has a usable report. A hospital counts for more than a clinic.
 import ./calendar { Quarter }
 import ./figures { Figure, in_months, reported_throughout }
-import ./meaning { compared_in, covered_volume, steady_ones, usual_volume }
+import ./meaning { compared_in, covered_volume, month_of, steady_ones, usual_volume }
 
 // The least coverage at which a trend may be called. Nobody can set it below half.
 pub type Bar = Int where 50 <= it <= 100
@@ -20,6 +20,11 @@ fn covered_part(figure: Figure) -> Int {
 
 pub spec fn is_enough(figures: [Figure], bar: Bar) -> Bool {
   not figures.is_empty() and covered_volume(figures) * 100 >= usual_volume(figures) * bar
+}
+
+// Each of the six compared months has enough.
+pub spec fn is_covered(figures: [Figure], quarter: Quarter, bar: Bar) -> Bool {
+  every month in quarter.compared_months() { is_enough(month_of(figures, month), bar) }
 }
 
 // Returns a percentage. It's rounded down, so that 69.9% is never shown as reaching a bar of 70%.

@@ -3,6 +3,7 @@
 // needs the code, stays in that module.
 import ./calendar { Month, Quarter }
 import ./figures { Figure }
+import ./places { District, Facility }
 import ./reports { DueReport, Report, Side }
 
 // Terms about the reports that were due.
@@ -93,6 +94,14 @@ pub spec fn month_of(figures: [Figure], month: Int) -> [Figure] {
 
 pub spec fn quarter_from(figures: [Figure], start: Int) -> [Figure] {
   figures.filter(figure => start <= figure.month < start + 3)
+}
+
+pub spec fn is_in_district(district: District, figure: Figure) -> Bool {
+  figure.facility.district == district
+}
+
+pub spec fn is_at_facility(facility: Facility, figure: Figure) -> Bool {
+  figure.facility.id == facility.id
 }
 
 pub spec fn steady_ones(figures: [Figure]) -> [Figure] {

@@ -1,4 +1,5 @@
-// Lemmas about adding figures up a part at a time. A part is a district or a facility.
+// Lemmas about adding figures up a part at a time. A part is a district or a facility. Both
+// `districts_add_up` and a Tally's claim rest on them.
 import ./figures { Figure }
 
 pub proof fn subtotals_add_up<P: Exact, S: Exact>(

@@ -1,11 +1,11 @@
 // The table in which a place's parts add up to the place.
 import fields
 import ./calendar { Quarter }
-import ./coverage { Bar, is_enough }
+import ./coverage { Bar, is_covered }
 import ./figures { Figure, by_facility, districts_in, facilities_in, in_district, in_months }
 import ./meaning {
-  as_estimated, as_reported, has_gap, has_typo, month_of, quarter_from, start_of, visits_for_typo,
-  visits_in_gap, visits_sent,
+  as_estimated, as_reported, has_gap, has_typo, is_at_facility, is_in_district, quarter_from,
+  start_of, visits_for_typo, visits_in_gap, visits_sent,
 }
 import ./places { District, Facility }
 import ./sums { subtotals_add_up }
@@ -76,12 +76,12 @@ pub fn tally_of(name: Str, place: District?, figures: [Figure], quarter: Quarter
   if place is none {
     districts = districts_in(figures)
     subtotals = district_subtotals(districts, figures, quarter)
-    proof district_subtotals_add_up(subtotals, whole, districts, figures, quarter)
+    proof parts_add_up(districts, is_in_district, subtotals, whole, figures, quarter)
     Tally { subtotals, whole }
   } else {
     facilities = facilities_in(figures)
     subtotals = facility_subtotals(facilities, figures, quarter)
-    proof facility_subtotals_add_up(subtotals, whole, facilities, figures, quarter)
+    proof parts_add_up(facilities, is_at_facility, subtotals, whole, figures, quarter)
     Tally { subtotals, whole }
   }
 }
@@ -103,10 +103,6 @@ pub spec fn describes(subtotal: Subtotal, figures: [Figure], quarter: Quarter) -
     and every bar: Bar {
       (subtotal.least_coverage >= bar) == is_covered(figures, quarter, bar)
     }
-}
-
-pub spec fn is_covered(figures: [Figure], quarter: Quarter, bar: Bar) -> Bool {
-  every month in quarter.compared_months() { is_enough(month_of(figures, month), bar) }
 }
 
 pub spec fn is_by_district(

@@ -1,56 +1,6 @@
 // Why the subtotals of a tally add up to its whole.
 part of tally
 
-proof fn district_subtotals_add_up(
-  subtotals: [Subtotal],
-  whole: Subtotal,
-  districts: [District],
-  figures: [Figure],
-  quarter: Quarter,
-) {
-  require every figure in figures {
-    districts.count(district => district == figure.facility.district) == 1
-  }
-
-  require is_by_district(subtotals, districts, figures, quarter)
-    and describes(whole, figures, quarter)
-  claim adds_up(subtotals, whole)
-
-  parts_add_up(
-    districts,
-    (district, figure) => figure.facility.district == district,
-    subtotals,
-    whole,
-    figures,
-    quarter,
-  )
-}
-
-proof fn facility_subtotals_add_up(
-  subtotals: [Subtotal],
-  whole: Subtotal,
-  facilities: [Facility],
-  figures: [Figure],
-  quarter: Quarter,
-) {
-  require every figure in figures {
-    facilities.count(facility => facility.id == figure.facility.id) == 1
-  }
-
-  require is_by_facility(subtotals, facilities, figures, quarter)
-    and describes(whole, figures, quarter)
-  claim adds_up(subtotals, whole)
-
-  parts_add_up(
-    facilities,
-    (facility, figure) => figure.facility.id == facility.id,
-    subtotals,
-    whole,
-    figures,
-    quarter,
-  )
-}
-
 // A part is a district or a facility, and each figure belongs to just one.
 proof fn parts_add_up<P: Exact>(
   parts: [P],

@@ -1,6 +1,8 @@
 // Adds figures up. What was reported and what was estimated never share a field.
 import ./figures { Figure }
-import ./meaning { as_estimated, as_reported, visits_for_typo, visits_in_gap, visits_sent }
+import ./meaning {
+  as_estimated, as_reported, is_in_district, visits_for_typo, visits_in_gap, visits_sent,
+}
 import ./places { District }
 import ./sums { subtotals_add_up }
 
@@ -44,50 +46,50 @@ fn typo_part(figure: Figure) -> Int {
   if figure.reading is :doubted(typed, estimate) { estimate - typed } else { 0 }
 }
 
-// `districts_in` claims this of the districts that it finds.
-pub spec fn each_is_in_one(figures: [Figure], districts: [District]) -> Bool {
-  every figure in figures {
-    districts.count(district => district == figure.facility.district) == 1
-  }
-}
-
-// This holds for any figures, and so for any month or quarter. `total_of` claims `is_total`.
+// The districts' totals add up to the region's for any figures, such as a month on the chart or in
+// the gap list. A Tally claims the like, but only of the table's columns for the chosen quarter.
+// `districts_in` and `total_of` claim what this requires.
 pub proof fn districts_add_up(
   districts: [District],
   subtotals: [Total],
   region: Total,
   figures: [Figure],
 ) {
-  require each_is_in_one(figures, districts) and subtotals.size == districts.size
-  require is_total(region, figures) and every i, district in districts {
-    is_total(subtotals[i], figures.filter(figure => is_in(district, figure)))
+  require every figure in figures {
+    districts.count(district => is_in_district(district, figure)) == 1
+  }
+
+  require subtotals.size == districts.size and is_total(region, figures)
+  require every i, district in districts {
+    is_total(subtotals[i], figures.filter(figure => is_in_district(district, figure)))
   }
 
   claim subtotals.sum(total => total.reported else 0) == (region.reported else 0)
   claim subtotals.sum(total => total.gap_estimate) == region.gap_estimate
   claim subtotals.sum(total => total.typo_adjustment) == region.typo_adjustment
 
-  sums_by_district(districts, subtotals, figures, visits_sent, total => total.reported else 0)
-  sums_by_district(districts, subtotals, figures, visits_in_gap, total => total.gap_estimate)
-  sums_by_district(districts, subtotals, figures, visits_for_typo, total => total.typo_adjustment)
+  subtotals_add_up(
+    districts,
+    is_in_district,
+    subtotals,
+    total => total.reported else 0,
+    figures,
+    visits_sent,
+  )
+  subtotals_add_up(
+    districts,
+    is_in_district,
+    subtotals,
+    total => total.gap_estimate,
+    figures,
+    visits_in_gap,
+  )
+  subtotals_add_up(
+    districts,
+    is_in_district,
+    subtotals,
+    total => total.typo_adjustment,
+    figures,
+    visits_for_typo,
+  )
 }
-
-// Every figure is in exactly one district, so none is lost or counted twice.
-proof fn sums_by_district(
-  districts: [District],
-  subtotals: [Total],
-  figures: [Figure],
-  part: fn(Figure) -> Int,
-  amount: fn(Total) -> Int,
-) {
-  require each_is_in_one(figures, districts) and subtotals.size == districts.size
-  require every i, district in districts {
-    amount(subtotals[i]) == figures.filter(figure => is_in(district, figure)).sum(part)
-  }
-
-  claim subtotals.sum(amount) == figures.sum(part)
-
-  subtotals_add_up(districts, is_in, subtotals, amount, figures, part)
-}
-
-spec fn is_in(district: District, figure: Figure) -> Bool { figure.facility.district == district }

@@ -1,6 +1,6 @@
 // Decides whether to believe a fall, or declines to.
 import ./calendar { Month, Quarter }
-import ./coverage { Bar, coverage_of, is_enough }
+import ./coverage { Bar, coverage_of, is_covered, is_enough }
 import ./figures { Figure, in_month }
 import ./meaning {
   as_estimated, has_enough_steady, has_gap, has_typo, month_of, quarter_from, start_of,
@@ -29,12 +29,9 @@ pub type Verdict =
   | called(finding: Finding, trends: Trends, silence: Silence?)
 
 pub fn judge(figures: [Figure], quarter: Quarter, bar: Bar) -> Verdict {
-  spec is_covered = every month in quarter.compared_months() {
-    is_enough(in_month(figures, month), bar)
-  }
-
-  claim (result is :too_little(_, _)) == not is_covered
-  claim (result is :called(_, _, _)) == (is_covered and trends_of(figures, quarter) is not none)
+  claim (result is :too_little(_, _)) == not is_covered(figures, quarter, bar)
+  claim (result is :called(_, _, _))
+    == (is_covered(figures, quarter, bar) and trends_of(figures, quarter) is not none)
 
   // Wherever the bar is set, no trend rests on a month that's all guesswork.
   claim if result is :called(_, _, _) {
@@ -101,8 +98,19 @@ pub fn judge(figures: [Figure], quarter: Quarter, bar: Bar) -> Verdict {
 
   (thinnest, coverage) = thinnest_month(figures, quarter)
   if coverage < bar { return :too_little(thinnest, coverage) }
+  prove every month in quarter.compared_months() {
+    any figure in figures { figure.month == month and figure.reading is :usable(_, _) }
+  } by {
+    enough_needs_a_report(figures, month, bar)
+  }
+
   trends = trends_of(figures, quarter) else return :no_baseline
   :called(finding_for(trends), trends, silence_in(figures, quarter))
+}
+
+proof fn enough_needs_a_report(figures: [Figure], month: Month, bar: Bar) {
+  require is_enough(month_of(figures, month), bar)
+  claim any figure in figures { figure.month == month and figure.reading is :usable(_, _) }
 }
 
 // The estimates moved the trend, and they and the steady facilities lie on either side of a 5%
