@@ -28,8 +28,8 @@ pub var bar: Bar = default_bar
 
 live in_address = FileAddress.parse(router.url)
 
-// The file's address that the page was loaded at, if any. Opening the file again takes its share.
-pub var loaded_at: FileAddress? = @in_address
+// If the page was loaded at a file's address, opening the file again takes that address's share.
+pub var bar_at_load: Bar? = @in_address?.bar
 
 // The address may be of a file that's gone, as after a reload.
 pub live is_addressed = @in_address is not none

@@ -3,6 +3,7 @@ import router
 import ./address { Address, Scenario, Weeks, scenario_count }
 import ./calls { Call }
 import ./invented/world { invent }
+import ./memory { Memory, Progress }
 import ./opened/dataset { Dataset }
 import ./opened/entering { with_entries }
 import ./own_file
@@ -17,34 +18,18 @@ import ./sidama { Woreda }
 // A square of the reporting grid.
 pub data Gap { place: District?, month: Month, facility_id: Int? = none }
 
-// What the analyst has done in one scenario.
-pub data Progress { calls: List<Call> = [], weeks_waited: Weeks = 0, shows_truth: Bool = false }
-
-live in_address = Address.parse(router.url)
-
-// These start from the first scenario's address that's on show, and never from a file's. After that
-// the address follows them, so that Back doesn't undo them.
-var kept_quarter: Quarter? = none
-var kept_bar: Bar? = none
-var progress_by_scenario = Map<Int, Progress>()
-
-live scenario_quarter = @kept_quarter else @in_address.quarter
-live scenario_bar: Bar = @kept_bar else @in_address.bar
-
-// The scenario that was last on show, which closing a file returns to.
-var last_shown: Address? = none
-
-// A reload with a file on show forgets that scenario, and scenario 1 stands in for it. That can be
-// left in the history, so it's known by its address.
-var has_stand_in = false
-
 pub var gap: Gap? = none
+
+var memory = Memory.loaded_at(router.url)
+live in_address = Address.parse(router.url)
+live scenario_quarter = @memory.quarter else @in_address.quarter
+live scenario_bar: Bar = @memory.bar else @in_address.bar
 
 // This follows the address, as the district does, so that Back and Forward change it.
 pub live scenario: Scenario = @in_address.scenario
 
 // The address counts only in a scenario that hasn't been on show since the page was loaded.
-pub live progress: Progress = @progress_by_scenario.get(@scenario) else progress_in_address()
+pub live progress: Progress = @memory.progress.get(@scenario) else progress_in_address()
 pub live invented = invent(@scenario)
 
 // All that's on show comes from the file or from the scenario, and this is where it's chosen.
@@ -60,7 +45,7 @@ pub live bar: Bar = if own_file.is_on_show {
 } else if @is_invented {
   @scenario_bar
 } else {
-  own_file.loaded_at?.bar else @scenario_bar
+  own_file.bar_at_load else @scenario_bar
 }
 
 pub live shows_truth = @is_invented and @progress.shows_truth
@@ -121,22 +106,8 @@ task keep_address {
   run while @is_invented
   restart on @in_address, @on_show
 
-  if @last_shown is none {
-    @has_stand_in = own_file.loaded_at is not none and @on_show == Address {}
-  }
-
-  @last_shown = @on_show
-  remember()
+  @memory.note(@on_show)
   if @in_address != @on_show { router.replace(@on_show.href()) }
-}
-
-// Nobody chose a stand-in's defaults, so they mustn't replace what an earlier address holds.
-fn remember() {
-  usual = Address {}
-  if not @has_stand_in or @scenario_quarter != usual.quarter { @kept_quarter = @scenario_quarter }
-  if not @has_stand_in or @scenario_bar != usual.bar { @kept_bar = @scenario_bar }
-  if @progress_by_scenario.has(@scenario) { return }
-  if not @has_stand_in or @progress != Progress {} { record(@progress) }
 }
 
 pub fn next_scenario() {
@@ -145,7 +116,7 @@ pub fn next_scenario() {
   )
 }
 
-pub fn show_invented() { router.step((@last_shown else Address {}).href()) }
+pub fn show_invented() { router.step(@memory.last_shown.href()) }
 
 pub action close_file() {
   skip if running
@@ -166,11 +137,11 @@ pub fn drill_to(place: District?) {
 }
 
 pub fn set_quarter(chosen: Quarter) {
-  if @is_invented { @kept_quarter = chosen } else { own_file.set_quarter(chosen) }
+  if @is_invented { @memory.quarter = chosen } else { own_file.set_quarter(chosen) }
 }
 
 pub fn set_bar(chosen: Bar) {
-  if @is_invented { @kept_bar = chosen } else { own_file.set_bar(chosen) }
+  if @is_invented { @memory.bar = chosen } else { own_file.set_bar(chosen) }
 }
 
 // One call settles all of the facility's missing and doubted months.
@@ -186,7 +157,7 @@ pub fn show_truth(is_shown: Bool) { record(Progress { ..@progress, shows_truth: 
 
 pub fn start_over() { record(Progress {}) }
 
-fn record(take latest: Progress) { @progress_by_scenario[@scenario] = latest }
+fn record(take latest: Progress) { @memory.progress[@scenario] = latest }
 
 pub fn open_gap(chosen: Gap) { @gap = chosen }
 
