@@ -4,7 +4,8 @@ stet 56 sha384:658c0ceddce032c2ec93ad0d6c2df790ca35b82e3f3ce2910de0543e517042ed5
 limits site
   may connect to self
   // The rules can't use what really happened, or the page.
-  only site/src/state, site/src/invented/, site/src/views/chart, site/src/views/truth may use site/src/invented/
+  only site/src/scenario, site/src/invented/, site/src/views/chart, site/src/views/truth may use site/src/invented/
   only site/src/app, site/src/views/ may use site/src/state.stet, site/src/views/
+  only site/src/state, site/src/views/ may use site/src/scenario.stet
 
 ui site/

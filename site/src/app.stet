@@ -20,16 +20,14 @@ import ./views/truth { Truth }
 import ./views/words
 
 view Page() {
-  live has_figures = state.is_invented or own_file.is_on_show
+  place = if state.showing is :file_wanted { "" } else { "{state.place_name} · " }
 
-  subject = if @has_figures { "{state.place_name} · " } else { "" }
-
-  <title>"{subject}Trends With Missing Reports"</title>
+  <title>"{place}Trends With Missing Reports"</title>
   <div class="page">
     <header>
       <span class="name"><Icon name={icons.activity}/>"Trends With Missing Reports"</span>
       <span class="hint">
-        if state.is_invented {
+        if state.showing is :scenario {
           "Real places in Ethiopia, with invented facilities and figures"
         } else {
           "Your file is read on this device, and sent nowhere"
@@ -38,10 +36,10 @@ view Page() {
       <Sources/>
     </header>
     if own_file.refused is some(refused) { <RefusalNotice refused={refused}/> }
-    if @has_figures {
-      <Dashboard key={if state.is_invented { 0 } else { own_file.openings }}/>
-    } else {
-      <FileWanted/>
+    match state.showing {
+      :scenario => <Dashboard/>
+      :file(_) => <Dashboard key={own_file.openings}/>
+      :file_wanted => <FileWanted/>
     }
     <dialog.ConfirmDialog/>
     <tooltips.Tooltips/>
@@ -49,7 +47,7 @@ view Page() {
 }
 
 view Dashboard() {
-  <main class.of-file={not state.is_invented} class.long={state.districts.size > rows_in_sight}>
+  <main class.of-file={state.showing is :file(_)} class.long={state.districts.size > rows_in_sight}>
     // This takes the focus when a link to a district disappears.
     <div class="evidence" tabindex="-1">
       <Question/>
@@ -57,14 +55,14 @@ view Dashboard() {
       <section class="panel" aria-label="Three trends">
         <TrendCards/>
         <Chart/>
-        if state.is_invented { <Truth/> }
+        if state.showing is :scenario { <Truth/> }
       </section>
       <ReportingGrid/>
     </div>
     <div class="context">
       <DistrictMap/>
       <Enough/>
-      if state.is_invented { <FollowUp/> } else { <Entries/> }
+      if state.showing is :scenario { <FollowUp/> } else { <Entries/> }
       <Breakdown/>
     </div>
     <Ledger/>
@@ -75,7 +73,11 @@ view Dashboard() {
 
 // The place and the period that the verdict is about.
 view Question() {
-  live region = if state.is_invented { "{state.region_name} Region" } else { state.region_name }
+  live region = if state.showing is :scenario {
+    "{state.region_name} Region"
+  } else {
+    state.region_name
+  }
 
   <div id="question" class="question">
     <nav aria-label="Place">

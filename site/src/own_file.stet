@@ -2,7 +2,7 @@
 import browser
 import router
 import widgets/dialog
-import ./address { FileAddress }
+import ./address { FileAddress, Opening }
 import ./calls { Call }
 import ./opened/cells { Count }
 import ./opened/dataset { Dataset }
@@ -17,6 +17,8 @@ pub data Refused { file_name: Text, why: Refusal }
 
 pub var opened: Dataset? = none
 pub var refused: Refused? = none
+
+// How many files have been opened since the page was loaded. An address names one by its turn.
 pub var openings = 0
 
 // These are in the order that they were made.
@@ -31,15 +33,11 @@ live in_address = FileAddress.parse(router.url)
 // If the page was loaded at a file's address, opening the file again takes that address's share.
 pub var bar_at_load: Bar? = @in_address?.bar
 
-// The address may be of a file that's gone, as after a reload.
-pub live is_addressed = @in_address is not none
-pub live is_on_show = @opened is not none and @in_address?.opening == @openings
+// This is none at a scenario's address.
+pub live opening_in_address: Opening? = @in_address?.opening
 pub live district_id: Text? = @in_address?.district.map(number => "{number}")
 
-task keep_address {
-  run while @is_on_show
-  restart on @in_address, @bar
-
+pub fn keep_address() {
   if @in_address is some(here) and here.bar != @bar {
     router.replace(FileAddress { ..here, bar: @bar }.href())
   }

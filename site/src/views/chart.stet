@@ -2,6 +2,7 @@
 import ../invented/answer_key { true_visits }
 import ../rules/calendar { short_name }
 import ../rules/timeline { Point, timeline_of }
+import ../scenario
 import ../state
 import ./plot { Axis }
 import ./series { Series }
@@ -12,7 +13,7 @@ pub view Chart() {
   var cursor: Int = state.period.last
   live points = timeline_of(state.place_figures, state.period, state.bar)
   live truth: List<Int> = if state.shows_truth {
-    true_visits(state.invented, state.district)
+    true_visits(scenario.invented, state.district)
   } else {
     []
   }

@@ -31,7 +31,7 @@ pub view DistrictMap() {
       <h2>"District by district"</h2>
       <p class="hint">"Each gets its own verdict. Choose one to drill in."</p>
     </hgroup>
-    if state.is_invented {
+    if state.showing is :scenario {
       <Hexagons/>
     } else {
       <div class="tiles" role="group" aria-label="The districts, in order of name">

@@ -1,11 +1,12 @@
 // Ways to get more reports in, and to undo them.
 import icons { Icon }
 import ../address { longest_wait }
+import ../scenario
 import ../state
 
 pub view FollowUp() {
-  live phoned = Set.of(state.progress.calls.map(call => call.facility_id)).size
-  live weeks = state.progress.weeks_waited
+  live phoned = Set.of(scenario.progress.calls.map(call => call.facility_id)).size
+  live weeks = scenario.progress.weeks_waited
 
   <section class="panel">
     <hgroup>
@@ -22,7 +23,7 @@ pub view FollowUp() {
         min="0"
         max={longest_wait}
         value={@weeks}
-        on.input={state.wait_until(value)}
+        on.input={scenario.wait_until(value)}
       />
     </label>
     <div class="row">
@@ -30,7 +31,7 @@ pub view FollowUp() {
       <button
         class="small end"
         disabled={@phoned == 0 and @weeks == 0}
-        on.click={state.start_over()}
+        on.click={scenario.start_over()}
       >
         <Icon name={icons.rotate_ccw}/>"Start over"
       </button>

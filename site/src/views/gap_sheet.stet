@@ -76,7 +76,7 @@ view Ranking(due: List<Figure>, gap: Gap) {
     <h3>"Whose figures matter most"</h3>
     <p class="hint">
       "Ranked by the estimated visits at stake. "
-      if state.is_invented {
+      if state.showing is :scenario {
         "A pretend phone call gets the true figures for all of a facility’s unsettled months."
       } else {
         "Enter what a facility told you for this month: 0 if it was closed, or the same number to confirm a doubted one."
@@ -122,7 +122,7 @@ view Ranked(figure: Figure, gap: Gap, largest: Int) {
       <span class="stake estimate">
         {estimated_count(at_stake(figure))} if figure.is_doubted() { " off" }
       </span>
-      if state.is_invented {
+      if state.showing is :scenario {
         <button
           class="small"
           aria-label="Phone {facility.name}"

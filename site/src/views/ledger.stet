@@ -181,7 +181,7 @@ view Estimate(visits: Int?) {
 }
 
 fn download() {
-  name = if state.is_invented {
+  name = if state.showing is :scenario {
     "invented-visits-{state.district?.id else "sidama"}.csv"
   } else {
     "visits-{state.place_name}.csv"

@@ -38,7 +38,7 @@ pub view Method() {
         "A facility that closes may go silent too, and its estimate then hides a real fall. "
         "No method can see that in the reports, so phone the ones that matter most. "
         "A verdict warns of it when the quarter’s gaps come to {notable_silence}% of the visits a year before."
-        if not state.is_invented {
+        if state.showing is :file(_) {
           " A file can’t show that a facility hadn’t opened yet, so give zeros for those months."
         }
       </Point>

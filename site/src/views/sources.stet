@@ -2,6 +2,7 @@
 import icons { Icon }
 import uploads
 import ../own_file { Refused }
+import ../scenario
 import ../state
 import ./file_form { FileForm, FileFormButton }
 
@@ -9,13 +10,13 @@ const bad_rows_shown = 10
 
 pub view Sources() {
   <div class="row sources" tabindex="-1">
-    if state.is_invented {
-      <span class="hint">"Scenario {state.scenario}"</span>
-      <button class="small" on.click={state.next_scenario()}>
+    if state.showing is :scenario {
+      <span class="hint">"Scenario {scenario.number}"</span>
+      <button class="small" on.click={scenario.invent_another()}>
         <Icon name={icons.dices}/>"Invent another"
       </button>
     }
-    if own_file.is_on_show {
+    if state.showing is :file(_) {
       <button class="small" on.click={state.close_file()}>
         <Icon name={icons.x}/>"Close file"
       </button>
@@ -24,7 +25,7 @@ pub view Sources() {
         <Icon name={icons.file_spreadsheet}/>"Return to your file"
       </button>
     }
-    if state.is_invented or own_file.is_on_show {
+    if state.showing is not :file_wanted {
       <OpenButton class="small"/>
       <FileFormButton/>
     }
@@ -50,7 +51,7 @@ pub view FileWanted() {
     </p>
     <div class="row">
       <OpenButton class="primary"/>
-      <button on.click={state.show_invented()}>"See the invented scenarios"</button>
+      <button on.click={scenario.show_last()}>"See the invented scenarios"</button>
     </div>
     <h2>"What the file needs"</h2>
     <FileForm/>

@@ -1,6 +1,7 @@
 // Lets the analyst see how close the verdict came.
 import ../invented/answer_key { districts_with, true_change }
 import ../invented/stories { Story }
+import ../scenario
 import ../state
 import ./words
 
@@ -11,7 +12,7 @@ pub view Truth() {
         type="checkbox"
         role="switch"
         checked={state.shows_truth}
-        on.change={state.show_truth(checked)}
+        on.change={scenario.show_truth(checked)}
       />
       "Reveal what really happened"
     </label>
@@ -20,7 +21,7 @@ pub view Truth() {
 }
 
 view AnswerKey() {
-  if true_change(state.invented, state.district, state.quarter) is some(change) {
+  if true_change(scenario.invented, state.district, state.quarter) is some(change) {
     <p>
       <span class="swatch"></span>
       <strong>"Visits were really {words.movement(change)}."</strong>
@@ -29,7 +30,8 @@ view AnswerKey() {
   }
   <ul>
     for story in reverse Story.all {
-      names = districts_with(state.invented, story, state.district).map(district => district.name)
+      names =
+        districts_with(scenario.invented, story, state.district).map(district => district.name)
       if not names.is_empty() { <li><b>"{names.join(", ")}: "</b>{story.telling}</li> }
     }
   </ul>
