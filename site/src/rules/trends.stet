@@ -33,6 +33,8 @@ pub fn compare(figures: [Figure], quarter: Quarter) -> Comparison {
 
   before = in_months(figures, quarter.months_a_year_before())
   after = in_months(figures, quarter.months())
+
+  // These tie the calendar's months to the claims' own, and keep the proof steady.
   prove before == quarter_from(figures, start_of(quarter) - 12)
   prove after == quarter_from(figures, start_of(quarter))
   Comparison { before: total_of(before), after: total_of(after) }
