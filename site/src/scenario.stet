@@ -72,7 +72,7 @@ pub fn set_quarter(chosen: Quarter) { @memory.quarter = chosen }
 
 pub fn set_bar(chosen: Bar) { @memory.bar = chosen }
 
-pub fn phone(calls: [Call]) {
+pub fn phone(take calls: List<Call>) {
   record(Progress { ..@progress, calls: @progress.calls + calls })
 }
 
